@@ -1,0 +1,28 @@
+// The rules that every change has to pass, whichever mutation makes it. If one is broken, nothing
+// is saved. Where a rule has a `proved require`, `stet prove` also shows that no mutation breaks
+// it.
+part of state
+
+pub State is saved_state.Stored {
+  keeps_members = true
+  keeps_jobs = true
+  staff_role = Role.staff.rank()  // The lowest rank for an export that takes `Staff`.
+
+  fn rules(before: State, after: State, edit tx: saved_state.Tx) {
+    // A new table won't compile until it's listed here.
+    State { names, systems } = after
+
+    only_own_name = names.all_changes(before.names, (member_id, _, _) => member_id == tx.user_id)
+    tx.guard_rule(
+      "only staff can set someone else's name",
+      only_own_name or tx.role >= Role.staff.rank(),
+    )
+
+    is_admin = tx.role >= Role.admin.rank()
+    admin_lists_systems = tx.keeps_rule(
+      "only an admin changes the systems, and none is deleted",
+      systems.all_changes(before.systems, (_, _, system) => is_admin and system is not none),
+    )
+    proved require admin_lists_systems
+  }
+}

@@ -1,0 +1,25 @@
+// These tests break each rule in `State.rules` on purpose. The mutations never do, so nothing else
+// would notice if a rule were weakened or removed.
+
+// Returns whether the rules let `user_id` make this edit, starting from a State with one system.
+fn is_allowed(user_id: Str, role: Int = 0, make_edit: fn(edit State)) -> Bool {
+  var before = State {}
+  before.systems.insert("phones", System { name: "Phones" })
+  var after = copy before, tx = saved_state.fake_tx(user_id, Moment.epoch(), role)
+  make_edit(edit after)
+  saved_state.run_rules(before, after, edit tx)
+  tx.broken_rule is none  // It's an Error, whose text() is the rule's message, or else its name.
+}
+
+test "only staff can set someone else's name" {
+  expect is_allowed("ann", current => current.names.put("ann", "Ann"))
+  expect not is_allowed("bo", current => current.names.put("ann", "Ann"))
+  expect is_allowed("bo", Role.staff.rank(), current => current.names.put("ann", "Ann"))
+}
+
+test "only an admin changes the systems, and none is deleted" {
+  (id, crm) = (each("phones", "crm"), System { name: "CRM" })
+  expect is_allowed("al", Role.admin.rank(), current => current.systems.put(id, crm))
+  expect not is_allowed("rae", Role.staff.rank(), current => current.systems.put(id, crm))
+  expect not is_allowed("al", Role.admin.rank(), current => current.systems.remove("phones"))
+}
