@@ -14,12 +14,12 @@ fn is_allowed(user_id: Str, role: Int = 0, make_edit: fn(edit State)) -> Bool {
 test "only staff can set someone else's name" {
   expect is_allowed("ann", current => current.names.put("ann", "Ann"))
   expect not is_allowed("bo", current => current.names.put("ann", "Ann"))
-  expect is_allowed("bo", Role.staff.rank(), current => current.names.put("ann", "Ann"))
+  expect is_allowed("bo", Role.reviewer.rank(), current => current.names.put("ann", "Ann"))
 }
 
 test "only an admin changes the systems, and none is deleted" {
   (id, crm) = (each("phones", "crm"), System { name: "CRM" })
   expect is_allowed("al", Role.admin.rank(), current => current.systems.put(id, crm))
-  expect not is_allowed("rae", Role.staff.rank(), current => current.systems.put(id, crm))
+  expect not is_allowed("rae", Role.reviewer.rank(), current => current.systems.put(id, crm))
   expect not is_allowed("al", Role.admin.rank(), current => current.systems.remove("phones"))
 }
