@@ -10,7 +10,7 @@ pub State is saved_state.Stored {
 
   fn rules(before: State, after: State, edit tx: saved_state.Tx) {
     // A new table won't compile until it's listed here.
-    State { names, systems } = after
+    State { settings, names, systems } = after
 
     only_own_name = names.all_changes(before.names, (member_id, _, _) => member_id == tx.user_id)
     tx.guard_rule(
@@ -19,6 +19,10 @@ pub State is saved_state.Stored {
     )
 
     is_admin = tx.role >= Role.admin.rank()
+    admin_sets_settings =
+      tx.keeps_rule("only an admin changes the settings", is_admin or settings == before.settings)
+    proved require admin_sets_settings
+
     admin_lists_systems = tx.keeps_rule(
       "only an admin changes the systems, and none is deleted",
       systems.all_changes(before.systems, (_, _, system) => is_admin and system is not none),

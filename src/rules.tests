@@ -23,3 +23,8 @@ test "only an admin changes the systems, and none is deleted" {
   expect not is_allowed("rae", Role.reviewer.rank(), current => current.systems.put(id, crm))
   expect not is_allowed("al", Role.admin.rank(), current => current.systems.remove("phones"))
 }
+
+test "only an admin changes the settings" {
+  expect is_allowed("al", Role.admin.rank(), current => current.settings.required = 2)
+  expect not is_allowed("rae", Role.reviewer.rank(), current => current.settings.required = 2)
+}

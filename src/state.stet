@@ -2,6 +2,7 @@
 // the reply is sent. rules.stet says how they may change.
 part rules
 
+import unicode
 import server/members
 import server/saved_state
 import server/store
@@ -17,10 +18,26 @@ pub type SystemName = Text
 // Something that can break, such as the phones. A retired one takes no new claims.
 pub data System { name: SystemName, is_retired: Bool = false }
 
+pub data SystemIndexes { name: store.Index<Text> }
+
+pub SystemIndexes is store.Indexes<Text, System> {
+  fn add_keys(edit self, _id: Text, system: System) {
+    @name.add_unique(unicode.name_key(system.name))
+  }
+}
+
+// How many different agents it takes to support a minute.
+pub type Required = Int
+  where it >= 2, "Enter a number from 2 up, since it takes a colleague to back a claim."
+
+pub data Settings { required: Required = 3, time_zone: Text = "UTC" }
+
 pub type State {
+  pub settings: Settings = Settings {},
+
   // By user id. Show these to others, and not email addresses.
   pub names: store.Table<Text, UserName> = store.Table(),
-  pub systems: store.Table<Text, System> = store.Table(),  // by id
+  pub systems: store.Table<Text, System, store.InMemory, SystemIndexes> = store.Table(),  // by id
 }
 
 pub State is store.Tables

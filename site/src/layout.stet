@@ -39,6 +39,11 @@ pub view Shell(children: view()) in Layout {
         if @me.role is not :agent {
           <a href="/people" aria-current={current("people")}><Icon name={icons.users}/>"People"</a>
         }
+        if @me.role is :admin {
+          <a href="/settings" aria-current={current("settings")}>
+            <Icon name={icons.settings}/>"Settings"
+          </a>
+        }
       </nav>
       <div class="row">
         <a class="me" href="/account" aria-label="Your account">
