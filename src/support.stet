@@ -1,0 +1,157 @@
+// Lays one day's claims together, and finds the minutes that enough different agents agree on.
+import ../share/minutes { Span, minutes_per_day }
+import ./runs
+
+// All that matters about a claim here.
+pub data LostTime { agent_id: Text, system_id: Text, span: Span }
+
+// An unbroken part of what one agent claimed for one system. If it isn't supported, it's a
+// remainder.
+pub data Cut { agent_id: Text, system_id: Text, span: Span, is_supported: Bool }
+
+spec fn has_claimed(claims: [LostTime], agent_id: Str, system_id: Str, minute: Int) -> Bool {
+  any lost in claims {
+    lost.agent_id == agent_id
+      and lost.system_id == system_id
+      and lost.span.start <= minute < lost.span.end
+  }
+}
+
+// A Set has each agent once, however many of their claims overlap.
+fn agents_down(claims: [LostTime], system_id: Str, minute: Int) -> Set<Text> {
+  // The claims below count this Set, so only this one would notice a mistake in it.
+  claim every agent_id: Text {
+    result.has(agent_id) == has_claimed(claims, agent_id, system_id, minute)
+  }
+
+  var agents = Set<Text>()
+  for lost in claims {
+    if lost.span.has(minute) and lost.system_id == system_id { agents.add(lost.agent_id) }
+  }
+
+  agents
+}
+
+// How many different agents claim each minute of the day for this system.
+pub fn headcounts(claims: [LostTime], system_id: Str) -> List<Int> {
+  claim result.size == minutes_per_day
+  claim every minute in 0..minutes_per_day {
+    result[minute] == agents_down(claims, system_id, minute).size
+  }
+
+  List.filled_by(minutes_per_day, minute => agents_down(claims, system_id, minute).size)
+}
+
+spec fn is_right(cut: Cut, claims: [LostTime], required: Int) -> Bool {
+  every minute in cut.span.start..cut.span.end {
+    has_claimed(claims, cut.agent_id, cut.system_id, minute)
+      and cut.is_supported == (agents_down(claims, cut.system_id, minute).size >= required)
+  }
+}
+
+spec fn is_covered(cuts: [Cut], lost: LostTime) -> Bool {
+  every minute in lost.span.start..lost.span.end {
+    any cut in cuts {
+      cut.agent_id == lost.agent_id and cut.system_id == lost.system_id and cut.span.has(minute)
+    }
+  }
+}
+
+spec fn are_apart(cuts: [Cut]) -> Bool {
+  every later in 0..cuts.size {
+    every earlier in 0..later {
+      cuts[earlier].agent_id != cuts[later].agent_id
+        or cuts[earlier].system_id != cuts[later].system_id
+        or cuts[earlier].span.end <= cuts[later].span.start
+    }
+  }
+}
+
+// Cuts a day's claims into supported stretches and remainders.
+pub fn split(claims: [LostTime], required: Int) -> List<Cut> {
+  // A stretch has only minutes that its agent claimed, and is supported just when enough agents
+  // claim each of them.
+  claim every cut in result { is_right(cut, claims, required) }
+
+  // No claimed minute is lost, or comes twice.
+  claim every lost in claims { is_covered(result, lost) }
+  claim are_apart(result)
+
+  system_ids = Set.of(claims.map(lost => lost.system_id))
+  var cuts = List<Cut>()
+  for system_id in system_ids {
+    invariant every lost in claims { _rest.has(lost.system_id) or is_covered(cuts, lost) }
+    invariant are_apart(cuts) and every cut in cuts { not _rest.has(cut.system_id) }
+
+    cuts.append(split_system(claims, system_id, required))
+  }
+
+  cuts
+}
+
+fn split_system(claims: [LostTime], system_id: Str, required: Int) -> List<Cut> {
+  claim every cut in result {
+    cut.system_id == system_id and is_right(cut, claims, required)
+  }
+
+  claim every lost in claims { lost.system_id != system_id or is_covered(result, lost) }
+  claim are_apart(result)
+
+  counts = headcounts(claims, system_id)
+  agent_ids = Set.of(claims.filter(lost => lost.system_id == system_id).map(lost => lost.agent_id))
+  var cuts = List<Cut>()
+  for agent_id in agent_ids {
+    invariant every lost in claims {
+      lost.system_id != system_id or _rest.has(lost.agent_id) or is_covered(cuts, lost)
+    }
+
+    invariant are_apart(cuts) and every cut in cuts { not _rest.has(cut.agent_id) }
+
+    cuts.append(split_agent(claims, agent_id, system_id, counts, required))
+  }
+
+  cuts
+}
+
+fn split_agent(
+  claims: [LostTime],
+  agent_id: Str,
+  system_id: Str,
+  counts: [Int],
+  required: Int,
+) -> List<Cut> {
+  proved require counts.size == minutes_per_day
+  proved require every minute in 0..minutes_per_day {
+    counts[minute] == agents_down(claims, system_id, minute).size
+  }
+
+  claim every cut in result {
+    cut.agent_id == agent_id and cut.system_id == system_id and is_right(cut, claims, required)
+  }
+
+  claim every lost in claims {
+    lost.agent_id != agent_id or lost.system_id != system_id or is_covered(result, lost)
+  }
+
+  claim are_apart(result)
+
+  own = claims.filter(lost => lost.agent_id == agent_id and lost.system_id == system_id)
+  is_supported = List.filled_by(minutes_per_day, minute => {
+    if own.any(lost => lost.span.has(minute)) { some(counts[minute] >= required) } else { none }
+  })
+
+  runs.of(is_supported)
+    .map(run => Cut { agent_id, system_id, span: run.span, is_supported: run.value })
+}
+
+// However an agent repeats or slices their claims, a supported minute has a colleague behind it.
+pub proof fn nobody_backs_themselves(claims: [LostTime], required: Int, cut: Cut, minute: Int) {
+  require required >= 2, is_right(cut, claims, required), cut.is_supported, cut.span.has(minute)
+  require agents_down(claims, cut.system_id, minute) returns _
+  claim any lost in claims {
+    lost.agent_id != cut.agent_id and lost.system_id == cut.system_id and lost.span.has(minute)
+  }
+
+  agents = agents_down(claims, cut.system_id, minute)
+  prove agents.key_at(0) != agents.key_at(1)
+}
