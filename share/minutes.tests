@@ -1,11 +1,11 @@
 // Reads a span such as "09:00-09:30".
 pub fn span(text: Str) -> Span { read_span(text) else panic("that isn't a span") }
 
-pub fn clock(text: Str) -> TimeOfDay { TimeOfDay.parse(text) else panic("that isn't a time") }
+pub fn at(text: Str) -> TimeOfDay { TimeOfDay.parse(text) else panic("that isn't a time") }
 
 fn read_span(text: Str) -> Span? {
   (start, end) = text.cut('-')
-  Span.between(clock(start), clock(try end))
+  Span.between(at(start), at(try end))
 }
 
 test "a span ends after it starts, at midnight at the latest" {

@@ -1,16 +1,25 @@
+import calls { Edit, Seen }
 import server/access_test { Customer }
-import server/scenarios { anonymous }
+import server/scenarios { TestClient, anonymous }
 import server/two_worlds
 import ./account { joined, signed_in }
+import ./claims { claims_of, details, lose, yesterday }
 import ./main { play }
 import ./people { invited }
+import ./systems { system_id }
+
+fn play_with_phones(scene: fn()) {
+  play(() => {
+    _ = system_id("Phones")
+    scene()
+  })
+}
 
 // This fails if a user can see or change what's another's, or use what's only for staff. It finds
-// each export by itself, so keep it when you replace the example. If the app is meant to share
-// something, list that here.
+// each export by itself. What's meant to be shared is listed here.
 test "each route keeps users apart" with scenarios {
   set_time_limit(5m)
-  access_test.run(play, set_up_users, [
+  access_test.run(play_with_phones, set_up_users, [
     :shared("/_calls/account/join"),
     :shared("/_calls/reset/*"),
     :shared("/_calls/systems/list"),
@@ -18,8 +27,7 @@ test "each route keeps users apart" with scenarios {
 }
 
 // The test above lets a `:shared` route send anything. This one plays a scene twice, changing only
-// a secret, and fails if any route then sends an outsider something different. Copy it for each
-// thing that your app hides, such as a private title or a bid.
+// a secret, and fails if any route then sends an outsider something different.
 test "only staff can tell what an agent's email address is" with scenarios {
   set_time_limit(5m)
   two_worlds.run(play, worlds => {
@@ -30,6 +38,18 @@ test "only staff can tell what an agent's email address is" with scenarios {
       () => admin.post_call(Server.people.invite("Ann", "ann@example.com", :agent)),
       () => admin.post_call(Server.people.invite("Ann", "amy@example.com", :agent)),
     )
+  })
+}
+
+test "an agent can't tell that a colleague has claimed" with scenarios {
+  set_time_limit(5m)
+  two_worlds.run(play_with_phones, worlds => {
+    (ann, bo) = (joined("ann"), joined("bo"))
+    same_time = Server.claims.hand_in(yesterday, details("Phones", "10:00-10:30"))
+    _ = worlds.secretly(owner: ann, outsiders: [bo, anonymous()], () => ann.post_call(same_time))
+    hand_in_examples(bo, "bo")
+    _ = claims_of(ann)
+    bo.send(Server.claims.withdraw(Seen.of(claims_of(bo)[0])))
   })
 }
 
@@ -46,6 +66,7 @@ fn set_up_users(name: Str) -> Customer {
   expect signed_out.post("/_calls/sign_out", "").status() == 204
   ((clerk, _), (leaver, leaver_id)) =
     (invited("clerk-{name}", :reviewer), invited("left-{name}", :reviewer))
+  hand_in_examples(user, name)
   Customer {
     people: [user],
     staff: [copy admin, copy clerk],  // They may see every user's data.
@@ -53,4 +74,11 @@ fn set_up_users(name: Str) -> Customer {
     refused: [(signed_out, "/_calls/account/me"), (clerk, only_for_admins)],
     leavers: [(leaver, admin.new_call(Server.people.set_disabled(leaver_id, true)))],
   }
+}
+
+// The test takes these calls as its examples, and looks for `name` in other people's replies.
+fn hand_in_examples(agent: TestClient, name: Str) {
+  lose(agent, "Phones", "10:00-10:30")
+  noted = details("Phones", "10:00-10:30", note: "{name} had no dial tone")
+  _ = agent.send(Server.claims.correct(yesterday, 1, Edit.of(claims_of(agent)[0].details, noted)))
 }

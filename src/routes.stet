@@ -4,6 +4,8 @@ import server/http
 import ./account
 import ./account_mail
 import ./center
+import ./claims
+import ./my_day
 import ./people
 import ./reset
 import ./state { database }
@@ -20,6 +22,8 @@ pub fn config() -> http.Config {
 pub fn add(edit router: backend.Router) {
   account.add_routes(edit router)
   center.add_routes(edit router)
+  claims.add_routes(edit router)
+  my_day.add_routes(edit router)
   people.add_routes(edit router)
   reset.add_routes(edit router)
   systems.add_routes(edit router)

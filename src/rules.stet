@@ -10,7 +10,7 @@ pub State is saved_state.Stored {
 
   fn rules(before: State, after: State, edit tx: saved_state.Tx) {
     // A new table won't compile until it's listed here.
-    State { settings, names, systems } = after
+    State { settings, names, systems, claims } = after
 
     only_own_name = names.all_changes(before.names, (member_id, _, _) => member_id == tx.user_id)
     tx.guard_rule(
@@ -28,5 +28,27 @@ pub State is saved_state.Stored {
       systems.all_changes(before.systems, (_, _, system) => is_admin and system is not none),
     )
     proved require admin_lists_systems
+
+    agents_claim_for_themselves = tx.keeps_rule(
+      "only agents hand in claims, and each changes only their own",
+      claims.all_changes(before.claims, (key, _, stored) => {
+        tx.role == Role.agent.rank() and key.1 == tx.user_id and (stored?.owner else key.1) == key.1
+      }),
+    )
+    proved require agents_claim_for_themselves
+
+    tx.guard_rule(
+      "a claim is for a listed system, and for time that has passed",
+      claims.all_changes(before.claims, (key, _, stored) => {
+        saved = contents(stored else return true)
+        systems.has(saved.system_id)
+          and clock.has_passed(key.0, saved.span, clock.local(settings.time_zone, tx.now))
+      }),
+    )
   }
+}
+
+// The rules can look inside any private row, since they show it to nobody.
+fn contents<T: Copy + Owned>(stored: Private<T>) -> T {
+  stored.read(private_rows.read_as(stored.owner)) else panic("its owner can read it")
 }

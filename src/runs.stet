@@ -9,9 +9,11 @@ pub fn of<T: Equal + Copy + Owned>(values: [T?]) -> List<Run<T>> {
   claim every run in result {
     every minute in run.span.start..run.span.end { values[minute] == some(run.value) }
   }
+
   claim every minute in 0..values.size {
     values[minute] is none or any run in result { run.span.has(minute) }
   }
+
   claim every later in 0..result.size {
     every earlier in 0..later { result[earlier].span.end <= result[later].span.start }
   }

@@ -2,10 +2,14 @@
 // the reply is sent. rules.stet says how they may change.
 part rules
 
+import time { Date }
 import unicode
 import server/members
+import server/private_rows { Private }
 import server/saved_state
 import server/store
+import ../share/minutes { Span }
+import ./clock
 import ./roles { Role }
 
 // A form shows the message that follows each `where`.
@@ -32,12 +36,21 @@ pub type Required = Int
 
 pub data Settings { required: Required = 3, time_zone: Text = "UTC" }
 
+pub type Note = Text where it.char_count() <= 300, "Keep the note to 300 characters."
+
+pub data Claim { system_id: Text, span: Span, note: Note, saved_at: Moment }
+
+// The day, the agent's id, and a number that counts that agent's claims for that day. An id from
+// `tx.new_id()` would let an agent count the claims that others had handed in meanwhile.
+pub type ClaimKey = (Date, Text, Int)
+
 pub type State {
   pub settings: Settings = Settings {},
 
   // By user id. Show these to others, and not email addresses.
   pub names: store.Table<Text, UserName> = store.Table(),
   pub systems: store.Table<Text, System, store.InMemory, SystemIndexes> = store.Table(),  // by id
+  pub claims: store.Table<ClaimKey, Private<Claim>> = store.Table(),
 }
 
 pub State is store.Tables

@@ -40,6 +40,10 @@ export mutation set_retired(staff: Staff, edit db: State, id: Text, is_retired: 
   db.systems.put(id, System { ..system, is_retired })
 }
 
+pub fn name_of(db: State, id: Str) -> Text {
+  db.systems.get(id)?.name else panic("a system is never deleted")
+}
+
 pub fn find(db: State, id: Str) -> System {
   db.systems.get(id) else fail calls.invalid("Choose a system from the list.")
 }

@@ -4,6 +4,15 @@ import ./account { joined, signed_in }
 import ./main { play }
 import ./people { invited }
 
+// Has the admin add the system, unless it's there already.
+pub fn system_id(name: Str) -> Text {
+  admin = signed_in("admin")
+  found = admin.send(Server.systems.list()).first_where(system => system.name == name)
+  if found is some(system) { return system.id }
+  admin.send(Server.systems.add(name))
+  system_id(name)
+}
+
 test "a new center has no systems, and a stranger can't ask" with scenarios {
   play(() => {
     expect joined("ann").send(Server.systems.list()).is_empty()
