@@ -1,0 +1,60 @@
+// Adds up one agent's day. Their claims may overlap, on one system or on several, but they can only
+// lose each minute once.
+import ../share/minutes { Span, minutes_per_day }
+import ../share/outcomes { Outcome, Totals }
+import ./runs
+
+pub data Piece { span: Span, outcome: Outcome }
+
+spec fn is_claimed(pieces: [Piece], minute: Int) -> Bool {
+  any piece in pieces { piece.span.start <= minute < piece.span.end }
+}
+
+spec fn is_excused(pieces: [Piece], minute: Int) -> Bool {
+  any piece in pieces {
+    piece.span.start <= minute < piece.span.end and piece.outcome is :backed | :granted
+  }
+}
+
+// A minute has the best outcome of the pieces that include it, or none if it wasn't claimed.
+fn outcome_at(pieces: [Piece], minute: Int) -> Outcome? {
+  claim (result is not none) == is_claimed(pieces, minute)
+  claim (result is some(:backed | :granted)) == is_excused(pieces, minute)
+
+  var best: Outcome? = none
+  for piece in pieces {
+    is_better = if best is some(so_far) { Int(piece.outcome) > Int(so_far) } else { true }
+    if is_better and piece.span.has(minute) { best = piece.outcome }
+  }
+
+  best
+}
+
+pub fn totals(pieces: [Piece]) -> Totals {
+  claim result.backed + result.granted
+    == range_list(0, minutes_per_day).count(minute => is_excused(pieces, minute))
+  claim result.backed + result.granted + result.waiting + result.returned
+    == range_list(0, minutes_per_day).count(minute => is_claimed(pieces, minute))
+
+  var counted = Totals {}
+  for minute in 0..minutes_per_day {
+    match outcome_at(pieces, minute) {
+      some(:backed) => counted.backed += 1
+      some(:granted) => counted.granted += 1
+      some(:waiting) => counted.waiting += 1
+      some(:returned) => counted.returned += 1
+      none => {}
+    }
+  }
+
+  counted
+}
+
+// The excused minutes, as spans that are in order and don't overlap.
+pub fn excused_spans(pieces: [Piece]) -> List<Span> {
+  marks = List.filled_by(minutes_per_day, minute => {
+    if outcome_at(pieces, minute)?.is_excused == true { some(true) } else { none }
+  })
+
+  runs.of(marks).map(run => run.span)
+}

@@ -1,0 +1,22 @@
+import ../share/minutes { span }
+
+fn piece(times: Str, outcome: Outcome) -> Piece { Piece { span: span(times), outcome } }
+
+test "a minute that's claimed twice counts once, under its better outcome" {
+  pieces = [
+    piece("09:00-10:00", :returned),
+    piece("09:10-09:50", :waiting),
+    piece("09:15-09:40", :granted),
+    piece("09:20-09:27", :backed),
+  ]
+
+  expected = Totals { backed: 7, granted: 18, waiting: 15, returned: 20 }
+  expect totals(pieces) == expected and totals(pieces.reversed()) == expected
+  expect excused_spans(pieces) == [span("09:15-09:40")]
+}
+
+expect totals([]) == Totals {}
+
+test "the excused spans add up to the excused total" (pieces: List<Piece>) {
+  expect excused_spans(pieces).sum(it => it.length()) == totals(pieces).excused()
+}
