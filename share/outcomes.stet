@@ -1,9 +1,9 @@
 // What has become of claimed minutes. They're listed from worst to best for the agent.
-pub table Outcome | label: Str | is_excused: Bool {
-  returned | "Returned" | false
-  waiting | "Waiting" | false
-  granted | "Accepted by a reviewer" | true
-  backed | "Backed by colleagues" | true
+pub table Outcome | label: Str               | is_excused: Bool {
+  returned        | "Returned"               | false
+  waiting         | "Waiting"                | false
+  granted         | "Accepted by a reviewer" | true
+  backed          | "Backed by colleagues"   | true
 }
 
 // Each claimed minute is counted under just one of these.

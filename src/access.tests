@@ -55,7 +55,7 @@ test "an agent can't tell that a colleague has claimed" with scenarios {
 
 // List what a lower role may use after `except`, so that a route that's added later is refused too.
 const only_for_admins = """
-  /_calls/center/* /_calls/systems/* /_calls/people/* except /_calls/systems/list
+  /_calls/center/* /_calls/systems/* /_calls/people/* except /_calls/systems/list /_calls/center/time_now
   /_calls/people/list /_calls/people/invite /_calls/people/withdraw /_calls/people/set_disabled
   """
 
@@ -70,7 +70,9 @@ fn set_up_users(name: Str) -> Customer {
   Customer {
     people: [user],
     staff: [copy admin, copy clerk],  // They may see every user's data.
-    staff_only: ["/_calls/people/* /_calls/center/* /_calls/systems/* except /_calls/systems/list"],
+    staff_only: [
+      "/_calls/people/* /_calls/center/* /_calls/systems/* except /_calls/systems/list /_calls/center/time_now",
+    ],
     refused: [(signed_out, "/_calls/account/me"), (clerk, only_for_admins)],
     leavers: [(leaver, admin.new_call(Server.people.set_disabled(leaver_id, true)))],
   }

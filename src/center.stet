@@ -1,7 +1,10 @@
-// The center's settings.
+// The center's settings, and the time on its clock.
 import calls { Edit }
+import time { TimeOfDay }
 import tzdata
-import server/backend { Staff }
+import server/backend { Now, Staff, User }
+import ../share/minutes { minute_of, time_at }
+import ./clock
 import ./roles
 import ./state { State }
 
@@ -30,4 +33,9 @@ export mutation change_settings(staff: Staff, edit db: State, change: Edit<Setti
   if tzdata.load(time_zone) is none { fail calls.invalid("Choose a time zone from the list.") }
   db.settings = state.Settings { required: changed.required, time_zone }
   changed
+}
+
+// To the whole minute, as a claim is.
+export query time_now(_: User, now: Now, db: State) -> TimeOfDay {
+  time_at(minute_of(clock.local(db.settings.time_zone, now).time))
 }

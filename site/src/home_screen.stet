@@ -1,12 +1,12 @@
-// The first screen.
-import ../../src/systems
+// Sends each person on to their own first screen.
+import router
+import ../../src/account
 import ./layout { Shell }
 
 view HomeScreen() at "/" in Shell {
-  live listed = await Server.systems.list()
+  live me = await Server.account.me()
 
-  <h1>"Systems"</h1>
-  <ul class="list">
-    for system in @listed { <li>{system.name}</li> }
-  </ul>
+  task move_on {
+    if @me.role is :agent { router.replace("/claims") } else { router.replace("/people") }
+  }
 }

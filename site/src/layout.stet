@@ -36,7 +36,11 @@ pub view Shell(children: view()) in Layout {
     <header>
       <a class="brand" href="/"><Icon name={icons.phone_off}/>"Was It Down"</a>
       <nav>
-        if @me.role is not :agent {
+        if @me.role is :agent {
+          <a href="/claims" aria-current={current("claims")}>
+            <Icon name={icons.clock}/>"My claims"
+          </a>
+        } else {
           <a href="/people" aria-current={current("people")}><Icon name={icons.users}/>"People"</a>
         }
         if @me.role is :admin {

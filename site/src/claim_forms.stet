@@ -1,0 +1,94 @@
+// The forms that hand in a claim and correct one. Agents often share desks, so neither leaves
+// what's typed on the device.
+import editing { Draft }
+import time { Date, TimeOfDay }
+import widgets/toasts
+import ../../src/center
+import ../../src/claims { Details, OwnClaim }
+import ../../src/systems { ListedSystem }
+
+pub view NewClaimForm(date: Date, listed: List<ListedSystem>) {
+  var draft = Draft<Details>.blank()
+
+  <form
+    class="card new-claim"
+    data-never-store=""
+    edits={edit @draft}
+    key={1}
+    on.submit={
+      await Server.claims.hand_in(date, form)
+      form.reset()
+      toasts.show("Your claim is in.", kind: :success)
+    }
+  >
+    <h2>"Lost time to a fault?"</h2>
+    <ClaimFields details={edit @draft} choices={listed.filter(system => not system.is_retired)}/>
+    <footer>
+      <small class="muted">"Other agents never see your claims."</small>
+      <button class="primary">"Hand in claim"</button>
+    </footer>
+  </form>
+}
+
+pub view ClaimEditor(own: OwnClaim, listed: List<ListedSystem>, on.close) {
+  var draft = Draft.of(own.details)
+  live choices =
+    listed.filter(system => not system.is_retired or system.id == own.details.system_id)
+
+  <form
+    class="claim-editor"
+    data-never-store=""
+    edits={edit @draft}
+    key={own.number}
+    on.submit={
+      await Server.claims.correct(own.date, own.number, form)
+      on.close()
+    }
+  >
+    <ClaimFields details={edit @draft} choices={@choices}/>
+    <footer>
+      <button type="button" on.click={on.close()}>"Cancel"</button>
+      <button class="primary">"Save"</button>
+    </footer>
+  </form>
+}
+
+view ClaimFields(edit details: Draft<Details>, choices: List<ListedSystem>) {
+  <div class="fields">
+    <div>
+      <label>
+        "System"
+        <select value={edit @details.system_id} required>
+          <option value="">"Choose…"</option>
+          for system in choices { <option value={system.id}>{system.name}</option> }
+        </select>
+      </label>
+    </div>
+    <TimeField label="From" value={edit @details.start}/>
+    <TimeField label="Until" value={edit @details.end}/>
+  </div>
+  <div>
+    <label>
+      "What happened (optional)"
+      <input value={edit @details.note} placeholder="An error message or a ticket number helps"/>
+    </label>
+  </div>
+}
+
+// Now asks the server, since a desk's clock may be wrong, or in another time zone.
+view TimeField(label: Str, edit value: Draft<TimeOfDay>) {
+  <div class="time">
+    <label>{label} <input type="time" value={edit @value} required/></label>
+    <button
+      type="button"
+      class="link small"
+      aria-label="{label} now"
+      on.click={
+        now = await Server.center.time_now()
+        @value.set(now)
+      }
+    >
+      "Now"
+    </button>
+  </div>
+}
