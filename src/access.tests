@@ -1,9 +1,11 @@
 import calls { Edit, Seen }
+import time { Date }
 import server/access_test { Customer }
 import server/scenarios { TestClient, anonymous }
 import server/two_worlds
 import ./account { joined, signed_in }
 import ./claims { claims_of, details, lose, yesterday }
+import ./days { close_day }
 import ./main { play }
 import ./people { invited }
 import ./systems { system_id }
@@ -54,6 +56,11 @@ test "an agent can't tell that a colleague has claimed" with scenarios {
 }
 
 // List what a lower role may use after `except`, so that a route that's added later is refused too.
+const only_for_staff = """
+  /_calls/center/* /_calls/days/* /_calls/people/* /_calls/queue/* /_calls/systems/*
+  except /_calls/systems/list /_calls/center/time_now
+  """
+
 const only_for_admins = """
   /_calls/center/* /_calls/systems/* /_calls/people/* except /_calls/systems/list /_calls/center/time_now
   /_calls/people/list /_calls/people/invite /_calls/people/withdraw /_calls/people/set_disabled
@@ -67,12 +74,11 @@ fn set_up_users(name: Str) -> Customer {
   ((clerk, _), (leaver, leaver_id)) =
     (invited("clerk-{name}", :reviewer), invited("left-{name}", :reviewer))
   hand_in_examples(user, name)
+  review_examples(user, clerk, name)
   Customer {
     people: [user],
     staff: [copy admin, copy clerk],  // They may see every user's data.
-    staff_only: [
-      "/_calls/people/* /_calls/center/* /_calls/systems/* except /_calls/systems/list /_calls/center/time_now",
-    ],
+    staff_only: [only_for_staff],
     refused: [(signed_out, "/_calls/account/me"), (clerk, only_for_admins)],
     leavers: [(leaver, admin.new_call(Server.people.set_disabled(leaver_id, true)))],
   }
@@ -83,4 +89,12 @@ fn hand_in_examples(agent: TestClient, name: Str) {
   lose(agent, "Phones", "10:00-10:30")
   noted = details("Phones", "10:00-10:30", note: "{name} had no dial tone")
   _ = agent.send(Server.claims.correct(yesterday, 1, Edit.of(claims_of(agent)[0].details, noted)))
+}
+
+// Each customer has a day of their own, since a day can only be closed once.
+fn review_examples(agent: TestClient, reviewer: TestClient, name: Str) {
+  date = Date { ..yesterday, day: 10 + name.size }
+  lose(agent, "Phones", "10:00-10:30", note: "{name} heard only static", on: date)
+  close_day(reviewer, date)
+  reviewer.send(Server.days.accept_supported(date))
 }

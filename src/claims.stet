@@ -70,7 +70,9 @@ fn find(db: State, user: User, date: Date, number: Int) -> Claim? {
 
 fn check_may_claim(db: State, tx: Tx, date: Date) {
   today = clock.local(db.settings.time_zone, tx.now).date
-  if access.claiming_refusal(tx.role, date, today) is some(reason) { fail calls.forbidden(reason) }
+  if access.claiming_refusal(db, tx.role, date, today) is some(reason) {
+    fail calls.forbidden(reason)
+  }
 }
 
 fn check_in_use(db: State, system_id: Str) {

@@ -27,7 +27,7 @@ export query get(user: User, now: Now, db: State, chosen: Date?) -> MyDay {
   MyDay {
     date,
     today,
-    refusal: access.claiming_refusal(user.role, date, today),
+    refusal: access.claiming_refusal(db, user.role, date, today),
     claims: listed.sorted_by(it => it.span.start),
   }
 }

@@ -5,8 +5,10 @@ import ./account
 import ./account_mail
 import ./center
 import ./claims
+import ./days
 import ./my_day
 import ./people
+import ./queue
 import ./reset
 import ./state { database }
 import ./systems
@@ -23,8 +25,10 @@ pub fn add(edit router: backend.Router) {
   account.add_routes(edit router)
   center.add_routes(edit router)
   claims.add_routes(edit router)
+  days.add_routes(edit router)
   my_day.add_routes(edit router)
   people.add_routes(edit router)
+  queue.add_routes(edit router)
   reset.add_routes(edit router)
   systems.add_routes(edit router)
   backend.add_sign_out(edit router, database)

@@ -1,6 +1,5 @@
 // The rules that every change has to pass, whichever mutation makes it. If one is broken, nothing
-// is saved. Where a rule has a `proved require`, `stet prove` also shows that no mutation breaks
-// it.
+// is saved. Where a rule has a `proved require`, `stet prove` shows that no mutation breaks it.
 part of state
 
 pub State is saved_state.Stored {
@@ -8,47 +7,117 @@ pub State is saved_state.Stored {
   keeps_jobs = true
   staff_role = Role.reviewer.rank()  // The lowest rank for an export that takes `Staff`.
 
-  fn rules(before: State, after: State, edit tx: saved_state.Tx) {
+  fn rules(before: State, after: State, edit tx: Tx) {
     // A new table won't compile until it's listed here.
-    State { settings, names, systems, claims } = after
+    State { settings, names, systems, claims, closed_days, stretches: _ } = after
+    is_admin = tx.role >= Role.admin.rank()
 
-    only_own_name = names.all_changes(before.names, (member_id, _, _) => member_id == tx.user_id)
     tx.guard_rule(
       "only staff can set someone else's name",
-      only_own_name or tx.role >= Role.reviewer.rank(),
+      is_reviewer(tx) or names.all_changes(before.names, (user_id, _, _) => user_id == tx.user_id),
     )
 
-    is_admin = tx.role >= Role.admin.rank()
-    admin_sets_settings =
+    kept_settings =
       tx.keeps_rule("only an admin changes the settings", is_admin or settings == before.settings)
-    proved require admin_sets_settings
+    proved require kept_settings
 
-    admin_lists_systems = tx.keeps_rule(
+    kept_systems = tx.keeps_rule(
       "only an admin changes the systems, and none is deleted",
       systems.all_changes(before.systems, (_, _, system) => is_admin and system is not none),
     )
-    proved require admin_lists_systems
+    proved require kept_systems
 
-    agents_claim_for_themselves = tx.keeps_rule(
+    kept_own_claims = tx.keeps_rule(
       "only agents hand in claims, and each changes only their own",
-      claims.all_changes(before.claims, (key, _, stored) => {
-        tx.role == Role.agent.rank() and key.1 == tx.user_id and (stored?.owner else key.1) == key.1
-      }),
+      changes_own_claims(before, after, tx),
     )
-    proved require agents_claim_for_themselves
+    proved require kept_own_claims
 
     tx.guard_rule(
       "a claim is for a listed system, and for time that has passed",
-      claims.all_changes(before.claims, (key, _, stored) => {
-        saved = contents(stored else return true)
-        systems.has(saved.system_id)
-          and clock.has_passed(key.0, saved.span, clock.local(settings.time_zone, tx.now))
+      claims_are_possible(before, after, tx),
+    )
+
+    kept_closed_claims = tx.keeps_rule(
+      "once a day is closed, no claim is added to it, changed or withdrawn",
+      claims.all_changes(before.claims, (key, _, _) => not closed_days.has(key.0)),
+    )
+    proved require kept_closed_claims
+
+    kept_days = tx.keeps_rule(
+      "only a reviewer closes a day or accepts its supported minutes, and neither is undone",
+      days_move_forward(before, after, tx),
+    )
+    proved require kept_days
+
+    tx.guard_rule(
+      "a day is closed with just the stretches that its claims make",
+      closed_days.all_changes(before.closed_days, (date, old_day, new_day) => {
+        old_day is not none or (new_day is some(day) and after.is_split_rightly(date, day))
       }),
     )
+
+    kept_stretches = tx.keeps_rule(
+      "stretches are made as their day closes, and stay as they were made",
+      stretches_stay(before, after),
+    )
+    proved require kept_stretches
   }
 }
+
+fn is_reviewer(tx: Tx) -> Bool { tx.role >= Role.reviewer.rank() }
 
 // The rules can look inside any private row, since they show it to nobody.
 fn contents<T: Copy + Owned>(stored: Private<T>) -> T {
   stored.read(private_rows.read_as(stored.owner)) else panic("its owner can read it")
+}
+
+// ## Claims
+
+fn changes_own_claims(before: State, after: State, tx: Tx) -> Bool {
+  after.claims.all_changes(before.claims, (key, _, stored) => {
+    tx.role == Role.agent.rank() and key.1 == tx.user_id and (stored?.owner else key.1) == key.1
+  })
+}
+
+fn claims_are_possible(before: State, after: State, tx: Tx) -> Bool {
+  after.claims.all_changes(before.claims, (key, _, stored) => {
+    saved = contents(stored else return true)
+    after.systems.has(saved.system_id)
+      and clock.has_passed(key.0, saved.span, clock.local(after.settings.time_zone, tx.now))
+  })
+}
+
+// ## Review
+
+fn days_move_forward(before: State, after: State, tx: Tx) -> Bool {
+  after.closed_days.all_changes(before.closed_days, (_, old_day, new_day) => {
+    day = new_day else return false
+    is_next = match old_day {
+      none => day.required == after.settings.required
+        and day.closed == Signature.of(tx)
+        and day.support is not :accepted(_)
+      some(was) => was.support is :waiting
+        and day == ClosedDay { ..was, support: :accepted(Signature.of(tx)) }
+    }
+
+    is_reviewer(tx) and is_next
+  })
+}
+
+fn State.is_split_rightly(self, date: Date, day: ClosedDay) -> Bool {
+  claims = @claims.all().under(date).map(row => contents(row.value()).lost_by(row.key().1))
+  cuts = support.split(claims, day.required)
+  @stretches.count_under(date) == cuts.size
+    and (day.support is :waiting) == cuts.any(cut => cut.is_supported)
+    and cuts.all(cut => {
+      @stretches.get((date, cut.agent_id, cut.system_id, cut.span.start))
+        == Private(cut.agent_id, Stretch { span: cut.span, is_supported: cut.is_supported })
+    })
+}
+
+fn stretches_stay(before: State, after: State) -> Bool {
+  after.stretches.all_changes(before.stretches, (key, old_row, _) => {
+    old_row is none and after.closed_days.has(key.0) and not before.closed_days.has(key.0)
+  })
 }

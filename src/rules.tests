@@ -9,41 +9,68 @@ fn claim_by(owner: Str, times: Str = "09:00-10:00", system_id: Str = "phones") -
   Private(owner, Claim { system_id, span: span(times), note: "", saved_at: noon })
 }
 
-// Returns whether the rules let `user_id` make this edit, starting from a State in which Ann has a
-// claim for today.
-fn is_allowed(user_id: Str, role: Int = 0, make_edit: fn(edit State)) -> Bool {
-  var before = State {}
-  before.systems.insert("phones", System { name: "Phones" })
-  before.claims.insert((today, "ann", 1), claim_by("ann"))
+const reviewer = Role.reviewer.rank()
+
+// Ann has a claim for today.
+fn open_state() -> State {
+  var made = State {}
+  made.systems.insert("phones", System { name: "Phones" })
+  made.claims.insert((today, "ann", 1), claim_by("ann"))
+  made
+}
+
+const remainder_key: StretchKey = (today, "ann", "phones", 540)
+const remainder = Stretch { span: span("09:00-10:00"), is_supported: false }
+const by_rae = Signature { user_id: "rae", at: noon }
+const closed = ClosedDay { required: 3, closed: by_rae, support: :none_found }
+
+fn close(edit current: State, day: ClosedDay = closed, stretch: Stretch = remainder) {
+  current.closed_days.put(today, day)
+  current.stretches.put(remainder_key, Private("ann", stretch))
+}
+
+fn closed_state(day: ClosedDay = closed, stretch: Stretch = remainder) -> State {
+  var made = open_state()
+  close(edit made, day, stretch)
+  made
+}
+
+// Returns whether the rules let `user_id` make this edit.
+fn is_allowed(
+  user_id: Str,
+  role: Int = 0,
+  before: State = open_state(),
+  make_edit: fn(edit State),
+) -> Bool {
   var after = copy before, tx = saved_state.fake_tx(user_id, noon, role)
   make_edit(edit after)
   saved_state.run_rules(before, after, edit tx)
-  tx.broken_rule is none  // It's an Error, whose text() is the rule's message, or else its name.
+  tx.broken_rule is none
 }
 
 test "only staff can set someone else's name" {
   expect is_allowed("ann", current => current.names.put("ann", "Ann"))
   expect not is_allowed("bo", current => current.names.put("ann", "Ann"))
-  expect is_allowed("bo", Role.reviewer.rank(), current => current.names.put("ann", "Ann"))
+  expect is_allowed("bo", reviewer, current => current.names.put("ann", "Ann"))
 }
 
 test "only an admin changes the systems, and none is deleted" {
   (id, crm) = (each("phones", "crm"), System { name: "CRM" })
   expect is_allowed("al", Role.admin.rank(), current => current.systems.put(id, crm))
-  expect not is_allowed("rae", Role.reviewer.rank(), current => current.systems.put(id, crm))
+  expect not is_allowed("rae", reviewer, current => current.systems.put(id, crm))
   expect not is_allowed("al", Role.admin.rank(), current => current.systems.remove("phones"))
 }
 
 test "only an admin changes the settings" {
   expect is_allowed("al", Role.admin.rank(), current => current.settings.required = 2)
-  expect not is_allowed("rae", Role.reviewer.rank(), current => current.settings.required = 2)
+  expect not is_allowed("rae", reviewer, current => current.settings.required = 2)
 }
 
 test "only agents hand in claims, and each changes only their own" {
   key: ClaimKey = (today, "ann", each(1, 2))
   longer = claim_by("ann", "09:00-11:00")
   expect is_allowed("ann", current => current.claims.put(key, longer))
-  expect not is_allowed("ann", Role.reviewer.rank(), current => current.claims.put(key, longer))
+  expect not is_allowed("ann", reviewer, current => current.claims.put(key, longer))
   expect not is_allowed("bo", current => current.claims.put(key, longer))
   expect not is_allowed("ann", current => current.claims.put(key, claim_by("bo")))
   expect not is_allowed("bo", current => current.claims.remove((today, "ann", 1)))
@@ -56,5 +83,87 @@ test "a claim is for a listed system, and for time that has passed" {
   expect not is_allowed(
     "ann",
     current => current.claims.put(key, claim_by("ann", system_id: "fax")),
+  )
+}
+
+test "once a day is closed, no claim is added to it, changed or withdrawn" {
+  key: ClaimKey = (today, "ann", each(1, 2))
+  expect not is_allowed(
+    "ann",
+    0,
+    closed_state(),
+    current => current.claims.put(key, claim_by("ann", "08:00-09:00")),
+  )
+  expect not is_allowed(
+    "ann",
+    0,
+    closed_state(),
+    current => current.claims.remove((today, "ann", 1)),
+  )
+}
+
+test "only a reviewer closes a day, in their own name and with the center's number" {
+  expect is_allowed("rae", reviewer, current => close(edit current))
+  expect not is_allowed("rae", current => close(edit current))
+  expect not is_allowed("ray", reviewer, current => close(edit current))
+  expect not is_allowed("rae", reviewer, current => close(edit current, ClosedDay {
+    ..closed,
+    required: 2,
+  }))
+}
+
+test "a closed day only changes by having its supported minutes accepted" {
+  (waiting, accepted) =
+    (ClosedDay { ..closed, support: :waiting }, ClosedDay { ..closed, support: :accepted(by_rae) })
+  expect is_allowed(
+    "rae",
+    reviewer,
+    closed_state(waiting),
+    current => current.closed_days.put(today, accepted),
+  )
+  expect not is_allowed(
+    "rae",
+    reviewer,
+    closed_state(accepted),
+    current => current.closed_days.put(today, waiting),
+  )
+  expect not is_allowed(
+    "rae",
+    reviewer,
+    closed_state(),
+    current => current.closed_days.remove(today),
+  )
+  expect not is_allowed("rae", reviewer, closed_state(waiting), current => {
+    current.closed_days.put(today, ClosedDay { ..accepted, required: 2 })
+  })
+}
+
+test "a day is closed with just the stretches that its claims make" {
+  wrong = each(
+    Stretch { ..remainder, is_supported: true },
+    Stretch { ..remainder, span: span("09:00-10:01") },
+  )
+  expect not is_allowed("rae", reviewer, current => close(edit current, stretch: wrong))
+  expect not is_allowed("rae", reviewer, current => current.closed_days.put(today, closed))
+  expect not is_allowed("rae", reviewer, current => {
+    close(edit current)
+    current.stretches.put((today, "bo", "phones", 540), Private("bo", remainder))
+  })
+}
+
+test "stretches are made as their day closes, and stay as they were made" {
+  supported = Private("ann", Stretch { ..remainder, is_supported: true })
+  key: StretchKey = (today, "ann", "phones", each(540, 600))
+  expect not is_allowed(
+    "rae",
+    reviewer,
+    each(open_state(), closed_state()),
+    current => current.stretches.put(key, supported),
+  )
+  expect not is_allowed(
+    "rae",
+    reviewer,
+    closed_state(),
+    current => current.stretches.remove(remainder_key),
   )
 }

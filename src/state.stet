@@ -6,11 +6,12 @@ import time { Date }
 import unicode
 import server/members
 import server/private_rows { Private }
-import server/saved_state
+import server/saved_state { Tx }
 import server/store
 import ../share/minutes { Span }
 import ./clock
 import ./roles { Role }
+import ./support
 
 // A form shows the message that follows each `where`.
 pub type UserName = Text
@@ -40,9 +41,38 @@ pub type Note = Text where it.char_count() <= 300, "Keep the note to 300 charact
 
 pub data Claim { system_id: Text, span: Span, note: Note, saved_at: Moment }
 
+pub fn Claim.lost_by(self, agent_id: Str) -> support.LostTime {
+  support.LostTime { agent_id, system_id: @system_id, span: @span }
+}
+
 // The day, the agent's id, and a number that counts that agent's claims for that day. An id from
 // `tx.new_id()` would let an agent count the claims that others had handed in meanwhile.
 pub type ClaimKey = (Date, Text, Int)
+
+pub data Signature { user_id: Text, at: Moment }
+
+pub fn Signature.of(tx: Tx) -> Signature { Signature { user_id: tx.user_id, at: tx.now } }
+
+// How a closed day's supported minutes stand.
+pub type Support = none_found | waiting | accepted(Signature)
+
+pub data ClosedDay { required: Required, closed: Signature, support: Support }
+
+// An unbroken part of what one agent claimed for one system. If it isn't supported, it's a
+// remainder.
+pub data Stretch { span: Span, is_supported: Bool }
+
+// The day, the agent's id, the system's id, and the stretch's first minute.
+pub type StretchKey = (Date, Text, Text, Int)
+
+// The remainders that wait for a decision, by day.
+pub data StretchIndexes { waiting: store.Index<Date> }
+
+pub StretchIndexes is store.Indexes<StretchKey, Private<Stretch>> {
+  fn add_keys(edit self, key: StretchKey, stored: Private<Stretch>) {
+    if not stored.read_for_index(@waiting).is_supported { @waiting.add(key.0) }
+  }
+}
 
 pub type State {
   pub settings: Settings = Settings {},
@@ -51,6 +81,9 @@ pub type State {
   pub names: store.Table<Text, UserName> = store.Table(),
   pub systems: store.Table<Text, System, store.InMemory, SystemIndexes> = store.Table(),  // by id
   pub claims: store.Table<ClaimKey, Private<Claim>> = store.Table(),
+  pub closed_days: store.Table<Date, ClosedDay> = store.Table(),  // Any other day is open.
+  pub stretches: store.Table<StretchKey, Private<Stretch>, store.InMemory, StretchIndexes> =
+    store.Table(),
 }
 
 pub State is store.Tables

@@ -1,0 +1,132 @@
+import calls { Edit }
+import tasks
+import server/scenarios { TestClient, anonymous, kill, start }
+import ./account { joined }
+import ./center { set_settings }
+import ./claims { claims_of, details, lose, today, yesterday }
+import ./main { play }
+import ./people { invited }
+import ./queue { Summary }
+
+pub data Center { ann: TestClient, bo: TestClient, cy: TestClient, rae: TestClient }
+
+// Yesterday, three agents agree that the phones were down from 09:30 to 09:50. That leaves five
+// remainders: Ann's 09:00–09:30 and 09:50–10:00, Bo's 09:20–09:30, Cy's 09:50–10:15, and Ann's
+// claim for the CRM. Rae is a reviewer.
+pub fn bad_day() -> Center {
+  center = Center {
+    ann: joined("ann"),
+    bo: joined("bo"),
+    cy: joined("cy"),
+    rae: invited("rae", :reviewer).0,
+  }
+
+  lose(center.ann, "Phones", "09:00-09:40", note: "No dial tone")
+  lose(center.ann, "Phones", "09:25-10:00")
+  lose(center.ann, "CRM", "09:45-10:05", note: "Blank screen")
+  lose(center.bo, "Phones", "09:20-09:50")
+  lose(center.cy, "Phones", "09:30-10:15", note: "Calls dropped")
+  center
+}
+
+pub fn summary_of(reviewer: TestClient, date: Date = yesterday) -> Summary {
+  reviewer.send(Server.queue.summary(date))
+}
+
+pub fn close_day(reviewer: TestClient, date: Date = yesterday) {
+  required = summary_of(reviewer, date).required
+  reviewer.send(Server.days.close(Seen.of(Closing { date, required })))
+}
+
+test "a day is closed, and then its supported minutes are accepted" with scenarios {
+  play(() => {
+    rae = bad_day().rae
+    open = Summary {
+      date: yesterday,
+      stage: :open,
+      required: 3,
+      claims: 5,
+      agents: 3,
+      remainders_waiting: 0,
+    }
+
+    expect summary_of(rae) == open
+    expect rae.send(Server.days.accept_supported(yesterday)) fails e
+      and e.message == "This day is still open. Close it before you review it."
+
+    close_day(rae)
+    expect summary_of(rae) == Summary { ..open, stage: :supported_waiting, remainders_waiting: 5 }
+    expect close_day(rae) fails e and e.message == "This day has already been closed."
+    rae.send(Server.days.accept_supported(yesterday))
+    kill()
+    start([])
+    expect summary_of(rae).stage is :remainders_waiting
+  })
+}
+
+test "a closed day's claims can't be added to, corrected or withdrawn" with scenarios {
+  play(() => {
+    Center { bo, rae, .. } = bad_day()
+    seen = copy claims_of(bo)[0]
+    close_day(rae)
+    closed = "This day has been closed for review, so its claims can't change."
+    change = Edit.of(seen.details, details("Phones", "09:00-10:00"))
+    expect lose(bo, "Phones", "11:00-11:30") fails e and e.message == closed
+    expect bo.send(Server.claims.correct(yesterday, 1, change)) fails e and e.message == closed
+    expect bo.send(Server.claims.withdraw(Seen.of(seen))) fails e and e.message == closed
+    lose(bo, "Phones", "08:00-08:30", on: today)
+  })
+}
+
+test "a claim that races the closing is either reviewed or refused" with scenarios {
+  play(() => {
+    Center { bo, rae, .. } = bad_day()
+    late = Server.claims.hand_in(yesterday, details("CRM", "15:00-15:30"))
+    closing = Server.days.close(Seen.of(Closing { date: yesterday, required: 3 }))
+    (claim_delay, close_delay) = each((0ms, 0ms), (50ms, 0ms), (0ms, 50ms))
+    (is_in, _) = tasks.all(
+      () => {
+        _ = tasks.sleep(claim_delay)
+        bo.post_call(late).status() == 200
+      },
+      () => {
+        _ = tasks.sleep(close_delay)
+        rae.post_call(closing).status()
+      },
+    )
+
+    after = summary_of(rae)
+    expect (after.claims, after.remainders_waiting) == if is_in { (6, 6) } else { (5, 5) }
+  })
+}
+
+test "a day keeps the required number that its reviewer saw" with scenarios {
+  play(() => {
+    rae = bad_day().rae
+    set_settings(required: 4)
+    expect rae.send(Server.days.close(Seen.of(Closing { date: yesterday, required: 3 }))) fails e
+      and e.message.contains("changed the required number")
+
+    // With four needed, nothing is supported, and each agent's claims for a system are one
+    // remainder.
+    close_day(rae)
+    set_settings(required: 2)
+    after = summary_of(rae)
+    expect (after.required, after.stage, after.remainders_waiting) == (4, :remainders_waiting, 4)
+  })
+}
+
+test "only a reviewer closes a day or accepts it, and not before it begins" with scenarios {
+  play(() => {
+    Center { ann, rae, .. } = bad_day()
+    closing = Server.days.close(Seen.of(Closing { date: yesterday, required: 3 }))
+    expect ann.send(closing) fails e and e.kind is :forbidden
+    expect anonymous().send(closing) fails e and e.kind is :signed_out
+    rae.send(closing)
+    expect ann.send(Server.days.accept_supported(yesterday)) fails e and e.kind is :forbidden
+    expect close_day(rae, Date { ..today, day: 2 }) fails e
+      and e.message == "This day hasn't begun yet."
+    close_day(rae, today)
+    expect summary_of(rae, today).stage is :finished
+  })
+}
