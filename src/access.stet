@@ -5,7 +5,7 @@ import time { Date }
 import server/backend { Staff, User }
 import server/private_rows { Private }
 import ./roles { Role }
-import ./state { Claim, ClosedDay, State }
+import ./state { Claim, ClosedDay, State, Stretch, StretchKey }
 
 const days_to_claim = 30
 
@@ -28,6 +28,11 @@ pub fn own_claims(db: State, user: User, date: Date) -> Map<Int, Claim> {
   }
 
   found
+}
+
+pub fn own_stretch(db: State, user: User, key: StretchKey) -> Stretch? {
+  stored = try db.stretches.get(key)
+  copy try own(user, stored)
 }
 
 // Returns why someone of this rank can't hand in or change claims for `date`, or none if they can.
@@ -76,4 +81,10 @@ pub fn claims_to_review(db: State, staff: Staff, date: Date) -> List<AgentClaim>
     agent_id: key.1,
     value: for_review(db, staff, key.0, stored),
   })
+}
+
+// Returns why this reviewer can't decide that agent's remainders, or none if they can.
+pub fn deciding_refusal(day: ClosedDay, reviewer_id: Str, agent_id: Str) -> Str? {
+  if day.support is :waiting { return "Accept the supported minutes first." }
+  if reviewer_id == agent_id { "Another reviewer has to decide your own time." } else { none }
 }

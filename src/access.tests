@@ -8,6 +8,7 @@ import ./claims { claims_of, details, lose, yesterday }
 import ./days { close_day }
 import ./main { play }
 import ./people { invited }
+import ./remainders { RemainderRef, remainder }
 import ./systems { system_id }
 
 fn play_with_phones(scene: fn()) {
@@ -58,7 +59,7 @@ test "an agent can't tell that a colleague has claimed" with scenarios {
 // List what a lower role may use after `except`, so that a route that's added later is refused too.
 const only_for_staff = """
   /_calls/center/* /_calls/days/* /_calls/people/* /_calls/queue/* /_calls/systems/*
-  except /_calls/systems/list /_calls/center/time_now
+  /_calls/remainders/* except /_calls/systems/list /_calls/center/time_now /_calls/remainders/reply
   """
 
 const only_for_admins = """
@@ -97,4 +98,14 @@ fn review_examples(agent: TestClient, reviewer: TestClient, name: Str) {
   lose(agent, "Phones", "10:00-10:30", note: "{name} heard only static", on: date)
   close_day(reviewer, date)
   reviewer.send(Server.days.accept_supported(date))
+
+  seen = RemainderRef { ..remainder(name, "Phones", "10:00").value, date }
+  reviewer.send(Server.remainders.accept(Seen.of(seen)))
+  reviewer.send(Server.remainders.undo(Seen.of(RemainderRef { ..seen, steps: 1 })))
+  reviewer.send(
+    Server.remainders.send_back(Seen.of(RemainderRef { ..seen, steps: 2 }), "Only {name} says so")
+  )
+  agent.send(
+    Server.remainders.reply(Seen.of(RemainderRef { ..seen, steps: 3 }), "{name} has a ticket")
+  )
 }

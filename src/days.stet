@@ -5,7 +5,7 @@ import server/backend { Staff, Tx }
 import server/private_rows { Private }
 import ./access
 import ./clock
-import ./state { ClosedDay, Signature, State, Stretch, StretchKey }
+import ./state { ClosedDay, State, Stretch, StretchKey, signature }
 import ./support
 
 // What a reviewer agrees to when they close a day.
@@ -24,14 +24,16 @@ export mutation close(staff: Staff, edit db: State, edit tx: Tx, seen: Seen<Clos
     message: "An admin has changed the required number of agents. Look at it, and close the day again.",
   )
 
-  day = ClosedDay { required, closed: Signature.of(tx), support: :none_found }
+  day = ClosedDay { required, closed: signature(tx), support: :none_found }
   db.closed_days.insert(date, day)
   claims = access.claims_to_review(db, staff, date)
   cuts = support.split(claims.map(row => row.value.lost_by(row.agent_id)), required)
   for cut in cuts {
     invariant every key: StretchKey {
       identical(db.stretches.row(key), (old db).stretches.row(key))
-        or (key.0 == date and (old db).stretches.row(key) is none)
+        or (key.0 == date
+          and (old db).stretches.row(key) is none
+          and db.stretches.row(key)?.owner == key.1)
     }
 
     stretch = Stretch { span: cut.span, is_supported: cut.is_supported }
@@ -51,6 +53,6 @@ export mutation close(staff: Staff, edit db: State, edit tx: Tx, seen: Seen<Clos
 export mutation accept_supported(_: Staff, edit db: State, edit tx: Tx, date: Date) {
   day = access.closed_day(db, date)
   if day.support is :waiting {
-    db.closed_days.put(date, ClosedDay { ..day, support: :accepted(Signature.of(tx)) })
+    db.closed_days.put(date, ClosedDay { ..day, support: :accepted(signature(tx)) })
   }
 }

@@ -9,6 +9,7 @@ import ./days
 import ./my_day
 import ./people
 import ./queue
+import ./remainders
 import ./reset
 import ./state { database }
 import ./systems
@@ -29,6 +30,7 @@ pub fn add(edit router: backend.Router) {
   my_day.add_routes(edit router)
   people.add_routes(edit router)
   queue.add_routes(edit router)
+  remainders.add_routes(edit router)
   reset.add_routes(edit router)
   systems.add_routes(edit router)
   backend.add_sign_out(edit router, database)

@@ -58,10 +58,16 @@ pub State is saved_state.Stored {
     )
 
     kept_stretches = tx.keeps_rule(
-      "stretches are made as their day closes, and stay as they were made",
+      "stretches are made as their day closes, and keep their minutes",
       stretches_stay(before, after),
     )
     proved require kept_stretches
+
+    kept_histories = tx.keeps_rule(
+      "a remainder's history only grows, by another's decision or its own agent's reply",
+      histories_grow(before, after, tx),
+    )
+    proved require kept_histories
   }
 }
 
@@ -95,10 +101,10 @@ fn days_move_forward(before: State, after: State, tx: Tx) -> Bool {
     day = new_day else return false
     is_next = match old_day {
       none => day.required == after.settings.required
-        and day.closed == Signature.of(tx)
+        and day.closed == signature(tx)
         and day.support is not :accepted(_)
       some(was) => was.support is :waiting
-        and day == ClosedDay { ..was, support: :accepted(Signature.of(tx)) }
+        and day == ClosedDay { ..was, support: :accepted(signature(tx)) }
     }
 
     is_reviewer(tx) and is_next
@@ -117,7 +123,33 @@ fn State.is_split_rightly(self, date: Date, day: ClosedDay) -> Bool {
 }
 
 fn stretches_stay(before: State, after: State) -> Bool {
-  after.stretches.all_changes(before.stretches, (key, old_row, _) => {
-    old_row is none and after.closed_days.has(key.0) and not before.closed_days.has(key.0)
+  after.stretches.all_changes(before.stretches, (key, old_row, new_row) => {
+    stored = new_row else return false
+    stretch = contents(stored)
+    is_kept = match old_row {
+      none => not before.closed_days.has(key.0) and after.closed_days.has(key.0)
+      some(was) =>
+        contents(was).span == stretch.span and contents(was).is_supported == stretch.is_supported
+    }
+
+    stored.owner == key.1 and is_kept
   })
+}
+
+fn histories_grow(before: State, after: State, tx: Tx) -> Bool {
+  after.stretches.all_changes(before.stretches, (key, old_row, new_row) => {
+    (was, stretch) = (contents(old_row else return true), contents(new_row else return true))
+    step = stretch.history.last() else return false
+    stretch.history[..stretch.history.size - 1] == was.history
+      and step.signed == signature(tx)
+      and not was.is_supported
+      and history.refusal(was.history, step.act, tx.now) is none
+      and may_take_step(before, tx, key, step)
+  })
+}
+
+fn may_take_step(before: State, tx: Tx, key: StretchKey, step: Step) -> Bool {
+  if step.act is :replied(_) { return tx.user_id == key.1 }
+  day = before.closed_days.get(key.0) else return false
+  is_reviewer(tx) and tx.user_id != key.1 and day.support is not :waiting
 }

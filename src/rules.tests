@@ -151,7 +151,7 @@ test "a day is closed with just the stretches that its claims make" {
   })
 }
 
-test "stretches are made as their day closes, and stay as they were made" {
+test "stretches are made as their day closes, and keep their minutes" {
   supported = Private("ann", Stretch { ..remainder, is_supported: true })
   key: StretchKey = (today, "ann", "phones", each(540, 600))
   expect not is_allowed(
@@ -166,4 +166,41 @@ test "stretches are made as their day closes, and stay as they were made" {
     closed_state(),
     current => current.stretches.remove(remainder_key),
   )
+}
+
+// Returns whether the rules let `user_id` change the history of Ann's remainder in this way.
+fn may_record(
+  user_id: Str,
+  role: Int,
+  was: List<Step>,
+  history: List<Step>,
+  day: ClosedDay = closed,
+) -> Bool {
+  is_allowed(user_id, role, closed_state(day, Stretch { ..remainder, history: was }), current => {
+    current.stretches.put(remainder_key, Private("ann", Stretch { ..remainder, history }))
+  })
+}
+
+fn step(user_id: Str, act: history.Act) -> Step {
+  Step { act, signed: Signature { user_id, at: noon } }
+}
+
+test "a remainder is decided by another reviewer, in their own name, after the supported minutes" {
+  expect may_record("rae", reviewer, [], [step("rae", :accepted)])
+  expect not may_record("bo", 0, [], [step("bo", :accepted)])
+  expect not may_record("ann", reviewer, [], [step("ann", :accepted)])
+  expect not may_record("ray", reviewer, [], [step("rae", :accepted)])
+  expect not may_record("rae", reviewer, [], [step("rae", :accepted)], ClosedDay {
+    ..closed,
+    support: :waiting,
+  })
+}
+
+test "a history only grows, and only its agent replies" {
+  returned = step("rae", :returned("No"))
+  expect may_record("ann", 0, [returned], [returned, step("ann", :replied("Why?"))])
+  expect not may_record("rae", reviewer, [returned], [returned, step("rae", :replied("Why?"))])
+  expect not may_record("rae", reviewer, [returned], [returned, step("rae", :accepted)])
+  expect not may_record("rae", reviewer, [returned], [step("rae", :undone)])
+  expect not may_record("rae", reviewer, [returned], [])
 }

@@ -10,6 +10,7 @@ import server/saved_state { Tx }
 import server/store
 import ../share/minutes { Span }
 import ./clock
+import ./history { Signature, Step }
 import ./roles { Role }
 import ./support
 
@@ -49,9 +50,7 @@ pub fn Claim.lost_by(self, agent_id: Str) -> support.LostTime {
 // `tx.new_id()` would let an agent count the claims that others had handed in meanwhile.
 pub type ClaimKey = (Date, Text, Int)
 
-pub data Signature { user_id: Text, at: Moment }
-
-pub fn Signature.of(tx: Tx) -> Signature { Signature { user_id: tx.user_id, at: tx.now } }
+pub fn signature(tx: Tx) -> Signature { Signature { user_id: tx.user_id, at: tx.now } }
 
 // How a closed day's supported minutes stand.
 pub type Support = none_found | waiting | accepted(Signature)
@@ -59,8 +58,8 @@ pub type Support = none_found | waiting | accepted(Signature)
 pub data ClosedDay { required: Required, closed: Signature, support: Support }
 
 // An unbroken part of what one agent claimed for one system. If it isn't supported, it's a
-// remainder.
-pub data Stretch { span: Span, is_supported: Bool }
+// remainder, and has a history of its own.
+pub data Stretch { span: Span, is_supported: Bool, history: List<Step> = [] }
 
 // The day, the agent's id, the system's id, and the stretch's first minute.
 pub type StretchKey = (Date, Text, Text, Int)
@@ -70,7 +69,10 @@ pub data StretchIndexes { waiting: store.Index<Date> }
 
 pub StretchIndexes is store.Indexes<StretchKey, Private<Stretch>> {
   fn add_keys(edit self, key: StretchKey, stored: Private<Stretch>) {
-    if not stored.read_for_index(@waiting).is_supported { @waiting.add(key.0) }
+    stretch = stored.read_for_index(@waiting)
+    if not stretch.is_supported and history.outcome(stretch.history) is :waiting {
+      @waiting.add(key.0)
+    }
   }
 }
 

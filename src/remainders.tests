@@ -1,0 +1,117 @@
+import tasks
+import server/scenarios { TestClient, wait }
+import ../share/minutes { at, minute_of }
+import ./account { signed_in }
+import ./claims { yesterday }
+import ./days { Center, bad_day, close_day, summary_of }
+import ./main { play }
+import ./people { id_of }
+import ./systems { system_id }
+
+// The remainder that starts at this time yesterday, as it was after this many steps.
+pub fn remainder(agent: Str, system: Str, start: Str, steps: Int = 0) -> Seen<RemainderRef> {
+  agent_id = id_of(signed_in("admin"), agent)
+  Seen.of(RemainderRef {
+    date: yesterday,
+    agent_id,
+    system_id: system_id(system),
+    start: minute_of(at(start)),
+    steps,
+  })
+}
+
+// The bad day, with only its remainders left to decide.
+pub fn day_in_review() -> Center {
+  center = bad_day()
+  close_day(center.rae)
+  center.rae.send(Server.days.accept_supported(yesterday))
+  center
+}
+
+test "a remainder is decided only after closing and after the supported minutes" with scenarios {
+  play(() => {
+    rae = bad_day().rae
+    accepting = Server.remainders.accept(remainder("bo", "Phones", "09:20"))
+    expect rae.send(accepting) fails e and e.message.contains("still open")
+    close_day(rae)
+    expect rae.send(accepting) fails e and e.message == "Accept the supported minutes first."
+    rae.send(Server.days.accept_supported(yesterday))
+    rae.send(accepting)
+    expect summary_of(rae).remainders_waiting == 4
+    expect rae.send(Server.remainders.send_back(remainder("bo", "Phones", "09:30"), "No")) fails e
+      and e.message.contains("need no decision")
+  })
+}
+
+test "nobody decides their own remainder, even once they're a reviewer" with scenarios {
+  play(() => {
+    (bo, admin) = (day_in_review().bo, signed_in("admin"))
+    accepting = Server.remainders.accept(remainder("bo", "Phones", "09:20"))
+    expect bo.send(accepting) fails e and e.kind is :forbidden
+    admin.send(Server.people.set_role(id_of(admin, "bo"), :reviewer))
+    promoted = signed_in("bo")
+    expect promoted.send(accepting) fails e
+      and e.message == "Another reviewer has to decide your own time."
+    promoted.send(Server.remainders.accept(remainder("cy", "Phones", "09:50")))
+  })
+}
+
+test "of two reviewers who decide at once, one is told of the other" with scenarios {
+  play(() => {
+    (rae, admin, seen) =
+      (day_in_review().rae, signed_in("admin"), remainder("bo", "Phones", "09:20"))
+    (first, second) = tasks.all(
+      () => rae.post_call(Server.remainders.accept(seen)),
+      () => admin.post_call(Server.remainders.send_back(seen, "Too early")),
+    )
+
+    expect (first.status() == 200) != (second.status() == 200)
+    expect first.contains("Someone else has just acted")
+      or second.contains("Someone else has just acted")
+  })
+}
+
+test "a decision has to be undone before it's changed" with scenarios {
+  play(() => {
+    rae = day_in_review().rae
+    expect rae.send(Server.remainders.undo(remainder("bo", "Phones", "09:20"))) fails e
+      and e.message == "There's no decision to undo."
+    rae.send(Server.remainders.accept(remainder("bo", "Phones", "09:20")))
+    decided = remainder("bo", "Phones", "09:20", steps: 1)
+    expect rae.send(Server.remainders.send_back(decided, "No")) fails e
+      and e.message == "This has already been decided."
+    rae.send(Server.remainders.undo(decided))
+    expect summary_of(rae).remainders_waiting == 5
+  })
+}
+
+test "only its agent replies to a return, and only once" with scenarios {
+  play(() => {
+    Center { ann, bo, rae, .. } = day_in_review()
+    rae.send(Server.remainders.send_back(remainder("bo", "Phones", "09:20"), "Too early"))
+    replying = Server.remainders.reply(remainder("bo", "Phones", "09:20", steps: 1), "See ticket 7")
+    expect ann.send(replying) fails e and e.kind is :not_found
+    bo.send(replying)
+    expect summary_of(rae).remainders_waiting == 5
+
+    rae.send(Server.remainders.send_back(remainder("bo", "Phones", "09:20", steps: 2), "Still no"))
+    expect bo.send(
+      Server.remainders.reply(remainder("bo", "Phones", "09:20", steps: 3), "Please")
+    ) fails e and e.message == "You've already replied to this once."
+  })
+}
+
+test "a reply has to come within seven days" with scenarios {
+  play(() => {
+    rae = day_in_review().rae
+    rae.send(Server.remainders.send_back(remainder("bo", "Phones", "09:20"), "Too early"))
+    rae.send(Server.remainders.send_back(remainder("cy", "Phones", "09:50"), "Too late"))
+    wait(167h)
+    signed_in("bo")
+      .send(Server.remainders.reply(remainder("bo", "Phones", "09:20", steps: 1), "Why?"))
+    wait(2h)
+    late = Server.remainders.reply(remainder("cy", "Phones", "09:50", steps: 1), "Why?")
+    expect signed_in("cy").send(late) fails e
+      and e.message == "The seven days to reply have passed."
+  })
+}
