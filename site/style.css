@@ -6,7 +6,16 @@
 :root {
   --backed: light-dark(#16875f, #3fbf8f);
   --waiting: light-dark(#eba93a, #d9a03f);
+  --granted: light-dark(#4a7fe0, #6f9df0);
+  --returned: light-dark(#d1434b, #ee6b72);
 }
+
+/* Stripes mark the minutes that aren't excused, for those who can't tell the colors apart. */
+.is-backed { --fill: var(--backed) }
+.is-granted { --fill: var(--granted) }
+.is-waiting { --fill: repeating-linear-gradient(135deg, #fff5 0 2px, transparent 2px 6px), var(--waiting) }
+.is-returned { --fill: repeating-linear-gradient(90deg, #fff6 0 2px, transparent 2px 5px), var(--returned) }
+.swatch { display: inline-block; flex: none; width: .8rem; height: .8rem; border-radius: 3px; background: var(--fill) }
 
 .me { display: flex; align-items: center; gap: .5rem; color: inherit; text-decoration: none }
 .short-form { max-width: 28rem }

@@ -83,6 +83,13 @@ pub fn claims_to_review(db: State, staff: Staff, date: Date) -> List<AgentClaim>
   })
 }
 
+pub fn stretches_to_review(db: State, staff: Staff, date: Date) -> List<(StretchKey, Stretch)> {
+  db.stretches.all()
+    .under(date)
+    .to_list()
+    .map(((key, stored)) => (copy key, for_review(db, staff, key.0, stored)))
+}
+
 // Returns why this reviewer can't decide that agent's remainders, or none if they can.
 pub fn deciding_refusal(day: ClosedDay, reviewer_id: Str, agent_id: Str) -> Str? {
   if day.support is :waiting { return "Accept the supported minutes first." }

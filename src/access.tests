@@ -58,12 +58,14 @@ test "an agent can't tell that a colleague has claimed" with scenarios {
 
 // List what a lower role may use after `except`, so that a route that's added later is refused too.
 const only_for_staff = """
-  /_calls/center/* /_calls/days/* /_calls/people/* /_calls/queue/* /_calls/systems/*
-  /_calls/remainders/* except /_calls/systems/list /_calls/center/time_now /_calls/remainders/reply
+  /_calls/center/* /_calls/days/* /_calls/people/* /_calls/queue/* /_calls/remainders/*
+  /_calls/sheet/* /_calls/systems/*
+  except /_calls/center/today /_calls/center/time_now /_calls/remainders/reply /_calls/systems/list
   """
 
 const only_for_admins = """
-  /_calls/center/* /_calls/systems/* /_calls/people/* except /_calls/systems/list /_calls/center/time_now
+  /_calls/center/* /_calls/people/* /_calls/systems/*
+  except /_calls/center/today /_calls/center/time_now /_calls/systems/list
   /_calls/people/list /_calls/people/invite /_calls/people/withdraw /_calls/people/set_disabled
   """
 

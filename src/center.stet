@@ -1,6 +1,6 @@
 // The center's settings, and the time on its clock.
 import calls { Edit }
-import time { TimeOfDay }
+import time { Date, TimeOfDay }
 import tzdata
 import server/backend { Now, Staff, User }
 import ../share/minutes { minute_of, time_at }
@@ -33,6 +33,10 @@ export mutation change_settings(staff: Staff, edit db: State, change: Edit<Setti
   if tzdata.load(time_zone) is none { fail calls.invalid("Choose a time zone from the list.") }
   db.settings = state.Settings { required: changed.required, time_zone }
   changed
+}
+
+export query today(_: User, now: Now, db: State) -> Date {
+  clock.local(db.settings.time_zone, now).date
 }
 
 // To the whole minute, as a claim is.

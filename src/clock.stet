@@ -10,6 +10,10 @@ fn load(time_zone: Str) -> Zone {
 
 pub fn local(time_zone: Str, moment: Moment) -> LocalTime { load(time_zone).to_local(moment) }
 
+pub fn text(time_zone: Str, moment: Moment) -> Text {
+  load(time_zone).format("%b %-d, %H:%M", moment)
+}
+
 // Returns whether all of the span is in the past.
 pub fn has_passed(date: Date, span: Span, now: LocalTime) -> Bool {
   date < now.date or (date == now.date and span.end <= minute_of(now.time))

@@ -11,6 +11,7 @@ import ./people
 import ./queue
 import ./remainders
 import ./reset
+import ./sheet
 import ./state { database }
 import ./systems
 
@@ -32,6 +33,7 @@ pub fn add(edit router: backend.Router) {
   queue.add_routes(edit router)
   remainders.add_routes(edit router)
   reset.add_routes(edit router)
+  sheet.add_routes(edit router)
   systems.add_routes(edit router)
   backend.add_sign_out(edit router, database)
   router.background(() => account_mail.send_codes(database))

@@ -28,3 +28,10 @@ pub fn of<T: Equal + Copy + Owned>(values: [T?]) -> List<Run<T>> {
 
   runs
 }
+
+// The spans of the day in which `is_wanted` is true of every minute.
+pub fn spans_where(is_wanted: fn(Int) -> Bool) -> List<Span> {
+  marks =
+    List.filled_by(minutes_per_day, minute => if is_wanted(minute) { some(true) } else { none })
+  of(marks).map(run => run.span)
+}

@@ -13,6 +13,7 @@ import ./clock
 import ./history { Signature, Step }
 import ./roles { Role }
 import ./support
+import ./tally { Piece }
 
 // A form shows the message that follows each `where`.
 pub type UserName = Text
@@ -60,6 +61,14 @@ pub data ClosedDay { required: Required, closed: Signature, support: Support }
 // An unbroken part of what one agent claimed for one system. If it isn't supported, it's a
 // remainder, and has a history of its own.
 pub data Stretch { span: Span, is_supported: Bool, history: List<Step> = [] }
+
+pub fn Stretch.piece(self, is_support_accepted: Bool) -> Piece {
+  if not @is_supported {
+    return Piece { span: @span, outcome: history.outcome(@history) }
+  }
+
+  Piece { span: @span, outcome: if is_support_accepted { :backed } else { :waiting } }
+}
 
 // The day, the agent's id, the system's id, and the stretch's first minute.
 pub type StretchKey = (Date, Text, Text, Int)

@@ -52,9 +52,5 @@ pub fn totals(pieces: [Piece]) -> Totals {
 
 // The excused minutes, as spans that are in order and don't overlap.
 pub fn excused_spans(pieces: [Piece]) -> List<Span> {
-  marks = List.filled_by(minutes_per_day, minute => {
-    if outcome_at(pieces, minute)?.is_excused == true { some(true) } else { none }
-  })
-
-  runs.of(marks).map(run => run.span)
+  runs.spans_where(minute => outcome_at(pieces, minute)?.is_excused == true)
 }

@@ -1,0 +1,158 @@
+// One day's review: close it, accept what's supported, and decide the rest.
+import calls
+import icons { Icon }
+import locale
+import time { Date }
+import widgets/dialog
+import ../../share/minutes { Span, length_text }
+import ../../src/center
+import ../../src/days { Closing }
+import ../../src/queue { Stage, Summary }
+import ../../src/sheet { Sheet, SystemSheet }
+import ./layout { Shell }
+import ./timeline { HeadcountLane, Lane, Legend, Timeline }
+
+view ReviewScreen(date: Date) at "/review/{date}" in Shell {
+  live summary = await Server.queue.summary(date)
+  live closed_sheet = await Server.sheet.get(date)
+  live today = await Server.center.today()
+
+  <title>"Review of {locale.date(date)}"</title>
+  <header>
+    <hgroup>
+      <h1>{locale.date(date, :full)}</h1>
+      <p>
+        "{@summary.claims.with_noun("claim", "claims")} from {@summary.agents.with_noun("agent", "agents")}. A minute is supported when {@summary.required} agents claim it for the same system."
+      </p>
+    </hgroup>
+  </header>
+  <Progress summary={@summary} closed_sheet={@closed_sheet}/>
+  if @closed_sheet is some(laid) {
+    if @summary.stage is :supported_waiting { <AcceptSupported date={date} laid={laid}/> }
+    <Systems laid={laid} required={@summary.required}/>
+  } else {
+    <Sealed summary={@summary} today={@today}/>
+  }
+}
+
+view Progress(summary: Summary, closed_sheet: Sheet?) {
+  <ol class="progress">
+    <ProgressStep title="Close the day" stage={:open} current={summary.stage}>
+      {closed_sheet?.closed_by else "Agents can still claim"}
+    </ProgressStep>
+    <ProgressStep
+      title="Accept supported minutes"
+      stage={:supported_waiting}
+      current={summary.stage}
+    >
+      if closed_sheet is some(laid) {
+        {
+          laid.accepted_by
+            else if laid.totals.backed == 0 { "There were none" } else { "All in one step" }
+        }
+      } else {
+        "All in one step"
+      }
+    </ProgressStep>
+    <ProgressStep title="Decide the remainders" stage={:remainders_waiting} current={summary.stage}>
+      match summary.stage {
+        :open => "One by one"
+        :finished => "Nothing is waiting"
+        else => "{summary.remainders_waiting} waiting"
+      }
+    </ProgressStep>
+  </ol>
+}
+
+view ProgressStep(title: Str, stage: Stage, current: Stage, children: view()) {
+  live is_done = Int(stage) < Int(current)
+
+  <li class.done={@is_done} aria-current={if stage == current { "step" }}>
+    <span class="mark">
+      if @is_done { <Icon name={icons.check}/> } else { "{Int(stage) + 1}" }
+    </span>
+    <div><strong>{title}</strong><small>children()</small></div>
+  </li>
+}
+
+view Sealed(summary: Summary, today: Date) {
+  live decision = calls.deciding_on(Closing { date: summary.date, required: summary.required })
+  live warning = if summary.date == today {
+    "Today isn't over. Agents who are still working won't be able to claim any more time for it, and it can't be reopened."
+  } else {
+    "Agents won't be able to add or change claims for it, and it can't be reopened."
+  }
+
+  <div class="card sealed">
+    <Icon name={icons.lock}/>
+    if summary.date > today {
+      <h2>"This day hasn't begun yet"</h2>
+    } else {
+      <h2>"The claims are sealed until the day is closed"</h2>
+      <p class="muted">
+        "Nobody can read another's claim yet, so nobody can copy one. Close the day to lay them together."
+      </p>
+      <button
+        class="primary"
+        on.click={
+          if await dialog.confirm(
+            "Close {locale.date(summary.date, :long)}?",
+            detail: @warning,
+            accept: "Close it",
+          ) {
+            await Server.days.close(@decision.seen)
+          }
+        }
+      >
+        "Close the day"
+      </button>
+    }
+  </div>
+}
+
+view AcceptSupported(date: Date, laid: Sheet) {
+  <div class="card supported">
+    <div>
+      <h2>"{length_text(laid.totals.backed)} of lost time is supported"</h2>
+      <p class="muted">
+        "That's the green time below, added up for {laid.backed_agents} agents, with no minute counted twice."
+      </p>
+    </div>
+    <button class="primary" on.click={await Server.days.accept_supported(date)}>
+      "Accept all supported minutes"
+    </button>
+  </div>
+}
+
+view Systems(laid: Sheet, required: Int) {
+  // The systems share one frame, so that a fault in two of them lines up.
+  live frame =
+    timeline.frame_around(laid.systems.flat_map(it => it.headcounts.map(count => count.span)))
+
+  if laid.systems.is_empty() {
+    <p class="empty">"Nobody claimed any time on this day."</p>
+  } else {
+    for system in laid.systems {
+      <SystemCard system={system} frame={@frame} required={required}/>
+    }
+    <Legend/>
+  }
+}
+
+view SystemCard(system: SystemSheet, frame: Span, required: Int) {
+  <div class="card system">
+    <div class="row">
+      <h2>{system.name}</h2>
+      if system.faults.is_empty() { <span class="badge">"No supported minutes"</span> }
+      for fault in system.faults key fault.start {
+        <span class="badge success">"Down {fault.text()}"</span>
+      }
+    </div>
+    <Timeline frame={frame} bands={system.faults}>
+      <HeadcountLane frame={frame} headcounts={system.headcounts} required={required}/>
+      for lane in system.lanes {
+        <Lane frame={frame} label={lane.agent} pieces={lane.pieces}/>
+      }
+    </Timeline>
+  </div>
+}

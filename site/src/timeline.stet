@@ -1,0 +1,101 @@
+// Spans of a day, drawn as bars along one axis. `frame` is the part of the day that's shown.
+import ../../share/minutes { Span, clock_text, length_text, minutes_per_day }
+import ../../share/outcomes { Outcome }
+import ../../src/sheet { Headcount }
+import ../../src/tally { Piece }
+
+// The whole hours that hold all of these spans.
+pub fn frame_around(spans: [Span]) -> Span {
+  first = spans.map(span => span.start).min() else 0
+  last = spans.map(span => span.end).max() else minutes_per_day
+  Span { start: first / 60 * 60, end: last.ceil_div(60) * 60 }
+}
+
+fn percent(part: Int, whole: Int) -> F64 { (F64(part * 10_000) / F64(whole)).round() / 100.0 }
+
+// The minutes that get a label. There are at most nine, so that they don't collide.
+fn ticks(frame: Span) -> List<Int> {
+  step = [15, 30, 60, 120].first_where(it => frame.length() <= it * 8) else 180
+  var found = List<Int>()
+  for minute in frame.start..=frame.end {
+    if minute % step == 0 { found.push(minute) }
+  }
+
+  found
+}
+
+// `bands` are shaded behind all of the lanes.
+pub view Timeline(frame: Span, bands: List<Span> = [], children: view()) {
+  <div class="timeline">
+    <div class="backdrop" aria-hidden="true">
+      for band in bands key band.start { <Block frame={frame} span={band} class="band"/> }
+      for minute in ticks(frame) {
+        <div class="tick" style.left="{percent(minute - frame.start, frame.length())}%">
+          <span>{clock_text(minute)}</span>
+        </div>
+      }
+    </div>
+    children()
+  </div>
+}
+
+view Block(frame: Span, span: Span, ...div) {
+  <div
+    style.left="{percent(span.start - frame.start, frame.length())}%"
+    style.width="{percent(span.length(), frame.length())}%"
+    ...
+  ></div>
+}
+
+pub view Lane(frame: Span, label: Str, pieces: List<Piece>) {
+  <div class="lane">
+    <span class="name">{label}</span>
+    <div class="track">
+      for i, piece in pieces key i {
+        tip =
+          "{label}, {piece.span.text()}, {length_text(piece.span.length())}: {piece.outcome.label}"
+        <Block
+          frame={frame}
+          span={piece.span}
+          class="bar is-{piece.outcome.name}"
+          role="img"
+          aria-label={tip}
+          data-tip={tip}
+        />
+      }
+    </div>
+  </div>
+}
+
+// How many agents claim each minute, against a line at the number that's required.
+pub view HeadcountLane(frame: Span, headcounts: List<Headcount>, required: Int) {
+  live top = max(required, headcounts.map(it => it.agents).max() else 0)
+
+  <div class="lane headcounts">
+    <span class="name">"Agents at once" <small>"{required} needed"</small></span>
+    <div class="track">
+      for count in headcounts key count.span.start {
+        tip = "{count.span.text()}: {count.agents.with_noun("agent", "agents")}"
+        <Block
+          frame={frame}
+          span={count.span}
+          class="column"
+          class.enough={count.agents >= required}
+          style.height="{percent(count.agents, @top)}%"
+          role="img"
+          aria-label={tip}
+          data-tip={tip}
+        />
+      }
+      <div class="threshold" style.bottom="{percent(required, @top)}%"></div>
+    </div>
+  </div>
+}
+
+pub view Legend() {
+  <ul class="legend">
+    for outcome in Outcome.all.reversed() {
+      <li><span class="swatch is-{outcome.name}"></span>{outcome.label}</li>
+    }
+  </ul>
+}

@@ -1,0 +1,91 @@
+// A closed day's claims, laid together system by system.
+import time { Date }
+import unicode
+import server/backend { Staff }
+import ../share/minutes { Span }
+import ../share/outcomes { Totals }
+import ./access
+import ./account
+import ./clock
+import ./history { Signature }
+import ./runs
+import ./state { State, Stretch, StretchKey }
+import ./support
+import ./systems
+import ./tally
+import ./tally { Piece }
+
+// A span over which this many different agents claimed the system.
+pub data Headcount { span: Span, agents: Int }
+
+pub data Lane { key agent_id: Text, agent: Text, pieces: List<Piece> }
+
+// `faults` are the supported spans.
+pub data SystemSheet {
+  key id: Text,
+  name: Text,
+  faults: List<Span>,
+  headcounts: List<Headcount>,
+  lanes: List<Lane>,
+}
+
+// `totals` counts supported minutes as backed, even before they've been accepted.
+pub data Sheet {
+  closed_by: Text,
+  accepted_by: Text?,
+  systems: List<SystemSheet>,
+  totals: Totals,
+  backed_agents: Int,
+}
+
+// Gives none while the day is open.
+export query get(staff: Staff, db: State, date: Date) -> Sheet? {
+  day = try db.closed_days.get(date)
+  claims = access.claims_to_review(db, staff, date).map(row => row.value.lost_by(row.agent_id))
+  stretches = access.stretches_to_review(db, staff, date)
+  system_sheets = Set.of(claims.map(lost => lost.system_id)).map(id => {
+    lay_together(db, id, support.headcounts(claims, id), day.required, stretches)
+  })
+
+  totals = pieces_by_agent(stretches).map((_, pieces) => tally.totals(pieces))
+  Sheet {
+    closed_by: signed_text(db, day.closed),
+    accepted_by: if day.support is :accepted(signed) { signed_text(db, signed) } else { none },
+    systems: system_sheets.sorted_by(it => (it.faults.is_empty(), unicode.name_key(it.name))),
+    totals: outcomes.add_up(totals),
+    backed_agents: totals.count(it => it.backed > 0),
+  }
+}
+
+fn lay_together(
+  db: State,
+  system_id: Str,
+  counts: [Int],
+  required: Int,
+  stretches: [(StretchKey, Stretch)],
+) -> SystemSheet {
+  lanes = pieces_by_agent(stretches.filter(((key, _)) => key.2 == system_id))
+    .map((agent_id, pieces) => Lane { agent_id, agent: account.name_of(db, agent_id), pieces })
+
+  SystemSheet {
+    id: system_id,
+    name: systems.name_of(db, system_id),
+    faults: runs.spans_where(minute => counts[minute] >= required),
+    headcounts: runs.of(counts.map(count => if count > 0 { some(count) } else { none }))
+      .map(run => Headcount { span: run.span, agents: run.value }),
+    lanes: lanes.sorted_by(lane => (lane.pieces[0].span.start, unicode.name_key(lane.agent))),
+  }
+}
+
+fn pieces_by_agent(stretches: [(StretchKey, Stretch)]) -> Map<Text, List<Piece>> {
+  var pieces = Map<Text, List<Piece>>()
+  for (key, stretch) in stretches {
+    pieces.get_or_insert(key.1, []).push(stretch.piece(is_support_accepted: true))
+  }
+
+  pieces
+}
+
+fn signed_text(db: State, signed: Signature) -> Text {
+  "{account.name_of(db, signed.user_id)}, {clock.text(db.settings.time_zone, signed.at)}"
+}

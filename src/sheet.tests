@@ -1,0 +1,82 @@
+import test_tabs { BrowserTab, css }
+import server/scenarios
+import ./claims { lose, today, yesterday }
+import ./days { Center, bad_day, close_day }
+import ./main { play }
+import ./people { invited }
+
+// What each of these bars says, and where it's drawn.
+pub fn bars(tab: BrowserTab, selector: Str) -> List<Text> {
+  List.filled_by(tab.count(css(selector)), i => {
+    bar = css("{selector}:nth-of-type({i + 1})")
+    "{tab.attribute(bar, "aria-label") else ""} at {tab.attribute(bar, "style") else ""}"
+  })
+}
+
+test "a reviewer closes a day, sees the claims together, and accepts what's supported"
+    with scenarios, test_tabs {
+  play(() => {
+    tab = bad_day().rae.open_tab("/review/2027-02-28")
+    expect tab.has_text(css("hgroup"), "5 claims from 3 agents")
+    expect tab.is_visible("The claims are sealed until the day is closed")
+      and not tab.is_visible("Phones")
+    tab.click("Close the day")
+    tab.click("Close it")
+
+    expect tab.texts(css(".system h2, .system .badge"))
+      == ["Phones", "Down 09:30–09:50", "CRM", "No supported minutes"]
+    expect tab.is_visible("1 h of lost time is supported")
+      and tab.has_text(css(".supported"), "for 3 agents")
+    tab.click("Accept all supported minutes")
+    expect tab.texts(css(".progress small"))
+      == ["rae, Mar 1, 09:00", "rae, Mar 1, 09:00", "5 waiting"]
+    expect not tab.is_visible("Accept all supported minutes")
+  })
+}
+
+test "the timeline draws each headcount and stretch where it belongs" with scenarios, test_tabs {
+  play(() => {
+    rae = bad_day().rae
+    close_day(rae)
+    tab = rae.open_tab("/review/2027-02-28")
+    phones = ".system:has(.success)"
+    expect tab.texts(css("{phones} .lane:not(.headcounts) .name")) == ["ann", "bo", "cy"]
+
+    // The frame is 09:00–11:00, so twelve minutes are a tenth of it.
+    expect bars(tab, "{phones} .column") == [
+      "09:00–09:20: 1 agent at height: 33.33%; left: 0%; width: 16.67%;",
+      "09:20–09:30: 2 agents at height: 66.67%; left: 16.67%; width: 8.33%;",
+      "09:30–09:50: 3 agents at height: 100%; left: 25%; width: 16.67%;",
+      "09:50–10:00: 2 agents at height: 66.67%; left: 41.67%; width: 8.33%;",
+      "10:00–10:15: 1 agent at height: 33.33%; left: 50%; width: 12.5%;",
+    ]
+    expect tab.attribute(css("{phones} .enough"), "aria-label") == "09:30–09:50: 3 agents"
+    expect bars(tab, "{phones} .lane:last-child .bar") == [
+      "cy, 09:30–09:50, 20 min: Backed by colleagues at left: 25%; width: 16.67%;",
+      "cy, 09:50–10:15, 25 min: Waiting at left: 41.67%; width: 20.83%;",
+    ]
+  })
+}
+
+test "closing today comes with a warning, and an empty day says so" with scenarios, test_tabs {
+  play(() => {
+    tab = invited("rae", :reviewer).0.open_tab("/review/2027-03-01")
+    tab.click("Close the day")
+    expect tab.has_text(css("dialog"), "Today isn't over.")
+    tab.click("Close it")
+    expect tab.is_visible("Nobody claimed any time on this day.")
+      and tab.is_visible("There were none")
+    tab.visit("/review/2027-03-02")
+    expect tab.is_visible("This day hasn't begun yet")
+      and not tab.is_visible(css("button", text: "Close the day"))
+  })
+}
+
+test "an agent who opens a review's address is refused" with scenarios, test_tabs {
+  play(() => {
+    Center { ann, rae, .. } = bad_day()
+    close_day(rae)
+    expect ann.open_tab("/review/2027-02-28").is_visible("You don't have permission to do that.")
+    expect ann.send(Server.sheet.get(yesterday)) fails e and e.kind is :forbidden
+  })
+}
