@@ -59,7 +59,7 @@ test "an agent can't tell that a colleague has claimed" with scenarios {
 // List what a lower role may use after `except`, so that a route that's added later is refused too.
 const only_for_staff = """
   /_calls/center/* /_calls/days/* /_calls/people/* /_calls/queue/* /_calls/remainders/*
-  /_calls/sheet/* /_calls/systems/*
+  /_calls/evidence/* /_calls/sheet/* /_calls/systems/*
   except /_calls/center/today /_calls/center/time_now /_calls/remainders/reply /_calls/systems/list
   """
 

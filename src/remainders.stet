@@ -4,6 +4,8 @@ import time { Date }
 import server/backend { Staff, Tx, User }
 import server/private_rows { Private }
 import ./access
+import ./account
+import ./clock
 import ./history
 import ./history { Act, Message, Step }
 import ./state { State, Stretch, StretchKey, signature }
@@ -19,6 +21,16 @@ pub fn shown(key: StretchKey, stretch: Stretch) -> RemainderRef {
     start: key.3,
     steps: stretch.history.size,
   }
+}
+
+pub data ShownStep { act: Act, by: Text, at: Text }
+
+pub fn shown_steps(db: State, stretch: Stretch) -> List<ShownStep> {
+  stretch.history.map(step => ShownStep {
+    act: step.act,
+    by: account.name_of(db, step.signed.user_id),
+    at: clock.text(db.settings.time_zone, step.signed.at),
+  })
 }
 
 export mutation accept(staff: Staff, edit db: State, edit tx: Tx, seen: Seen<RemainderRef>) {

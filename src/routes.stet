@@ -6,6 +6,7 @@ import ./account_mail
 import ./center
 import ./claims
 import ./days
+import ./evidence
 import ./my_day
 import ./people
 import ./queue
@@ -28,6 +29,7 @@ pub fn add(edit router: backend.Router) {
   center.add_routes(edit router)
   claims.add_routes(edit router)
   days.add_routes(edit router)
+  evidence.add_routes(edit router)
   my_day.add_routes(edit router)
   people.add_routes(edit router)
   queue.add_routes(edit router)

@@ -7,14 +7,19 @@ import widgets/dialog
 import ../../share/minutes { Span, length_text }
 import ../../src/center
 import ../../src/days { Closing }
+import ../../src/evidence
 import ../../src/queue { Stage, Summary }
 import ../../src/sheet { Sheet, SystemSheet }
+import ./claim_table { ClaimTable }
 import ./layout { Shell }
+import ./remainder_list { RemainderList }
 import ./timeline { HeadcountLane, Lane, Legend, Timeline }
 
 view ReviewScreen(date: Date) at "/review/{date}" in Shell {
   live summary = await Server.queue.summary(date)
   live closed_sheet = await Server.sheet.get(date)
+  live remainders = await Server.evidence.for_remainders(date)
+  live claims = await Server.evidence.all_claims(date)
   live today = await Server.center.today()
 
   <title>"Review of {locale.date(date)}"</title>
@@ -30,6 +35,10 @@ view ReviewScreen(date: Date) at "/review/{date}" in Shell {
   if @closed_sheet is some(laid) {
     if @summary.stage is :supported_waiting { <AcceptSupported date={date} laid={laid}/> }
     <Systems laid={laid} required={@summary.required}/>
+    if not @remainders.is_empty() {
+      <RemainderList all={@remainders} required={@summary.required}/>
+    }
+    if not @claims.is_empty() { <ClaimTable rows={@claims}/> }
   } else {
     <Sealed summary={@summary} today={@today}/>
   }

@@ -1,0 +1,20 @@
+// A closed day's claims as they were handed in, with their notes.
+import extra/data_table { DataTable }
+import ../../src/evidence { ClaimRow }
+
+pub view ClaimTable(rows: List<ClaimRow>) {
+  live columns = [
+    data_table.column("agent", "Agent"),
+    data_table.column("system", "System", filter: true),
+    data_table.column("times", "Times"),
+    data_table.column("minutes", "Minutes"),
+    data_table.column("note", "Note", cell_class: "wrap"),
+    data_table.column("handed_in", "Handed in", sortable: false),
+  ]
+  live table = data_table.table(rows, row => row.id, @columns, default_sort: "times")
+
+  <details>
+    <summary>"The claims as they were handed in"</summary>
+    <DataTable table={@table} label="Claims"/>
+  </details>
+}

@@ -1,0 +1,25 @@
+// A remainder's history, which its agent and the reviewers both read.
+import ../../share/outcomes { Outcome }
+import ../../src/remainders { ShownStep }
+
+pub view HistoryList(steps: List<ShownStep>) {
+  if not steps.is_empty() {
+    <ol class="history">
+      for i, step in steps key i {
+        <li>
+          match step.act {
+            :accepted => "{step.by} accepted it"
+            :returned(reason) => "{step.by} returned it: “{reason}”"
+            :undone => "{step.by} undid the decision"
+            :replied(text) => "{step.by} replied: “{text}”"
+          }
+          <span class="muted">" · {step.at}"</span>
+        </li>
+      }
+    </ol>
+  }
+}
+
+pub view OutcomeLabel(outcome: Outcome) {
+  <span class="outcome"><span class="swatch is-{outcome.name}"></span>{outcome.label}</span>
+}

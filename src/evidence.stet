@@ -1,0 +1,116 @@
+// What a reviewer reads to decide a closed day's remainders.
+import fields
+import time { Date }
+import unicode
+import server/backend { Staff }
+import ../share/minutes { Span }
+import ../share/outcomes { Outcome }
+import ./access
+import ./access { AgentClaim }
+import ./account
+import ./clock
+import ./history
+import ./remainders
+import ./remainders { RemainderRef, ShownStep }
+import ./state { State, Stretch, StretchKey }
+import ./support
+import ./systems
+import ./tally
+
+// - `notes` are from the claims that it came from.
+// - `most_agents` is the most who claim any one of its minutes.
+// - `borders_fault` says that it runs into supported minutes, or out of them.
+// - `excused_elsewhere` counts its minutes that are already excused for another system.
+// - `refusal` says why this reviewer can't decide it, if they can't.
+pub data Remainder {
+  ref: RemainderRef,
+  agent: Text,
+  system: Text,
+  span: Span,
+  outcome: Outcome,
+  notes: List<Text>,
+  most_agents: Int,
+  borders_fault: Bool,
+  excused_elsewhere: Int,
+  history: List<ShownStep>,
+  refusal: Text?,
+}
+
+// Each agent's come together. There are none while the day is open.
+export query for_remainders(staff: Staff, db: State, date: Date) -> List<Remainder> {
+  day = db.closed_days.get(date) else return []
+  claims = access.claims_to_review(db, staff, date)
+  stretches = access.stretches_to_review(db, staff, date)
+  lost = claims.map(row => row.value.lost_by(row.agent_id))
+  system_ids = Set.of(lost.map(it => it.system_id)).keys()
+  headcounts = Map.of(system_ids, id => (copy id, support.headcounts(lost, id)))
+
+  var found = List<Remainder>()
+  for (key, stretch) in stretches {
+    if stretch.is_supported { continue }
+    (agent_id, system_id, span) = (key.1, key.2, stretch.span)
+    counts = headcounts.get(system_id) else panic("a stretch comes from a claim")
+    found.push(Remainder {
+      ref: remainders.shown(key, stretch),
+      agent: account.name_of(db, agent_id),
+      system: systems.name_of(db, system_id),
+      span,
+      outcome: history.outcome(stretch.history),
+      notes: notes_for(claims, key, span),
+      most_agents: counts[span.start..span.end].max() else panic("a span isn't empty"),
+      borders_fault: [span.start - 1, span.end].any(
+        minute => (counts.get(minute) else 0) >= day.required
+      ),
+      excused_elsewhere: excused_elsewhere(stretches, key, span),
+      history: remainders.shown_steps(db, stretch),
+      refusal: access.deciding_refusal(day, staff.id, agent_id).map(reason => Text(reason)),
+    })
+  }
+
+  found.sorted_by(it => (unicode.name_key(it.agent), copy it.ref.agent_id, it.span.start))
+}
+
+fn notes_for(claims: [AgentClaim], key: StretchKey, span: Span) -> List<Text> {
+  sources = claims.filter(
+    row => row.agent_id == key.1 and row.value.system_id == key.2 and row.value.span.overlaps(span)
+  )
+  Set.of(sources.map(row => row.value.note)).keys().filter(note => not note.is_blank())
+}
+
+fn excused_elsewhere(stretches: [(StretchKey, Stretch)], key: StretchKey, span: Span) -> Int {
+  others = stretches.filter(((other, _)) => other.1 == key.1 and other.2 != key.2)
+  excused =
+    tally.excused_spans(others.map(((_, stretch)) => stretch.piece(is_support_accepted: true)))
+  excused.sum(other => max(0, min(other.end, span.end) - max(other.start, span.start)))
+}
+
+pub data ClaimRow {
+  key id: Text,
+  agent: Text,
+  system: Text,
+  times: Text,
+  minutes: Int,
+  note: Text,
+  handed_in: Text,
+}
+
+pub ClaimRow is fields.Fields
+
+// The claims as they were handed in. There are none while the day is open.
+export query all_claims(staff: Staff, db: State, date: Date) -> List<ClaimRow> {
+  if not db.closed_days.has(date) { return [] }
+  var rows = List<ClaimRow>()
+  for i, row in access.claims_to_review(db, staff, date) {
+    rows.push(ClaimRow {
+      id: "{i}",
+      agent: account.name_of(db, row.agent_id),
+      system: systems.name_of(db, row.value.system_id),
+      times: row.value.span.text(),
+      minutes: row.value.span.length(),
+      note: row.value.note,
+      handed_in: clock.text(db.settings.time_zone, row.value.saved_at),
+    })
+  }
+
+  rows
+}
