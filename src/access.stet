@@ -35,6 +35,15 @@ pub fn own_stretch(db: State, user: User, key: StretchKey) -> Stretch? {
   copy try own(user, stored)
 }
 
+pub fn own_stretches(db: State, user: User, date: Date) -> List<(StretchKey, Stretch)> {
+  var found = List<(StretchKey, Stretch)>()
+  for row in db.stretches.all().under((date, user.id)) {
+    if own(user, row.value()) is some(stretch) { found.push((row.key(), stretch)) }
+  }
+
+  found
+}
+
 // Returns why someone of this rank can't hand in or change claims for `date`, or none if they can.
 // The page is told this too, so it offers only what the server would allow.
 pub fn claiming_refusal(db: State, rank: Int, date: Date, today: Date) -> Text? {

@@ -4,12 +4,14 @@ import server/access_test { Customer }
 import server/scenarios { TestClient, anonymous }
 import server/two_worlds
 import ./account { joined, signed_in }
+import ./center { set_settings }
 import ./claims { claims_of, details, lose, yesterday }
 import ./days { close_day }
 import ./main { play }
 import ./people { invited }
 import ./remainders { RemainderRef, remainder }
 import ./systems { system_id }
+import ./my_day
 
 fn play_with_phones(scene: fn()) {
   play(() => {
@@ -53,6 +55,44 @@ test "an agent can't tell that a colleague has claimed" with scenarios {
     hand_in_examples(bo, "bo")
     _ = claims_of(ann)
     bo.send(Server.claims.withdraw(Seen.of(claims_of(bo)[0])))
+  })
+}
+
+// Ann's secret decides whether the middle of Bo's claim is supported.
+test "closing a day tells an agent nothing about their colleagues" with scenarios {
+  set_time_limit(5m)
+  two_worlds.run(play_with_phones, worlds => {
+    (ann, bo, rae) = (joined("ann"), joined("bo"), invited("rae", :reviewer).0)
+    set_settings(required: 2)
+    hand_in_examples(bo, "bo")
+    middle = Server.claims.hand_in(yesterday, details("Phones", "10:10-10:20"))
+    _ = worlds.secretly(owner: ann, outsiders: [bo, anonymous()], () => ann.post_call(middle))
+    close_day(rae)
+    _ = (claims_of(ann), claims_of(bo))
+    for start in ["10:00", "10:10", "10:20"] {
+      _ = bo.post_call(Server.remainders.reply(remainder("bo", "Phones", start), "Is it cut here?"))
+    }
+  })
+}
+
+test "once minutes are accepted, an agent can't tell who backed them, or for how long"
+    with scenarios {
+  set_time_limit(5m)
+  two_worlds.run(play_with_phones, worlds => {
+    (ann, bo, cy, rae) = (joined("ann"), joined("bo"), joined("cy"), invited("rae", :reviewer).0)
+    set_settings(required: 2)
+    hand_in_examples(bo, "bo")
+    _ = worlds.secretly_either(
+      owner: ann,
+      outsiders: [bo, anonymous()],
+      () => ann.post_call(Server.claims.hand_in(yesterday, details("Phones", "09:00-11:00"))),
+      () => cy.post_call(Server.claims.hand_in(yesterday, details("Phones", "10:00-10:30"))),
+    )
+
+    close_day(rae)
+    rae.send(Server.days.accept_supported(yesterday))
+    _ = claims_of(ann)
+    expect bo.send(Server.my_day.get(yesterday)).totals.backed == 30
   })
 }
 

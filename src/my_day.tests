@@ -2,7 +2,10 @@ import test_tabs { BrowserTab, css }
 import server/scenarios { wait }
 import ./account { joined }
 import ./claims { claims_of, lose, today }
+import ./days { Center, bad_day, close_day }
 import ./main { play }
+import ./remainders { day_in_review, remainder }
+import ./sheet { bars }
 import ./systems { system_id }
 
 fn fill_in(tab: BrowserTab, system: Str, from: Str, until: Str) {
@@ -67,5 +70,62 @@ test "a tab that's left open moves on to the new day" with scenarios, test_tabs 
     expect tab.texts(css("hgroup > *")) == ["Today", "March 2, 2027"]
     tab.click("Day before")
     expect tab.is_visible("Yesterday") and tab.is_visible("Phones, 08:00–08:30")
+  })
+}
+
+test "an agent's overlapping claims count once, and all wait until a reviewer acts"
+    with scenarios, test_tabs {
+  play(() => {
+    Center { ann, rae, .. } = bad_day()
+    if each(false, true) { close_day(rae) }
+    tab = ann.open_tab("/claims?date=2027-02-28")
+    expect tab.is_visible("0 min excused, of 1 h 5 min claimed")
+    expect tab.is_visible("Some of your claims overlap, and those minutes count once.")
+    expect bars(tab, ".backdrop + .lane .bar")
+      == ["Phones, 09:00–10:00, 1 h: Waiting at left: 0%; width: 50%;"]
+    expect tab.count(css(".decisions > li")) == 0
+  })
+}
+
+test "an agent sees what was decided, and replies to a return" with scenarios, test_tabs {
+  play(() => {
+    Center { ann, rae, .. } = day_in_review()
+    rae.send(Server.remainders.send_back(remainder("ann", "Phones", "09:00"), "Too early"))
+    rae.send(Server.remainders.accept(remainder("ann", "Phones", "09:50")))
+    tab = ann.open_tab("/")
+    tab.click("Feb 28")
+    expect tab.is_visible("This day has been closed for review, so its claims can't change.")
+    expect not tab.is_visible("Hand in claim") and tab.count(css(".claims button")) == 0
+
+    // Only five minutes of the CRM claim are outside the time on the phones.
+    expect tab.is_visible("30 min excused, of 1 h 5 min claimed")
+    expect tab.texts(css(".day-outcomes dd")) == ["20 min", "10 min", "5 min", "30 min"]
+    expect tab.texts(css(".decisions :is(strong, .outcome)")) == [
+      "Phones, 09:00–09:30", "Returned",
+      "Phones, 09:30–09:50", "Backed by colleagues",
+      "Phones, 09:50–10:00", "Accepted by a reviewer",
+    ]
+
+    tab.type("Reply about Phones, 09:00–09:30", "See ticket 7")
+    tab.click("Send reply")
+    expect tab.is_visible("ann replied: “See ticket 7” · Mar 1, 09:00")
+    expect tab.texts(css(".day-outcomes dd")) == ["20 min", "10 min", "35 min", "0 min"]
+    tab.click("Go to today")
+    expect not tab.is_visible("Feb 28")
+  })
+}
+
+test "a claim that's being typed as the day closes isn't saved" with scenarios, test_tabs {
+  play(() => {
+    Center { bo, rae, .. } = bad_day()
+    tab = bo.open_tab("/claims?date=2027-02-28")
+    fill_in(tab, "CRM", "11:00", "11:30")
+    tab.set_network(:late_request(5s))
+    tab.click("Hand in claim")
+    close_day(rae)
+    tab.set_network(:ok)
+    wait(10s)
+    expect tab.has_text(css("main"), "This day has been closed for review")
+    expect claims_of(bo).size == 1
   })
 }

@@ -58,6 +58,8 @@ pub type Support = none_found | waiting | accepted(Signature)
 
 pub data ClosedDay { required: Required, closed: Signature, support: Support }
 
+pub fn ClosedDay.is_support_accepted(self) -> Bool { @support is :accepted(_) }
+
 // An unbroken part of what one agent claimed for one system. If it isn't supported, it's a
 // remainder, and has a history of its own.
 pub data Stretch { span: Span, is_supported: Bool, history: List<Step> = [] }
@@ -73,14 +75,17 @@ pub fn Stretch.piece(self, is_support_accepted: Bool) -> Piece {
 // The day, the agent's id, the system's id, and the stretch's first minute.
 pub type StretchKey = (Date, Text, Text, Int)
 
-// The remainders that wait for a decision, by day.
-pub data StretchIndexes { waiting: store.Index<Date> }
+// The remainders that wait for a decision, by day, and those that stand returned, by agent.
+pub data StretchIndexes { waiting: store.Index<Date>, returned: store.Index<Text> }
 
 pub StretchIndexes is store.Indexes<StretchKey, Private<Stretch>> {
   fn add_keys(edit self, key: StretchKey, stored: Private<Stretch>) {
     stretch = stored.read_for_index(@waiting)
-    if not stretch.is_supported and history.outcome(stretch.history) is :waiting {
-      @waiting.add(key.0)
+    if stretch.is_supported { return }
+    match history.outcome(stretch.history) {
+      :waiting => @waiting.add(key.0)
+      :returned => @returned.add(key.1)
+      :granted | :backed => {}
     }
   }
 }

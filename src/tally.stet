@@ -50,6 +50,12 @@ pub fn totals(pieces: [Piece]) -> Totals {
   counted
 }
 
+// The same minutes, in pieces that don't overlap and are as long as they can be.
+pub fn merged(pieces: [Piece]) -> List<Piece> {
+  best = List.filled_by(minutes_per_day, minute => outcome_at(pieces, minute))
+  runs.of(best).map(run => Piece { span: run.span, outcome: run.value })
+}
+
 // The excused minutes, as spans that are in order and don't overlap.
 pub fn excused_spans(pieces: [Piece]) -> List<Span> {
   runs.spans_where(minute => outcome_at(pieces, minute)?.is_excused == true)

@@ -20,3 +20,7 @@ expect totals([]) == Totals {}
 test "the excused spans add up to the excused total" (pieces: List<Piece>) {
   expect excused_spans(pieces).sum(it => it.length()) == totals(pieces).excused()
 }
+
+test "merging changes no total" (pieces: List<Piece>) {
+  expect totals(merged(pieces)) == totals(pieces)
+}

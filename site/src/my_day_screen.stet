@@ -10,14 +10,26 @@ import ../../src/my_day { ListedClaim }
 import ../../src/systems { ListedSystem }
 import ./claim_forms { ClaimEditor, NewClaimForm }
 import ./layout { Shell }
+import ./my_outcomes { Outcomes }
 
 // With no date this is today, even in a tab that has been open since yesterday.
 view MyDayScreen(date: Date? = none) at "/claims" in Shell {
   live day = await Server.my_day.get(date)
   live listed = await Server.systems.list()
+  live days_to_reply_on = await Server.my_day.days_to_reply_on()
 
   <title>"My claims"</title>
   <DayHeader date={@day.date} today={@day.today}/>
+  for other in @days_to_reply_on if other != @day.date {
+    <p class="alert warning">
+      <Icon name={icons.undo_2}/>
+      <span>
+        "Some of your time on "
+        <a href="/claims?date={other}">{locale.date(other, :month_and_day)}</a>
+        " was returned. You can still reply."
+      </span>
+    </p>
+  }
   if @day.refusal is some(reason) {
     <p class="alert"><Icon name={icons.lock}/>{reason}</p>
   } else if @listed.all(system => system.is_retired) {
@@ -25,6 +37,7 @@ view MyDayScreen(date: Date? = none) at "/claims" in Shell {
   } else {
     <NewClaimForm date={@day.date} listed={@listed}/>
   }
+  if not @day.claims.is_empty() { <Outcomes day={@day}/> }
   <div class="card stack">
     <h2>"Your claims"</h2>
     if @day.claims.is_empty() {

@@ -1,0 +1,66 @@
+// What became of an agent's day, and their reply to anything that was returned.
+import calls
+import ../../share/minutes { length_text }
+import ../../src/my_day { Decision, MyDay }
+import ../../src/remainders
+import ./history_list { HistoryList, OutcomeLabel }
+import ./timeline { Lane, Timeline }
+import ./totals { TotalsList }
+
+pub view Outcomes(day: MyDay) {
+  live frame = timeline.frame_around(day.claims.map(listed => listed.span))
+
+  <div class="card stack day-outcomes">
+    <h2>
+      "{length_text(day.totals.excused())} excused, of {length_text(day.totals.claimed())} claimed"
+    </h2>
+    <Timeline frame={@frame}>
+      for lane in day.lanes {
+        <Lane frame={@frame} label={lane.system} pieces={lane.pieces}/>
+      }
+    </Timeline>
+    <TotalsList totals={day.totals}/>
+    if day.claims.sum(listed => listed.span.length()) > day.totals.claimed() {
+      <small class="muted">"Some of your claims overlap, and those minutes count once."</small>
+    }
+    if not day.decisions.is_empty() {
+      <ul class="decisions">
+        for decision in day.decisions
+            key (decision.ref.date, decision.ref.system_id, decision.ref.start) {
+          <DecisionRow decision={decision}/>
+        }
+      </ul>
+    }
+  </div>
+}
+
+view DecisionRow(decision: Decision) {
+  live title = "{decision.system}, {decision.span.text()}"
+  live replying = calls.deciding_on(decision.ref)
+
+  <li tabindex="-1">
+    <div class="row">
+      <strong>{@title}</strong>
+      <span class="muted">{length_text(decision.span.length())}</span>
+      <span class="end"><OutcomeLabel outcome={decision.outcome}/></span>
+    </div>
+    <HistoryList steps={decision.history}/>
+    if decision.may_reply {
+      <form
+        class="row"
+        data-never-store=""
+        on.submit={await Server.remainders.reply(@replying.seen, form)}
+      >
+        <div>
+          <input
+            name="text"
+            aria-label="Reply about {@title}"
+            placeholder="Disagree? You can reply once"
+            required
+          />
+        </div>
+        <button>"Send reply"</button>
+      </form>
+    }
+  </li>
+}
