@@ -17,6 +17,9 @@
 .is-returned { --fill: repeating-linear-gradient(90deg, #fff6 0 2px, transparent 2px 5px), var(--returned) }
 .swatch { display: inline-block; flex: none; width: .8rem; height: .8rem; border-radius: 3px; background: var(--fill) }
 
+.with-aside { display: grid; grid-template-columns: minmax(0, 1fr) 22rem; align-items: start; gap: 1rem }
+@media (width < 60rem) { .with-aside { grid-template-columns: minmax(0, 1fr) } }
+
 .me { display: flex; align-items: center; gap: .5rem; color: inherit; text-decoration: none }
 .short-form { max-width: 28rem }
 

@@ -7,6 +7,7 @@ import ./account_screen
 import ./home_screen
 import ./my_day_screen
 import ./people_screen
+import ./queue_screen
 import ./reset_screens
 import ./review_screen
 import ./settings_screen

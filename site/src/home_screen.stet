@@ -7,6 +7,6 @@ view HomeScreen() at "/" in Shell {
   live me = await Server.account.me()
 
   task move_on {
-    if @me.role is :agent { router.replace("/claims") } else { router.replace("/people") }
+    if @me.role is :agent { router.replace("/claims") } else { router.replace("/review") }
   }
 }

@@ -41,6 +41,9 @@ pub view Shell(children: view()) in Layout {
             <Icon name={icons.clock}/>"My claims"
           </a>
         } else {
+          <a href="/review" aria-current={current("review")}>
+            <Icon name={icons.list_checks}/>"Review"
+          </a>
           <a href="/people" aria-current={current("people")}><Icon name={icons.users}/>"People"</a>
         }
         if @me.role is :admin {
