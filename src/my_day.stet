@@ -51,10 +51,16 @@ export query get(user: User, now: Now, db: State, chosen: Date?) -> MyDay {
     today,
     refusal: access.claiming_refusal(db, user.role, date, today),
     claims: listed_claims(db, user, date),
-    totals: tally.totals(lanes.flat_map(lane => lane.pieces)),
+    totals: totals_of(lanes),
     lanes,
     decisions: decisions(db, user, date, now),
   }
+}
+
+// The totals for each day of the month that the date is in.
+export query month(user: User, now: Now, db: State, chosen: Date?) -> List<Totals> {
+  month = (chosen else clock.local(db.settings.time_zone, now).date).year_month()
+  month.first_day().through(month.last_day()).map(date => totals_of(lanes_of(db, user, date)))
 }
 
 // The days on which something was returned that the user can still reply to.
@@ -99,6 +105,8 @@ fn lanes_of(db: State, user: User, date: Date) -> List<SystemLane> {
 
   lanes.sorted_by(lane => lane.pieces[0].span.start)
 }
+
+fn totals_of(lanes: [SystemLane]) -> Totals { tally.totals(lanes.flat_map(lane => lane.pieces)) }
 
 fn decisions(db: State, user: User, date: Date, now: Moment) -> List<Decision> {
   day = db.closed_days.get(date) else return []

@@ -1,7 +1,8 @@
 import test_tabs { BrowserTab, css }
+import time { Date }
 import server/scenarios { wait }
 import ./account { joined }
-import ./claims { claims_of, lose, today }
+import ./claims { claims_of, lose, today, yesterday }
 import ./days { Center, bad_day, close_day }
 import ./main { play }
 import ./remainders { day_in_review, remainder }
@@ -127,5 +128,22 @@ test "a claim that's being typed as the day closes isn't saved" with scenarios, 
     wait(10s)
     expect tab.has_text(css("main"), "This day has been closed for review")
     expect claims_of(bo).size == 1
+  })
+}
+
+test "an agent's calendar marks their own days, and adds up the month" with scenarios, test_tabs {
+  play(() => {
+    Center { ann, bo, .. } = day_in_review()
+    lose(ann, "CRM", "10:00-10:07", on: Date { ..yesterday, day: 1 })
+    lose(bo, "CRM", "10:00-11:00", on: Date { ..yesterday, day: 2 })
+    lose(ann, "CRM", "08:00-08:30", on: today)
+    tab = ann.open_tab("/claims")
+    expect tab.texts(css("aside dd")) == ["0 min", "0 min", "30 min", "0 min"]
+    tab.click("Previous month")
+    expect tab.texts(css(".calendar a:has(.totals-bar)")) == ["1", "28"]
+    expect tab.is_visible("20 min excused in February")
+    expect tab.texts(css("aside dd")) == ["20 min", "0 min", "52 min", "0 min"]
+    tab.click("Feb 1, 7 min claimed")
+    expect tab.texts(css(".claims strong")) == ["CRM, 10:00–10:07"]
   })
 }

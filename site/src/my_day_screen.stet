@@ -6,15 +6,17 @@ import time { Date }
 import widgets/dialog
 import ../../share/minutes { length_text }
 import ../../src/claims
-import ../../src/my_day { ListedClaim }
+import ../../src/my_day { ListedClaim, MyDay }
 import ../../src/systems { ListedSystem }
 import ./claim_forms { ClaimEditor, NewClaimForm }
 import ./layout { Shell }
+import ./my_month { MyMonth }
 import ./my_outcomes { Outcomes }
 
 // With no date this is today, even in a tab that has been open since yesterday.
 view MyDayScreen(date: Date? = none) at "/claims" in Shell {
   live day = await Server.my_day.get(date)
+  live month = await Server.my_day.month(date)
   live listed = await Server.systems.list()
   live days_to_reply_on = await Server.my_day.days_to_reply_on()
 
@@ -30,22 +32,35 @@ view MyDayScreen(date: Date? = none) at "/claims" in Shell {
       </span>
     </p>
   }
-  if @day.refusal is some(reason) {
+  <div class="with-aside">
+    <div class="stack">
+      <HandIn day={@day} listed={@listed}/>
+      if not @day.claims.is_empty() { <Outcomes day={@day}/> }
+      <ClaimList day={@day} listed={@listed}/>
+    </div>
+    <MyMonth shown={@day.date} today={@day.today} days={@month}/>
+  </div>
+}
+
+view HandIn(day: MyDay, listed: List<ListedSystem>) {
+  if day.refusal is some(reason) {
     <p class="alert"><Icon name={icons.lock}/>{reason}</p>
-  } else if @listed.all(system => system.is_retired) {
+  } else if listed.all(system => system.is_retired) {
     <p class="alert warning">"There are no systems to claim for yet. Ask an admin to list them."</p>
   } else {
-    <NewClaimForm date={@day.date} listed={@listed}/>
+    <NewClaimForm date={day.date} listed={listed}/>
   }
-  if not @day.claims.is_empty() { <Outcomes day={@day}/> }
+}
+
+view ClaimList(day: MyDay, listed: List<ListedSystem>) {
   <div class="card stack">
     <h2>"Your claims"</h2>
-    if @day.claims.is_empty() {
+    if day.claims.is_empty() {
       <p class="empty">"You haven't claimed any time for this day."</p>
     } else {
       <ul class="list claims" tabindex="-1">
-        for row in @day.claims key (row.own.date, row.own.number) {
-          <ClaimRow row={row} listed={@listed} may_change={@day.refusal is none}/>
+        for row in day.claims key (row.own.date, row.own.number) {
+          <ClaimRow row={row} listed={listed} may_change={day.refusal is none}/>
         }
       </ul>
     }
