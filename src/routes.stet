@@ -11,6 +11,7 @@ import ./my_day
 import ./people
 import ./queue
 import ./remainders
+import ./report
 import ./reset
 import ./sheet
 import ./state { database }
@@ -34,6 +35,7 @@ pub fn add(edit router: backend.Router) {
   people.add_routes(edit router)
   queue.add_routes(edit router)
   remainders.add_routes(edit router)
+  report.add_routes(edit router)
   reset.add_routes(edit router)
   sheet.add_routes(edit router)
   systems.add_routes(edit router)

@@ -77,10 +77,13 @@ fn lay_together(
   }
 }
 
-fn pieces_by_agent(stretches: [(StretchKey, Stretch)]) -> Map<Text, List<Piece>> {
+pub fn pieces_by_agent(
+  stretches: [(StretchKey, Stretch)],
+  is_support_accepted: Bool = true,
+) -> Map<Text, List<Piece>> {
   var pieces = Map<Text, List<Piece>>()
   for (key, stretch) in stretches {
-    pieces.get_or_insert(key.1, []).push(stretch.piece(is_support_accepted: true))
+    pieces.get_or_insert(key.1, []).push(stretch.piece(is_support_accepted))
   }
 
   pieces

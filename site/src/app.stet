@@ -8,6 +8,7 @@ import ./home_screen
 import ./my_day_screen
 import ./people_screen
 import ./queue_screen
+import ./report_screen
 import ./reset_screens
 import ./review_screen
 import ./settings_screen

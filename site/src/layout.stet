@@ -2,10 +2,13 @@
 import avatar { Avatar }
 import icons { Icon }
 import router
+import time { Date }
 import widgets/dialog
 import widgets/toasts
 import widgets/tooltips
 import ../../src/account
+import ../../src/center
+import ../../src/roles { Role }
 import ./sign_in { SignInAgain }
 
 // Goes around every screen.
@@ -29,29 +32,14 @@ pub view Doorway(children: view()) in Layout { <main class="flow narrow">childre
 // Goes around the screens that need one.
 pub view Shell(children: view()) in Layout {
   live me = await Server.account.me()
+  live today = await Server.center.today()
 
   task live { await Server.follow_changes() }
 
   <div class="shell">
     <header>
       <a class="brand" href="/"><Icon name={icons.phone_off}/>"Was It Down"</a>
-      <nav>
-        if @me.role is :agent {
-          <a href="/claims" aria-current={current("claims")}>
-            <Icon name={icons.clock}/>"My claims"
-          </a>
-        } else {
-          <a href="/review" aria-current={current("review")}>
-            <Icon name={icons.list_checks}/>"Review"
-          </a>
-          <a href="/people" aria-current={current("people")}><Icon name={icons.users}/>"People"</a>
-        }
-        if @me.role is :admin {
-          <a href="/settings" aria-current={current("settings")}>
-            <Icon name={icons.settings}/>"Settings"
-          </a>
-        }
-      </nav>
+      <Sections role={@me.role} today={@today}/>
       <div class="row">
         <a class="me" href="/account" aria-label="Your account">
           <Avatar name={@me.name}/>
@@ -62,6 +50,27 @@ pub view Shell(children: view()) in Layout {
     </header>
     <main class="flow">children()</main>
   </div>
+}
+
+view Sections(role: Role, today: Date) {
+  <nav>
+    if role is :agent {
+      <a href="/claims" aria-current={current("claims")}><Icon name={icons.clock}/>"My claims"</a>
+    } else {
+      <a href="/review" aria-current={current("review")}>
+        <Icon name={icons.list_checks}/>"Review"
+      </a>
+      <a href="/report/{today.year_month()}" aria-current={current("report")}>
+        <Icon name={icons.chart_bar}/>"Report"
+      </a>
+      <a href="/people" aria-current={current("people")}><Icon name={icons.users}/>"People"</a>
+    }
+    if role is :admin {
+      <a href="/settings" aria-current={current("settings")}>
+        <Icon name={icons.settings}/>"Settings"
+      </a>
+    }
+  </nav>
 }
 
 fn current(section: Str) -> Literal? {

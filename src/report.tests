@@ -1,0 +1,50 @@
+import test_tabs { css }
+import server/scenarios
+import ./claims { lose, today, yesterday }
+import ./days { Center, close_day }
+import ./main { play }
+import ./remainders { day_in_review, remainder }
+
+// Beside the bad day, February has an earlier fault that nobody has accepted yet, and an open day.
+pub fn bad_month() -> Center {
+  center = day_in_review()
+  center.rae.send(Server.remainders.accept(remainder("ann", "CRM", "09:45")))
+  center.rae.send(Server.remainders.send_back(remainder("cy", "Phones", "09:50"), "Too late"))
+
+  first = Date { ..yesterday, day: 1 }
+  for agent in [copy center.ann, copy center.bo, copy center.cy] {
+    lose(agent, "CRM", "23:53-00:00", on: first)
+  }
+
+  close_day(center.rae, first)
+  lose(center.bo, "CRM", "10:00-12:00", on: Date { ..yesterday, day: 2 })
+  center
+}
+
+test "the report adds up each agent's closed days, and lists the faults" with scenarios, test_tabs {
+  play(() => {
+    Center { ann, rae, .. } = bad_month()
+    lose(ann, "CRM", "08:00-08:30", on: today)
+    close_day(rae, today)
+    tab = rae.open_tab("/")
+    tab.click("Report")
+    expect tab.is_visible("0 min excused, of 30 min claimed")
+    expect tab.is_visible("No minutes were supported in this month.")
+
+    tab.click("Previous month")
+    expect tab.has_text(css(".alert"), "This leaves out 1 day with claims")
+    expect tab.is_visible("1 h 15 min excused, of 2 h 41 min claimed")
+    expect tab.texts(css(".agents tbody td")).chunks(7).map(row => row.join(" | ")) == [
+      "ann | 2 | 35 min | 20 min | 15 min | 37 min | –",
+      "bo | 2 | 20 min | 20 min | – | 17 min | –",
+      "cy | 2 | 20 min | 20 min | – | 7 min | 25 min",
+    ]
+    expect tab.texts(css(".faults tbody td")).chunks(5).map(row => row.join(" | ")) == [
+      "Feb 1, 2027 | CRM | 23:53–24:00 | 7 min | 3",
+      "Feb 28, 2027 | Phones | 09:30–09:50 | 20 min | 3",
+    ]
+
+    tab.click("Previous month")
+    expect tab.is_visible("No day with claims has been closed in this month.")
+  })
+}
