@@ -101,7 +101,7 @@ test "once minutes are accepted, an agent can't tell who backed them, or for how
 // List what a lower role may use after `except`, so that a route that's added later is refused too.
 const only_for_staff = """
   /_calls/center/* /_calls/days/* /_calls/people/* /_calls/queue/* /_calls/remainders/*
-  /_calls/evidence/* /_calls/report/* /_calls/sheet/* /_calls/systems/*
+  /_calls/evidence/* /excused.csv /_calls/report/* /_calls/sheet/* /_calls/systems/*
   except /_calls/center/today /_calls/center/time_now /_calls/remainders/reply /_calls/systems/list
   """
 
@@ -139,6 +139,7 @@ fn hand_in_examples(agent: TestClient, name: Str) {
 // Each customer has a day of their own, since a day can only be closed once.
 fn review_examples(agent: TestClient, reviewer: TestClient, name: Str) {
   date = Date { ..yesterday, day: 10 + name.size }
+  _ = reviewer.get("/excused.csv?month=2027-02")
   _ = reviewer.send(Server.report.get(date.year_month()))
   _ = reviewer.send(Server.queue.overview(date.year_month()))
   lose(agent, "Phones", "10:00-10:30", note: "{name} heard only static", on: date)

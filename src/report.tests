@@ -32,6 +32,7 @@ test "the report adds up each agent's closed days, and lists the faults" with sc
     expect tab.is_visible("No minutes were supported in this month.")
 
     tab.click("Previous month")
+    expect tab.attribute("Download excused time", "href") == "/excused.csv?month=2027-02"
     expect tab.has_text(css(".alert"), "This leaves out 1 day with claims")
     expect tab.is_visible("1 h 15 min excused, of 2 h 41 min claimed")
     expect tab.texts(css(".agents tbody td")).chunks(7).map(row => row.join(" | ")) == [

@@ -14,6 +14,7 @@ import ./remainders
 import ./report
 import ./reset
 import ./sheet
+import ./spreadsheet
 import ./state { database }
 import ./systems
 
@@ -39,6 +40,7 @@ pub fn add(edit router: backend.Router) {
   reset.add_routes(edit router)
   sheet.add_routes(edit router)
   systems.add_routes(edit router)
+  spreadsheet.add_route(edit router)
   backend.add_sign_out(edit router, database)
   router.background(() => account_mail.send_codes(database))
   router.background(() => account_mail.send_links(database))

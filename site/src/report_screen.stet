@@ -1,4 +1,5 @@
 // The month's excused time for each agent, and the faults that caused it.
+import icons { Icon }
 import locale
 import router
 import time { YearMonth }
@@ -20,6 +21,9 @@ view ReportScreen(month: YearMonth) at "/report/{month}" in Shell {
   <header>
     <h1>"Report"</h1>
     <MonthPicker month={month} today={@today} on.pick={router.push("/report/{value}")}/>
+    <a class="button primary" href="/excused.csv?month={month}" download>
+      <Icon name={icons.download}/>"Download excused time"
+    </a>
   </header>
   if @found.open_days > 0 {
     <p class="alert">
