@@ -20,6 +20,8 @@
 .with-aside { display: grid; grid-template-columns: minmax(0, 1fr) 22rem; align-items: start; gap: 1rem }
 @media (width < 60rem) { .with-aside { grid-template-columns: minmax(0, 1fr) } }
 
+.alert { max-width: none }
+.combobox, label [role=combobox] { width: 100% }
 .me { display: flex; align-items: center; gap: .5rem; color: inherit; text-decoration: none }
 .short-form { max-width: 28rem }
 

@@ -80,7 +80,7 @@ test "an agent's overlapping claims count once, and all wait until a reviewer ac
     Center { ann, rae, .. } = bad_day()
     if each(false, true) { close_day(rae) }
     tab = ann.open_tab("/claims?date=2027-02-28")
-    expect tab.is_visible("0 min excused, of 1 h 5 min claimed")
+    expect tab.is_visible("1 h 5 min waiting for review")
     expect tab.is_visible("Some of your claims overlap, and those minutes count once.")
     expect bars(tab, ".backdrop + .lane .bar")
       == ["Phones, 09:00–10:00, 1 h: Waiting at left: 0%; width: 50%;"]

@@ -28,7 +28,7 @@ test "the report adds up each agent's closed days, and lists the faults" with sc
     close_day(rae, today)
     tab = rae.open_tab("/")
     tab.click("Report")
-    expect tab.is_visible("0 min excused, of 30 min claimed")
+    expect tab.is_visible("30 min waiting for review")
     expect tab.is_visible("No minutes were supported in this month.")
 
     tab.click("Previous month")

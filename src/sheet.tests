@@ -1,5 +1,6 @@
 import test_tabs { BrowserTab, css }
 import server/scenarios
+import ./account { joined }
 import ./claims { lose, today, yesterday }
 import ./days { Center, bad_day, close_day }
 import ./main { play }
@@ -28,6 +29,8 @@ test "a reviewer closes a day, sees the claims together, and accepts what's supp
     expect tab.is_visible("1 h of lost time is supported")
       and tab.has_text(css(".supported"), "for 3 agents")
     tab.click("Accept all supported minutes")
+    expect tab.is_visible("1 h excused, of 2 h 20 min claimed")
+    expect tab.texts(css(".day-totals dd")) == ["1 h", "0 min", "1 h 20 min", "0 min"]
     expect tab.texts(css(".progress small"))
       == ["rae, Mar 1, 09:00", "rae, Mar 1, 09:00", "5 waiting"]
     expect not tab.is_visible("Accept all supported minutes")
@@ -78,5 +81,18 @@ test "an agent who opens a review's address is refused" with scenarios, test_tab
     close_day(rae)
     expect ann.open_tab("/review/2027-02-28").is_visible("You don't have permission to do that.")
     expect ann.send(Server.sheet.get(yesterday)) fails e and e.kind is :forbidden
+  })
+}
+
+test "a long list of agents is folded, but they're all counted" with scenarios, test_tabs {
+  play(() => {
+    for number in 1..=13 { lose(joined("agent{number}"), "Phones", "10:00-10:30") }
+    rae = invited("rae", :reviewer).0
+    close_day(rae)
+    tab = rae.open_tab("/review/2027-02-28")
+    expect tab.attribute(css(".column"), "aria-label") == "10:00–10:30: 13 agents"
+    expect tab.count(css(".bar")) == 12
+    tab.click("Show 1 more agent")
+    expect tab.count(css(".bar")) == 13
   })
 }

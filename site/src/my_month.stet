@@ -37,7 +37,7 @@ pub view MyMonth(shown: Date, today: Date, days: List<Totals>) {
     </Calendar>
     if @total.claimed() > 0 {
       <h3>"{length_text(@total.excused())} excused in {locale.date(shown, :month)}"</h3>
-      <TotalsList totals={@total}/>
+      <TotalsList totals={@total} in_rows={true}/>
     }
   </aside>
 }

@@ -5,15 +5,13 @@ import ../../src/my_day { Decision, MyDay }
 import ../../src/remainders
 import ./history_list { HistoryList, OutcomeLabel }
 import ./timeline { Lane, Timeline }
-import ./totals { TotalsList }
+import ./totals { TotalsList, headline }
 
 pub view Outcomes(day: MyDay) {
   live frame = timeline.frame_around(day.claims.map(listed => listed.span))
 
   <div class="card stack day-outcomes">
-    <h2>
-      "{length_text(day.totals.excused())} excused, of {length_text(day.totals.claimed())} claimed"
-    </h2>
+    <h2>{headline(day.totals)}</h2>
     <Timeline frame={@frame}>
       for lane in day.lanes {
         <Lane frame={@frame} label={lane.system} pieces={lane.pieces}/>

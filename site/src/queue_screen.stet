@@ -43,10 +43,10 @@ view QueueScreen(edit month: YearMonth? = none) at "/review" in Shell {
           if @overview.days.get(date.day - 1) is some(summary) { <DayLink summary={summary}/> }
         }
       </Calendar>
-      <div class="row">
-        <small class="status warning">"To review"</small>
-        <small class="status success">"Finished"</small>
-      </div>
+      <small class="row muted">
+        <span class="dot"></span>"To review"
+        <span class="dot finished"></span>"Finished"
+      </small>
     </aside>
   </div>
 }

@@ -10,7 +10,7 @@ import ../../src/center
 import ../../src/report { AgentRow, Fault }
 import ./calendar { MonthPicker }
 import ./layout { Shell }
-import ./totals { TotalsBar, TotalsList }
+import ./totals { TotalsBar, TotalsList, headline }
 
 view ReportScreen(month: YearMonth) at "/report/{month}" in Shell {
   live found = await Server.report.get(month)
@@ -37,7 +37,7 @@ view ReportScreen(month: YearMonth) at "/report/{month}" in Shell {
     <p class="empty">"No day with claims has been closed in this month."</p>
   } else {
     <div class="card stack">
-      <h2>"{length_text(@total.excused())} excused, of {length_text(@total.claimed())} claimed"</h2>
+      <h2>{headline(@total)}</h2>
       <TotalsBar totals={@total}/>
       <TotalsList totals={@total}/>
     </div>

@@ -1,4 +1,4 @@
-.progress { display: grid; grid-template-columns: repeat(auto-fit, minmax(14rem, 1fr)); gap: .75rem; padding: 0 }
+.progress { display: grid; grid-template-columns: repeat(auto-fit, minmax(14rem, 1fr)); gap: .75rem; margin-bottom: 1.5rem; padding: 0 }
 .progress li {
   display: flex;
   align-items: center;
@@ -18,14 +18,4 @@
 .sealed > :global(svg) { width: 2.5rem; height: 2.5rem; color: var(--muted-foreground) }
 .sealed p { max-width: 30rem }
 
-.supported {
-  display: flex;
-  flex-wrap: wrap;
-  align-items: center;
-  justify-content: space-between;
-  gap: 1rem;
-  border-color: var(--backed);
-  background: color-mix(in srgb, var(--backed) 8%, var(--card));
-}
-
-.system { display: grid; gap: .5rem }
+.supported { border-color: var(--backed); background: color-mix(in srgb, var(--backed) 7%, var(--card)) }

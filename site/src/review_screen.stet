@@ -4,16 +4,17 @@ import icons { Icon }
 import locale
 import time { Date }
 import widgets/dialog
-import ../../share/minutes { Span, length_text }
+import ../../share/minutes { length_text }
 import ../../src/center
 import ../../src/days { Closing }
 import ../../src/evidence
 import ../../src/queue { Stage, Summary }
-import ../../src/sheet { Sheet, SystemSheet }
+import ../../src/sheet { Sheet }
 import ./claim_table { ClaimTable }
 import ./layout { Shell }
 import ./remainder_list { RemainderList }
-import ./timeline { HeadcountLane, Lane, Legend, Timeline }
+import ./system_card { SystemCard }
+import ./totals { TotalsList, headline }
 
 view ReviewScreen(date: Date) at "/review/{date}" in Shell {
   live summary = await Server.queue.summary(date)
@@ -33,8 +34,14 @@ view ReviewScreen(date: Date) at "/review/{date}" in Shell {
   </header>
   <Progress summary={@summary} closed_sheet={@closed_sheet}/>
   if @closed_sheet is some(laid) {
-    if @summary.stage is :supported_waiting { <AcceptSupported date={date} laid={laid}/> }
-    <Systems laid={laid} required={@summary.required}/>
+    if laid.systems.is_empty() {
+      <p class="empty">"Nobody claimed any time on this day."</p>
+    } else {
+      <DayTotals laid={laid} date={date} stage={@summary.stage}/>
+    }
+    for system in laid.systems {
+      <SystemCard system={system} required={@summary.required}/>
+    }
     if not @remainders.is_empty() {
       <RemainderList all={@remainders} required={@summary.required}/>
     }
@@ -119,49 +126,24 @@ view Sealed(summary: Summary, today: Date) {
   </div>
 }
 
-view AcceptSupported(date: Date, laid: Sheet) {
-  <div class="card supported">
-    <div>
-      <h2>"{length_text(laid.totals.backed)} of lost time is supported"</h2>
-      <p class="muted">
-        "That's the green time below, added up for {laid.backed_agents} agents, with no minute counted twice."
-      </p>
-    </div>
-    <button class="primary" on.click={await Server.days.accept_supported(date)}>
-      "Accept all supported minutes"
-    </button>
-  </div>
-}
-
-view Systems(laid: Sheet, required: Int) {
-  // The systems share one frame, so that a fault in two of them lines up.
-  live frame =
-    timeline.frame_around(laid.systems.flat_map(it => it.headcounts.map(count => count.span)))
-
-  if laid.systems.is_empty() {
-    <p class="empty">"Nobody claimed any time on this day."</p>
-  } else {
-    for system in laid.systems {
-      <SystemCard system={system} frame={@frame} required={required}/>
-    }
-    <Legend/>
-  }
-}
-
-view SystemCard(system: SystemSheet, frame: Span, required: Int) {
-  <div class="card system">
+view DayTotals(date: Date, stage: Stage, laid: Sheet) {
+  <div class="card stack day-totals" class.supported={stage is :supported_waiting}>
     <div class="row">
-      <h2>{system.name}</h2>
-      if system.faults.is_empty() { <span class="badge">"No supported minutes"</span> }
-      for fault in system.faults key fault.start {
-        <span class="badge success">"Down {fault.text()}"</span>
+      if stage is :supported_waiting {
+        <div>
+          <h2>"{length_text(laid.totals.backed)} of lost time is supported"</h2>
+          <p class="muted">
+            "That's the green time below, added up for {laid.backed_agents} agents, with no minute counted twice."
+          </p>
+        </div>
+        <button class="primary end" on.click={await Server.days.accept_supported(date)}>
+          "Accept all supported minutes"
+        </button>
+      } else {
+        <h2>{headline(laid.totals)}</h2>
+        if stage is :finished { <a class="button end" href="/review">"Back to the queue"</a> }
       }
     </div>
-    <Timeline frame={frame} bands={system.faults}>
-      <HeadcountLane frame={frame} headcounts={system.headcounts} required={required}/>
-      for lane in system.lanes {
-        <Lane frame={frame} label={lane.agent} pieces={lane.pieces}/>
-      }
-    </Timeline>
+    <TotalsList totals={laid.totals}/>
   </div>
 }

@@ -1,5 +1,5 @@
 .timeline {
-  --names: 9rem;
+  --names: 10.5rem;
   position: relative;
   display: grid;
   gap: 4px;
@@ -31,9 +31,6 @@
 .column { position: absolute; bottom: 0; min-width: 1px; background: light-dark(#b4bac8, #565e70) }
 .column.enough { background: var(--backed) }
 .threshold { position: absolute; inset-inline: 0; border-top: 1px dashed var(--foreground); pointer-events: none }
-
-.legend { display: flex; flex-wrap: wrap; gap: .25rem 1.25rem; margin: 0; padding: 0; font-size: .8125rem }
-.legend li { display: flex; align-items: center; gap: .4rem; margin: 0; color: var(--muted-foreground) }
 
 @media (width < 40rem) {
   .timeline { --names: 6.25rem }

@@ -1,6 +1,5 @@
 // Spans of a day, drawn as bars along one axis. `frame` is the part of the day that's shown.
 import ../../share/minutes { Span, clock_text, length_text, minutes_per_day }
-import ../../share/outcomes { Outcome }
 import ../../src/sheet { Headcount }
 import ../../src/tally { Piece }
 
@@ -90,12 +89,4 @@ pub view HeadcountLane(frame: Span, headcounts: List<Headcount>, required: Int) 
       <div class="threshold" style.bottom="{percent(required, @top)}%"></div>
     </div>
   </div>
-}
-
-pub view Legend() {
-  <ul class="legend">
-    for outcome in Outcome.all.reversed() {
-      <li><span class="swatch is-{outcome.name}"></span>{outcome.label}</li>
-    }
-  </ul>
 }

@@ -11,6 +11,12 @@ fn minutes_with(totals: Totals, outcome: Outcome) -> Int {
   }
 }
 
+pub fn headline(totals: Totals) -> Text {
+  claimed = length_text(totals.claimed())
+  if totals.waiting == totals.claimed() { return "{claimed} waiting for review" }
+  "{length_text(totals.excused())} excused, of {claimed} claimed"
+}
+
 // This only repeats figures that are beside it, so screen readers skip it.
 pub view TotalsBar(totals: Totals) {
   <div class="totals-bar" aria-hidden="true">
@@ -21,8 +27,8 @@ pub view TotalsBar(totals: Totals) {
 }
 
 // This is also the legend of any timeline that it's near.
-pub view TotalsList(totals: Totals) {
-  <dl class="totals">
+pub view TotalsList(totals: Totals, in_rows: Bool = false) {
+  <dl class="totals" class.in-rows={in_rows}>
     for outcome in Outcome.all.reversed() {
       <div>
         <dt><span class="swatch is-{outcome.name}"></span>{outcome.label}</dt>

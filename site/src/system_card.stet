@@ -1,0 +1,33 @@
+// One system's claims for a day: how many agents agree on each minute, and then each agent's own.
+import ../../src/sheet { SystemSheet }
+import ./timeline { HeadcountLane, Lane, Timeline }
+
+// A fault that hit the whole floor would otherwise push the remainders far down the screen.
+const lanes_at_first = 12
+
+pub view SystemCard(system: SystemSheet, required: Int) {
+  var is_showing_all = false
+  live frame = timeline.frame_around(system.headcounts.map(count => count.span))
+  live hidden = if @is_showing_all { 0 } else { max(0, system.lanes.size - lanes_at_first) }
+
+  <div class="card stack system">
+    <div class="row">
+      <h2>{system.name}</h2>
+      if system.faults.is_empty() { <span class="badge">"No supported minutes"</span> }
+      for fault in system.faults key fault.start {
+        <span class="badge success">"Down {fault.text()}"</span>
+      }
+    </div>
+    <Timeline frame={@frame} bands={system.faults}>
+      <HeadcountLane frame={@frame} headcounts={system.headcounts} required={required}/>
+      for lane in system.lanes[..system.lanes.size - @hidden] {
+        <Lane frame={@frame} label={lane.agent} pieces={lane.pieces}/>
+      }
+    </Timeline>
+    if @hidden > 0 {
+      <button class="ghost small" on.click={@is_showing_all = true}>
+        "Show {@hidden.with_noun("more agent", "more agents")}"
+      </button>
+    }
+  </div>
+}
