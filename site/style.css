@@ -21,6 +21,7 @@
 @media (width < 60rem) { .with-aside { grid-template-columns: minmax(0, 1fr) } }
 
 .alert { max-width: none }
+.list small { white-space: normal; overflow-wrap: anywhere }
 .combobox, label [role=combobox] { width: 100% }
 .me { display: flex; align-items: center; gap: .5rem; color: inherit; text-decoration: none }
 .short-form { max-width: 28rem }

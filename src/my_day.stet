@@ -34,6 +34,7 @@ pub data Decision {
 pub data MyDay {
   date: Date,
   today: Date,
+  time_zone: Text,
   refusal: Text?,
   claims: List<ListedClaim>,
   lanes: List<SystemLane>,
@@ -49,6 +50,7 @@ export query get(user: User, now: Now, db: State, chosen: Date?) -> MyDay {
   MyDay {
     date,
     today,
+    time_zone: db.settings.time_zone,
     refusal: access.claiming_refusal(db, user.role, date, today),
     claims: listed_claims(db, user, date),
     totals: totals_of(lanes),

@@ -2,6 +2,7 @@ import test_tabs { BrowserTab, css }
 import time { Date }
 import server/scenarios { wait }
 import ./account { joined }
+import ./center { set_settings }
 import ./claims { claims_of, lose, today, yesterday }
 import ./days { Center, bad_day, close_day }
 import ./main { play }
@@ -145,5 +146,18 @@ test "an agent's calendar marks their own days, and adds up the month" with scen
     expect tab.texts(css("aside dd")) == ["20 min", "0 min", "52 min", "0 min"]
     tab.click("Feb 1, 7 min claimed")
     expect tab.texts(css(".claims strong")) == ["CRM, 10:00–10:07"]
+  })
+}
+
+test "an agent in another time zone is pointed to the center's clock" with scenarios, test_tabs {
+  play(() => {
+    _ = system_id("Phones")
+    tab = joined("ann").open_tab("/claims")
+    expect not tab.has_text(css(".new-claim"), "the center's clock")
+    set_settings(time_zone: "America/New_York")
+    tab.reload()
+    expect tab.is_visible("Give the times on the center's clock, which is set to America/New York.")
+    tab.click("From now")
+    expect tab.value("From") == "04:00"
   })
 }

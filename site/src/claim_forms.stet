@@ -1,13 +1,14 @@
 // The forms that hand in a claim and correct one. Agents often share desks, so neither leaves
 // what's typed on the device.
 import editing { Draft }
+import locale
 import time { Date, TimeOfDay }
 import widgets/toasts
 import ../../src/center
 import ../../src/claims { Details, OwnClaim }
 import ../../src/systems { ListedSystem }
 
-pub view NewClaimForm(date: Date, listed: List<ListedSystem>) {
+pub view NewClaimForm(date: Date, time_zone: Str, listed: List<ListedSystem>) {
   var draft = Draft<Details>.blank()
 
   <form
@@ -22,6 +23,12 @@ pub view NewClaimForm(date: Date, listed: List<ListedSystem>) {
     }
   >
     <h2>"Lost time to a fault?"</h2>
+    // Someone who works from another zone and went by their own clock would overlap nobody.
+    if locale.zone_name() != time_zone {
+      <p class="muted">
+        "Give the times on the center's clock, which is set to {time_zone.replace("_", " ")}."
+      </p>
+    }
     <ClaimFields details={edit @draft} choices={listed.filter(system => not system.is_retired)}/>
     <footer>
       <small class="muted">"Other agents never see your claims."</small>

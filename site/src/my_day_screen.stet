@@ -48,7 +48,7 @@ view HandIn(day: MyDay, listed: List<ListedSystem>) {
   } else if listed.all(system => system.is_retired) {
     <p class="alert warning">"There are no systems to claim for yet. Ask an admin to list them."</p>
   } else {
-    <NewClaimForm date={day.date} listed={listed}/>
+    <NewClaimForm date={day.date} time_zone={day.time_zone} listed={listed}/>
   }
 }
 

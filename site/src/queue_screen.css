@@ -7,3 +7,9 @@
 
 .dot { flex: none; width: .45rem; height: .45rem; border-radius: 50%; background: var(--waiting) }
 .dot.finished { background: var(--backed) }
+
+@media (width < 40rem) {
+  .to-do li { flex-wrap: wrap; row-gap: .35rem }
+  .to-do li > div { flex-basis: 100% }
+  .to-do li > :global(svg) { display: none }
+}
