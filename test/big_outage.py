@@ -1,0 +1,144 @@
+#!/usr/bin/env python3
+"""Plays a large outage through the built server, with agents who hand in their claims at once.
+
+The spreadsheet is then compared with a count that's made here, minute by minute.
+"""
+import collections
+import concurrent.futures
+import csv
+import datetime
+import http.client
+import json
+import os
+import random
+import re
+import subprocess
+import tempfile
+import time
+import uuid
+
+AGENTS = 200
+CLAIMS_EACH = 10
+REQUIRED = 25
+PASSWORD = "a-long-password"
+PORT = int(os.environ["PORT"])
+DAY = str(datetime.datetime.now(datetime.timezone.utc).date() - datetime.timedelta(days=1))
+
+
+class Person:
+    def __init__(self):
+        self.headers = {}
+
+    def request(self, method, path, body=None):
+        connection = http.client.HTTPConnection("127.0.0.1", PORT, timeout=60)
+        extra = {"Content-Type": "application/json", "Idempotency-Key": str(uuid.uuid4())}
+        connection.request(method, path, body, {**self.headers, **extra})
+        reply = connection.getresponse()
+        text = reply.read().decode("utf-8-sig")
+        connection.close()
+        assert reply.status == 200, (path, reply.status, text)
+        if cookie := reply.getheader("Set-Cookie"):
+            self.headers["Cookie"] = cookie.split(";")[0]
+        return text
+
+    def call(self, export, **arguments):
+        return json.loads(self.request("POST", f"/_calls/{export}", json.dumps(arguments)))
+
+
+def wait_for(find):
+    for _ in range(600):
+        try:
+            return find()
+        except (OSError, LookupError):
+            time.sleep(0.1)
+    return find()
+
+
+def clock(minute):
+    return f"{minute // 60:02}:{minute % 60:02}"
+
+
+def draw_claims(rng, system_ids):
+    for _ in range(CLAIMS_EACH):
+        start = int(min(max(rng.gauss(720, 200), 0), 1300))
+        yield rng.choice(system_ids), start, start + rng.randint(1, 90)
+
+
+def supported_minutes(claims_by_agent):
+    """Returns how many different minutes each agent has supported, on any system."""
+    down = collections.defaultdict(set)
+    for email, claims in claims_by_agent.items():
+        for system_id, start, end in claims:
+            for minute in range(start, end):
+                down[system_id, minute].add(email)
+    excused = {(email, minute) for (_, minute), emails in down.items()
+               if len(emails) >= REQUIRED for email in emails}
+    return collections.Counter(email for email, _ in excused)
+
+
+def timed(person, export, **arguments):
+    began = time.monotonic()
+    result = person.call(export, **arguments)
+    print(f"{export} took {time.monotonic() - began:.2f} s")
+    return result
+
+
+def play(log_path):
+    admin = Person()
+    wait_for(lambda: admin.call("account/sign_in", email="admin@example.com", password=PASSWORD))
+    settings = admin.call("center/settings")
+    admin.call("center/change_settings",
+               change={"was": settings, "now": {**settings, "required": REQUIRED}})
+    for name in ["Phones", "CRM", "VPN"]:
+        admin.call("systems/add", name=name)
+    system_ids = [system["id"] for system in admin.call("systems/list")]
+
+    rng = random.Random(1)
+    emails = [f"agent{number}@example.com" for number in range(AGENTS)]
+    claims_by_agent = {email: list(draw_claims(rng, system_ids)) for email in emails}
+    for email in emails:
+        admin.call("people/invite", name=email.split("@")[0], email=email, role="agent")
+
+    def mailed_code(email):
+        with open(log_path) as log:
+            return re.findall(re.escape(email) + r".*?/reset#([\w-]+)", log.read(), re.S)[0]
+
+    def work(email):
+        agent = Person()
+        agent.call("reset/set_password", code=wait_for(lambda: mailed_code(email)), password=PASSWORD)
+        agent.call("account/sign_in", email=email, password=PASSWORD)
+        for system_id, start, end in claims_by_agent[email]:
+            details = {"system_id": system_id, "start": clock(start), "end": clock(end)}
+            agent.call("claims/hand_in", date=DAY, details=details)
+
+    with concurrent.futures.ThreadPoolExecutor(4) as pool:
+        list(pool.map(work, emails))
+
+    timed(admin, "days/close", seen={"date": DAY, "required": REQUIRED})
+    timed(admin, "days/accept_supported", date=DAY)
+    timed(admin, "sheet/get", date=DAY)
+    timed(admin, "report/get", month=DAY[:7])
+    assert timed(admin, "evidence/for_remainders", date=DAY)
+    assert len(timed(admin, "evidence/all_claims", date=DAY)) == AGENTS * CLAIMS_EACH
+
+    excused = collections.Counter()
+    for row in csv.DictReader(admin.request("GET", f"/excused.csv?month={DAY[:7]}").splitlines()):
+        excused[row["Email"]] += int(row["Minutes"])
+    assert excused and excused == supported_minutes(claims_by_agent)
+
+
+with tempfile.TemporaryDirectory() as folder:
+    settings = {
+        "DATA": f"{folder}/data",
+        "SMTP": "log",
+        "ADMIN_EMAIL": "admin@example.com",
+        "ADMIN_PASSWORD": PASSWORD,
+    }
+    with open(f"{folder}/log", "w") as log:
+        server = subprocess.Popen([os.environ["PROGRAM"]], env={**os.environ, **settings},
+                                  stdout=log, stderr=log)
+        try:
+            play(log.name)
+        finally:
+            server.terminate()
+            server.wait()
