@@ -98,6 +98,11 @@ test "only agents claim, and only for a system that's in use" with scenarios {
     expect lose(ann, "Fax", "11:00-11:30") fails e and e.message.contains("Fax has been retired")
     change = Edit.of(details("Fax", "10:00-10:30"), details("Fax", "10:00-10:45"))
     _ = ann.send(Server.claims.correct(yesterday, 1, change))
+
+    lose(ann, "CRM", "11:00-11:30")
+    to_fax = Edit.of(details("CRM", "11:00-11:30"), details("Fax", "11:00-11:30"))
+    expect ann.send(Server.claims.correct(yesterday, 2, to_fax)) fails e
+      and e.message.contains("Fax has been retired")
   })
 }
 

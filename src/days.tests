@@ -1,12 +1,13 @@
 import calls { Edit }
 import tasks
 import server/scenarios { TestClient, anonymous, kill, start }
-import ./account { joined }
+import ./account { joined, signed_in }
 import ./center { set_settings }
 import ./claims { claims_of, details, lose, today, yesterday }
 import ./main { play }
 import ./people { invited }
 import ./queue { Summary }
+import ./sheet
 
 pub data Center { ann: TestClient, bo: TestClient, cy: TestClient, rae: TestClient }
 
@@ -128,5 +129,17 @@ test "only a reviewer closes a day or accepts it, and not before it begins" with
       and e.message == "This day hasn't begun yet."
     close_day(rae, today)
     expect summary_of(rae, today).stage is :finished
+  })
+}
+
+test "if two reviewers accept the supported minutes, the first one's name stands" with scenarios {
+  play(() => {
+    rae = bad_day().rae
+    close_day(rae)
+    for reviewer in [copy rae, signed_in("admin")] {
+      reviewer.send(Server.days.accept_supported(yesterday))
+    }
+
+    expect rae.send(Server.sheet.get(yesterday))?.accepted_by == "rae, Mar 1, 09:00"
   })
 }

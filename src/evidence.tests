@@ -1,9 +1,10 @@
 import test_tabs { css }
 import server/scenarios { wait }
-import ./account { signed_in }
-import ./claims { yesterday }
-import ./days { bad_day, close_day, summary_of }
+import ./account { joined, signed_in }
+import ./claims { lose, yesterday }
+import ./days { Center, bad_day, close_day, summary_of }
 import ./main { play }
+import ./sheet
 import ./remainders { day_in_review, remainder }
 
 test "each remainder is listed with its notes and its clues" with scenarios, test_tabs {
@@ -81,5 +82,16 @@ test "a decision whose reply is lost is recorded once" with scenarios, test_tabs
     tab.click("Accept bo, Phones, 09:20–09:30")
     wait(30s)
     expect tab.texts(css(".history li")) == ["rae accepted it · Mar 1, 09:00"]
+  })
+}
+
+test "only an agent's own minutes count as already excused" with scenarios {
+  play(() => {
+    Center { rae, .. } = bad_day()
+    lose(joined("di"), "CRM", "09:30-09:44")
+    close_day(rae)
+    found = rae.send(Server.evidence.for_remainders(yesterday)).filter(it => it.system == "CRM")
+    expect found.map(it => "{it.agent} {it.excused_elsewhere}") == ["ann 5", "di 0"]
+    expect rae.send(Server.sheet.get(yesterday))?.backed_agents == 3
   })
 }

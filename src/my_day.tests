@@ -1,7 +1,7 @@
 import test_tabs { BrowserTab, css }
 import time { Date }
 import server/scenarios { wait }
-import ./account { joined }
+import ./account { joined, signed_in }
 import ./center { set_settings }
 import ./claims { claims_of, lose, today, yesterday }
 import ./days { Center, bad_day, close_day }
@@ -159,5 +159,17 @@ test "an agent in another time zone is pointed to the center's clock" with scena
     expect tab.is_visible("Give the times on the center's clock, which is set to America/New York.")
     tab.click("From now")
     expect tab.value("From") == "04:00"
+  })
+}
+
+test "a reply stops being offered after seven days" with scenarios, test_tabs {
+  play(() => {
+    day_in_review().rae
+      .send(Server.remainders.send_back(remainder("bo", "Phones", "09:20"), "Too early"))
+    wait(169h)
+    tab = signed_in("bo").open_tab("/claims")
+    expect not tab.has_text(css("main"), "was returned")
+    tab.visit("/claims?date=2027-02-28")
+    expect tab.has_text(css(".history"), "Too early") and not tab.is_visible("Send reply")
   })
 }

@@ -1,5 +1,7 @@
 import test_tabs { css }
 import server/scenarios
+import ./account { joined, signed_in }
+import ./center { set_settings }
 import ./claims { lose, today, yesterday }
 import ./days { Center, close_day }
 import ./main { play }
@@ -35,6 +37,7 @@ test "the report adds up each agent's closed days, and lists the faults" with sc
     expect tab.attribute("Download excused time", "href") == "/excused.csv?month=2027-02"
     expect tab.has_text(css(".alert"), "This leaves out 1 day with claims")
     expect tab.is_visible("1 h 15 min excused, of 2 h 41 min claimed")
+    expect tab.attribute(css(".totals-bar .is-returned"), "style") == "flex-grow: 25;"
     expect tab.texts(css(".agents tbody td")).chunks(7).map(row => row.join(" | ")) == [
       "ann | 2 | 35 min | 20 min | 15 min | 37 min | –",
       "bo | 2 | 20 min | 20 min | – | 17 min | –",
@@ -47,5 +50,17 @@ test "the report adds up each agent's closed days, and lists the faults" with sc
 
     tab.click("Previous month")
     expect tab.is_visible("No day with claims has been closed in this month.")
+  })
+}
+
+test "an agent who claims a fault in two pieces is one of its agents" with scenarios {
+  play(() => {
+    (ann, bo, admin) = (joined("ann"), joined("bo"), signed_in("admin"))
+    set_settings(required: 2)
+    for agent in [copy bo, joined("cy")] { lose(agent, "CRM", "10:00-11:00") }
+    for times in ["10:00-10:10", "10:50-11:00"] { lose(ann, "CRM", times) }
+    close_day(admin)
+    faults = admin.send(Server.report.get(yesterday.year_month())).faults
+    expect faults.map(it => "{it.times} {it.agents}") == ["10:00–11:00 3"]
   })
 }

@@ -53,6 +53,9 @@ test "the timeline draws each headcount and stretch where it belongs" with scena
       "09:50–10:00: 2 agents at height: 66.67%; left: 41.67%; width: 8.33%;",
       "10:00–10:15: 1 agent at height: 33.33%; left: 50%; width: 12.5%;",
     ]
+    expect tab.attribute(css("{phones} .threshold"), "style") == "bottom: 100%;"
+    expect tab.attribute(css("{phones} .tick", text: "09:30"), "style") == "left: 25%;"
+    expect tab.attribute(css("{phones} .band"), "style") == "left: 25%; width: 16.67%;"
     expect tab.attribute(css("{phones} .enough"), "aria-label") == "09:30–09:50: 3 agents"
     expect bars(tab, "{phones} .lane:last-child .bar") == [
       "cy, 09:30–09:50, 20 min: Backed by colleagues at left: 25%; width: 16.67%;",
