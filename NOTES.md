@@ -67,4 +67,6 @@ Review
 - A system can be renamed or retired, but not deleted. A retired one takes no new claims. No two
   have the same name.
 - Someone who is promoted or disabled keeps their claims, and those still support their colleagues'.
+  A promoted agent may accept a day's supported minutes even if some are their own, since that takes
+  no judgment.
 - The report and its spreadsheet cover closed days only.

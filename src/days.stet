@@ -29,6 +29,7 @@ export mutation close(staff: Staff, edit db: State, edit tx: Tx, seen: Seen<Clos
   claims = access.claims_to_review(db, staff, date)
   cuts = support.split(claims.map(row => row.value.lost_by(row.agent_id)), required)
   for cut in cuts {
+    // For the proof of the rules: the loop only adds rows to this day, each owned by its agent.
     invariant every key: StretchKey {
       identical(db.stretches.row(key), (old db).stretches.row(key))
         or (key.0 == date
