@@ -72,6 +72,7 @@ test "a tab that's left open moves on to the new day" with scenarios, test_tabs 
     expect tab.texts(css("hgroup > *")) == ["Today", "March 2, 2027"]
     tab.click("Day before")
     expect tab.is_visible("Yesterday") and tab.is_visible("Phones, 08:00–08:30")
+    expect tab.is_visible("Hand in claim") and not tab.is_visible("Until now")
   })
 }
 

@@ -8,7 +8,7 @@ import ../../src/center
 import ../../src/claims { Details, OwnClaim }
 import ../../src/systems { ListedSystem }
 
-pub view NewClaimForm(date: Date, time_zone: Str, listed: List<ListedSystem>) {
+pub view NewClaimForm(date: Date, is_today: Bool, time_zone: Str, listed: List<ListedSystem>) {
   var draft = Draft<Details>.blank()
 
   <form
@@ -29,7 +29,11 @@ pub view NewClaimForm(date: Date, time_zone: Str, listed: List<ListedSystem>) {
         "Give the times on the center's clock, which is set to {time_zone.replace("_", " ")}."
       </p>
     }
-    <ClaimFields details={edit @draft} choices={listed.filter(system => not system.is_retired)}/>
+    <ClaimFields
+      details={edit @draft}
+      is_today={is_today}
+      choices={listed.filter(system => not system.is_retired)}
+    />
     <footer>
       <small class="muted">"Other agents never see your claims."</small>
       <button class="primary">"Hand in claim"</button>
@@ -37,7 +41,7 @@ pub view NewClaimForm(date: Date, time_zone: Str, listed: List<ListedSystem>) {
   </form>
 }
 
-pub view ClaimEditor(own: OwnClaim, listed: List<ListedSystem>, on.close) {
+pub view ClaimEditor(own: OwnClaim, is_today: Bool, listed: List<ListedSystem>, on.close) {
   var draft = Draft.of(own.details)
   live choices =
     listed.filter(system => not system.is_retired or system.id == own.details.system_id)
@@ -52,7 +56,7 @@ pub view ClaimEditor(own: OwnClaim, listed: List<ListedSystem>, on.close) {
       on.close()
     }
   >
-    <ClaimFields details={edit @draft} choices={@choices}/>
+    <ClaimFields details={edit @draft} is_today={is_today} choices={@choices}/>
     <footer>
       <button type="button" on.click={on.close()}>"Cancel"</button>
       <button class="primary">"Save"</button>
@@ -60,7 +64,7 @@ pub view ClaimEditor(own: OwnClaim, listed: List<ListedSystem>, on.close) {
   </form>
 }
 
-view ClaimFields(edit details: Draft<Details>, choices: List<ListedSystem>) {
+view ClaimFields(edit details: Draft<Details>, is_today: Bool, choices: List<ListedSystem>) {
   <div class="fields">
     <div>
       <label>
@@ -71,8 +75,8 @@ view ClaimFields(edit details: Draft<Details>, choices: List<ListedSystem>) {
         </select>
       </label>
     </div>
-    <TimeField label="From" value={edit @details.start}/>
-    <TimeField label="Until" value={edit @details.end}/>
+    <TimeField label="From" offers_now={is_today} value={edit @details.start}/>
+    <TimeField label="Until" offers_now={is_today} value={edit @details.end}/>
   </div>
   <div>
     <label>
@@ -83,19 +87,21 @@ view ClaimFields(edit details: Draft<Details>, choices: List<ListedSystem>) {
 }
 
 // Now asks the server, since a desk's clock may be wrong, or in another time zone.
-view TimeField(label: Str, edit value: Draft<TimeOfDay>) {
+view TimeField(label: Str, offers_now: Bool, edit value: Draft<TimeOfDay>) {
   <div class="time">
     <label>{label} <input type="time" value={edit @value} required/></label>
-    <button
-      type="button"
-      class="link small"
-      aria-label="{label} now"
-      on.click={
-        now = await Server.center.time_now()
-        @value.set(now)
-      }
-    >
-      "Now"
-    </button>
+    if offers_now {
+      <button
+        type="button"
+        class="link small"
+        aria-label="{label} now"
+        on.click={
+          now = await Server.center.time_now()
+          @value.set(now)
+        }
+      >
+        "Now"
+      </button>
+    }
   </div>
 }

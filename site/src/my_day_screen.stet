@@ -48,7 +48,12 @@ view HandIn(day: MyDay, listed: List<ListedSystem>) {
   } else if listed.all(system => system.is_retired) {
     <p class="alert warning">"There are no systems to claim for yet. Ask an admin to list them."</p>
   } else {
-    <NewClaimForm date={day.date} time_zone={day.time_zone} listed={listed}/>
+    <NewClaimForm
+      date={day.date}
+      is_today={day.date == day.today}
+      time_zone={day.time_zone}
+      listed={listed}
+    />
   }
 }
 
@@ -60,7 +65,12 @@ view ClaimList(day: MyDay, listed: List<ListedSystem>) {
     } else {
       <ul class="list claims" tabindex="-1">
         for row in day.claims key (row.own.date, row.own.number) {
-          <ClaimRow row={row} listed={listed} may_change={day.refusal is none}/>
+          <ClaimRow
+            row={row}
+            listed={listed}
+            is_today={day.date == day.today}
+            may_change={day.refusal is none}
+          />
         }
       </ul>
     }
@@ -90,14 +100,19 @@ view DayHeader(date: Date, today: Date) {
   </header>
 }
 
-view ClaimRow(row: ListedClaim, listed: List<ListedSystem>, may_change: Bool) {
+view ClaimRow(row: ListedClaim, listed: List<ListedSystem>, is_today: Bool, may_change: Bool) {
   live title = "{row.system}, {row.span.text()}"
   live decision = calls.deciding_on(row.own)
   var is_editing = false
 
   <li tabindex="-1">
     if @is_editing and may_change {
-      <ClaimEditor own={row.own} listed={listed} on.close={@is_editing = false}/>
+      <ClaimEditor
+        own={row.own}
+        is_today={is_today}
+        listed={listed}
+        on.close={@is_editing = false}
+      />
     } else {
       <div>
         <strong>{@title}</strong>
