@@ -18,6 +18,12 @@ pub fn of<T: Equal + Copy + Owned>(values: [T?]) -> List<Run<T>> {
     every earlier in 0..later { result[earlier].span.end <= result[later].span.start }
   }
 
+  // Each run is as long as it can be.
+  claim every run in result {
+    (run.span.start == 0 or values[run.span.start - 1] != some(run.value))
+      and (run.span.end == values.size or values[run.span.end] != some(run.value))
+  }
+
   var runs = List<Run<T>>(), start = 0
   while start < values.size {
     var end = start + 1

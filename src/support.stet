@@ -49,6 +49,17 @@ spec fn is_right(cut: Cut, claims: [LostTime], required: Int) -> Bool {
   }
 }
 
+// Whether the agent claimed this minute too, and it's supported just if the stretch is.
+spec fn could_join(cut: Cut, claims: [LostTime], required: Int, minute: Int) -> Bool {
+  has_claimed(claims, cut.agent_id, cut.system_id, minute)
+    and cut.is_supported == (agents_down(claims, cut.system_id, minute).size >= required)
+}
+
+spec fn is_longest(cut: Cut, claims: [LostTime], required: Int) -> Bool {
+  not could_join(cut, claims, required, cut.span.start - 1)
+    and not could_join(cut, claims, required, cut.span.end)
+}
+
 spec fn is_covered(cuts: [Cut], lost: LostTime) -> Bool {
   every minute in lost.span.start..lost.span.end {
     any cut in cuts {
@@ -77,6 +88,9 @@ pub fn split(claims: [LostTime], required: Int) -> List<Cut> {
   claim every lost in claims { is_covered(result, lost) }
   claim are_apart(result)
 
+  // No stretch could be longer, so a reviewer never decides in parts what's really one remainder.
+  claim every cut in result { is_longest(cut, claims, required) }
+
   system_ids = Set.of(claims.map(lost => lost.system_id))
   var cuts = List<Cut>()
   for system_id in system_ids {
@@ -96,6 +110,7 @@ fn split_system(claims: [LostTime], system_id: Str, required: Int) -> List<Cut> 
 
   claim every lost in claims { lost.system_id != system_id or is_covered(result, lost) }
   claim are_apart(result)
+  claim every cut in result { is_longest(cut, claims, required) }
 
   counts = headcounts(claims, system_id)
   agent_ids = Set.of(claims.filter(lost => lost.system_id == system_id).map(lost => lost.agent_id))
@@ -134,6 +149,7 @@ fn split_agent(
   }
 
   claim are_apart(result)
+  claim every cut in result { is_longest(cut, claims, required) }
 
   own = claims.filter(lost => lost.agent_id == agent_id and lost.system_id == system_id)
   is_supported = List.filled_by(minutes_per_day, minute => {

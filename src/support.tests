@@ -68,4 +68,12 @@ test "matches a plain count of heads at each minute" (drawn: List<Drawn>, beyond
       expect here.all(cut => cut.is_supported == (down.size >= 2 + beyond_two))
     }
   }
+
+  // Two stretches of one kind never touch, since they'd be one.
+  for cut in cuts {
+    expect not cuts.any(next => {
+      (next.agent_id, next.system_id, next.is_supported, next.span.start)
+        == (cut.agent_id, cut.system_id, cut.is_supported, cut.span.end)
+    })
+  }
 }
