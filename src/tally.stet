@@ -16,8 +16,27 @@ spec fn is_excused(pieces: [Piece], minute: Int) -> Bool {
   }
 }
 
+spec fn has_outcome(pieces: [Piece], minute: Int, outcome: Outcome) -> Bool {
+  any piece in pieces {
+    piece.span.start <= minute < piece.span.end and piece.outcome == outcome
+  }
+}
+
+// This spells out which outcome wins, so that it doesn't depend on the order of Outcome's rows.
+spec fn best_outcome(pieces: [Piece], minute: Int) -> Outcome? {
+  if has_outcome(pieces, minute, :backed) { return :backed }
+  if has_outcome(pieces, minute, :granted) { return :granted }
+  if has_outcome(pieces, minute, :waiting) { return :waiting }
+  if has_outcome(pieces, minute, :returned) { :returned } else { none }
+}
+
+spec fn minutes_with(pieces: [Piece], outcome: Outcome) -> Int {
+  range_list(0, minutes_per_day).count(minute => best_outcome(pieces, minute) == outcome)
+}
+
 // A minute has the best outcome of the pieces that include it, or none if it wasn't claimed.
 fn outcome_at(pieces: [Piece], minute: Int) -> Outcome? {
+  claim result == best_outcome(pieces, minute)
   claim (result is not none) == is_claimed(pieces, minute)
   claim (result is some(:backed | :granted)) == is_excused(pieces, minute)
 
@@ -31,6 +50,12 @@ fn outcome_at(pieces: [Piece], minute: Int) -> Outcome? {
 }
 
 pub fn totals(pieces: [Piece]) -> Totals {
+  claim result.backed == minutes_with(pieces, :backed)
+  claim result.granted == minutes_with(pieces, :granted)
+  claim result.waiting == minutes_with(pieces, :waiting)
+  claim result.returned == minutes_with(pieces, :returned)
+
+  // Whichever outcome wins, no minute is lost or counted twice.
   claim result.backed + result.granted
     == range_list(0, minutes_per_day).count(minute => is_excused(pieces, minute))
   claim result.backed + result.granted + result.waiting + result.returned
@@ -52,8 +77,30 @@ pub fn totals(pieces: [Piece]) -> Totals {
 
 // The same minutes, in pieces that don't overlap and are as long as they can be.
 pub fn merged(pieces: [Piece]) -> List<Piece> {
+  claim every minute in 0..minutes_per_day {
+    best_outcome(result, minute) == best_outcome(pieces, minute)
+  }
+
+  claim every later in 0..result.size {
+    every earlier in 0..later { result[earlier].span.end <= result[later].span.start }
+  }
+
+  claim every piece in result {
+    best_outcome(pieces, piece.span.start - 1) != piece.outcome
+      and best_outcome(pieces, piece.span.end) != piece.outcome
+  }
+
   best = List.filled_by(minutes_per_day, minute => outcome_at(pieces, minute))
   runs.of(best).map(run => Piece { span: run.span, outcome: run.value })
+}
+
+// Merging leaves no trace of where the pieces were cut, which would show when colleagues claimed.
+pub proof fn merging_hides_cuts(pieces: [Piece], recut: [Piece]) {
+  require every minute in 0..minutes_per_day {
+    best_outcome(pieces, minute) == best_outcome(recut, minute)
+  }
+
+  claim merged(pieces) == merged(recut)
 }
 
 // The excused minutes, as spans that are in order and don't overlap.

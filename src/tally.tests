@@ -15,6 +15,21 @@ test "a minute that's claimed twice counts once, under its better outcome" {
   expect excused_spans(pieces) == [span("09:15-09:40")]
 }
 
+test "merging joins the pieces that touch or overlap, and leaves the gaps" {
+  pieces = [
+    piece("09:30-10:00", :waiting),
+    piece("09:00-09:30", :waiting),
+    piece("09:50-10:20", :returned),
+    piece("10:21-10:30", :returned),
+  ]
+
+  expect merged(pieces) == [
+    piece("09:00-10:00", :waiting),
+    piece("10:00-10:20", :returned),
+    piece("10:21-10:30", :returned),
+  ]
+}
+
 expect totals([]) == Totals {}
 
 test "the excused spans add up to the excused total" (pieces: List<Piece>) {
