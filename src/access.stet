@@ -93,6 +93,19 @@ pub fn claims_to_review(db: State, staff: Staff, date: Date) -> List<AgentClaim>
 }
 
 pub fn stretches_to_review(db: State, staff: Staff, date: Date) -> List<(StretchKey, Stretch)> {
+  claim if db.closed_days.has(date) { succeeds }
+  claim if succeeds {
+    every (key, stretch) in result { key.0 == date and db.stretch_at(key) == stretch }
+  }
+
+  claim if succeeds {
+    every key: StretchKey {
+      if key.0 == date and db.stretch_at(key) is not none {
+        any found in result { found.0 == key }
+      }
+    }
+  }
+
   db.stretches.all()
     .under(date)
     .to_list()

@@ -18,6 +18,8 @@ pub fn outcome(steps: [Step]) -> Outcome {
   // A remainder is never excused unless a reviewer's last word was to accept it.
   claim (result is :granted | :backed)
     == (steps.size > 0 and steps[steps.size - 1].act is :accepted)
+  claim (result is :returned) == (steps.size > 0 and steps[steps.size - 1].act is :returned(_))
+  claim result is not :backed
 
   last = steps.last() else return :waiting
   match last.act {

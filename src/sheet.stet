@@ -81,6 +81,18 @@ pub fn pieces_by_agent(
   stretches: [(StretchKey, Stretch)],
   is_support_accepted: Bool = true,
 ) -> Map<Text, List<Piece>> {
+  claim every (key, stretch) in stretches {
+    result.get(key.1) is some(own) and own.has(stretch.piece(is_support_accepted))
+  }
+
+  claim every agent_id, own in result {
+    every piece in own {
+      any (key, stretch) in stretches {
+        key.1 == agent_id and piece == stretch.piece(is_support_accepted)
+      }
+    }
+  }
+
   var pieces = Map<Text, List<Piece>>()
   for (key, stretch) in stretches {
     pieces.get_or_insert(key.1, []).push(stretch.piece(is_support_accepted))

@@ -8,9 +8,8 @@ import server/sheets
 import server/verbs { Verbs }
 import ../share/minutes { clock_text }
 import ./account
-import ./report
+import ./excused
 import ./state { State, database }
-import ./tally
 
 data Chosen is http.Query { month: YearMonth }
 
@@ -31,20 +30,16 @@ pub fn add_route(edit router: backend.Router) {
 fn excused_time(db: State, staff: Staff, month: YearMonth, emails: Map<Text, Text>) -> csv.Writer {
   var sheet = csv.Writer.for_people(',', [:general, :words])
   sheet.write_row(["Date", "Agent", "Email", "From", "Until", "Minutes"])
-  for date in month.first_day().through(month.last_day()) {
-    for agent_id, pieces in report.reviewed_pieces(db, staff, date) {
-      email = emails.get(agent_id) else panic("an account that has been used is never removed")
-      for span in tally.excused_spans(pieces) {
-        sheet.write_row([
-          "{date}",
-          account.name_of(db, agent_id),
-          email,
-          clock_text(span.start),
-          clock_text(span.end),
-          "{span.length()}",
-        ])
-      }
-    }
+  for row in excused.rows(db, staff, month.first_day(), month.last_day()) {
+    email = emails.get(row.agent_id) else panic("an account that has been used is never removed")
+    sheet.write_row([
+      "{row.date}",
+      account.name_of(db, row.agent_id),
+      email,
+      clock_text(row.span.start),
+      clock_text(row.span.end),
+      "{row.span.length()}",
+    ])
   }
 
   sheet

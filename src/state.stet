@@ -65,6 +65,12 @@ pub fn ClosedDay.is_support_accepted(self) -> Bool { @support is :accepted(_) }
 pub data Stretch { span: Span, is_supported: Bool, history: List<Step> = [] }
 
 pub fn Stretch.piece(self, is_support_accepted: Bool) -> Piece {
+  spec last_act = @history.last()?.act
+  claim result.span == @span
+  claim (result.outcome is :backed) == (@is_supported and is_support_accepted)
+  claim (result.outcome is :granted) == (not @is_supported and last_act is some(:accepted))
+  claim (result.outcome is :returned) == (not @is_supported and last_act is some(:returned(_)))
+
   if not @is_supported {
     return Piece { span: @span, outcome: history.outcome(@history) }
   }
@@ -103,6 +109,12 @@ pub type State {
 }
 
 pub State is store.Tables
+
+// For claims, which show a row to nobody.
+pub spec fn State.stretch_at(self, key: StretchKey) -> Stretch? {
+  stored = try @stretches.row(key)
+  stored.read(private_rows.read_as(stored.owner))
+}
 
 pub const database = saved_state.Database<State>.new()
 

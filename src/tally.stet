@@ -10,7 +10,7 @@ spec fn is_claimed(pieces: [Piece], minute: Int) -> Bool {
   any piece in pieces { piece.span.start <= minute < piece.span.end }
 }
 
-spec fn is_excused(pieces: [Piece], minute: Int) -> Bool {
+pub spec fn is_excused(pieces: [Piece], minute: Int) -> Bool {
   any piece in pieces {
     piece.span.start <= minute < piece.span.end and piece.outcome is :backed | :granted
   }
@@ -105,5 +105,14 @@ pub proof fn merging_hides_cuts(pieces: [Piece], recut: [Piece]) {
 
 // The excused minutes, as spans that are in order and don't overlap.
 pub fn excused_spans(pieces: [Piece]) -> List<Span> {
+  claim every minute in 0..minutes_per_day {
+    (any span in result { span.has(minute) }) == is_excused(pieces, minute)
+  }
+
+  // There's a gap between any two, so no minute comes twice and no span could be longer.
+  claim every later in 0..result.size {
+    every earlier in 0..later { result[earlier].end < result[later].start }
+  }
+
   runs.spans_where(minute => outcome_at(pieces, minute)?.is_excused == true)
 }

@@ -1,0 +1,97 @@
+// The spreadsheet's rows. An agent's performance is corrected by these, so the claims tie them to
+// what's saved.
+import time { Date }
+import server/backend { Staff }
+import ../share/minutes { Span, minutes_per_day }
+import ./report
+import ./state { State, StretchKey }
+import ./tally
+
+pub data Row { date: Date, agent_id: Text, span: Span }
+
+// Whether the stretch that's saved under this key has the minute, and has been accepted.
+spec fn excuses(db: State, key: StretchKey, minute: Int) -> Bool {
+  stretch = db.stretch_at(key) else return false
+  day = db.closed_days.row(key.0) else return false
+  is_accepted = if stretch.is_supported {
+    day.support is :accepted(_)
+  } else {
+    stretch.history.last()?.act is some(:accepted)
+  }
+
+  is_accepted and stretch.span.start <= minute < stretch.span.end
+}
+
+spec fn is_accepted(db: State, row: Row) -> Bool {
+  every minute in row.span.start..row.span.end {
+    any key: StretchKey {
+      key.0 == row.date and key.1 == row.agent_id and excuses(db, key, minute)
+    }
+  }
+}
+
+spec fn is_listed(rows: [Row], db: State, key: StretchKey) -> Bool {
+  every minute in 0..minutes_per_day {
+    if excuses(db, key, minute) {
+      any row in rows {
+        row.date == key.0 and row.agent_id == key.1 and row.span.has(minute)
+      }
+    }
+  }
+}
+
+spec fn are_apart(rows: [Row]) -> Bool {
+  every later in 0..rows.size {
+    every earlier in 0..later {
+      rows[earlier].date != rows[later].date
+        or rows[earlier].agent_id != rows[later].agent_id
+        or rows[earlier].span.end < rows[later].span.start
+    }
+  }
+}
+
+pub fn rows(db: State, staff: Staff, first: Date, last: Date) -> List<Row> {
+  // The rows have only accepted minutes, all of them, and each once.
+  claim succeeds and every row in result { first <= row.date <= last and is_accepted(db, row) }
+  claim succeeds and every key: StretchKey { not (first <= key.0 <= last) or is_listed(result, db, key) }
+  claim succeeds and are_apart(result)
+
+  dates = first.through(last)
+  var found = List<Row>()
+  for done, date in dates {
+    invariant every key: StretchKey { not dates[..done].has(key.0) or is_listed(found, db, key) }
+    invariant are_apart(found) and every row in found { dates[..done].has(row.date) }
+
+    found.append(rows_on(db, staff, date))
+  }
+
+  found
+}
+
+fn rows_on(db: State, staff: Staff, date: Date) -> List<Row> {
+  claim succeeds and every row in result { row.date == date and is_accepted(db, row) }
+  claim succeeds and every key: StretchKey { key.0 != date or is_listed(result, db, key) }
+  claim succeeds and are_apart(result)
+
+  by_agent = report.reviewed_pieces(db, staff, date)
+  prove every key: StretchKey {
+    every minute in 0..minutes_per_day {
+      if key.0 == date and excuses(db, key, minute) {
+        by_agent.get(key.1) is some(pieces) and tally.is_excused(pieces, minute)
+      }
+    }
+  }
+
+  var found = List<Row>()
+  for agent_id, pieces in by_agent {
+    invariant every key: StretchKey {
+      key.0 != date or _rest.has(key.1) or is_listed(found, db, key)
+    }
+
+    invariant are_apart(found) and every row in found { not _rest.has(row.agent_id) }
+
+    found.append(tally.excused_spans(pieces).map(span => Row { date, agent_id, span }))
+  }
+
+  found
+}
