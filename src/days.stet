@@ -34,7 +34,8 @@ export mutation close(staff: Staff, edit db: State, edit tx: Tx, seen: Seen<Clos
       identical(db.stretches.row(key), (old db).stretches.row(key))
         or (key.0 == date
           and (old db).stretches.row(key) is none
-          and db.stretches.row(key)?.owner == key.1)
+          and db.stretches.row(key)?.owner == key.1
+          and db.stretch_at(key)?.history == [])
     }
 
     stretch = Stretch { span: cut.span, is_supported: cut.is_supported }

@@ -53,7 +53,8 @@ spec fn are_apart(rows: [Row]) -> Bool {
 pub fn rows(db: State, staff: Staff, first: Date, last: Date) -> List<Row> {
   // The rows have only accepted minutes, all of them, and each once.
   claim succeeds and every row in result { first <= row.date <= last and is_accepted(db, row) }
-  claim succeeds and every key: StretchKey { not (first <= key.0 <= last) or is_listed(result, db, key) }
+  claim succeeds
+    and every key: StretchKey { not (first <= key.0 <= last) or is_listed(result, db, key) }
   claim succeeds and are_apart(result)
 
   dates = first.through(last)

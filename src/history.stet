@@ -29,8 +29,17 @@ pub fn outcome(steps: [Step]) -> Outcome {
   }
 }
 
+spec fn may_reply(steps: [Step], now: Moment) -> Bool {
+  steps.last() is some(last)
+    and last.act is :returned(_)
+    and now <= last.signed.at + 7 * 24h
+    and every step in steps { step.act is not :replied(_) }
+}
+
 // Returns why the agent can't reply, or none if they can.
 pub fn reply_refusal(steps: [Step], now: Moment) -> Str? {
+  claim (result is none) == may_reply(steps, now)
+
   if steps.last() is some(last) and last.act is :returned(_) {
     if steps.any(step => step.act is :replied(_)) { return "You've already replied to this once." }
     if now > last.signed.at + time_to_reply { return "The seven days to reply have passed." }
@@ -42,6 +51,14 @@ pub fn reply_refusal(steps: [Step], now: Moment) -> Str? {
 
 // Returns why `act` can't come next, or none if it can.
 pub fn refusal(steps: [Step], act: Act, now: Moment) -> Str? {
+  // The rules ask this function too, so only this claim would notice a mistake in it.
+  spec ends_in_decision = steps.last()?.act is some(:accepted | :returned(_))
+  claim (result is none) == match act {
+    :accepted | :returned(_) => not ends_in_decision
+    :undone => ends_in_decision
+    :replied(_) => may_reply(steps, now)
+  }
+
   is_decided = outcome(steps) is not :waiting
   match act {
     :accepted | :returned(_) if is_decided => "This has already been decided."

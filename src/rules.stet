@@ -68,6 +68,13 @@ pub State is saved_state.Stored {
       histories_grow(before, after, tx),
     )
     proved require kept_histories
+
+    // This follows from the rule above, and would outlast a mistake in it.
+    kept_impartial = tx.keeps_rule(
+      "only someone else, who is a reviewer, changes whether a remainder is excused",
+      excusing_is_impartial(before, after, tx),
+    )
+    proved require kept_impartial
   }
 }
 
@@ -138,7 +145,8 @@ fn stretches_stay(before: State, after: State) -> Bool {
 
 fn histories_grow(before: State, after: State, tx: Tx) -> Bool {
   after.stretches.all_changes(before.stretches, (key, old_row, new_row) => {
-    (was, stretch) = (contents(old_row else return true), contents(new_row else return true))
+    stretch = contents(new_row else return true)
+    was = contents(old_row else return stretch.history.is_empty())
     step = stretch.history.last() else return false
     stretch.history[..stretch.history.size - 1] == was.history
       and step.signed == signature(tx)
@@ -152,4 +160,14 @@ fn may_take_step(before: State, tx: Tx, key: StretchKey, step: Step) -> Bool {
   if step.act is :replied(_) { return tx.user_id == key.1 }
   day = before.closed_days.get(key.0) else return false
   is_reviewer(tx) and tx.user_id != key.1 and day.support is not :waiting
+}
+
+fn excusing_is_impartial(before: State, after: State, tx: Tx) -> Bool {
+  after.stretches.all_changes(before.stretches, (key, old_row, new_row) => {
+    is_granted(old_row) == is_granted(new_row) or (is_reviewer(tx) and tx.user_id != key.1)
+  })
+}
+
+fn is_granted(row: Private<Stretch>?) -> Bool {
+  row is some(stored) and history.outcome(contents(stored).history) is :granted
 }

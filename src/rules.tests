@@ -181,8 +181,8 @@ fn may_record(
   })
 }
 
-fn step(user_id: Str, act: history.Act) -> Step {
-  Step { act, signed: Signature { user_id, at: noon } }
+fn step(user_id: Str, act: history.Act, at: Moment = noon) -> Step {
+  Step { act, signed: Signature { user_id, at } }
 }
 
 test "a remainder is decided by another reviewer, in their own name, after the supported minutes" {
@@ -203,4 +203,45 @@ test "a history only grows, and only its agent replies" {
   expect not may_record("rae", reviewer, [returned], [returned, step("rae", :accepted)])
   expect not may_record("rae", reviewer, [returned], [step("rae", :undone)])
   expect not may_record("rae", reviewer, [returned], [])
+}
+
+test "a return is replied to once, within seven days" {
+  (returned, reply) = (step("rae", :returned("No")), step("ann", :replied("Why?")))
+  (week_old, too_old) =
+    (step("rae", returned.act, noon - 168h), step("rae", returned.act, noon - 168h - 1ms))
+  expect may_record("ann", 0, [week_old], [week_old, reply])
+  expect not may_record("ann", 0, [too_old], [too_old, reply])
+
+  was: List<Step> = each([], [step("rae", :accepted)], [returned, reply, returned])
+  expect not may_record("ann", 0, was, was + [reply])
+}
+
+test "only a decision is undone, and not by its agent" {
+  (accepted, undone) = (step("rae", :accepted), step("rae", :undone))
+  expect may_record("rae", reviewer, [accepted], [accepted, undone])
+  expect not may_record("ann", reviewer, [accepted], [accepted, step("ann", :undone)])
+
+  was: List<Step> =
+    each([], [accepted, undone], [step("rae", :returned("No")), step("ann", :replied("Why?"))])
+  expect not may_record("rae", reviewer, was, was + [undone])
+}
+
+// Other rules refuse these changes too, so the next tests ask just the one that they're about.
+test "a stretch begins with no history" {
+  (before, tx) = (open_state(), saved_state.fake_tx("rae", noon, reviewer))
+  history: List<Step> = each([], [step("rae", :accepted)], [step("rae", :returned("No"))])
+  var after = copy before
+  close(edit after, stretch: Stretch { ..remainder, history })
+  expect histories_grow(before, after, tx) == history.is_empty()
+}
+
+test "only someone else, who is a reviewer, changes whether a remainder is excused" {
+  granted = Stretch { ..remainder, history: [step("rae", :accepted)] }
+  (was, now) = each((copy remainder, copy granted), (copy granted, copy remainder))
+  (user_id, role) = each(("rae", reviewer), ("ann", reviewer), ("bo", 0))
+  before = closed_state(stretch: was)
+  var after = copy before
+  after.stretches.put(remainder_key, Private("ann", now))
+  expect excusing_is_impartial(before, after, saved_state.fake_tx(user_id, noon, role))
+    == (user_id == "rae")
 }
