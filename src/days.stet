@@ -3,10 +3,12 @@ import calls { Seen }
 import time { Date }
 import server/backend { Staff, Tx }
 import server/private_rows { Private }
+import server/store
 import ./access
 import ./clock
-import ./state { ClosedDay, State, Stretch, StretchKey, signature }
+import ./state { ClosedDay, State, Stretch, StretchIndexes, StretchKey, signature }
 import ./support
+import ./support { Cut }
 
 // What a reviewer agrees to when they close a day.
 pub data Closing { date: Date, required: Int }
@@ -24,30 +26,43 @@ export mutation close(staff: Staff, edit db: State, edit tx: Tx, seen: Seen<Clos
     message: "An admin has changed the required number of agents. Look at it, and close the day again.",
   )
 
+  if db.stretches.count_under(date) > 0 { panic("stretches are only made as their day closes") }
   day = ClosedDay { required, closed: signature(tx), support: :none_found }
   db.closed_days.insert(date, day)
   claims = access.claims_to_review(db, staff, date)
   cuts = support.split(claims.map(row => row.value.lost_by(row.agent_id)), required)
-  for cut in cuts {
-    // For the proof of the rules: the loop only adds rows to this day, each owned by its agent.
-    invariant every key: StretchKey {
-      identical(db.stretches.row(key), (old db).stretches.row(key))
-        or (key.0 == date
-          and (old db).stretches.row(key) is none
-          and db.stretches.row(key)?.owner == key.1
-          and db.stretch_at(key)?.history == [])
-    }
-
-    stretch = Stretch { span: cut.span, is_supported: cut.is_supported }
-    db.stretches.insert(
-      (date, cut.agent_id, cut.system_id, cut.span.start),
-      Private(cut.agent_id, stretch),
-    )
-  }
-
+  save_stretches(edit db.stretches, date, cuts)
   if cuts.any(cut => cut.is_supported) {
     db.closed_days.put(date, ClosedDay { ..day, support: :waiting })
   }
+}
+
+type Stretches = store.Table<StretchKey, Private<Stretch>, store.InMemory, StretchIndexes>
+
+fn save_stretches(edit stretches: Stretches, date: Date, cuts: [Cut]) {
+  // For the proof of the rules: this adds a row for each cut, and changes no other.
+  claim stretches.count_in(:under(date)) == (old stretches).count_in(:under(date)) + cuts.size
+  claim every cut in cuts { stretches.row(key_for(date, cut)) == row_for(cut) }
+  claim every key: StretchKey {
+    identical(stretches.row(key), (old stretches).row(key))
+      or ((old stretches).row(key) is none and any cut in cuts {
+        key == key_for(date, cut) and identical(stretches.row(key), some(row_for(cut)))
+      })
+  }
+
+  for done, cut in cuts {
+    invariant stretches.count_in(:under(date)) == (old stretches).count_in(:under(date)) + done
+
+    stretches.insert(key_for(date, cut), row_for(cut))
+  }
+}
+
+fn key_for(date: Date, cut: Cut) -> StretchKey {
+  (date, cut.agent_id, cut.system_id, cut.span.start)
+}
+
+fn row_for(cut: Cut) -> Private<Stretch> {
+  Private(cut.agent_id, Stretch { span: cut.span, is_supported: cut.is_supported })
 }
 
 // This takes no `Seen`, since a closed day's supported minutes never change. If two reviewers press

@@ -50,12 +50,13 @@ pub State is saved_state.Stored {
     )
     proved require kept_days
 
-    tx.guard_rule(
+    kept_split = tx.keeps_rule(
       "a day is closed with just the stretches that its claims make",
       closed_days.all_changes(before.closed_days, (date, old_day, new_day) => {
         old_day is not none or (new_day is some(day) and after.is_split_rightly(date, day))
       }),
     )
+    proved require kept_split
 
     kept_stretches = tx.keeps_rule(
       "stretches are made as their day closes, and keep their minutes",
@@ -119,14 +120,17 @@ fn days_move_forward(before: State, after: State, tx: Tx) -> Bool {
 }
 
 fn State.is_split_rightly(self, date: Date, day: ClosedDay) -> Bool {
-  claims = @claims.all().under(date).map(row => contents(row.value()).lost_by(row.key().1))
+  claims =
+    @claims.all().under(date).to_list().map(((key, stored)) => contents(stored).lost_by(key.1))
   cuts = support.split(claims, day.required)
   @stretches.count_under(date) == cuts.size
     and (day.support is :waiting) == cuts.any(cut => cut.is_supported)
-    and cuts.all(cut => {
-      @stretches.get((date, cut.agent_id, cut.system_id, cut.span.start))
-        == Private(cut.agent_id, Stretch { span: cut.span, is_supported: cut.is_supported })
-    })
+    and cuts.all(cut => @has_saved(date, cut))
+}
+
+fn State.has_saved(self, date: Date, cut: support.Cut) -> Bool {
+  @stretches.get((date, cut.agent_id, cut.system_id, cut.span.start))
+    == Private(cut.agent_id, Stretch { span: cut.span, is_supported: cut.is_supported })
 }
 
 fn stretches_stay(before: State, after: State) -> Bool {

@@ -151,6 +151,22 @@ test "a day is closed with just the stretches that its claims make" {
   })
 }
 
+test "a day is closed as having supported minutes just when it has some" {
+  (is_backed, support) = (each(false, true), each(Support.none_found, Support.waiting))
+  bos_times = if is_backed { "09:00-10:00" } else { "10:00-11:00" }
+  var before = open_state()
+  before.settings.required = 2
+  before.claims.insert((today, "bo", 1), claim_by("bo", bos_times))
+  anns = Stretch { ..remainder, is_supported: is_backed }
+  bos = Stretch { ..anns, span: span(bos_times) }
+  is_closed = is_allowed("rae", reviewer, before, current => {
+    close(edit current, ClosedDay { ..closed, required: 2, support }, anns)
+    current.stretches.put((today, "bo", "phones", bos.span.start), Private("bo", bos))
+  })
+
+  expect is_closed == ((support is :waiting) == is_backed)
+}
+
 test "stretches are made as their day closes, and keep their minutes" {
   supported = Private("ann", Stretch { ..remainder, is_supported: true })
   key: StretchKey = (today, "ann", "phones", each(540, 600))
