@@ -16,6 +16,11 @@ pub fn text(time_zone: Str, moment: Moment) -> Text {
 
 // Returns whether all of the span is in the past.
 pub fn has_passed(date: Date, span: Span, now: LocalTime) -> Bool {
+  // The rules ask this function too, so only this claim would notice a mistake in it.
+  claim result
+    == (date.day_number() * 1440 + span.end
+      <= now.date.day_number() * 1440 + now.time.hour * 60 + now.time.minute)
+
   date < now.date or (date == now.date and span.end <= minute_of(now.time))
 }
 

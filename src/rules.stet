@@ -34,9 +34,17 @@ pub State is saved_state.Stored {
     proved require kept_own_claims
 
     tx.guard_rule(
-      "a claim is for a listed system, and for time that has passed",
-      claims_are_possible(before, after, tx),
+      "a claim is for a listed system",
+      claims.all_changes(before.claims, (_, _, stored) => {
+        systems.has(contents(stored else return true).system_id)
+      }),
     )
+
+    kept_past = tx.keeps_rule(
+      "nobody claims time that hasn't passed yet",
+      claims_have_passed(before, after, tx),
+    )
+    proved require kept_past
 
     kept_closed_claims = tx.keeps_rule(
       "once a day is closed, no claim is added to it, changed or withdrawn",
@@ -94,11 +102,10 @@ fn changes_own_claims(before: State, after: State, tx: Tx) -> Bool {
   })
 }
 
-fn claims_are_possible(before: State, after: State, tx: Tx) -> Bool {
+fn claims_have_passed(before: State, after: State, tx: Tx) -> Bool {
   after.claims.all_changes(before.claims, (key, _, stored) => {
     saved = contents(stored else return true)
-    after.systems.has(saved.system_id)
-      and clock.has_passed(key.0, saved.span, clock.local(after.settings.time_zone, tx.now))
+    clock.has_passed(key.0, saved.span, clock.local(after.settings.time_zone, tx.now))
   })
 }
 
