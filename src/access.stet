@@ -5,7 +5,7 @@ import time { Date }
 import server/backend { Staff, User }
 import server/private_rows { Private }
 import ./roles { Role }
-import ./state { Claim, ClosedDay, State, Stretch, StretchKey }
+import ./state { Claim, ClaimKey, ClosedDay, State, Stretch, StretchKey }
 
 const days_to_claim = 30
 
@@ -20,25 +20,44 @@ pub fn own<T>(user: User, stored: Private<T>) -> read T? {
   stored.read(private_rows.read_as(user.id))
 }
 
-// The user's claims for a day, by number.
-pub fn own_claims(db: State, user: User, date: Date) -> Map<Int, Claim> {
-  var found = Map<Int, Claim>()
-  for row in db.claims.all().under((date, user.id)) {
-    if own(user, row.value()) is some(saved) { found[row.key().2] = saved }
+// The user's claims for a day, in the order of their numbers.
+pub fn own_claims(db: State, user: User, date: Date) -> List<(ClaimKey, Claim)> {
+  var found = List<(ClaimKey, Claim)>()
+  for (key, stored) in db.claims.all().under((date, user.id)).to_list() {
+    if own(user, stored) is some(saved) { found.push((key, saved)) }
   }
 
   found
 }
 
-pub fn own_stretch(db: State, user: User, key: StretchKey) -> Stretch? {
+// Returns none until a reviewer has acted on the stretch, since where it's cut shows when
+// colleagues claimed.
+pub fn own_decided_stretch(db: State, user: User, key: StretchKey) -> Stretch? {
   stored = try db.stretches.get(key)
-  copy try own(user, stored)
+  stretch = try own(user, stored)
+  is_decided = if stretch.is_supported {
+    db.closed_days.get(key.0) is some(day) and day.is_support_accepted()
+  } else {
+    not stretch.history.is_empty()
+  }
+
+  if is_decided { copy stretch } else { none }
 }
 
-pub fn own_stretches(db: State, user: User, date: Date) -> List<(StretchKey, Stretch)> {
+pub fn own_decided_stretches(db: State, user: User, date: Date) -> List<(StretchKey, Stretch)> {
   var found = List<(StretchKey, Stretch)>()
-  for row in db.stretches.all().under((date, user.id)) {
-    if own(user, row.value()) is some(stretch) { found.push((row.key(), stretch)) }
+  for key in db.stretches.all().under((date, user.id)).keys() {
+    if own_decided_stretch(db, user, key) is some(stretch) { found.push((key, stretch)) }
+  }
+
+  found
+}
+
+// The user's remainders that stand returned, on any day.
+pub fn own_returned_stretches(db: State, user: User) -> List<(StretchKey, Stretch)> {
+  var found = List<(StretchKey, Stretch)>()
+  for key in db.stretches.all_with_key(it => it.returned, user.id).keys() {
+    if own_decided_stretch(db, user, key) is some(stretch) { found.push((key, stretch)) }
   }
 
   found

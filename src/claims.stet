@@ -29,7 +29,7 @@ fn details_of(saved: Claim) -> Details {
 export mutation hand_in(user: User, edit db: State, edit tx: Tx, date: Date, details: Details) {
   check_may_claim(db, tx, date)
   check_in_use(db, details.system_id)
-  numbers = access.own_claims(db, user, date).keys()
+  numbers = access.own_claims(db, user, date).map(((key, _)) => key.2)
   if numbers.size >= max_claims_a_day {
     fail calls.invalid("You can have up to {max_claims_a_day} claims in a day. Extend one instead.")
   }

@@ -1,5 +1,5 @@
-// What an agent sees of their own time. Until the supported minutes have been accepted, nothing
-// here depends on anyone else's claims.
+// What an agent sees of their own time. It's all worked out from their own claims, and from what
+// reviewers have decided about those.
 import time { Date }
 import server/backend { Now, User }
 import ../share/minutes { Span }
@@ -11,7 +11,7 @@ import ./clock
 import ./history
 import ./remainders
 import ./remainders { RemainderRef, ShownStep }
-import ./state { State }
+import ./state { Claim, ClaimKey, State, Stretch, StretchKey }
 import ./systems
 import ./tally
 import ./tally { Piece }
@@ -55,7 +55,7 @@ export query get(user: User, now: Now, db: State, chosen: Date?) -> MyDay {
     claims: listed_claims(db, user, date),
     totals: totals_of(lanes),
     lanes,
-    decisions: decisions(db, user, date, now),
+    decisions: decisions_of(db, user, date, now),
   }
 }
 
@@ -67,17 +67,14 @@ export query month(user: User, now: Now, db: State, chosen: Date?) -> List<Total
 
 // The days on which something was returned that the user can still reply to.
 export query days_to_reply_on(user: User, now: Now, db: State) -> List<Date> {
-  keys = db.stretches.all_with_key(it => it.returned, user.id).keys().filter(key => {
-    access.own_stretch(db, user, key) is some(stretch)
-      and history.reply_refusal(stretch.history, now) is none
-  })
-
-  Set.of(keys.map(key => key.0)).keys()
+  open = access.own_returned_stretches(db, user)
+    .filter(((_, stretch)) => history.reply_refusal(stretch.history, now) is none)
+  Set.of(open.map(((key, _)) => key.0)).keys()
 }
 
 fn listed_claims(db: State, user: User, date: Date) -> List<ListedClaim> {
-  listed = access.own_claims(db, user, date).map((number, saved) => ListedClaim {
-    own: claims.shown(date, number, saved),
+  listed = access.own_claims(db, user, date).map(((key, saved)) => ListedClaim {
+    own: claims.shown(date, key.2, saved),
     system: systems.name_of(db, saved.system_id),
     span: saved.span,
   })
@@ -86,45 +83,42 @@ fn listed_claims(db: State, user: User, date: Date) -> List<ListedClaim> {
 }
 
 fn lanes_of(db: State, user: User, date: Date) -> List<SystemLane> {
-  var by_system = Map<Text, List<Piece>>()
-  if db.closed_days.get(date) is some(day) {
-    for (key, stretch) in access.own_stretches(db, user, date) {
-      by_system.get_or_insert(key.2, []).push(stretch.piece(day.is_support_accepted()))
-    }
-  } else {
-    for _, saved in access.own_claims(db, user, date) {
-      by_system.get_or_insert(saved.system_id, [])
-        .push(Piece { span: saved.span, outcome: :waiting })
-    }
-  }
-
-  // Merging hides the cuts between stretches that are waiting, which show when others claimed.
-  lanes = by_system.map((id, pieces) => SystemLane {
-    id,
-    system: systems.name_of(db, id),
-    pieces: tally.merged(pieces),
-  })
-
+  by_system = pieces_by_system(
+    access.own_claims(db, user, date),
+    access.own_decided_stretches(db, user, date),
+  )
+  lanes =
+    by_system.map(((id, pieces)) => SystemLane { id, system: systems.name_of(db, id), pieces })
   lanes.sorted_by(lane => lane.pieces[0].span.start)
+}
+
+// Whatever was claimed and hasn't been decided is waiting.
+fn pieces_by_system(
+  claimed: [(ClaimKey, Claim)],
+  decided: [(StretchKey, Stretch)],
+) -> List<(Text, List<Piece>)> {
+  Set.of(claimed.map(((_, saved)) => saved.system_id)).map(id => {
+    waiting = claimed
+      .filter(((_, saved)) => saved.system_id == id)
+      .map(((_, saved)) => Piece { span: saved.span, outcome: :waiting })
+    decisions = decided
+      .filter(((key, _)) => key.2 == id)
+      .map(((_, stretch)) => stretch.piece(is_support_accepted: true))
+    (copy id, tally.merged(waiting, decisions))
+  })
 }
 
 fn totals_of(lanes: [SystemLane]) -> Totals { tally.totals(lanes.flat_map(lane => lane.pieces)) }
 
-fn decisions(db: State, user: User, date: Date, now: Moment) -> List<Decision> {
-  day = db.closed_days.get(date) else return []
-  var found = List<Decision>()
-  for (key, stretch) in access.own_stretches(db, user, date) {
-    outcome = stretch.piece(day.is_support_accepted()).outcome
-    if outcome is :waiting and stretch.history.is_empty() { continue }
-    found.push(Decision {
-      ref: remainders.shown(key, stretch),
-      system: systems.name_of(db, key.2),
-      span: stretch.span,
-      outcome,
-      history: remainders.shown_steps(db, stretch),
-      may_reply: history.reply_refusal(stretch.history, now) is none,
-    })
-  }
+fn decisions_of(db: State, user: User, date: Date, now: Moment) -> List<Decision> {
+  found = access.own_decided_stretches(db, user, date).map(((key, stretch)) => Decision {
+    ref: remainders.shown(key, stretch),
+    system: systems.name_of(db, key.2),
+    span: stretch.span,
+    outcome: stretch.piece(is_support_accepted: true).outcome,
+    history: remainders.shown_steps(db, stretch),
+    may_reply: history.reply_refusal(stretch.history, now) is none,
+  })
 
   found.sorted_by(it => it.span.start)
 }

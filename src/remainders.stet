@@ -59,10 +59,7 @@ export mutation reply(
   text: Message,
 ) {
   key = (seen.value.date, copy user.id, copy seen.value.system_id, seen.value.start)
-  stretch = access.own_stretch(db, user, key) else fail calls.not_found()
-
-  // An agent could otherwise find where an undecided stretch starts, and so when others claimed.
-  if stretch.history.is_empty() { fail calls.not_found() }
+  stretch = access.own_decided_stretch(db, user, key) else fail calls.not_found()
   add_step(edit db, tx, key, stretch, seen, :replied(text))
 }
 

@@ -75,10 +75,19 @@ pub fn totals(pieces: [Piece]) -> Totals {
   counted
 }
 
-// The same minutes, in pieces that don't overlap and are as long as they can be.
-pub fn merged(pieces: [Piece]) -> List<Piece> {
+spec fn shown_outcome(claimed: [Piece], decided: [Piece], minute: Int) -> Outcome? {
+  if is_claimed(decided, minute) {
+    best_outcome(decided, minute)
+  } else {
+    best_outcome(claimed, minute)
+  }
+}
+
+// The same minutes, in pieces that don't overlap and are as long as they can be. What's decided is
+// laid over what's claimed.
+pub fn merged(claimed: [Piece], decided: [Piece]) -> List<Piece> {
   claim every minute in 0..minutes_per_day {
-    best_outcome(result, minute) == best_outcome(pieces, minute)
+    best_outcome(result, minute) == shown_outcome(claimed, decided, minute)
   }
 
   claim every later in 0..result.size {
@@ -86,21 +95,29 @@ pub fn merged(pieces: [Piece]) -> List<Piece> {
   }
 
   claim every piece in result {
-    best_outcome(pieces, piece.span.start - 1) != piece.outcome
-      and best_outcome(pieces, piece.span.end) != piece.outcome
+    shown_outcome(claimed, decided, piece.span.start - 1) != piece.outcome
+      and shown_outcome(claimed, decided, piece.span.end) != piece.outcome
   }
 
-  best = List.filled_by(minutes_per_day, minute => outcome_at(pieces, minute))
-  runs.of(best).map(run => Piece { span: run.span, outcome: run.value })
+  shown = List.filled_by(minutes_per_day, minute => {
+    if outcome_at(decided, minute) is some(outcome) { outcome } else { outcome_at(claimed, minute) }
+  })
+
+  runs.of(shown).map(run => Piece { span: run.span, outcome: run.value })
 }
 
-// Merging leaves no trace of where the pieces were cut, which would show when colleagues claimed.
-pub proof fn merging_hides_cuts(pieces: [Piece], recut: [Piece]) {
+// Merging leaves no trace of where the pieces were cut.
+pub proof fn merging_hides_cuts(
+  claimed: [Piece],
+  decided: [Piece],
+  reclaimed: [Piece],
+  recut: [Piece],
+) {
   require every minute in 0..minutes_per_day {
-    best_outcome(pieces, minute) == best_outcome(recut, minute)
+    shown_outcome(claimed, decided, minute) == shown_outcome(reclaimed, recut, minute)
   }
 
-  claim merged(pieces) == merged(recut)
+  claim merged(claimed, decided) == merged(reclaimed, recut)
 }
 
 // The excused minutes, as spans that are in order and don't overlap.

@@ -23,10 +23,18 @@ test "merging joins the pieces that touch or overlap, and leaves the gaps" {
     piece("10:21-10:30", :returned),
   ]
 
-  expect merged(pieces) == [
+  expect merged(pieces, []) == [
     piece("09:00-10:00", :waiting),
     piece("10:00-10:20", :returned),
     piece("10:21-10:30", :returned),
+  ]
+}
+
+test "a decision is laid over its claim, even if it's worse than waiting" {
+  expect merged([piece("09:00-10:00", :waiting)], [piece("09:20-09:30", :returned)]) == [
+    piece("09:00-09:20", :waiting),
+    piece("09:20-09:30", :returned),
+    piece("09:30-10:00", :waiting),
   ]
 }
 
@@ -37,5 +45,6 @@ test "the excused spans add up to the excused total" (pieces: List<Piece>) {
 }
 
 test "merging changes no total" (pieces: List<Piece>) {
-  expect totals(merged(pieces)) == totals(pieces)
+  expect totals(merged(pieces, [])) == totals(pieces)
+  expect totals(merged([], pieces)) == totals(pieces)
 }
