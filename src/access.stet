@@ -10,6 +10,7 @@ import ./state { Claim, ClaimKey, ClosedDay, State, Stretch, StretchKey }
 const days_to_claim = 30
 
 // ## Agents
+// The claims on these lists say exactly what's in each, for the proofs in privacy.stet.
 
 // Returns none if the row is someone else's.
 pub fn own<T>(user: User, stored: Private<T>) -> read T? {
@@ -20,14 +21,25 @@ pub fn own<T>(user: User, stored: Private<T>) -> read T? {
   stored.read(private_rows.read_as(user.id))
 }
 
+pub fn own_claim(db: State, user: User, key: ClaimKey) -> Claim? {
+  stored = try db.claims.get(key)
+  copy try own(user, stored)
+}
+
 // The user's claims for a day, in the order of their numbers.
 pub fn own_claims(db: State, user: User, date: Date) -> List<(ClaimKey, Claim)> {
-  var found = List<(ClaimKey, Claim)>()
-  for (key, stored) in db.claims.all().under((date, user.id)).to_list() {
-    if own(user, stored) is some(saved) { found.push((key, saved)) }
+  claim are_in_order(result)
+  claim every (key, saved) in result {
+    key.0 == date and key.1 == user.id and identical(own_claim(db, user, key), some(saved))
   }
 
-  found
+  claim every key: ClaimKey {
+    if key.0 == date and key.1 == user.id and own_claim(db, user, key) is not none {
+      any found in result { found.0 == key }
+    }
+  }
+
+  rows_at(db.claims.all().under((date, user.id)).keys(), key => own_claim(db, user, key))
 }
 
 // Returns none until a reviewer has acted on the stretch, since where it's cut shows when
@@ -45,22 +57,72 @@ pub fn own_decided_stretch(db: State, user: User, key: StretchKey) -> Stretch? {
 }
 
 pub fn own_decided_stretches(db: State, user: User, date: Date) -> List<(StretchKey, Stretch)> {
-  var found = List<(StretchKey, Stretch)>()
-  for key in db.stretches.all().under((date, user.id)).keys() {
-    if own_decided_stretch(db, user, key) is some(stretch) { found.push((key, stretch)) }
+  claim are_in_order(result)
+  claim every (key, stretch) in result {
+    key.0 == date
+      and key.1 == user.id
+      and identical(own_decided_stretch(db, user, key), some(stretch))
   }
 
-  found
+  claim every key: StretchKey {
+    if key.0 == date and key.1 == user.id and own_decided_stretch(db, user, key) is not none {
+      any found in result { found.0 == key }
+    }
+  }
+
+  rows_at(
+    db.stretches.all().under((date, user.id)).keys(),
+    key => own_decided_stretch(db, user, key),
+  )
 }
 
 // The user's remainders that stand returned, on any day.
 pub fn own_returned_stretches(db: State, user: User) -> List<(StretchKey, Stretch)> {
-  var found = List<(StretchKey, Stretch)>()
-  for key in db.stretches.all_with_key(it => it.returned, user.id).keys() {
-    if own_decided_stretch(db, user, key) is some(stretch) { found.push((key, stretch)) }
+  claim are_in_order(result)
+  claim every (key, stretch) in result {
+    key.1 == user.id
+      and identical(own_decided_stretch(db, user, key), some(stretch))
+      and stretch.is_returned()
   }
 
-  found
+  claim every key: StretchKey {
+    if key.1 == user.id
+        and own_decided_stretch(db, user, key) is some(stretch)
+        and stretch.is_returned() {
+      any found in result { found.0 == key }
+    }
+  }
+
+  rows_at(
+    db.stretches.all_with_key(it => it.returned, user.id).keys(),
+    key => own_decided_stretch(db, user, key),
+  )
+}
+
+pub spec fn are_in_order<K: Ordered + Exact, V: Exact>(rows: [(K, V)]) -> Bool {
+  rows.strictly_sorted((a, b) => a.0 < b.0)
+}
+
+// Leaves out the keys for which `find` gives nothing.
+fn rows_at<K: Ordered + Equal + Copy + Owned, V: Owned>(
+  keys: [K],
+  find: pure fn(K) -> V?,
+) -> List<(K, V)> {
+  proved require keys.strictly_sorted((a, b) => a < b)
+  claim are_in_order(result)
+  claim every (key, value) in result { keys.has(key) and identical(find(key), some(value)) }
+  claim every key in keys {
+    find(key) is none or any found in result { found.0 == key }
+  }
+
+  var rows = List<(K, V)>()
+  for done, key in keys {
+    invariant are_in_order(rows) and every row in rows { keys[..done].has(row.0) }
+
+    if find(key) is some(value) { rows.push((key, value)) }
+  }
+
+  rows
 }
 
 // Returns why someone of this rank can't hand in or change claims for `date`, or none if they can.

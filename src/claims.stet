@@ -47,7 +47,8 @@ export mutation correct(
   change: Edit<Details>,
 ) -> Details {
   check_may_claim(db, tx, date)
-  saved = find(db, user, date, number) else fail calls.not_found("That claim has been withdrawn.")
+  saved = access.own_claim(db, user, (date, user.id, number))
+    else fail calls.not_found("That claim has been withdrawn.")
   details = change.over(details_of(saved))
   if details.system_id != saved.system_id { check_in_use(db, details.system_id) }
   corrected = checked(db, tx.now, date, details)
@@ -58,14 +59,9 @@ export mutation correct(
 export mutation withdraw(user: User, edit db: State, edit tx: Tx, seen: Seen<OwnClaim>) {
   (date, number) = (seen.value.date, seen.value.number)
   check_may_claim(db, tx, date)
-  saved = find(db, user, date, number) else return
+  saved = access.own_claim(db, user, (date, user.id, number)) else return
   seen.check_unchanged(shown(date, number, saved))
   db.claims.remove((date, user.id, number))
-}
-
-fn find(db: State, user: User, date: Date, number: Int) -> Claim? {
-  stored = try db.claims.get((date, user.id, number))
-  copy try access.own(user, stored)
 }
 
 fn check_may_claim(db: State, tx: Tx, date: Date) {

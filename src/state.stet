@@ -64,6 +64,10 @@ pub fn ClosedDay.is_support_accepted(self) -> Bool { @support is :accepted(_) }
 // remainder, and has a history of its own.
 pub data Stretch { span: Span, is_supported: Bool, history: List<Step> = [] }
 
+pub spec fn Stretch.is_returned(self) -> Bool {
+  not @is_supported and @history.last()?.act is some(:returned(_))
+}
+
 pub fn Stretch.piece(self, is_support_accepted: Bool) -> Piece {
   spec last_act = @history.last()?.act
   claim result.span == @span
