@@ -1,17 +1,19 @@
 import calls { Edit, Seen }
+import test_tabs { BrowserTab }
 import time { Date }
 import server/access_test { Customer }
-import server/scenarios { TestClient, anonymous }
+import server/scenarios
+import server/scenarios { TestClient, anonymous, becomes_true }
 import server/two_worlds
 import ./account { joined, signed_in }
 import ./center { set_settings }
-import ./claims { claims_of, details, lose, yesterday }
-import ./days { close_day }
+import ./claims { claims_of, details, lose, today, yesterday }
+import ./days { Center, close_day }
 import ./main { play }
 import ./people { invited }
 import ./queue
 import ./report
-import ./remainders { RemainderRef, remainder }
+import ./remainders { RemainderRef, day_in_review, remainder }
 import ./systems { system_id }
 import ./my_day
 
@@ -97,6 +99,76 @@ test "once minutes are accepted, an agent can't tell who backed them, or for how
     rae.send(Server.days.accept_supported(yesterday))
     _ = claims_of(ann)
     expect bo.send(Server.my_day.get(yesterday)).totals.backed == 30
+  })
+}
+
+type Ending = accepted | returned | replied
+
+// Bo and Cy back each other either way, and Ann's secret claim runs on past theirs. Her remainder's
+// steps are refused in the world where she has none.
+test "an agent can't tell what becomes of a colleague's remainder" with scenarios {
+  set_time_limit(5m)
+  ending = each(Ending.accepted, :returned, :replied)
+  two_worlds.run(play_with_phones, worlds => {
+    (ann, bo, cy, rae) = (joined("ann"), joined("bo"), joined("cy"), invited("rae", :reviewer).0)
+    set_settings(required: 2)
+    hand_in_examples(bo, "bo")
+    lose(bo, "Phones", "12:00-12:15")
+    lose(cy, "Phones", "10:00-10:30")
+    running_on = Server.claims.hand_in(yesterday, details("Phones", "10:20-11:00"))
+    _ = worlds.secretly(owner: ann, outsiders: [bo, anonymous()], () => ann.post_call(running_on))
+    close_day(rae)
+    rae.send(Server.days.accept_supported(yesterday))
+    rae.send(Server.remainders.send_back(remainder("bo", "Phones", "12:00"), "Only Bo says so"))
+
+    anns = remainder("ann", "Phones", "10:30")
+    deciding = match ending {
+      :accepted => Server.remainders.accept(anns)
+      :returned | :replied => Server.remainders.send_back(anns, "Only Ann says so")
+    }
+
+    expect (rae.post_call(deciding).status() == 200) == not claims_of(ann).is_empty()
+    replying =
+      Server.remainders.reply(remainder("ann", "Phones", "10:30", steps: 1), "See ticket 7")
+    if ending is :replied { _ = ann.post_call(replying) }
+    _ = bo.post_call(replying)
+    expect bo.send(Server.my_day.days_to_reply_on()) == [yesterday]
+  })
+}
+
+// Waits for the next thing that the server sends the tab, and returns it with how many seconds that
+// took. `becomes_true` doesn't look often enough to time it more closely.
+fn next_news(tab: BrowserTab, meanwhile: fn()) -> (Text, Int) {
+  (known, began) = (tab.received_text().size, scenarios.now())
+  meanwhile()
+  expect becomes_true(1m, () => tab.received_text().size > known)
+  (Text(tab.received_text()[known..]), (scenarios.now() - began + 500) / 1000)
+}
+
+test "an agent's open page isn't nudged by what colleagues do" with scenarios, test_tabs {
+  play(() => {
+    Center { ann, bo, rae, .. } = day_in_review()
+    lose(bo, "Phones", "08:00-08:30", on: today)
+    tab = bo.open_tab(each("/claims", "/claims?date=2027-02-28"))
+    _ = next_news(tab, () => {})
+
+    // With no news, the server only says now and then that nothing has changed.
+    quiet = next_news(tab, () => {})
+    busy = next_news(tab, () => {
+      lose(ann, "Phones", "08:00-08:30", on: today)
+      ann.send(Server.claims.withdraw(Seen.of(claims_of(ann, today)[0])))
+      rae.send(Server.remainders.accept(remainder("ann", "Phones", "09:50")))
+      rae.send(Server.remainders.send_back(remainder("ann", "Phones", "09:00"), "Too early"))
+      ann.send(Server.remainders.reply(remainder("ann", "Phones", "09:00", steps: 1), "Why?"))
+    })
+
+    expect busy == quiet
+
+    own = next_news(tab, () => {
+      rae.send(Server.remainders.send_back(remainder("bo", "Phones", "09:20"), "Too early"))
+    })
+
+    expect own.0.contains("2027-02-28") and own.1 < quiet.1
   })
 }
 
