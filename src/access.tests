@@ -10,7 +10,7 @@ import ./center { set_settings }
 import ./claims { claims_of, details, lose, today, yesterday }
 import ./days { Center, close_day }
 import ./main { play }
-import ./people { invited }
+import ./people { id_of, invited }
 import ./queue
 import ./report
 import ./remainders { RemainderRef, day_in_review, remainder }
@@ -28,7 +28,7 @@ fn play_with_phones(scene: fn()) {
 // each export by itself. What's meant to be shared is listed here.
 test "each route keeps users apart" with scenarios {
   set_time_limit(5m)
-  access_test.run(play_with_phones, set_up_users, [
+  access_test.run(play_with_closed_days, set_up_users, [
     :shared("/_calls/account/join"),
     :shared("/_calls/reset/*"),
     :shared("/_calls/systems/list"),
@@ -172,11 +172,31 @@ test "an agent's open page isn't nudged by what colleagues do" with scenarios, t
   })
 }
 
+test "a reviewer who is disabled hears no more on the page that they left open"
+    with scenarios, test_tabs {
+  play(() => {
+    (rae, admin) = (day_in_review().rae, signed_in("admin"))
+    tab = rae.open_tab("/review/2027-02-28")
+    admin.send(Server.remainders.send_back(remainder("bo", "Phones", "09:20"), "Too early"))
+    expect becomes_true(10s, () => tab.received_text().contains("Too early"))
+
+    admin.send(Server.people.set_disabled(id_of(admin, "rae"), true))
+    admin.send(Server.remainders.send_back(remainder("cy", "Phones", "09:50"), "Too late"))
+    scenarios.wait(2m)
+    expect not tab.received_text().contains("Too late")
+  })
+}
+
 // List what a lower role may use after `except`, so that a route that's added later is refused too.
 const only_for_staff = """
   /_calls/center/* /_calls/days/* /_calls/people/* /_calls/queue/* /_calls/remainders/*
   /_calls/evidence/* /excused.csv /_calls/report/* /_calls/sheet/* /_calls/systems/*
   except /_calls/center/today /_calls/center/time_now /_calls/remainders/reply /_calls/systems/list
+  """
+
+const only_for_members = """
+  /_calls/* /excused.csv
+  except /_calls/account/join /_calls/account/sign_in /_calls/reset/*
   """
 
 const only_for_admins = """
@@ -188,17 +208,27 @@ const only_for_admins = """
 // This is called for each of two users, on one server. If the test can't make an export work, it
 // prints a line to add here, and a release waits for that.
 fn set_up_users(name: Str) -> Customer {
-  (user, signed_out, admin) = (joined(name), joined("old-{name}"), signed_in("admin"))
+  (user, signed_out, admin) = (signed_in(name), joined("old-{name}"), signed_in("admin"))
   expect signed_out.post("/_calls/sign_out", "").status() == 204
   ((clerk, _), (leaver, leaver_id)) =
     (invited("clerk-{name}", :reviewer), invited("left-{name}", :reviewer))
+
+  // No query takes an id, so the test notes that it had none for `leaver` to try. `gone` makes up
+  // for that: they held the highest role, and every route has to refuse them.
+  (gone, gone_id) = invited("gone-{name}", :admin)
+  admin.send(Server.people.set_disabled(gone_id, true))
+
   hand_in_examples(user, name)
   review_examples(user, clerk, name)
   Customer {
     people: [user],
     staff: [copy admin, copy clerk],  // They may see every user's data.
     staff_only: [only_for_staff],
-    refused: [(signed_out, "/_calls/account/me"), (clerk, only_for_admins)],
+    refused: [
+      (signed_out, "/_calls/account/me"),
+      (clerk, only_for_admins),
+      (gone, only_for_members),
+    ],
     leavers: [(leaver, admin.new_call(Server.people.set_disabled(leaver_id, true)))],
   }
 }
@@ -211,13 +241,30 @@ fn hand_in_examples(agent: TestClient, name: Str) {
 }
 
 // Each customer has a day of their own, since a day can only be closed once.
+fn day_of(name: Str) -> Date { Date { ..yesterday, day: 10 + name.size } }
+
+// The test can only try closing if that's the set-up's last step. So the days that it reviews are
+// closed here, before it begins.
+fn play_with_closed_days(scene: fn()) {
+  play_with_phones(() => {
+    for name in access_test.names {
+      agent = joined(name)
+      for times in ["10:00-10:30", "12:00-12:30"] {
+        lose(agent, "Phones", times, note: "{name} heard only static", on: day_of(name))
+      }
+
+      close_day(signed_in("admin"), day_of(name))
+    }
+
+    scene()
+  })
+}
+
 fn review_examples(agent: TestClient, reviewer: TestClient, name: Str) {
-  date = Date { ..yesterday, day: 10 + name.size }
+  date = day_of(name)
   _ = reviewer.get("/excused.csv?month=2027-02")
   _ = reviewer.send(Server.report.get(date.year_month()))
   _ = reviewer.send(Server.queue.overview(date.year_month()))
-  lose(agent, "Phones", "10:00-10:30", note: "{name} heard only static", on: date)
-  close_day(reviewer, date)
   reviewer.send(Server.days.accept_supported(date))
 
   seen = RemainderRef { ..remainder(name, "Phones", "10:00").value, date }
@@ -229,4 +276,9 @@ fn review_examples(agent: TestClient, reviewer: TestClient, name: Str) {
   agent.send(
     Server.remainders.reply(Seen.of(RemainderRef { ..seen, steps: 3 }), "{name} has a ticket")
   )
+
+  // This one stays returned, so that the agent has a day to reply on.
+  at_noon = Seen.of(RemainderRef { ..seen, start: 720 })
+  reviewer.send(Server.remainders.send_back(at_noon, "Nobody saw what {name} did"))
+  close_day(reviewer, Date { ..date, day: name.size })
 }
