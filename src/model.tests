@@ -1,0 +1,180 @@
+// Plays generated days through the server and through a plain model. That covers what the proofs
+// leave out: gathering the pieces for an agent's day, the report's sums, and the spreadsheet's
+// text.
+import calls { Seen }
+import server/scenarios { TestClient }
+import ../share/minutes { clock_text }
+import ../share/outcomes { Outcome, Totals }
+import ./account { joined, signed_in }
+import ./center { set_settings }
+import ./claims { lose, yesterday }
+import ./days { close_day, summary_of }
+import ./main { play }
+import ./remainders { remainder }
+import ./my_day
+import ./report
+
+// The model's day has eight minutes, so that claims often overlap.
+const day_length = 8
+
+type Agent = ann | bo | cy
+type System = phones | crm
+type Small = Int where 0 <= it <= 3
+data Lost { agent: Agent, system: System, start: Small, extra: Small }
+type Claims = List<Lost> where 1 <= it.size <= 7
+
+type Act = accept | send_back | undo | reply
+type Steps = List<(Act, u8)> where it.size <= 10
+
+data Remainder { agent: Agent, system: System, start: Int, acts: List<Act> = [] }
+
+data Model { claims: List<Lost>, is_accepted: Bool = false, remainders: List<Remainder> = [] }
+
+fn Model.has_claimed(self, agent: Agent, system: System, minute: Int) -> Bool {
+  @claims.any(it => {
+    it.agent == agent and it.system == system and it.start <= minute <= it.start + it.extra
+  })
+}
+
+fn Model.is_supported(self, system: System, minute: Int) -> Bool {
+  Agent.all.count(agent => @has_claimed(agent, system, minute)) >= 2
+}
+
+fn Model.is_left(self, agent: Agent, system: System, minute: Int) -> Bool {
+  @has_claimed(agent, system, minute) and not @is_supported(system, minute)
+}
+
+fn Model.close(edit self) {
+  for agent in Agent.all {
+    for system in System.all {
+      for start in 0..day_length {
+        if @is_left(agent, system, start) and not @is_left(agent, system, start - 1) {
+          @remainders.push(Remainder { agent, system, start })
+        }
+      }
+    }
+  }
+}
+
+fn Remainder.outcome(self) -> Outcome {
+  match @acts.last() {
+    some(:accept) => :granted
+    some(:send_back) => :returned
+    else => :waiting
+  }
+}
+
+fn Remainder.allows(self, act: Act) -> Bool {
+  match act {
+    :accept | :send_back => @outcome() is :waiting
+    :undo => @outcome() is not :waiting
+    :reply => @outcome() is :returned and not @acts.has(:reply)
+  }
+}
+
+fn Model.outcome(self, agent: Agent, system: System, minute: Int) -> Outcome? {
+  if not @has_claimed(agent, system, minute) { return none }
+  if @is_supported(system, minute) {
+    return if @is_accepted { :backed } else { :waiting }
+  }
+
+  found =
+    @remainders.last_where(it => it.agent == agent and it.system == system and it.start <= minute)
+  found?.outcome() else :waiting
+}
+
+fn Model.totals(self, agent: Agent) -> Totals {
+  var counted = Totals {}
+  for minute in 0..day_length {
+    outcomes = System.all.filter_map(system => @outcome(agent, system, minute))
+    if outcomes.has(:backed) {
+      counted.backed += 1
+    } else if outcomes.has(:granted) {
+      counted.granted += 1
+    } else if outcomes.has(:waiting) {
+      counted.waiting += 1
+    } else if outcomes.has(:returned) {
+      counted.returned += 1
+    }
+  }
+
+  counted
+}
+
+fn check_agents(model: Model, agents: [TestClient]) {
+  for agent in Agent.all {
+    day = agents[Int(agent)].send(Server.my_day.get(yesterday))
+    expect day.totals == model.totals(agent)
+    for system in System.all {
+      pieces = day.lanes.filter(lane => lane.system == system.name).flat_map(lane => lane.pieces)
+      for minute in 0..day_length {
+        expect pieces.first_where(it => it.span.has(minute))?.outcome
+          == model.outcome(agent, system, minute)
+      }
+    }
+  }
+}
+
+fn check_reviewer(model: Model, reviewer: TestClient) {
+  expect summary_of(reviewer).remainders_waiting
+    == model.remainders.count(it => it.outcome() is :waiting)
+
+  report = reviewer.send(Server.report.get(yesterday.year_month()))
+  rows = reviewer.get("/excused.csv?month=2027-02").body
+    .lines()[1..]
+    .map(line => line.trim().replace(`"`, "").split(',').list().map(cell => Text(cell)))
+  for agent in Agent.all {
+    expected = model.totals(agent)
+    expect (report.agents.first_where(it => it.name == agent.name)?.totals else Totals {})
+      == expected
+    expect rows
+        .filter(row => row[1] == agent.name)
+        .sum(row => row[5].to_int() else panic("minutes"))
+      == expected.backed + expected.granted
+  }
+}
+
+test "agents, the report and the spreadsheet agree with a plain model" (
+  claims: Claims,
+  steps: Steps,
+) with scenarios {
+  set_time_limit(5m)
+  play(() => {
+    (agents, admin) = (Agent.all.map(agent => joined(agent.name)), signed_in("admin"))
+    set_settings(required: 2)
+    for lost in claims {
+      times = "{clock_text(lost.start)}-{clock_text(lost.start + lost.extra + 1)}"
+      lose(agents[Int(lost.agent)], lost.system.name, times)
+    }
+
+    var model = Model { claims }
+    check_agents(model, agents)
+    close_day(admin)
+    model.close()
+    check_agents(model, agents)
+    check_reviewer(model, admin)
+    admin.send(Server.days.accept_supported(yesterday))
+    model.is_accepted = true
+    check_agents(model, agents)
+    check_reviewer(model, admin)
+
+    for (act, choice) in steps {
+      if model.remainders.is_empty() { break }
+      edit chosen = model.remainders[Int(choice) % model.remainders.size]
+      seen =
+        remainder(chosen.agent.name, chosen.system.name, clock_text(chosen.start), chosen.acts.size)
+      answer = match act {
+        :accept => admin.post_call(Server.remainders.accept(seen))
+        :send_back => admin.post_call(Server.remainders.send_back(seen, "No"))
+        :undo => admin.post_call(Server.remainders.undo(seen))
+        :reply => agents[Int(chosen.agent)].post_call(Server.remainders.reply(seen, "Why?"))
+      }
+
+      refusal = if act is :reply and chosen.acts.is_empty() { 404 } else { 400 }
+      expect answer.status() == if chosen.allows(act) { 200 } else { refusal }
+      if chosen.allows(act) { chosen.acts.push(act) }
+      check_agents(model, agents)
+      check_reviewer(model, admin)
+    }
+  })
+}
