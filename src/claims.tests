@@ -124,6 +124,16 @@ test "neither a colleague nor an old screen can change a claim" with scenarios {
   })
 }
 
+test "withdrawing removes just that claim, and a new one takes no other's place" with scenarios {
+  play(() => {
+    ann = joined("ann")
+    for times in ["10:00-10:30", "11:00-11:30", "12:00-12:30"] { lose(ann, "Phones", times) }
+    ann.send(Server.claims.withdraw(Seen.of(claims_of(ann)[1])))
+    lose(ann, "Phones", "13:00-13:30")
+    expect claims_of(ann).map(it => it.details.start) == [at("10:00"), at("12:00"), at("13:00")]
+  })
+}
+
 test "an agent has up to 50 claims in a day" with scenarios {
   play(() => {
     (ann, same) = (joined("ann"), Server.claims.hand_in(yesterday, details("CRM", "10:00-10:30")))

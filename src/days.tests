@@ -1,6 +1,6 @@
 import calls { Edit }
 import tasks
-import server/scenarios { TestClient, anonymous, kill, start }
+import server/scenarios { TestClient, anonymous, kill, start, wait }
 import ./account { joined, signed_in }
 import ./center { set_settings }
 import ./claims { claims_of, details, lose, today, yesterday }
@@ -8,6 +8,7 @@ import ./main { play }
 import ./people { invited }
 import ./queue { Summary }
 import ./sheet
+import ./evidence
 
 pub data Center { ann: TestClient, bo: TestClient, cy: TestClient, rae: TestClient }
 
@@ -114,6 +115,28 @@ test "a day keeps the required number that its reviewer saw" with scenarios {
     set_settings(required: 2)
     after = summary_of(rae)
     expect (after.required, after.stage, after.remainders_waiting) == (4, :remainders_waiting, 4)
+  })
+}
+
+test "a closed day's timeline and clues ignore a later change to the required number"
+    with scenarios {
+  play(() => {
+    rae = bad_day().rae
+    close_day(rae)
+    (timeline, clues) = (Server.sheet.get(yesterday), Server.evidence.for_remainders(yesterday))
+    before = (rae.send(timeline), rae.send(clues))
+    set_settings(required: each(2, 4))
+    expect (rae.send(timeline), rae.send(clues)) == before
+  })
+}
+
+test "the center's clock decides whether a day has begun" with scenarios {
+  play(() => {
+    set_settings(time_zone: "Pacific/Honolulu")  // It's 23:00 on Sunday there.
+    expect close_day(signed_in("admin"), today) fails e
+      and e.message == "This day hasn't begun yet."
+    wait(1h)
+    close_day(signed_in("admin"), today)
   })
 }
 

@@ -174,3 +174,20 @@ test "a reply stops being offered after seven days" with scenarios, test_tabs {
     expect tab.has_text(css(".history"), "Too early") and not tab.is_visible("Send reply")
   })
 }
+
+test "a decision about one system leaves the agent's other lane alone" with scenarios {
+  play(() => {
+    Center { ann, rae, .. } = day_in_review()
+    rae.send(Server.remainders.accept(remainder("ann", "CRM", "09:45")))
+    shown = ann.send(Server.my_day.get(yesterday)).lanes.flat_map(lane => {
+      lane.pieces.map(piece => "{lane.system} {piece.span.text()} {piece.outcome.name}")
+    })
+
+    expect shown == [
+      "Phones 09:00–09:30 waiting",
+      "Phones 09:30–09:50 backed",
+      "Phones 09:50–10:00 waiting",
+      "CRM 09:45–10:05 granted",
+    ]
+  })
+}

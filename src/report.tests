@@ -6,6 +6,8 @@ import ./claims { lose, today, yesterday }
 import ./days { Center, close_day }
 import ./main { play }
 import ./remainders { day_in_review, remainder }
+import ./my_day
+import ./queue
 
 // Beside the bad day, February has an earlier fault that nobody has accepted yet, and an open day.
 pub fn bad_month() -> Center {
@@ -62,5 +64,21 @@ test "an agent who claims a fault in two pieces is one of its agents" with scena
     close_day(admin)
     faults = admin.send(Server.report.get(yesterday.year_month())).faults
     expect faults.map(it => "{it.times} {it.agents}") == ["10:00–11:00 3"]
+  })
+}
+
+test "a month includes its 31st day, wherever it's shown" with scenarios {
+  play(() => {
+    (ann, bo, admin) = (joined("ann"), joined("bo"), signed_in("admin"))
+    last = Date { year: 2027, month: 1, day: 31 }
+    set_settings(required: 2)
+    for agent in [copy ann, bo] { lose(agent, "CRM", "10:00-10:20", on: last) }
+    close_day(admin, last)
+    admin.send(Server.days.accept_supported(last))
+
+    expect ann.send(Server.my_day.month(last)).get(30)?.backed == 20
+    expect admin.send(Server.queue.overview(last.year_month())).days.get(30)?.claims == 2
+    expect admin.send(Server.report.get(last.year_month())).agents.map(it => it.excused) == [20, 20]
+    expect admin.get("/excused.csv?month=2027-01").contains(`"2027-01-31","ann"`)
   })
 }
