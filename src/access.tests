@@ -8,7 +8,7 @@ import server/two_worlds
 import ./account { joined, signed_in }
 import ./center { set_settings }
 import ./claims { claims_of, details, lose, today, yesterday }
-import ./days { Center, close_day }
+import ./days { Center, close_day, summary_of }
 import ./main { play }
 import ./people { id_of, invited }
 import ./queue
@@ -100,6 +100,35 @@ test "once minutes are accepted, an agent can't tell who backed them, or for how
     _ = claims_of(ann)
     expect bo.send(Server.my_day.get(yesterday)).totals.backed == 30
   })
+}
+
+// A reviewer who knew could tell an agent which minutes to claim. Closing the day is meant to tell.
+test "a reviewer can't tell what's in a claim while its day is open" with scenarios {
+  set_time_limit(5m)
+  two_worlds.run(
+    play_with_phones,
+    worlds => {
+      (ann, rae) = (joined("ann"), invited("rae", :reviewer).0)
+      (early, late) =
+        (details("Phones", "09:00-09:30", note: "Static"), details("CRM", "14:00-15:00"))
+      _ = worlds.secretly_either(
+        owner: ann,
+        outsiders: [rae],
+        () => ann.post_call(Server.claims.hand_in(yesterday, early)),
+        () => ann.post_call(Server.claims.hand_in(yesterday, late)),
+      )
+
+      _ = (claims_of(ann), summary_of(rae))
+      _ = rae.send(Server.report.get(yesterday.year_month()))
+      guess = remainder("ann", "Phones", "09:00")
+      _ = rae.post_call(Server.days.accept_supported(yesterday))
+      _ = rae.post_call(Server.remainders.accept(guess))
+      _ = rae.post_call(Server.remainders.send_back(guess, "Is it here?"))
+      _ = rae.post_call(Server.remainders.undo(guess))
+      worlds.also_get(["/excused.csv?month=2027-02"])
+    },
+    except: ["POST /_calls/days/close"],
+  )
 }
 
 type Ending = accepted | returned | replied
