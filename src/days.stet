@@ -68,6 +68,12 @@ fn row_for(cut: Cut) -> Private<Stretch> {
 // This takes no `Seen`, since a closed day's supported minutes never change. If two reviewers press
 // at once, the first one's name stands.
 export mutation accept_supported(_: Staff, edit db: State, edit tx: Tx, date: Date) {
+  // The rules would all hold if this did nothing.
+  claim succeeds == (old db).closed_days.has(date)
+  claim if succeeds {
+    db.closed_days.row(date)?.support is some(:accepted(_) | :none_found)
+  }
+
   day = access.closed_day(db, date)
   if day.support is :waiting {
     db.closed_days.put(date, ClosedDay { ..day, support: :accepted(signature(tx)) })
