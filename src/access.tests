@@ -106,7 +106,7 @@ test "once minutes are accepted, an agent can't tell who backed them, or for how
 test "a reviewer can't tell what's in a claim while its day is open" with scenarios {
   set_time_limit(5m)
   two_worlds.run(
-    play_with_phones,
+    play_with_closed_days,
     worlds => {
       (ann, rae) = (joined("ann"), invited("rae", :reviewer).0)
       (early, late) =
@@ -120,11 +120,18 @@ test "a reviewer can't tell what's in a claim while its day is open" with scenar
 
       _ = (claims_of(ann), summary_of(rae))
       _ = rae.send(Server.report.get(yesterday.year_month()))
+
+      // These work on a closed day, and are refused on Ann's.
+      review_examples(signed_in("avocet"), rae, "avocet")
       guess = remainder("ann", "Phones", "09:00")
       _ = rae.post_call(Server.days.accept_supported(yesterday))
       _ = rae.post_call(Server.remainders.accept(guess))
       _ = rae.post_call(Server.remainders.send_back(guess, "Is it here?"))
       _ = rae.post_call(Server.remainders.undo(guess))
+
+      // The test tries every route, and can't make this one work by itself.
+      rae.send(Server.people.invite("di", "di@example.com", :agent))
+      rae.send(Server.people.withdraw(id_of(rae, "di")))
       worlds.also_get(["/excused.csv?month=2027-02"])
     },
     except: ["POST /_calls/days/close"],
