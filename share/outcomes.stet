@@ -14,6 +14,8 @@ pub fn Totals.excused(self) -> Int { @backed + @granted }
 pub fn Totals.claimed(self) -> Int { @excused() + @waiting + @returned }
 
 pub fn add_up(all: [Totals]) -> Totals {
+  claim result.backed + result.granted == all.sum(it => it.backed + it.granted)
+
   Totals {
     backed: all.sum(it => it.backed),
     granted: all.sum(it => it.granted),

@@ -65,6 +65,16 @@ test "the center's clock decides what has passed" with scenarios {
   })
 }
 
+test "a center that's ahead of UTC can claim as soon as its day begins" with scenarios {
+  play(() => {
+    ann = joined("ann")
+    set_settings(time_zone: "Pacific/Kiritimati")  // It's 23:00 on Monday there.
+    wait(90m)
+    lose(ann, "Phones", "00:00-00:30", on: Date { ..today, day: 2 })
+    expect ann.send(Server.my_day.get(none)).totals.waiting == 30
+  })
+}
+
 test "the hour that's skipped in spring can't be claimed" with scenarios {
   play(() => {
     set_settings(time_zone: "America/New_York")

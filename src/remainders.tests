@@ -2,11 +2,13 @@ import tasks
 import server/scenarios { TestClient, wait }
 import ../share/minutes { at, minute_of }
 import ./account { signed_in }
+import ./center { set_settings }
 import ./claims { yesterday }
 import ./days { Center, bad_day, close_day, summary_of }
 import ./main { play }
 import ./people { id_of }
 import ./systems { system_id }
+import ./my_day
 
 // The remainder that starts at this time yesterday, as it was after this many steps.
 pub fn remainder(agent: Str, system: Str, start: Str, steps: Int = 0) -> Seen<RemainderRef> {
@@ -113,5 +115,15 @@ test "a reply has to come within seven days" with scenarios {
     late = Server.remainders.reply(remainder("cy", "Phones", "09:50", steps: 1), "Why?")
     expect signed_in("cy").send(late) fails e
       and e.message == "The seven days to reply have passed."
+  })
+}
+
+test "a step's time is shown on the center's clock" with scenarios {
+  play(() => {
+    Center { bo, rae, .. } = day_in_review()
+    set_settings(time_zone: "America/New_York")
+    rae.send(Server.remainders.accept(remainder("bo", "Phones", "09:20")))
+    steps = bo.send(Server.my_day.get(yesterday)).decisions.flat_map(it => it.history)
+    expect steps.map(it => "{it.by} {it.at}") == ["rae Mar 1, 04:00"]
   })
 }

@@ -82,3 +82,23 @@ test "a month includes its 31st day, wherever it's shown" with scenarios {
     expect admin.get("/excused.csv?month=2027-01").contains(`"2027-01-31","ann"`)
   })
 }
+
+test "two systems' faults on one day are kept apart" with scenarios {
+  play(() => {
+    (ann, bo, cy, admin) = (joined("ann"), joined("bo"), joined("cy"), signed_in("admin"))
+    set_settings(required: 2)
+    for agent in [copy ann, bo] { lose(agent, "Phones", "10:00-10:20") }
+    for agent in [ann, cy] { lose(agent, "CRM", "10:10-10:40") }
+    close_day(admin)
+
+    faults = admin.send(Server.report.get(yesterday.year_month())).faults
+    expect faults.map(it => "{it.system} {it.times} {it.agents}")
+      == ["Phones 10:00–10:20 2", "CRM 10:10–10:40 2"]
+
+    sheets = admin.send(Server.sheet.get(yesterday))?.systems else []
+    lanes = sheets.flat_map(
+      system => system.lanes.map(lane => "{system.name} {lane.agent} {lane.pieces.size}")
+    )
+    expect lanes == ["CRM ann 1", "CRM cy 1", "Phones ann 1", "Phones bo 1"]
+  })
+}
