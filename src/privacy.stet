@@ -171,7 +171,6 @@ pub fn correcting_is_the_same(
   proved require look_alike(here, there, user.id)
   claim result
 
-  proof same_own_rows(here, there, user)
   sent_here = reply(() => claims.correct(user, edit here, edit tx, date, number, change))
   sent_there = reply(() => claims.correct(user, edit there, edit tx, date, number, change))
   proof_only(identical(sent_here, sent_there) and look_alike(here, there, user.id))
@@ -204,7 +203,6 @@ pub fn replying_is_the_same(
   proved require look_alike(here, there, user.id)
   claim result
 
-  proof same_own_rows(here, there, user)
   sent_here = reply(() => remainders.reply(user, edit here, edit tx, seen, text))
   sent_there = reply(() => remainders.reply(user, edit there, edit tx, seen, text))
   proof_only(identical(sent_here, sent_there) and look_alike(here, there, user.id))

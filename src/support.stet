@@ -168,6 +168,7 @@ pub proof fn nobody_backs_themselves(claims: [LostTime], required: Int, cut: Cut
     lost.agent_id != cut.agent_id and lost.system_id == cut.system_id and lost.span.has(minute)
   }
 
+  // At least two different agents were counted, and they can't both be this one.
   agents = agents_down(claims, cut.system_id, minute)
   prove agents.key_at(0) != agents.key_at(1)
 }
