@@ -27,11 +27,12 @@ Support
 2. One agent's overlapping claims count once, so nobody can back themselves up.
 3. Every claimed minute of a closed day is either supported or in exactly one remainder, and no
    other minute is.
-4. No minute is excused twice, even if it was claimed for two systems.
+4. No minute is excused twice, even if it was claimed for two systems. The spreadsheet has every
+   accepted minute, and no other.
 
 Claims
 
-5. Agents never see each other's claims.
+5. Agents never see each other's claims, and an open page gives no sign when a colleague claims.
 6. Only agents hand in claims, and each changes only their own.
 7. Nobody claims time that hasn't passed yet.
 8. Once a day is closed, no claim is added to it, changed or withdrawn.

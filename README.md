@@ -16,23 +16,39 @@ That needs Node 22.15 or later. Sign in at http://127.0.0.1:8081, list the syste
 
 ## How sure it is
 
-Proved, for any claims (src/support.stet and src/tally.stet):
-- Cutting up a day marks a minute as supported exactly when the required number of different agents claim it for the same system. So a supported minute always has a colleague behind it.
-- Every claimed minute is in exactly one of that agent's stretches for that system, and no other minute is.
-- Adding up an agent's day counts each claimed minute once, and each excused minute once. Gathering the stretches to add up is only tested, and so are the report's sums and the spreadsheet's rows.
+The proofs take the store's and the server library's word for what they do, and say nothing of a call that panics.
 
-Proved for every mutation, including any that's added later (src/rules.stet):
+**Supported minutes and totals** are proved for any claims (src/support.stet and src/tally.stet):
+- Cutting up a day marks a minute as supported exactly when the required number of different agents claim it for the same system. So a supported minute always has a colleague behind it.
+- Every claimed minute is in exactly one of that agent's stretches for that system, and no other minute is. No stretch could be longer.
+- Adding up an agent's day counts each claimed minute once, under the best of its outcomes: backed, then accepted by a reviewer, then waiting, then returned. Gathering the stretches to add up is only tested, and so are the report's figures.
+
+**The spreadsheet** is proved to list only minutes that have been accepted, all of those, and each once for each agent (src/excused.stet). That's for the rows between two dates. Picking the month's first and last days, and writing the rows as CSV with names and addresses, are only tested.
+
+**Agents never see each other's claims** (src/privacy.stet). It's proved that what an agent is sent, refusals included, depends only on the settings, people's names, the systems, which days are closed, their own claims, and those of their own stretches that a reviewer has acted on.
+- Those stretches do show which of their own minutes were supported, as NOTES.md says.
+- The proof covers every query that an agent can call today, and handing in, correcting, withdrawing and replying. A new export isn't covered until it's added there. Nor are signing in and passwords, or how long a reply takes.
+- Tests also play scenes with and without a colleague's claim, through to that colleague's remainder being accepted, returned or replied to, and compare the replies of every route, even a new one.
+- That an agent's open page isn't nudged by any of this is only tested.
+- The compiler checks that only the rules and two functions in src/access.stet can look inside a claim.
+
+**Every mutation** is proved to keep these rules, including any that's added later (src/rules.stet). They're about changes, so they say nothing of rows that another release saved.
 - Only agents hand in claims, and each changes only their own.
+- Nobody claims time that hasn't passed on the center's clock. Reading that clock is only tested.
+- A day is closed with just the stretches that cutting up its claims gives, none of them decided. It waits for its supported minutes to be accepted exactly when it has some.
 - A closed day's claims never change. It stays closed, and keeps its required number and its stretches.
 - Only reviewers and admins close a day or accept its supported minutes, and neither is undone.
-- A remainder is decided only once its day is closed and any supported minutes are accepted, and never by its own agent. Its history only grows, in the name of whoever acted. The limits on replying and undoing are only tested.
+- A remainder is decided only once its day is closed and any supported minutes are accepted, and never by its own agent. Its history only grows, in the name of whoever acted.
+- A decision has to be undone before it's changed, and only a decision can be undone. Only its agent replies to a return, once for each remainder, and within seven days.
 - Only an admin changes the systems and the settings.
 
-Checked on every save, and tested: a claim is for a listed system and for time that has passed, and a day is closed with just the stretches that its claims make.
+A server that refused everything would keep those rules too. It's proved that a closed day's supported minutes can always be accepted in one step. That other fair requests succeed, and save what was asked, is only tested.
 
-That agents never see each other's claims is tested, and not proved. The tests play a scene with and without a colleague's claim, and compare every reply that an agent can get. The compiler also checks that only the rules and two functions in src/access.stet can look inside a claim. Reviewers' counts for an open day come from the rows' keys, which aren't private.
+**Checked on every save,** and tested: a claim is for a listed system, and only staff set someone else's name.
 
-Everything else is only tested, including all that the page shows. The tests cover old screens, lost replies, restarts and people acting at once. test/big_outage.py plays 2,000 claims by 200 agents through the built server.
+**Everything else is only tested,** including all that the page shows, that only staff can use the staff's routes, and that reviewers can't read an open day's claims. Their counts for such a day come from the rows' keys, which aren't private. The tests cover old screens, lost replies, restarts and people acting at once. src/model.tests compares generated days with a plain model, and test/big_outage.py plays 2,000 claims by 200 agents through the built server.
+
+The access test notes that it had no ids for a leaver to try, because no query takes one. It checks instead that a disabled admin is refused by every route that needs an account.
 
 ## Finding your way
 - src/ is the server. Start with state.stet (the data), rules.stet (how it may change), access.stet (who may see it) and support.stet (which minutes are supported).
