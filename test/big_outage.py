@@ -17,8 +17,9 @@ import tempfile
 import time
 import uuid
 
-AGENTS = 200
-CLAIMS_EACH = 10
+AGENTS = 500
+CLAIMS_EACH = 50  # the most that an agent may have in a day
+SYSTEMS = 60
 REQUIRED = 25
 PASSWORD = "a-long-password"
 PORT = int(os.environ["PORT"])
@@ -89,8 +90,8 @@ def play(log_path):
     settings = admin.call("center/settings")
     admin.call("center/change_settings",
                change={"was": settings, "now": {**settings, "required": REQUIRED}})
-    for name in ["Phones", "CRM", "VPN"]:
-        admin.call("systems/add", name=name)
+    for number in range(SYSTEMS):
+        admin.call("systems/add", name=f"System {number}")
     system_ids = [system["id"] for system in admin.call("systems/list")]
 
     rng = random.Random(1)
@@ -103,16 +104,20 @@ def play(log_path):
         with open(log_path) as log:
             return re.findall(re.escape(email) + r".*?/reset#([\w-]+)", log.read(), re.S)[0]
 
-    def work(email):
+    def join(email):
         agent = Person()
         agent.call("reset/set_password", code=wait_for(lambda: mailed_code(email)), password=PASSWORD)
         agent.call("account/sign_in", email=email, password=PASSWORD)
+        return agent
+
+    def work(email, agent):
         for system_id, start, end in claims_by_agent[email]:
             details = {"system_id": system_id, "start": clock(start), "end": clock(end)}
             agent.call("claims/hand_in", date=DAY, details=details)
 
     with concurrent.futures.ThreadPoolExecutor(4) as pool:
-        list(pool.map(work, emails))
+        agents = list(pool.map(join, emails))
+        list(pool.map(work, emails, agents))
 
     timed(admin, "days/close", seen={"date": DAY, "required": REQUIRED})
     timed(admin, "days/accept_supported", date=DAY)
