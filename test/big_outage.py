@@ -5,6 +5,7 @@ The spreadsheet is then compared with a count that's made here, minute by minute
 """
 import collections
 import concurrent.futures
+import contextlib
 import csv
 import datetime
 import http.client
@@ -23,7 +24,8 @@ SYSTEMS = 60
 REQUIRED = 25
 PASSWORD = "a-long-password"
 PORT = int(os.environ["PORT"])
-DAY = str(datetime.datetime.now(datetime.timezone.utc).date() - datetime.timedelta(days=1))
+TODAY = datetime.datetime.now(datetime.timezone.utc).date()
+DAY = str(TODAY - datetime.timedelta(days=1))
 
 
 class Person:
@@ -84,19 +86,43 @@ def timed(person, export, **arguments):
     return result
 
 
-def play(log_path):
-    admin = Person()
-    wait_for(lambda: admin.call("account/sign_in", email="admin@example.com", password=PASSWORD))
+@contextlib.contextmanager
+def running_server():
+    """Yields the signed-in admin, and the path of the log that the mail is printed to."""
+    with tempfile.TemporaryDirectory() as folder, open(f"{folder}/log", "w") as log:
+        settings = {
+            "DATA": f"{folder}/data",
+            "SMTP": "log",
+            "ADMIN_EMAIL": "admin@example.com",
+            "ADMIN_PASSWORD": PASSWORD,
+        }
+        server = subprocess.Popen([os.environ["PROGRAM"]], env={**os.environ, **settings},
+                                  stdout=log, stderr=log)
+        try:
+            admin = Person()
+            wait_for(lambda: admin.call("account/sign_in", email="admin@example.com",
+                                        password=PASSWORD))
+            yield admin, log.name
+        finally:
+            server.terminate()
+            server.wait()
+
+
+def set_required(admin, required):
     settings = admin.call("center/settings")
     admin.call("center/change_settings",
-               change={"was": settings, "now": {**settings, "required": REQUIRED}})
-    for number in range(SYSTEMS):
-        admin.call("systems/add", name=f"System {number}")
-    system_ids = [system["id"] for system in admin.call("systems/list")]
+               change={"was": settings, "now": {**settings, "required": required}})
 
-    rng = random.Random(1)
-    emails = [f"agent{number}@example.com" for number in range(AGENTS)]
-    claims_by_agent = {email: list(draw_claims(rng, system_ids)) for email in emails}
+
+def add_systems(admin, count):
+    for number in range(count):
+        admin.call("systems/add", name=f"System {number}")
+    return [system["id"] for system in admin.call("systems/list")]
+
+
+def add_agents(admin, log_path, count):
+    """Returns the signed-in agents, by their addresses."""
+    emails = [f"agent{number}@example.com" for number in range(count)]
     for email in emails:
         admin.call("people/invite", name=email.split("@")[0], email=email, role="agent")
 
@@ -110,14 +136,27 @@ def play(log_path):
         agent.call("account/sign_in", email=email, password=PASSWORD)
         return agent
 
-    def work(email, agent):
+    with concurrent.futures.ThreadPoolExecutor(4) as pool:
+        return dict(zip(emails, pool.map(join, emails)))
+
+
+def hand_in(agents, day, claims_by_agent):
+    def work(email):
         for system_id, start, end in claims_by_agent[email]:
             details = {"system_id": system_id, "start": clock(start), "end": clock(end)}
-            agent.call("claims/hand_in", date=DAY, details=details)
+            agents[email].call("claims/hand_in", date=day, details=details)
 
     with concurrent.futures.ThreadPoolExecutor(4) as pool:
-        agents = list(pool.map(join, emails))
-        list(pool.map(work, emails, agents))
+        list(pool.map(work, claims_by_agent))
+
+
+def play(admin, log_path):
+    set_required(admin, REQUIRED)
+    system_ids = add_systems(admin, SYSTEMS)
+    agents = add_agents(admin, log_path, AGENTS)
+    rng = random.Random(1)
+    claims_by_agent = {email: list(draw_claims(rng, system_ids)) for email in agents}
+    hand_in(agents, DAY, claims_by_agent)
 
     timed(admin, "days/close", seen={"date": DAY, "required": REQUIRED})
     timed(admin, "days/accept_supported", date=DAY)
@@ -132,18 +171,6 @@ def play(log_path):
     assert excused and excused == supported_minutes(claims_by_agent)
 
 
-with tempfile.TemporaryDirectory() as folder:
-    settings = {
-        "DATA": f"{folder}/data",
-        "SMTP": "log",
-        "ADMIN_EMAIL": "admin@example.com",
-        "ADMIN_PASSWORD": PASSWORD,
-    }
-    with open(f"{folder}/log", "w") as log:
-        server = subprocess.Popen([os.environ["PROGRAM"]], env={**os.environ, **settings},
-                                  stdout=log, stderr=log)
-        try:
-            play(log.name)
-        finally:
-            server.terminate()
-            server.wait()
+if __name__ == "__main__":
+    with running_server() as started:
+        play(*started)
