@@ -45,23 +45,29 @@ export query for_remainders(staff: Staff, db: State, date: Date) -> List<Remaind
   system_ids = Set.of(lost.map(it => it.system_id)).keys()
   headcounts = Map.of(system_ids, id => (copy id, support.headcounts(lost, id)))
 
+  // Each remainder looks through its own agent's rows, and not the whole day's.
+  claims_by_agent = grouped(claims, row => row.agent_id)
+  stretches_by_agent = grouped(stretches, ((key, _)) => key.1)
+
   var found = List<Remainder>()
   for (key, stretch) in stretches {
     if stretch.is_supported { continue }
     (agent_id, system_id, span) = (key.1, key.2, stretch.span)
     counts = headcounts.get(system_id) else panic("a stretch comes from a claim")
+    own_claims = claims_by_agent.get(agent_id) else panic("a stretch comes from a claim")
+    own_stretches = stretches_by_agent.get(agent_id) else panic("this one is among them")
     found.push(Remainder {
       ref: remainders.shown(key, stretch),
       agent: account.name_of(db, agent_id),
       system: systems.name_of(db, system_id),
       span,
       outcome: history.outcome(stretch.history),
-      notes: notes_for(claims, key, span),
+      notes: notes_for(own_claims, system_id, span),
       most_agents: counts[span.start..span.end].max() else panic("a span isn't empty"),
       borders_fault: [span.start - 1, span.end].any(
         minute => (counts.get(minute) else 0) >= day.required
       ),
-      excused_elsewhere: excused_elsewhere(stretches, key, span),
+      excused_elsewhere: excused_elsewhere(own_stretches, system_id, span),
       history: remainders.shown_steps(db, stretch),
       refusal: access.deciding_refusal(day, staff.id, agent_id).map(reason => Text(reason)),
     })
@@ -70,15 +76,19 @@ export query for_remainders(staff: Staff, db: State, date: Date) -> List<Remaind
   found.sorted_by(it => (unicode.name_key(it.agent), copy it.ref.agent_id, it.span.start))
 }
 
-fn notes_for(claims: [AgentClaim], key: StretchKey, span: Span) -> List<Text> {
-  sources = claims.filter(
-    row => row.agent_id == key.1 and row.value.system_id == key.2 and row.value.span.overlaps(span)
-  )
+fn grouped<T: Copy + Owned>(rows: [T], agent_of: fn(T) -> Text) -> Map<Text, List<T>> {
+  var groups = Map<Text, List<T>>()
+  for row in rows { groups.get_or_insert(agent_of(row), []).push(row) }
+  groups
+}
+
+fn notes_for(own: [AgentClaim], system_id: Str, span: Span) -> List<Text> {
+  sources = own.filter(row => row.value.system_id == system_id and row.value.span.overlaps(span))
   Set.of(sources.map(row => row.value.note)).keys().filter(note => not note.is_blank())
 }
 
-fn excused_elsewhere(stretches: [(StretchKey, Stretch)], key: StretchKey, span: Span) -> Int {
-  others = stretches.filter(((other, _)) => other.1 == key.1 and other.2 != key.2)
+fn excused_elsewhere(own: [(StretchKey, Stretch)], system_id: Str, span: Span) -> Int {
+  others = own.filter(((key, stretch)) => key.2 != system_id and stretch.span.overlaps(span))
   excused =
     tally.excused_spans(others.map(((_, stretch)) => stretch.piece(is_support_accepted: true)))
   excused.sum(other => max(0, min(other.end, span.end) - max(other.start, span.start)))

@@ -17,42 +17,91 @@ spec fn has_claimed(claims: [LostTime], agent_id: Str, system_id: Str, minute: I
   }
 }
 
-// A Set has each agent once, however many of their claims overlap.
-fn agents_down(claims: [LostTime], system_id: Str, minute: Int) -> Set<Text> {
-  // The claims below count this Set, so only this one would notice a mistake in it.
+// A set has each agent once, however many of their claims overlap.
+spec fn agents_down(claims: [LostTime], system_id: Str, minute: Int) -> SpecSet<Text> {
+  opaque
+
+  // The claims below count this set, so only this one would notice a mistake in it.
   claim every agent_id: Text {
     result.has(agent_id) == has_claimed(claims, agent_id, system_id, minute)
   }
 
+  SpecSet.of(
+    claims
+      .filter(lost => lost.system_id == system_id and lost.span.start <= minute < lost.span.end)
+      .map(lost => lost.agent_id)
+  )
+}
+
+proof fn same_size(these: [Text], those: [Text]) {
+  require these.all_distinct(id => id), those.all_distinct(id => id)
+  require every id: Text { these.has(id) == those.has(id) }
+  claim these.size == those.size
+
+  pigeonhole(these, id => id, those)
+  pigeonhole(those, id => id, these)
+}
+
+fn headcount(claims: [LostTime], system_id: Str, minute: Int) -> Int {
+  claim result == agents_down(claims, system_id, minute).size()
+
   var agents = Set<Text>()
-  for lost in claims {
+  for done, lost in claims {
+    invariant every agent_id: Text {
+      agents.has(agent_id) == has_claimed(claims[..done], agent_id, system_id, minute)
+    }
+
     if lost.span.has(minute) and lost.system_id == system_id { agents.add(lost.agent_id) }
   }
 
-  agents
+  proof same_size(agents.keys(), agents_down(claims, system_id, minute).keys())
+  agents.size
+}
+
+// The work for each minute and each agent starts from these, so that it doesn't scan the whole
+// day's claims again for every system.
+fn claims_for(claims: [LostTime], system_id: Str) -> List<LostTime> {
+  claim every agent_id: Text {
+    every minute: Int {
+      has_claimed(result, agent_id, system_id, minute)
+        == has_claimed(claims, agent_id, system_id, minute)
+    }
+  }
+
+  claim every minute: Int {
+    agents_down(result, system_id, minute).size() == agents_down(claims, system_id, minute).size()
+  } by {
+    same_size(
+      agents_down(result, system_id, minute).keys(),
+      agents_down(claims, system_id, minute).keys(),
+    )
+  }
+
+  claims.filter(lost => lost.system_id == system_id)
 }
 
 // How many different agents claim each minute of the day for this system.
 pub fn headcounts(claims: [LostTime], system_id: Str) -> List<Int> {
   claim result.size == minutes_per_day
   claim every minute in 0..minutes_per_day {
-    result[minute] == agents_down(claims, system_id, minute).size
+    result[minute] == agents_down(claims, system_id, minute).size()
   }
 
-  List.filled_by(minutes_per_day, minute => agents_down(claims, system_id, minute).size)
+  here = claims_for(claims, system_id)
+  List.filled_by(minutes_per_day, minute => headcount(here, system_id, minute))
 }
 
 spec fn is_right(cut: Cut, claims: [LostTime], required: Int) -> Bool {
   every minute in cut.span.start..cut.span.end {
     has_claimed(claims, cut.agent_id, cut.system_id, minute)
-      and cut.is_supported == (agents_down(claims, cut.system_id, minute).size >= required)
+      and cut.is_supported == (agents_down(claims, cut.system_id, minute).size() >= required)
   }
 }
 
 // Whether the agent claimed this minute too, and it's supported just if the stretch is.
 spec fn could_join(cut: Cut, claims: [LostTime], required: Int, minute: Int) -> Bool {
   has_claimed(claims, cut.agent_id, cut.system_id, minute)
-    and cut.is_supported == (agents_down(claims, cut.system_id, minute).size >= required)
+    and cut.is_supported == (agents_down(claims, cut.system_id, minute).size() >= required)
 }
 
 spec fn is_longest(cut: Cut, claims: [LostTime], required: Int) -> Bool {
@@ -97,7 +146,7 @@ pub fn split(claims: [LostTime], required: Int) -> List<Cut> {
     invariant every lost in claims { _rest.has(lost.system_id) or is_covered(cuts, lost) }
     invariant are_apart(cuts) and every cut in cuts { not _rest.has(cut.system_id) }
 
-    cuts.append(split_system(claims, system_id, required))
+    cuts.append(split_system(claims_for(claims, system_id), system_id, required))
   }
 
   cuts
@@ -137,7 +186,7 @@ fn split_agent(
 ) -> List<Cut> {
   proved require counts.size == minutes_per_day
   proved require every minute in 0..minutes_per_day {
-    counts[minute] == agents_down(claims, system_id, minute).size
+    counts[minute] == agents_down(claims, system_id, minute).size()
   }
 
   claim every cut in result {
@@ -163,12 +212,11 @@ fn split_agent(
 // However an agent repeats or slices their claims, a supported minute has a colleague behind it.
 pub proof fn nobody_backs_themselves(claims: [LostTime], required: Int, cut: Cut, minute: Int) {
   require required >= 2, is_right(cut, claims, required), cut.is_supported, cut.span.has(minute)
-  require agents_down(claims, cut.system_id, minute) returns _
   claim any lost in claims {
     lost.agent_id != cut.agent_id and lost.system_id == cut.system_id and lost.span.has(minute)
   }
 
   // At least two different agents were counted, and they can't both be this one.
   agents = agents_down(claims, cut.system_id, minute)
-  prove agents.key_at(0) != agents.key_at(1)
+  prove agents.keys()[0] != agents.keys()[1]
 }
