@@ -76,6 +76,22 @@ test "a tab that's left open moves on to the new day" with scenarios, test_tabs 
   })
 }
 
+const tomorrow = Date { ..today, day: 2 }
+
+test "a claim that was filled in before midnight isn't handed in for the next day"
+    with scenarios, test_tabs {
+  play(() => {
+    (_, ann) = (system_id("Phones"), joined("ann"))
+    tab = ann.open_tab("/claims")
+    fill_in(tab, "Phones", "08:00", "08:30")
+    tab.hide()
+    wait(24h)
+    tab.show()
+    if not tab.is_disabled("Hand in claim") { tab.click("Hand in claim") }
+    expect claims_of(ann, tomorrow).is_empty()
+  })
+}
+
 test "an agent's overlapping claims count once, and all wait until a reviewer acts"
     with scenarios, test_tabs {
   play(() => {
