@@ -92,6 +92,69 @@ test "a claim that was filled in before midnight isn't handed in for the next da
   })
 }
 
+type Move = type_time | press_now | pass_midnight | day_before | go_to_today | hand_in
+type Moves = List<Move> where it.size <= 2
+
+// A claim is meant for the day that was shown when its first time was entered, unless the agent has
+// since gone to another.
+test "a claim is handed in for the day that its agent meant" (evening: Moves, morning: Moves)
+    with scenarios, test_tabs {
+  set_time_limit(5m)
+  last_move = each(Move.type_time, :press_now, :go_to_today, :hand_in)
+  play(() => {
+    (_, ann) = (system_id("Phones"), joined("ann"))
+    tab = ann.open_tab("/claims")
+
+    // Days are counted from the scene's first. With none chosen, the tab follows the clock.
+    var now = 0, chosen: Int? = none, meant: Int? = none
+    for move in evening + [last_move, Move.pass_midnight] + morning + [Move.hand_in] {
+      shown = chosen else now
+      match move {
+        :type_time => {
+          tab.type("Until", "08:30")
+          meant = meant else shown
+        }
+        :press_now => if shown == now {
+          tab.click("From now")
+          meant = meant else shown
+        }
+        :pass_midnight => {
+          tab.hide()
+          wait(24h)
+          tab.show()
+          now += 1
+        }
+        :day_before => {
+          tab.click("Day before")
+          chosen = shown - 1
+          if meant is not none { meant = chosen }
+        }
+        :go_to_today => if shown != now {
+          tab.click("Go to today")
+          chosen = none
+          if meant is not none { meant = now }
+        }
+        :hand_in => {
+          day = meant else shown
+          date = today.plus_days(day) else panic("it's near")
+          before = claims_of(ann, date).size
+          fill_in(tab, "Phones", "08:00", "08:30")
+          if day != shown and tab.is_disabled("Hand in claim") {
+            tab.click(css(".new-claim a"))
+            chosen = day
+          }
+
+          tab.click("Hand in claim")
+          expect claims_of(ann, date).size == before + 1
+          meant = none
+        }
+      }
+
+      wait(1s)
+    }
+  })
+}
+
 test "an agent's overlapping claims count once, and all wait until a reviewer acts"
     with scenarios, test_tabs {
   play(() => {
