@@ -56,6 +56,8 @@ Review
 - A claim includes its first minute and not its last, so 09:00–09:30 and 09:30–10:00 don't overlap.
 - A claim stays within one day. An end of 00:00 is the midnight that ends it, and a fault that runs
   on takes a second claim on the next day.
+- An agent's screen moves on to the new day at midnight. If the form has times in it then, it asks
+  which day they're for before they can be handed in.
 - A claim can't include the hour that's skipped when the clocks go forward. The hour that's repeated
   when they go back counts once.
 - An agent can claim for today and the 30 days before it, up to 50 times for each day.

@@ -78,36 +78,46 @@ test "a tab that's left open moves on to the new day" with scenarios, test_tabs 
 
 const tomorrow = Date { ..today, day: 2 }
 
-test "a claim that was filled in before midnight isn't handed in for the next day"
+test "a claim that was filled in before midnight waits to be told its day"
     with scenarios, test_tabs {
   play(() => {
     (_, ann) = (system_id("Phones"), joined("ann"))
     tab = ann.open_tab("/claims")
     fill_in(tab, "Phones", "08:00", "08:30")
-    tab.hide()
     wait(24h)
-    tab.show()
-    if not tab.is_disabled("Hand in claim") { tab.click("Hand in claim") }
-    expect claims_of(ann, tomorrow).is_empty()
+    tab.press_in("Until", "enter")
+    expect tab.is_disabled("Hand in claim") and claims_of(ann, tomorrow).is_empty()
+
+    (answer, date) = each(("It's for Mar 1", today), ("It's for today", tomorrow))
+    tab.click(answer)
+    tab.click("Hand in claim")
+    expect claims_of(ann, date).size == 1
   })
 }
 
 type Move = type_time | press_now | pass_midnight | day_before | go_to_today | hand_in
-type Moves = List<Move> where it.size <= 2
 
 // A claim is meant for the day that was shown when its first time was entered, unless the agent has
 // since gone to another.
-test "a claim is handed in for the day that its agent meant" (evening: Moves, morning: Moves)
-    with scenarios, test_tabs {
+test "a claim is handed in for the day that its agent meant" with scenarios, test_tabs {
   set_time_limit(5m)
-  last_move = each(Move.type_time, :press_now, :go_to_today, :hand_in)
+  evening: List<Move> = each(
+    [],
+    [:type_time],
+    [:press_now],
+    [:hand_in],
+    [:day_before, :type_time],
+    [:day_before, :type_time, :go_to_today],
+  )
+  morning: List<Move> =
+    each([], [:press_now], [:pass_midnight], [:day_before, :go_to_today], [:hand_in])
   play(() => {
     (_, ann) = (system_id("Phones"), joined("ann"))
     tab = ann.open_tab("/claims")
 
     // Days are counted from the scene's first. With none chosen, the tab follows the clock.
     var now = 0, chosen: Int? = none, meant: Int? = none
-    for move in evening + [last_move, Move.pass_midnight] + morning + [Move.hand_in] {
+    for move in evening + [Move.pass_midnight] + morning + [Move.hand_in] {
       shown = chosen else now
       match move {
         :type_time => {

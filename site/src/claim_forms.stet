@@ -8,8 +8,21 @@ import ../../src/center
 import ../../src/claims { Details, OwnClaim }
 import ../../src/systems { ListedSystem }
 
-pub view NewClaimForm(date: Date, is_today: Bool, time_zone: Str, listed: List<ListedSystem>) {
+pub view NewClaimForm(date: Date, today: Date, time_zone: Str, listed: List<ListedSystem>) {
   var draft = Draft<Details>.blank()
+
+  // Today's screen moves on at midnight, but times that are already in the form may be last night's.
+  // So `begun_on` stays behind while there are any, until the agent says which day they're for.
+  var begun_on = today
+  live has_times = not (@draft.start.text().is_empty() and @draft.end.text().is_empty())
+  live is_tied_to_today = @has_times and date == today
+  live is_day_in_doubt = @is_tied_to_today and @begun_on != today
+
+  task follow_the_clock {
+    restart on date, today
+
+    if not @is_tied_to_today { @begun_on = today }
+  }
 
   <form
     class="card new-claim"
@@ -31,12 +44,21 @@ pub view NewClaimForm(date: Date, is_today: Bool, time_zone: Str, listed: List<L
     }
     <ClaimFields
       details={edit @draft}
-      is_today={is_today}
+      is_today={date == today}
       choices={listed.filter(system => not system.is_retired)}
     />
+    if @is_day_in_doubt {
+      <div class="alert warning row" role="alert">
+        <span>"Midnight has passed since you began this. Which day is it for?"</span>
+        <a class="button" href="/claims?date={@begun_on}">
+          "It's for {locale.date(@begun_on, :month_and_day)}"
+        </a>
+        <button type="button" on.click={@begun_on = today}>"It's for today"</button>
+      </div>
+    }
     <footer>
       <small class="muted">"Other agents never see your claims."</small>
-      <button class="primary">"Hand in claim"</button>
+      <button class="primary" disabled={@is_day_in_doubt}>"Hand in claim"</button>
     </footer>
   </form>
 }

@@ -50,7 +50,7 @@ view HandIn(day: MyDay, listed: List<ListedSystem>) {
   } else {
     <NewClaimForm
       date={day.date}
-      is_today={day.date == day.today}
+      today={day.today}
       time_zone={day.time_zone}
       listed={listed}
     />
