@@ -6,6 +6,7 @@ import ./center { set_settings }
 import ./claims { claims_of, lose, today, yesterday }
 import ./days { Center, bad_day, close_day }
 import ./main { play }
+import ./people { id_of }
 import ./remainders { day_in_review, remainder }
 import ./sheet { bars }
 import ./systems { system_id }
@@ -204,6 +205,15 @@ test "an agent sees what was decided, and replies to a return" with scenarios, t
     expect tab.texts(css(".day-outcomes dd")) == ["20 min", "10 min", "35 min", "0 min"]
     tab.click("Go to today")
     expect not tab.is_visible("Feb 28")
+  })
+}
+
+test "an agent who has become a reviewer is told of a return" with scenarios, test_tabs {
+  play(() => {
+    (Center { bo, rae, .. }, admin) = (day_in_review(), signed_in("admin"))
+    admin.send(Server.people.set_role(id_of(admin, "bo"), :reviewer))
+    rae.send(Server.remainders.send_back(remainder("bo", "Phones", "09:20"), "Too early"))
+    expect bo.open_tab("/").has_text(css("main"), "Some of your time on Feb 28 was returned.")
   })
 }
 

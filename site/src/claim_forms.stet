@@ -11,8 +11,9 @@ import ../../src/systems { ListedSystem }
 pub view NewClaimForm(date: Date, today: Date, time_zone: Str, listed: List<ListedSystem>) {
   var draft = Draft<Details>.blank()
 
-  // Today's screen moves on at midnight, but times that are already in the form may be last night's.
-  // So `begun_on` stays behind while there are any, until the agent says which day they're for.
+  // Today's screen moves on at midnight, but times that are already in the form may be last
+  // night's. So `begun_on` stays behind while there are any, until the agent says which day they're
+  // for.
   var begun_on = today
   live has_times = not (@draft.start.text().is_empty() and @draft.end.text().is_empty())
   live is_tied_to_today = @has_times and date == today

@@ -48,12 +48,7 @@ view HandIn(day: MyDay, listed: List<ListedSystem>) {
   } else if listed.all(system => system.is_retired) {
     <p class="alert warning">"There are no systems to claim for yet. Ask an admin to list them."</p>
   } else {
-    <NewClaimForm
-      date={day.date}
-      today={day.today}
-      time_zone={day.time_zone}
-      listed={listed}
-    />
+    <NewClaimForm date={day.date} today={day.today} time_zone={day.time_zone} listed={listed}/>
   }
 }
 
