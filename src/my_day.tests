@@ -4,10 +4,11 @@ import server/scenarios { wait }
 import ./account { joined, signed_in }
 import ./center { set_settings }
 import ./claims { claims_of, lose, today, yesterday }
-import ./days { Center, bad_day, close_day }
+import ./days { Center, bad_day, close_day, summary_of }
 import ./main { play }
 import ./people { id_of }
 import ./remainders { day_in_review, remainder }
+import ./roles { Role }
 import ./sheet { bars }
 import ./systems { system_id }
 
@@ -214,6 +215,30 @@ test "an agent who has become a reviewer is told of a return" with scenarios, te
     admin.send(Server.people.set_role(id_of(admin, "bo"), :reviewer))
     rae.send(Server.remainders.send_back(remainder("bo", "Phones", "09:20"), "Too early"))
     expect bo.open_tab("/").has_text(css("main"), "Some of your time on Feb 28 was returned.")
+  })
+}
+
+test "in any role, someone's first screen leads them to reply to a return"
+    with scenarios, test_tabs {
+  (role, is_returned_first) = (each(Role.all), each(false, true))
+  play(() => {
+    (Center { bo, rae, .. }, admin) = (day_in_review(), signed_in("admin"))
+    returning = Server.remainders.send_back(remainder("bo", "Phones", "09:20"), "Too early")
+    if is_returned_first { rae.send(returning) }
+    admin.send(Server.people.set_role(id_of(admin, "bo"), role))
+    tab = bo.open_tab("/")
+    if not is_returned_first {
+      expect not tab.has_text(css("main"), "was returned")
+      rae.send(returning)
+      wait(3s)
+    }
+
+    tab.click("Feb 28")
+    tab.type("Reply about Phones, 09:20–09:30", "See ticket 7")
+    tab.click("Send reply")
+    expect summary_of(rae).remainders_waiting == 5
+    tab.visit("/")
+    expect not tab.has_text(css("main"), "was returned")
   })
 }
 
