@@ -71,5 +71,5 @@ Review
   have the same name.
 - Someone who is promoted or disabled keeps their claims, and those still support their colleagues'.
   A promoted agent may accept a day's supported minutes even if some are their own, since that takes
-  no judgment.
+  no judgment. They're still told of a return on their first screen, and can reply to it.
 - The report and its spreadsheet cover closed days only.

@@ -12,6 +12,7 @@ import ./claim_forms { ClaimEditor, NewClaimForm }
 import ./layout { Shell }
 import ./my_month { MyMonth }
 import ./my_outcomes { Outcomes }
+import ./return_notices { ReturnNotices }
 
 // With no date this is today, even in a tab that has been open since yesterday.
 view MyDayScreen(date: Date? = none) at "/claims" in Shell {
@@ -22,16 +23,7 @@ view MyDayScreen(date: Date? = none) at "/claims" in Shell {
 
   <title>"My claims"</title>
   <DayHeader date={@day.date} today={@day.today}/>
-  for other in @days_to_reply_on if other != @day.date {
-    <p class="alert warning">
-      <Icon name={icons.undo_2}/>
-      <span>
-        "Some of your time on "
-        <a href="/claims?date={other}">{locale.date(other, :month_and_day)}</a>
-        " was returned. You can still reply."
-      </span>
-    </p>
-  }
+  <ReturnNotices dates={@days_to_reply_on.filter(other => other != @day.date)}/>
   <div class="with-aside">
     <div class="stack">
       <HandIn day={@day} listed={@listed}/>

@@ -3,15 +3,18 @@ import icons { Icon }
 import locale
 import time { Date, YearMonth }
 import ../../src/center
+import ../../src/my_day
 import ../../src/queue { Summary }
 import ../../src/systems
 import ./calendar { Calendar, MonthPicker }
 import ./layout { Shell }
+import ./return_notices { ReturnNotices }
 
 view QueueScreen(edit month: YearMonth? = none) at "/review" in Shell {
   live to_do = await Server.queue.to_do()
   live overview = await Server.queue.overview(@month)
   live listed = await Server.systems.list()
+  live days_to_reply_on = await Server.my_day.days_to_reply_on()
 
   <title>"Review"</title>
   <header>
@@ -20,6 +23,7 @@ view QueueScreen(edit month: YearMonth? = none) at "/review" in Shell {
       <p>"Close a day, accept the minutes that agents agree on, and then decide what's left."</p>
     </hgroup>
   </header>
+  <ReturnNotices dates={@days_to_reply_on}/>
   if @listed.is_empty() {
     <p class="alert warning">
       "Agents can't claim yet. An admin has to list the systems in Settings, and should check the time zone there."
