@@ -99,3 +99,14 @@ test "a long list of agents is folded, but they're all counted" with scenarios, 
     expect tab.count(css(".bar")) == 13
   })
 }
+
+test "a reviewer can read the headcounts without a mouse" with scenarios, test_tabs {
+  play(() => {
+    rae = bad_day().rae
+    close_day(rae)
+    tab = rae.open_tab("/review/2027-02-28")
+    expect not tab.has_text(css("main"), "09:20–09:30: 2 agents")
+    tab.press_in("Show as text: Phones", "enter")
+    expect tab.has_text(css("main"), "09:20–09:30: 2 agents")
+  })
+}
