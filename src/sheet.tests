@@ -1,10 +1,11 @@
 import test_tabs { BrowserTab, css }
-import server/scenarios
-import ./account { joined }
+import server/scenarios { TestClient }
+import ./account { joined, signed_in }
 import ./claims { lose, today, yesterday }
 import ./days { Center, bad_day, close_day }
 import ./main { play }
 import ./people { invited }
+import ./remainders { day_in_review, remainder }
 
 // What each of these bars says, and where it's drawn.
 pub fn bars(tab: BrowserTab, selector: Str) -> List<Text> {
@@ -108,5 +109,33 @@ test "a reviewer can read the headcounts without a mouse" with scenarios, test_t
     expect not tab.has_text(css("main"), "09:20–09:30: 2 agents")
     tab.press_in("Show as text: Phones", "enter")
     expect tab.has_text(css("main"), "09:20–09:30: 2 agents")
+  })
+}
+
+test "whatever a tooltip tells a mouse, a keyboard can get as text" with scenarios, test_tabs {
+  play(() => {
+    Center { ann, rae, .. } = day_in_review()
+    rae.send(Server.remainders.accept(remainder("ann", "CRM", "09:45")))
+    screens: List<(TestClient, Text)> = [
+      (copy ann, "/claims?date=2027-02-28"),
+      (copy rae, "/review"),
+      (copy rae, "/review/2027-02-28"),
+      (copy rae, "/report/2027-02"),
+      (copy rae, "/people"),
+      (signed_in("admin"), "/settings"),
+    ]
+
+    for (person, address) in screens {
+      tab = person.open_tab(address)
+      for name in ["your day", "Phones", "CRM"] {
+        if tab.is_visible("Show as text: {name}") { tab.press_in("Show as text: {name}", "enter") }
+      }
+
+      lines = tab.texts(css(".as-text li"))
+      expect tab.count(css("[data-tip]:not(a, button, [tabindex])")) == lines.size
+      for line in lines {
+        expect tab.count(css("[data-tip='{line}']")) == lines.count(other => other == line)
+      }
+    }
   })
 }
