@@ -4,7 +4,7 @@ import ../../share/minutes { length_text }
 import ../../src/my_day { Decision, MyDay }
 import ../../src/remainders
 import ./history_list { HistoryList, OutcomeLabel }
-import ./timeline { Lane, Timeline }
+import ./timeline { AsText, Lane, Timeline }
 import ./totals { TotalsList, headline }
 
 pub view Outcomes(day: MyDay) {
@@ -17,6 +17,13 @@ pub view Outcomes(day: MyDay) {
         <Lane frame={@frame} label={lane.system} pieces={lane.pieces}/>
       }
     </Timeline>
+    <AsText name="your day">
+      for lane in day.lanes {
+        for piece in lane.pieces key piece.span.start {
+          <li>{timeline.piece_text(lane.system, piece)}</li>
+        }
+      }
+    </AsText>
     <TotalsList totals={day.totals}/>
     if day.claims.sum(listed => listed.span.length()) > day.totals.claimed() {
       <small class="muted">"Some of your claims overlap, and those minutes count once."</small>

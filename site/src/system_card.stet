@@ -1,6 +1,6 @@
 // One system's claims for a day: how many agents agree on each minute, and then each agent's own.
 import ../../src/sheet { SystemSheet }
-import ./timeline { HeadcountLane, Lane, Timeline }
+import ./timeline { AsText, HeadcountLane, Lane, Timeline }
 
 // A fault that hit the whole floor would otherwise push the remainders far down the screen.
 const lanes_at_first = 12
@@ -29,5 +29,15 @@ pub view SystemCard(system: SystemSheet, required: Int) {
         "Show {@hidden.with_noun("more agent", "more agents")}"
       </button>
     }
+    <AsText name={system.name}>
+      for count in system.headcounts key count.span.start {
+        <li>{timeline.headcount_text(count)}</li>
+      }
+      for lane in system.lanes {
+        for piece in lane.pieces key piece.span.start {
+          <li>{timeline.piece_text(lane.agent, piece)}</li>
+        }
+      }
+    </AsText>
   </div>
 }

@@ -32,6 +32,9 @@
 .column.enough { background: var(--backed) }
 .threshold { position: absolute; inset-inline: 0; border-top: 1px dashed var(--foreground); pointer-events: none }
 
+.as-text ul { columns: 22rem; margin-block: .5rem 0; padding: 0; font-size: .8125rem; list-style: none }
+.as-text li { margin: 0 }
+
 @media (width < 40rem) {
   .timeline { --names: 6.25rem }
   .tick:nth-last-child(even) span { display: none }

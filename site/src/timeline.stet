@@ -46,13 +46,20 @@ view Block(frame: Span, span: Span, ...div) {
   ></div>
 }
 
+pub fn piece_text(label: Str, piece: Piece) -> Text {
+  "{label}, {piece.span.text()}, {length_text(piece.span.length())}: {piece.outcome.label}"
+}
+
+pub fn headcount_text(count: Headcount) -> Text {
+  "{count.span.text()}: {count.agents.with_noun("agent", "agents")}"
+}
+
 pub view Lane(frame: Span, label: Str, pieces: List<Piece>) {
   <div class="lane">
     <span class="name">{label}</span>
     <div class="track">
       for i, piece in pieces key i {
-        tip =
-          "{label}, {piece.span.text()}, {length_text(piece.span.length())}: {piece.outcome.label}"
+        tip = piece_text(label, piece)
         <Block
           frame={frame}
           span={piece.span}
@@ -74,7 +81,7 @@ pub view HeadcountLane(frame: Span, headcounts: List<Headcount>, required: Int) 
     <span class="name">"Agents at once" <small>"{required} needed"</small></span>
     <div class="track">
       for count in headcounts key count.span.start {
-        tip = "{count.span.text()}: {count.agents.with_noun("agent", "agents")}"
+        tip = headcount_text(count)
         <Block
           frame={frame}
           span={count.span}
@@ -88,5 +95,23 @@ pub view HeadcountLane(frame: Span, headcounts: List<Headcount>, required: Int) 
       }
       <div class="threshold" style.bottom="{percent(required, @top)}%"></div>
     </div>
+  </div>
+}
+
+// What a timeline's tooltips say, for someone with no mouse. The bars don't take the focus, since a
+// large outage would put hundreds of them before the next button.
+pub view AsText(name: Str, children: view()) {
+  var is_open = false
+
+  <div class="as-text">
+    <button
+      class="link small"
+      aria-label="Show as text: {name}"
+      aria-expanded={@is_open}
+      on.click={@is_open = not @is_open}
+    >
+      "Show as text"
+    </button>
+    if @is_open { <ul>children()</ul> }
   </div>
 }
