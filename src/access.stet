@@ -156,12 +156,19 @@ pub fn closed_day(db: State, date: Date) -> ClosedDay {
 }
 
 // Only the server library can make a `Staff`. Even they can't read a row while its day is open, so
-// nobody can tell an agent which minutes to claim.
-pub fn for_review<T: Copy + Owned>(db: State, _: Staff, date: Date, stored: Private<T>) -> T {
+// nobody can tell an agent which minutes to claim. This can't tell which day a row is from, so it's
+// private, and each caller takes the date from the row's key.
+fn for_review<T: Copy + Owned>(db: State, _: Staff, date: Date, stored: Private<T>) -> T {
   claim if succeeds { db.closed_days.has(date) }
 
   _ = closed_day(db, date)
   stored.read(private_rows.read_as(stored.owner)) else panic("its owner can read it")
+}
+
+pub fn stretch_to_review(db: State, staff: Staff, key: StretchKey) -> Stretch {
+  claim if succeeds { db.closed_days.has(key.0) }
+
+  for_review(db, staff, key.0, db.stretches.get(key) else fail calls.not_found())
 }
 
 pub data AgentClaim { agent_id: Text, value: Claim }

@@ -20,6 +20,7 @@ import ./state { database }
 
 // Nothing else can look inside a private row.
 claim never uses private_rows.read_as except [access.own, access.for_review, state.State.rules]
+claim never uses private_rows.Private.read_for_index except [state.StretchIndexes.add_keys]
 
 fn main() {
   system.private_file_modes()  // so that this machine's other users can't read what it saves

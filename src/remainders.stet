@@ -70,8 +70,7 @@ fn decide(staff: Staff, edit db: State, tx: Tx, seen: Seen<RemainderRef>, act: A
     fail calls.forbidden(reason)
   }
 
-  stored = db.stretches.get(key) else fail calls.not_found()
-  add_step(edit db, tx, key, access.for_review(db, staff, key.0, stored), seen, act)
+  add_step(edit db, tx, key, access.stretch_to_review(db, staff, key), seen, act)
 }
 
 fn add_step(
