@@ -11,6 +11,9 @@ pub table Role.rank(self) -> Int {
   :admin    => 5
 }
 
+// The rules compare these ranks too, so only this claim would notice two roles sharing one.
+claim 0 == Role.agent.rank() < Role.reviewer.rank() < Role.admin.rank()
+
 pub fn with_rank(rank: Int) -> Role {
   Role.all.filter(role => role.rank() <= rank).max_by(role => role.rank()) else :agent
 }

@@ -47,11 +47,22 @@ pub fn Claim.lost_by(self, agent_id: Str) -> support.LostTime {
   support.LostTime { agent_id, system_id: @system_id, span: @span }
 }
 
+// The rules ask `lost_by` too, so only this would notice a mistake in it.
+pub proof fn lost_time_is_as_claimed(saved: Claim, agent_id: Str) {
+  spec lost = saved.lost_by(agent_id)
+  claim lost.agent_id == agent_id and lost.system_id == saved.system_id and lost.span == saved.span
+}
+
 // The day, the agent's id, and a number that counts that agent's claims for that day. An id from
 // `tx.new_id()` would let an agent count the claims that others had handed in meanwhile.
 pub type ClaimKey = (Date, Text, Int)
 
 pub fn signature(tx: Tx) -> Signature { Signature { user_id: tx.user_id, at: tx.now } }
+
+// The rules ask `signature` too, so only this would notice a mistake in it.
+pub proof fn signature_is_the_callers(tx: Tx) {
+  claim signature(tx).user_id == tx.user_id and signature(tx).at == tx.now
+}
 
 // How a closed day's supported minutes stand.
 pub type Support = none_found | waiting | accepted(Signature)
