@@ -58,6 +58,14 @@ pub State is saved_state.Stored {
     )
     proved require kept_days
 
+    kept_future = tx.keeps_rule(
+      "no day is closed before it has begun",
+      closed_days.all_changes(before.closed_days, (date, old_day, _) => {
+        old_day is not none or date <= clock.local(settings.time_zone, tx.now).date
+      }),
+    )
+    proved require kept_future
+
     kept_split = tx.keeps_rule(
       "a day is closed with just the stretches that its claims make",
       closed_days.all_changes(before.closed_days, (date, old_day, new_day) => {

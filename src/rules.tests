@@ -112,6 +112,19 @@ test "only a reviewer closes a day, in their own name and with the center's numb
   }))
 }
 
+test "no day is closed before it has begun" {
+  (day, time_zone, has_begun) =
+    each((1, "UTC", true), (2, "UTC", false), (2, "Pacific/Kiritimati", true))
+  before = State { settings: Settings { time_zone } }
+  closing = is_allowed(
+    "rae",
+    reviewer,
+    before,
+    current => current.closed_days.put(Date { ..today, day }, closed),
+  )
+  expect closing == has_begun
+}
+
 test "a closed day only changes by having its supported minutes accepted" {
   (waiting, accepted) =
     (ClosedDay { ..closed, support: :waiting }, ClosedDay { ..closed, support: :accepted(by_rae) })
