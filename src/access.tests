@@ -208,15 +208,23 @@ test "an agent's open page isn't nudged by what colleagues do" with scenarios, t
   })
 }
 
-test "a reviewer who is disabled hears no more on the page that they left open"
+test "a reviewer who is disabled or made an agent hears no more on the page that they left open"
     with scenarios, test_tabs {
+  is_demoted = each(false, true)
   play(() => {
     (rae, admin) = (day_in_review().rae, signed_in("admin"))
     tab = rae.open_tab("/review/2027-02-28")
     admin.send(Server.remainders.send_back(remainder("bo", "Phones", "09:20"), "Too early"))
     expect becomes_true(10s, () => tab.received_text().contains("Too early"))
 
-    admin.send(Server.people.set_disabled(id_of(admin, "rae"), true))
+    id = id_of(admin, "rae")
+    admin.send(
+      if is_demoted {
+        Server.people.set_role(id, :agent)
+      } else {
+        Server.people.set_disabled(id, true)
+      }
+    )
     admin.send(Server.remainders.send_back(remainder("cy", "Phones", "09:50"), "Too late"))
     scenarios.wait(2m)
     expect not tab.received_text().contains("Too late")
