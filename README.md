@@ -19,14 +19,14 @@ That needs Node 22.15 or later. Sign in at http://127.0.0.1:8081, list the syste
 The proofs take the store's and the server library's word for what they do, and say nothing of a call that panics.
 
 **Supported minutes and totals** are proved for any claims (src/support.stet and src/tally.stet):
-- Cutting up a day marks a minute as supported exactly when the required number of different agents claim it for the same system. So a supported minute always has a colleague behind it.
+- Cutting up a day marks a minute as supported exactly when the required number of different agents claim it for the same system. So a supported minute always has another account behind it. That each account is a different person is up to whoever invites them.
 - Every claimed minute is in exactly one of that agent's stretches for that system, and no other minute is. No stretch could be longer.
 - Adding up an agent's day counts each claimed minute once, under the best of its outcomes: backed, then accepted by a reviewer, then waiting, then returned. Gathering the stretches to add up is only tested, and so are the report's figures.
 
 **The spreadsheet** is proved to list only minutes that have been accepted, all of those, and each once for each agent (src/excused.stet). That's for the rows between two dates. Picking the month's first and last days, and writing the rows as CSV with names and addresses, are only tested.
 
 **Agents never see each other's claims** (src/privacy.stet). It's proved that what an agent is sent, refusals included, depends only on the settings, people's names, the systems, which days are closed, their own claims, and those of their own stretches that a reviewer has acted on.
-- Those stretches do show which of their own minutes were supported, as NOTES.md says.
+- Those stretches do show which of their own minutes were supported, so an agent who claims a whole day learns when colleagues were down, as NOTES.md says.
 - The proof covers every query that an agent can call today, and handing in, correcting, withdrawing and replying. A new export isn't covered until it's added there. Nor are signing in and passwords, or how long a reply takes.
 - Tests also play scenes with and without a colleague's claim, through to that colleague's remainder being accepted, returned or replied to, and compare the replies of every route, even a new one.
 - That an agent's open page isn't nudged by any of this is only tested.
@@ -37,7 +37,8 @@ The proofs take the store's and the server library's word for what they do, and 
 - Nobody claims time that hasn't passed on the center's clock. Reading that clock is only tested.
 - A day is closed with just the stretches that cutting up its claims gives, none of them decided. It waits for its supported minutes to be accepted exactly when it has some.
 - A closed day's claims never change. It stays closed, and keeps its required number and its stretches.
-- Only reviewers and admins close a day or accept its supported minutes, and neither is undone.
+- Only reviewers and admins close a day or accept its supported minutes, and neither is undone. They may have claims of their own among those minutes.
+- No day is closed before it has begun on the center's clock.
 - A remainder is decided only once its day is closed and any supported minutes are accepted, and never by its own agent. Its history only grows, in the name of whoever acted.
 - A decision has to be undone before it's changed, and only a decision can be undone. Only its agent replies to a return, once for each remainder, and within seven days.
 - Only an admin changes the systems and the settings.
@@ -46,7 +47,7 @@ A server that refused everything would keep those rules too. It's proved that a 
 
 **Checked on every save,** and tested: a claim is for a listed system, and only staff set someone else's name.
 
-**Everything else is only tested,** including all that the page shows, that only staff can use the staff's routes, and that reviewers can't read an open day's claims. Their counts for such a day come from the rows' keys, which aren't private. The tests cover old screens, lost replies, restarts and people acting at once. src/model.tests compares generated days with a plain model, and test/big_outage.py plays 25,000 claims by 500 agents through the built server. slow/growth.py, which is run by hand, checks that a review takes time in step with its claims.
+**Everything else is only tested,** including all that the page shows, the limits of 30 days and 50 claims, that only staff can use the staff's routes, and that reviewers can't read an open day's claims. Their counts for such a day come from the rows' keys, which aren't private. The tests cover old screens, lost replies, restarts and people acting at once. src/model.tests compares generated days with a plain model, and test/big_outage.py plays 25,000 claims by 500 agents through the built server. slow/growth.py, which is run by hand, checks that a review takes time in step with its claims.
 
 The access test notes that it had no ids for a leaver to try, because no query takes one. It checks instead that a disabled admin is refused by every route that needs an account.
 
@@ -64,5 +65,6 @@ For a hosting service, run `stet release --verify --target x86_64-linux-gnu` and
 - HOST=0.0.0.0 serves other machines, and PORT is 8080 by default. HOSTS lists the names that people call it by, separated by commas, such as notes.example.com or a router's nas.lan or nas.fritz.box. The server refuses any other, apart from an address or a local name such as localhost.
 - STET_BEHIND_PROXY=https says that a proxy in front of it handles TLS. With no proxy, as on a local network, set it to `none`. Passwords and cookies then travel unencrypted.
 - DATA is the folder that it saves in, which has to be on a disk that lasts. After the first start, set DATA_THERE=1, so that it won't start empty if that disk is missing. Back it up with `out/backup --from FOLDER --to NEW_FOLDER`, and never with cp.
+- Leave it memory to spare. The server remembers each account's saves for a day, up to 100,000 of them, so an agent with a script can take up about 200 MB.
 - ADMIN_EMAIL and ADMIN_PASSWORD add an admin. Use an address that's yours, since its mail can reset the password. If no admin can sign in, a new address adds another.
 - SMTP is the mail relay's HOST:PORT, and SMTP_LOGIN is user:password@HOST if it needs a login. MAIL_FROM is the sender's address, and SITE_URL is where a mail's links lead.
