@@ -2,7 +2,7 @@
 
 Call center agents claim the time that a broken system kept them off the phones. When a reviewer closes a day, the app lays its claims together and finds the minutes when enough different agents reported the same system. The reviewer accepts those in one step, and then accepts or returns each remainder. Agents see what became of their own time, and can reply once to a return. A monthly report and a spreadsheet list the time that's excused.
 
-[NOTES.md](NOTES.md) has the rules, and the questions that the brief left open.
+[NOTES.md](NOTES.md) has the rules.
 
 ## Starting it
 
