@@ -200,6 +200,16 @@ pub fn stretches_to_review(db: State, staff: Staff, date: Date) -> List<(Stretch
     .map(((key, stored)) => (copy key, for_review(db, staff, key.0, stored)))
 }
 
+// Returns why this reviewer can't accept a closed day's supported minutes, or none if they can.
+pub fn accepting_refusal(db: State, staff: Staff, reviewer_id: Str, date: Date) -> Text? {
+  rows = db.stretches.all().under((date, reviewer_id)).to_list()
+  if rows.any(((key, stored)) => for_review(db, staff, key.0, stored).is_supported) {
+    return "Some of these minutes are your own, so another reviewer has to accept them."
+  }
+
+  none
+}
+
 // Returns why this reviewer can't decide that agent's remainders, or none if they can.
 pub fn deciding_refusal(day: ClosedDay, reviewer_id: Str, agent_id: Str) -> Str? {
   if day.support is :waiting { return "Accept the supported minutes first." }

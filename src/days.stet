@@ -67,14 +67,22 @@ fn row_for(cut: Cut) -> Private<Stretch> {
 
 // This takes no `Seen`, since a closed day's supported minutes never change. If two reviewers press
 // at once, the first one's name stands.
-export mutation accept_supported(_: Staff, edit db: State, edit tx: Tx, date: Date) {
+export mutation accept_supported(staff: Staff, edit db: State, edit tx: Tx, date: Date) {
   // The rules would all hold if this did nothing.
-  claim succeeds == (old db).closed_days.has(date)
+  spec has_own = any key: StretchKey {
+    key.0 == date and key.1 == (old tx).user_id and (old db).stretch_at(key)?.is_supported == true
+  }
+
+  claim succeeds == ((old db).closed_days.has(date) and not has_own)
   claim if succeeds {
     db.closed_days.row(date)?.support is some(:accepted(_) | :none_found)
   }
 
   day = access.closed_day(db, date)
+  if access.accepting_refusal(db, staff, tx.user_id, date) is some(reason) {
+    fail calls.forbidden(reason)
+  }
+
   if day.support is :waiting {
     db.closed_days.put(date, ClosedDay { ..day, support: :accepted(signature(tx)) })
   }

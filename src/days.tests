@@ -5,8 +5,11 @@ import ./account { joined, signed_in }
 import ./center { set_settings }
 import ./claims { claims_of, details, lose, today, yesterday }
 import ./main { play }
-import ./people { invited }
+import ./people { invited, promote }
 import ./queue { Summary }
+import ./remainders { remainder }
+import ./report
+import ./roles { Role }
 import ./sheet
 import ./evidence
 
@@ -163,6 +166,92 @@ test "if two reviewers accept the supported minutes, the first one's name stands
       reviewer.send(Server.days.accept_supported(yesterday))
     }
 
+    expect rae.send(Server.sheet.get(yesterday))?.accepted_by == "rae, Mar 1, 09:00"
+  })
+}
+
+// ## Staff who have time of their own
+
+pub const own_minutes =
+  "Some of these minutes are your own, so another reviewer has to accept them."
+
+// Ana, Ben and Cy all lost the whole of yesterday's shift. Ana has since been promoted, and has
+// closed the day. This returns her and Rae.
+pub fn closed_by_ana(role: Role = :reviewer) -> (TestClient, TestClient) {
+  ana = joined("ana")
+  for agent in [copy ana, joined("ben"), joined("cy")] { lose(agent, "Phones", "09:00-17:00") }
+  promote("ana", role)
+  close_day(ana)
+  (ana, invited("rae", :reviewer).0)
+}
+
+// Each agent's name, and their minutes that are excused and that are waiting.
+fn standing(reviewer: TestClient) -> List<Text> {
+  reviewer.send(Server.report.get(yesterday.year_month())).agents
+    .map(it => "{it.name} {it.excused} {it.totals.waiting}")
+    .sorted()
+}
+
+test "staff can't accept supported minutes that include their own, and another reviewer can"
+    with scenarios {
+  role = each(Role.reviewer, :admin)
+  play(() => {
+    (ana, rae) = closed_by_ana(role)
+    accepting = Server.days.accept_supported(yesterday)
+    expect ana.send(accepting) fails e and e.kind is :forbidden and e.message == own_minutes
+    expect summary_of(ana).stage is :supported_waiting
+    expect ana.get("/excused.csv?month=2027-02").body.lines().size == 1
+
+    rae.send(accepting)
+    expect ana.send(accepting) fails e and e.message == own_minutes
+    expect standing(ana) == ["ana 480 0", "ben 480 0", "cy 480 0"]
+    expect ana.send(Server.sheet.get(yesterday))?.accepted_by == "rae, Mar 1, 09:00"
+  })
+}
+
+test "one supported minute stops a reviewer from accepting, but not from deciding afterwards"
+    with scenarios {
+  play(() => {
+    (ana, rae) = (joined("ana"), invited("rae", :reviewer).0)
+    for name in ["ben", "cy"] { lose(joined(name), "Phones", "09:00-09:30") }
+    lose(ana, "Phones", "09:29-10:00")
+    promote("ana")
+    close_day(rae)
+    expect ana.send(Server.days.accept_supported(yesterday)) fails e and e.message == own_minutes
+
+    rae.send(Server.days.accept_supported(yesterday))
+    ana.send(Server.remainders.accept(remainder("ben", "Phones", "09:00")))
+    expect ana.send(Server.remainders.accept(remainder("ana", "Phones", "09:30"))) fails e
+      and e.message == "Another reviewer has to decide your own time."
+    expect standing(rae) == ["ana 1 30", "ben 30 0", "cy 1 29"]
+  })
+}
+
+test "a reviewer may accept if her own time is remainders, or is supported on other days"
+    with scenarios {
+  play(() => {
+    (ana, others) = (joined("ana"), ["ben", "cy", "dee"].map(name => joined(name)))
+    for agent in others { lose(agent, "Phones", "09:00-09:30") }
+    lose(ana, "Phones", "09:30-10:00")
+    lose(ana, "CRM", "09:00-09:30")
+    other_day = each(today, Date { year: 2027, month: 1, day: 31 })
+    for agent in others + [ana] { lose(agent, "Phones", "08:00-08:30", on: other_day) }
+
+    promote("ana")
+    for date in [other_day, yesterday] { close_day(ana, date) }
+    ana.send(Server.days.accept_supported(yesterday))
+    expect standing(ana) == ["ana 0 60", "ben 30 0", "cy 30 0", "dee 30 0"]
+    expect ana.send(Server.days.accept_supported(other_day)) fails e and e.message == own_minutes
+  })
+}
+
+test "if she and another reviewer accept at once, it's in the other's name" with scenarios {
+  play(() => {
+    (ana, rae) = closed_by_ana()
+    accepting = Server.days.accept_supported(yesterday)
+    statuses =
+      tasks.all(() => ana.post_call(accepting).status(), () => rae.post_call(accepting).status())
+    expect statuses == (403, 200)
     expect rae.send(Server.sheet.get(yesterday))?.accepted_by == "rae, Mar 1, 09:00"
   })
 }

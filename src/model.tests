@@ -10,6 +10,7 @@ import ./center { set_settings }
 import ./claims { lose, yesterday }
 import ./days { close_day, summary_of }
 import ./main { play }
+import ./people { promote }
 import ./remainders { remainder }
 import ./my_day
 import ./report
@@ -42,6 +43,16 @@ fn Model.is_supported(self, system: System, minute: Int) -> Bool {
 
 fn Model.is_left(self, agent: Agent, system: System, minute: Int) -> Bool {
   @has_claimed(agent, system, minute) and not @is_supported(system, minute)
+}
+
+fn Model.has_supported_minute(self, agent: Agent) -> Bool {
+  for system in System.all {
+    for minute in 0..day_length {
+      if @has_claimed(agent, system, minute) and @is_supported(system, minute) { return true }
+    }
+  }
+
+  false
 }
 
 fn Model.close(edit self) {
@@ -136,6 +147,7 @@ fn check_reviewer(model: Model, reviewer: TestClient) {
 
 test "agents, the report and the spreadsheet agree with a plain model" (
   claims: Claims,
+  promoted: Agent,
   steps: Steps,
 ) with scenarios {
   set_time_limit(5m)
@@ -153,6 +165,14 @@ test "agents, the report and the spreadsheet agree with a plain model" (
     model.close()
     check_agents(model, agents)
     check_reviewer(model, admin)
+
+    promote(promoted.name)
+    tried = agents[Int(promoted)].post_call(Server.days.accept_supported(yesterday))
+    model.is_accepted = not model.has_supported_minute(promoted)
+    expect tried.status() == if model.is_accepted { 200 } else { 403 }
+    check_agents(model, agents)
+    check_reviewer(model, admin)
+
     admin.send(Server.days.accept_supported(yesterday))
     model.is_accepted = true
     check_agents(model, agents)

@@ -19,6 +19,11 @@ pub fn id_of(staff: TestClient, name: Str) -> Text {
   copy (everyone.first_where(it => it.email == "{name}@example.com") else panic("not listed")).id
 }
 
+pub fn promote(name: Str, role: Role = :reviewer) {
+  admin = signed_in("admin")
+  admin.send(Server.people.set_role(id_of(admin, name), role))
+}
+
 test "an admin invites someone as a reviewer, demotes them, and disables them"
     with scenarios, test_tabs {
   play(() => {

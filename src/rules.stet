@@ -58,6 +58,12 @@ pub State is saved_state.Stored {
     )
     proved require kept_days
 
+    kept_own_support = tx.keeps_rule(
+      "nobody accepts a day's supported minutes if any are their own",
+      accepting_is_impartial(before, after, tx),
+    )
+    proved require kept_own_support
+
     kept_future = tx.keeps_rule(
       "no day is closed before it has begun",
       closed_days.all_changes(before.closed_days, (date, old_day, _) => {
@@ -131,6 +137,16 @@ fn days_move_forward(before: State, after: State, tx: Tx) -> Bool {
     }
 
     is_reviewer(tx) and is_next
+  })
+}
+
+fn accepting_is_impartial(before: State, after: State, tx: Tx) -> Bool {
+  after.closed_days.all_changes(before.closed_days, (date, _, day) => {
+    day?.support is not some(:accepted(_))
+      or after.stretches.all()
+        .under((date, tx.user_id))
+        .to_list()
+        .all(((_, stored)) => not contents(stored).is_supported)
   })
 }
 

@@ -151,6 +151,25 @@ test "a closed day only changes by having its supported minutes accepted" {
   })
 }
 
+test "nobody accepts a day's supported minutes if any are their own" {
+  (user_id, role) = (each("ann", "rae"), each(reviewer, Role.admin.rank()))
+  is_supported = each(false, true)
+  before =
+    closed_state(ClosedDay { ..closed, support: :waiting }, Stretch { ..remainder, is_supported })
+  accepted = ClosedDay { ..closed, support: :accepted(Signature { user_id, at: noon }) }
+  expect is_allowed(user_id, role, before, current => current.closed_days.put(today, accepted))
+    == (user_id == "rae" or not is_supported)
+}
+
+test "a day that an earlier release let its own agent accept can still be reviewed" {
+  accepted = ClosedDay { ..closed, support: :accepted(Signature { user_id: "ann", at: noon }) }
+  key: StretchKey = (today, "bo", "phones", 600)
+  var before = closed_state(accepted, Stretch { ..remainder, is_supported: true })
+  before.stretches.put(key, Private("bo", remainder))
+  decided = Private("bo", Stretch { ..remainder, history: [step("ann", :accepted)] })
+  expect is_allowed("ann", reviewer, before, current => current.stretches.put(key, decided))
+}
+
 test "a day is closed with just the stretches that its claims make" {
   wrong = each(
     Stretch { ..remainder, is_supported: true },
