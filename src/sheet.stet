@@ -29,10 +29,12 @@ pub data SystemSheet {
   lanes: List<Lane>,
 }
 
-// `totals` counts supported minutes as backed, even before they've been accepted.
+// - `accepting_refusal` says why this reviewer can't accept the supported minutes, if they can't.
+// - `totals` counts supported minutes as backed, even before they've been accepted.
 pub data Sheet {
   closed_by: Text,
   accepted_by: Text?,
+  accepting_refusal: Text?,
   systems: List<SystemSheet>,
   totals: Totals,
   backed_agents: Int,
@@ -51,6 +53,7 @@ export query get(staff: Staff, db: State, date: Date) -> Sheet? {
   Sheet {
     closed_by: signed_text(db, day.closed),
     accepted_by: if day.support is :accepted(signed) { signed_text(db, signed) } else { none },
+    accepting_refusal: access.accepting_refusal(db, staff, staff.id, date),
     systems: system_sheets.sorted_by(it => (it.faults.is_empty(), unicode.name_key(it.name))),
     totals: outcomes.add_up(totals),
     backed_agents: totals.count(it => it.backed > 0),

@@ -1,11 +1,12 @@
 import test_tabs { BrowserTab, css }
-import server/scenarios { TestClient }
+import server/scenarios { TestClient, becomes_true }
 import ./account { joined, signed_in }
 import ./claims { lose, today, yesterday }
-import ./days { Center, bad_day, close_day }
+import ./days { Center, bad_day, close_day, closed_by_ana, own_minutes }
 import ./main { play }
-import ./people { invited }
+import ./people { invited, promote }
 import ./remainders { day_in_review, remainder }
+import ./roles { Role }
 
 // What each of these bars says, and where it's drawn.
 pub fn bars(tab: BrowserTab, selector: Str) -> List<Text> {
@@ -35,6 +36,39 @@ test "a reviewer closes a day, sees the claims together, and accepts what's supp
     expect tab.texts(css(".progress small"))
       == ["rae, Mar 1, 09:00", "rae, Mar 1, 09:00", "5 waiting"]
     expect not tab.is_visible("Accept all supported minutes")
+  })
+}
+
+test "staff with supported minutes are told to leave them to another reviewer"
+    with scenarios, test_tabs {
+  role = each(Role.reviewer, :admin)
+  play(() => {
+    (ana, rae) = closed_by_ana(role)
+    (anas, raes) = (ana.open_tab("/review/2027-02-28"), rae.open_tab("/review/2027-02-28"))
+    expect anas.is_visible(
+      "Some of these minutes are your own, so another reviewer has to accept them."
+    )
+    expect not anas.is_visible("Accept all supported minutes") and not raes.is_visible(own_minutes)
+    expect anas.texts(css(".lane:not(.headcounts) .name")) == ["ana", "ben", "cy"]
+
+    raes.click("Accept all supported minutes")
+    expect becomes_true(3s, () => anas.is_visible("24 h excused, of 24 h claimed"))
+    expect anas.texts(css(".progress small"))
+      == ["ana, Mar 1, 09:00", "rae, Mar 1, 09:00", "Nothing is waiting"]
+    expect not anas.is_visible(own_minutes)
+  })
+}
+
+test "a reviewer whose own time is all remainders has the button" with scenarios, test_tabs {
+  play(() => {
+    (_, di) = (bad_day(), joined("di"))
+    lose(di, "CRM", "09:30-09:50")
+    promote("di")
+    close_day(di)
+    tab = di.open_tab("/review/2027-02-28")
+    expect not tab.is_visible(own_minutes)
+    tab.click("Accept all supported minutes")
+    expect tab.is_visible("1 h excused, of 2 h 40 min claimed")
   })
 }
 

@@ -19,3 +19,4 @@
 .sealed p { max-width: 30rem }
 
 .supported { border-color: var(--backed); background: color-mix(in srgb, var(--backed) 7%, var(--card)) }
+.refusal { max-width: 22rem; font-weight: 500 }

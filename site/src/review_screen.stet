@@ -136,9 +136,13 @@ view DayTotals(date: Date, stage: Stage, laid: Sheet) {
             "That's the green time below, added up for {laid.backed_agents} agents, with no minute counted twice."
           </p>
         </div>
-        <button class="primary end" on.click={await Server.days.accept_supported(date)}>
-          "Accept all supported minutes"
-        </button>
+        if laid.accepting_refusal is some(reason) {
+          <p class="end refusal">{reason}</p>
+        } else {
+          <button class="primary end" on.click={await Server.days.accept_supported(date)}>
+            "Accept all supported minutes"
+          </button>
+        }
       } else {
         <h2>{headline(laid.totals)}</h2>
         if stage is :finished { <a class="button end" href="/review">"Back to the queue"</a> }
