@@ -52,6 +52,29 @@ test "only staff can tell what an agent's email address is" with scenarios {
   })
 }
 
+// Bo's history names the reviewer, whose name the invitation shares in one world, as it does Bo's
+// in the other.
+test "an agent can't tell who has a namesake" with scenarios {
+  set_time_limit(5m)
+  two_worlds.run(play_with_phones, worlds => {
+    (admin, bo, rae) = (signed_in("admin"), joined("bo"), invited("rae", :reviewer).0)
+    _ = worlds.secretly_either(
+      owner: admin,
+      outsiders: [bo, anonymous()],
+      () => admin.post_call(Server.people.invite("rae", "new@example.com", :agent)),
+      () => admin.post_call(Server.people.invite("bo", "new@example.com", :agent)),
+    )
+
+    hand_in_examples(bo, "bo")
+    close_day(rae)
+    rae.send(Server.remainders.send_back(remainder("bo", "Phones", "10:00"), "Only Bo says so"))
+    bo.send(Server.remainders.reply(remainder("bo", "Phones", "10:00", steps: 1), "See ticket 7"))
+    _ = bo.post_call(Server.remainders.undo(remainder("bo", "Phones", "10:00", steps: 2)))
+    steps = bo.send(Server.my_day.get(yesterday)).decisions.flat_map(it => it.history)
+    expect steps.map(it => it.by) == ["rae", "bo"]
+  })
+}
+
 test "an agent can't tell that a colleague has claimed" with scenarios {
   set_time_limit(5m)
   two_worlds.run(play_with_phones, worlds => {
@@ -247,6 +270,7 @@ const only_for_admins = """
   /_calls/center/* /_calls/people/* /_calls/systems/*
   except /_calls/center/today /_calls/center/time_now /_calls/systems/list
   /_calls/people/list /_calls/people/invite /_calls/people/withdraw /_calls/people/set_disabled
+  /_calls/people/namesakes
   """
 
 // This is called for each of two users, on one server. If the test can't make an export work, it

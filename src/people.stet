@@ -5,6 +5,7 @@
 // Nothing here sets a password or an address, since whoever can do that can sign in as anyone, and
 // read what's private to them. People choose their own passwords, by a link that's mailed to them.
 import fields
+import unicode
 import server/backend { After, Staff, Tx }
 import server/members
 import server/password_reset
@@ -50,6 +51,23 @@ export query list(staff: Staff) -> List<Person> {
     may_change: member.role < staff.role
       or (member.role == staff.role and staff.role >= Role.admin.rank() and member.id != staff.id),
   })
+}
+
+// The addresses of those whose name someone else has too, by their ids. The page adds them to the
+// names in a review or a report. A query that reads addresses can't take `db`, so an open page runs
+// it every two seconds, which would be too often for one that reads a day's claims.
+export query namesakes(staff: Staff) -> Map<Text, Text> { addresses_of_namesakes(list(staff)) }
+
+fn addresses_of_namesakes(everyone: [Person]) -> Map<Text, Text> {
+  var counts = Map<Text, Int>()
+  for person in everyone { counts.get_or_insert(unicode.name_key(person.name), 0) += 1 }
+
+  var addresses = Map<Text, Text>()
+  for person in everyone {
+    if counts.get(unicode.name_key(person.name)) != 1 { addresses[person.id] = person.email }
+  }
+
+  addresses
 }
 
 // Adds a member, and mails them a link. Until they've used it, inviting them again sends a new one.

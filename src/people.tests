@@ -5,11 +5,13 @@ import ./main { play }
 import ./people
 import ./reset
 import ./roles { Role }
+import ./systems
 
-// Returns someone whom the admin has invited, and their account's id.
-pub fn invited(name: Str, role: Role = :agent) -> (TestClient, Text) {
+// Returns someone whom the admin has invited, and their account's id. Their address begins with
+// `name`, which is also what they're called unless you say otherwise.
+pub fn invited(name: Str, role: Role = :agent, called: Str? = none) -> (TestClient, Text) {
   (admin, since) = (signed_in("admin"), checkpoint())
-  admin.send(Server.people.invite(name, "{name}@example.com", role))
+  admin.send(Server.people.invite(called else name, "{name}@example.com", role))
   anonymous().send(Server.reset.set_password(mailed_code(name, since), "a-password"))
   (signed_in(name), id_of(admin, name))
 }
@@ -65,5 +67,44 @@ test "an admin can disable another, even the first, but not themselves" with sce
     ann.send(Server.people.set_disabled(id_of(ann, "admin"), true))
     expect first.send(Server.people.list()) fails e and e.kind is :signed_out
     expect ann.send(Server.people.set_disabled(ann_id, true)) fails e and e.kind is :forbidden
+  })
+}
+
+fn shared_addresses(staff: TestClient) -> List<Text> {
+  staff.send(Server.people.namesakes()).values().sorted()
+}
+
+test "names are shared just when two systems couldn't have them" with scenarios {
+  (other_name, is_shared) = each(
+    ("José Ruiz", true),
+    (" JOSÉ RUIZ ", true),
+    ("Jose\u{301} Ruiz", true),
+    ("Jose Ruiz", false),
+    ("José Ruiz Gil", false),
+  )
+  play(() => {
+    admin = signed_in("admin")
+    admin.send(Server.people.invite("José Ruiz", "jr1@example.com", :agent))
+    admin.send(Server.people.invite(other_name, "jr2@example.com", :agent))
+    both: List<Text> = ["jr1@example.com", "jr2@example.com"]
+    expect shared_addresses(admin) == if is_shared { both } else { [] }
+
+    admin.send(Server.systems.add("José Ruiz"))
+    expect (admin.post_call(Server.systems.add(other_name)).status() != 200) == is_shared
+  })
+}
+
+test "a namesake counts in any role, even once they're disabled" with scenarios {
+  role = each(Role.all)
+  play(() => {
+    ((ann, ann_id), admin) = (invited("ann"), signed_in("admin"))
+    expect shared_addresses(admin).is_empty()
+    (_, other_id) = invited("other", role, called: "Ann")
+    admin.send(Server.people.set_disabled(other_id, true))
+
+    found = admin.send(Server.people.namesakes())
+    expect (found.size, found.get(ann_id), found.get(other_id))
+      == (2, "ann@example.com", "other@example.com")
+    expect ann.send(Server.people.namesakes()) fails e and e.kind is :forbidden
   })
 }
