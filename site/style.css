@@ -22,6 +22,7 @@
 
 .alert { max-width: none }
 .list small { white-space: normal; overflow-wrap: anywhere }
+.tip { overflow-wrap: anywhere }
 .combobox, label [role=combobox] { width: 100% }
 .me { display: flex; align-items: center; gap: .5rem; color: inherit; text-decoration: none }
 .short-form { max-width: 28rem }

@@ -96,6 +96,7 @@ fn excused_elsewhere(own: [(StretchKey, Stretch)], system_id: Str, span: Span) -
 
 pub data ClaimRow {
   key id: Text,
+  agent_id: Text,
   agent: Text,
   system: Text,
   times: Text,
@@ -113,6 +114,7 @@ export query all_claims(staff: Staff, db: State, date: Date) -> List<ClaimRow> {
   for i, row in access.claims_to_review(db, staff, date) {
     rows.push(ClaimRow {
       id: "{i}",
+      agent_id: row.agent_id,
       agent: account.name_of(db, row.agent_id),
       system: systems.name_of(db, row.value.system_id),
       times: row.value.span.text(),

@@ -1,9 +1,10 @@
 import test_tabs { css }
-import server/scenarios { wait }
+import server/scenarios { TestClient, wait }
 import ./account { joined, signed_in }
 import ./claims { lose, yesterday }
 import ./days { Center, bad_day, close_day, summary_of }
 import ./main { play }
+import ./people { invited }
 import ./sheet
 import ./remainders { day_in_review, remainder }
 
@@ -93,5 +94,94 @@ test "only an agent's own minutes count as already excused" with scenarios {
     found = rae.send(Server.evidence.for_remainders(yesterday)).filter(it => it.system == "CRM")
     expect found.map(it => "{it.agent} {it.excused_elsewhere}") == ["ann 5", "di 0"]
     expect rae.send(Server.sheet.get(yesterday))?.backed_agents == 3
+  })
+}
+
+// Two agents are both Maria Garcia, and each has a remainder, as Ben does. This returns the first
+// of them, and Rae, who has closed the day.
+pub fn day_of_two_marias() -> (TestClient, TestClient) {
+  (first, rae) = (invited("maria.g", called: "Maria Garcia").0, invited("rae", :reviewer).0)
+  lose(first, "CRM", "10:00-10:20")
+  lose(invited("m.garcia", called: "Maria Garcia").0, "CRM", "14:00-14:45")
+  lose(invited("ben", called: "Ben").0, "CRM", "16:00-16:10")
+  close_day(rae)
+  (first, rae)
+}
+
+pub const first_maria = "Maria Garcia (maria.g@example.com)"
+pub const second_maria = "Maria Garcia (m.garcia@example.com)"
+
+test "a review shows namesakes with their addresses, and the spreadsheet doesn't change"
+    with scenarios, test_tabs {
+  play(() => {
+    (_, rae) = day_of_two_marias()
+    tab = rae.open_tab("/review/2027-02-28")
+    expect tab.texts(css(".who > *")).chunks(2).map(pair => pair.join(": ")) == [
+      "Ben: CRM · 16:00–16:10 · 10 min",
+      "Maria Garcia (maria.g@example.com): CRM · 10:00–10:20 · 20 min",
+      "Maria Garcia (m.garcia@example.com): CRM · 14:00–14:45 · 45 min",
+    ]
+
+    expect tab.texts(css(".lane:not(.headcounts) .name")) == [first_maria, second_maria, "Ben"]
+    tab.click("Show as text: CRM")
+    lines = tab.texts(css(".as-text li"))[3..]
+    expect lines == [
+      "{first_maria}, 10:00–10:20, 20 min: Waiting",
+      "{second_maria}, 14:00–14:45, 45 min: Waiting",
+      "Ben, 16:00–16:10, 10 min: Waiting",
+    ]
+    expect lines.all(line => tab.count(css(".bar[data-tip='{line}']")) == 1)
+
+    tab.click("The claims as they were handed in")
+    expect tab.texts(css("tbody td")).chunks(6).map(row => "{row[0]}: {row[3]}")
+      == ["{first_maria}: 20", "{second_maria}: 45", "Ben: 10"]
+    tab.type(css("details input[type=search]"), "m.garcia@")
+    wait(1s)
+    expect tab.texts(css("tbody td:first-child")) == [second_maria]
+
+    tab.click("Accept {first_maria}, CRM, 10:00–10:20")
+    expect rae.get("/excused.csv?month=2027-02").body.lines()[1..].map(line => Text(line.trim()))
+      == [`"2027-02-28","Maria Garcia","maria.g@example.com","10:00","10:20","20"`]
+  })
+}
+
+test "a namesake's reply has her address for staff, and she is sent none"
+    with scenarios, test_tabs {
+  play(() => {
+    (maria, rae) = day_of_two_marias()
+    rae.send(Server.remainders.send_back(remainder("maria.g", "CRM", "10:00"), "No ticket"))
+    own = maria.open_tab("/claims?date=2027-02-28")
+    own.type("Reply about CRM, 10:00–10:20", "It's 7")
+    own.click("Send reply")
+    expect own.is_visible("Maria Garcia replied: “It's 7” · Mar 1, 09:00")
+    expect not own.received_text().contains("@example.com")
+
+    expect rae.open_tab("/review/2027-02-28").texts(css(".history li")) == [
+      "rae returned it: “No ticket” · Mar 1, 09:00",
+      "{first_maria} replied: “It's 7” · Mar 1, 09:00",
+    ]
+  })
+}
+
+pub const long_mailbox = "maria.de.los.angeles.garcia.fernandez.contractor.nightshift"
+
+test "a namesake's whole address fits in a review, even on a phone" with scenarios, test_tabs {
+  width = each(320, 390, 1280)
+  play(() => {
+    maria = invited(long_mailbox, called: "Maria Garcia").0
+    lose(maria, "CRM", "11:00-11:20")
+    (_, rae) = day_of_two_marias()
+    rae.send(Server.remainders.send_back(remainder(long_mailbox, "CRM", "11:00"), "No ticket"))
+    maria.send(Server.remainders.reply(remainder(long_mailbox, "CRM", "11:00", steps: 1), "It's 7"))
+
+    tab = rae.open_tab("/review/2027-02-28")
+    tab.resize(width, 4000)  // so that the hover needn't scroll, which hides a tooltip
+    tab.click("Show as text: CRM")
+    tab.click("The claims as they were handed in")
+    tab.click("Return Maria Garcia ({long_mailbox}@example.com), CRM, 11:00–11:20")
+    tab.hover(css(".bar[data-tip*='{long_mailbox}']"))
+    wait(1s)
+    parts = ["html", ".has-address .name", ".as-text li", ".who", ".history", "td", ".tip"]
+    expect parts.filter(part => tab.overflows_horizontally(css(part))) == []
   })
 }

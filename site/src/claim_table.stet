@@ -1,8 +1,10 @@
 // A closed day's claims as they were handed in, with their notes.
 import extra/data_table { DataTable }
 import ../../src/evidence { ClaimRow }
+import ./agent_names { Namesakes, full_name }
 
-pub view ClaimTable(rows: List<ClaimRow>) {
+pub view ClaimTable(rows: List<ClaimRow>, namesakes: Namesakes) {
+  live named = rows.map(row => ClaimRow { ..row, agent: full_name(namesakes, row.agent_id, row.agent) })
   live columns = [
     data_table.column("agent", "Agent"),
     data_table.column("system", "System", filter: true),
@@ -11,7 +13,7 @@ pub view ClaimTable(rows: List<ClaimRow>) {
     data_table.column("note", "Note", cell_class: "wrap"),
     data_table.column("handed_in", "Handed in", sortable: false),
   ]
-  live table = data_table.table(rows, row => row.id, @columns, default_sort: "times")
+  live table = data_table.table(@named, row => row.id, @columns, default_sort: "times")
 
   <details>
     <summary>"The claims as they were handed in"</summary>

@@ -2,7 +2,8 @@
 import ../../share/outcomes { Outcome }
 import ../../src/remainders { ShownStep }
 
-pub view HistoryList(steps: List<ShownStep>) {
+// Only its agent replies. Staff pass `agent`, which has the address too if the name is shared.
+pub view HistoryList(steps: List<ShownStep>, agent: Str? = none) {
   if not steps.is_empty() {
     <ol class="history">
       for i, step in steps key i {
@@ -11,7 +12,7 @@ pub view HistoryList(steps: List<ShownStep>) {
             :accepted => "{step.by} accepted it"
             :returned(reason) => "{step.by} returned it: “{reason}”"
             :undone => "{step.by} undid the decision"
-            :replied(text) => "{step.by} replied: “{text}”"
+            :replied(text) => "{agent else step.by} replied: “{text}”"
           }
           <span class="muted">" · {step.at}"</span>
         </li>

@@ -9,6 +9,7 @@
   border-top: 1px solid var(--border);
 }
 .remainders form { grid-column: 1 / -1 }
+.who strong { overflow-wrap: anywhere }
 .who small, q { display: block }
 .evidence { min-width: 0 }
 .clues { display: flex; flex-wrap: wrap; gap: .35rem }

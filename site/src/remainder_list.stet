@@ -3,10 +3,11 @@ import calls
 import ../../share/minutes { length_text }
 import ../../src/evidence { Remainder }
 import ../../src/remainders
+import ./agent_names { Namesakes, full_name }
 import ./history_list { HistoryList, OutcomeLabel }
 
 // A row stays in its place once it's decided, so that the next one doesn't slide under the pointer.
-pub view RemainderList(all: List<Remainder>, required: Int) {
+pub view RemainderList(all: List<Remainder>, required: Int, namesakes: Namesakes) {
   var is_hiding_decided = false
   live shown = all.filter(it => not @is_hiding_decided or it.outcome is :waiting)
 
@@ -24,20 +25,20 @@ pub view RemainderList(all: List<Remainder>, required: Int) {
     <ul class="remainders" tabindex="-1">
       for remainder in @shown
           key (remainder.ref.agent_id, remainder.ref.system_id, remainder.ref.start) {
-        <RemainderRow remainder={remainder} required={required}/>
+        <RemainderRow remainder={remainder} agent={full_name(namesakes, remainder.ref.agent_id, remainder.agent)} required={required}/>
       }
     </ul>
   </div>
 }
 
-view RemainderRow(remainder: Remainder, required: Int) {
-  live title = "{remainder.agent}, {remainder.system}, {remainder.span.text()}"
+view RemainderRow(remainder: Remainder, agent: Str, required: Int) {
+  live title = "{agent}, {remainder.system}, {remainder.span.text()}"
   live decision = calls.deciding_on(remainder.ref)
   var is_returning = false
 
   <li tabindex="-1">
     <div class="who">
-      <strong>{remainder.agent}</strong>
+      <strong>{agent}</strong>
       <small class="muted">
         "{remainder.system} · {remainder.span.text()} · {length_text(remainder.span.length())}"
       </small>
@@ -45,7 +46,7 @@ view RemainderRow(remainder: Remainder, required: Int) {
     <div class="evidence">
       <Clues remainder={remainder} required={required}/>
       for note in remainder.notes { <q>{note}</q> }
-      <HistoryList steps={remainder.history}/>
+      <HistoryList steps={remainder.history} agent={agent}/>
     </div>
     <div class="row verdict">
       if remainder.outcome is not :waiting { <OutcomeLabel outcome={remainder.outcome}/> }
@@ -84,7 +85,7 @@ view RemainderRow(remainder: Remainder, required: Int) {
           <input
             name="reason"
             aria-label="Reason"
-            placeholder="Tell {remainder.agent} why"
+            placeholder="Tell {agent} why"
             required
             autofocus
           />

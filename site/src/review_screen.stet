@@ -8,6 +8,7 @@ import ../../share/minutes { length_text }
 import ../../src/center
 import ../../src/days { Closing }
 import ../../src/evidence
+import ../../src/people
 import ../../src/queue { Stage, Summary }
 import ../../src/sheet { Sheet }
 import ./claim_table { ClaimTable }
@@ -21,6 +22,7 @@ view ReviewScreen(date: Date) at "/review/{date}" in Shell {
   live closed_sheet = await Server.sheet.get(date)
   live remainders = await Server.evidence.for_remainders(date)
   live claims = await Server.evidence.all_claims(date)
+  live namesakes = await Server.people.namesakes()
   live today = await Server.center.today()
 
   <title>"Review of {locale.date(date)}"</title>
@@ -40,12 +42,12 @@ view ReviewScreen(date: Date) at "/review/{date}" in Shell {
       <DayTotals laid={laid} date={date} stage={@summary.stage}/>
     }
     for system in laid.systems {
-      <SystemCard system={system} required={@summary.required}/>
+      <SystemCard system={system} required={@summary.required} namesakes={@namesakes}/>
     }
     if not @remainders.is_empty() {
-      <RemainderList all={@remainders} required={@summary.required}/>
+      <RemainderList all={@remainders} required={@summary.required} namesakes={@namesakes}/>
     }
-    if not @claims.is_empty() { <ClaimTable rows={@claims}/> }
+    if not @claims.is_empty() { <ClaimTable rows={@claims} namesakes={@namesakes}/> }
   } else {
     <Sealed summary={@summary} today={@today}/>
   }

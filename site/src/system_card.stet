@@ -1,11 +1,12 @@
 // One system's claims for a day: how many agents agree on each minute, and then each agent's own.
 import ../../src/sheet { SystemSheet }
+import ./agent_names { Namesakes, full_name }
 import ./timeline { AsText, HeadcountLane, Lane, Timeline }
 
 // A fault that hit the whole floor would otherwise push the remainders far down the screen.
 const lanes_at_first = 12
 
-pub view SystemCard(system: SystemSheet, required: Int) {
+pub view SystemCard(system: SystemSheet, required: Int, namesakes: Namesakes) {
   var is_showing_all = false
   live frame = timeline.frame_around(system.headcounts.map(count => count.span))
   live hidden = if @is_showing_all { 0 } else { max(0, system.lanes.size - lanes_at_first) }
@@ -21,7 +22,7 @@ pub view SystemCard(system: SystemSheet, required: Int) {
     <Timeline frame={@frame} bands={system.faults}>
       <HeadcountLane frame={@frame} headcounts={system.headcounts} required={required}/>
       for lane in system.lanes[..system.lanes.size - @hidden] {
-        <Lane frame={@frame} label={lane.agent} pieces={lane.pieces}/>
+        <Lane frame={@frame} label={full_name(namesakes, lane.agent_id, lane.agent)} has_address={namesakes.has(lane.agent_id)} pieces={lane.pieces}/>
       }
     </Timeline>
     if @hidden > 0 {
@@ -35,7 +36,7 @@ pub view SystemCard(system: SystemSheet, required: Int) {
       }
       for lane in system.lanes {
         for piece in lane.pieces key piece.span.start {
-          <li>{timeline.piece_text(lane.agent, piece)}</li>
+          <li>{timeline.piece_text(full_name(namesakes, lane.agent_id, lane.agent), piece)}</li>
         }
       }
     </AsText>

@@ -22,6 +22,7 @@
 
 .lane { display: grid; grid-template-columns: var(--names) 1fr; align-items: center }
 .name { overflow: hidden; padding-inline-end: .75rem; text-overflow: ellipsis; white-space: nowrap }
+.has-address .name { white-space: normal; overflow-wrap: anywhere }
 .name small { display: block; color: var(--muted-foreground) }
 .track { position: relative; height: 1.15rem }
 .bar { position: absolute; inset-block: 0; min-width: 3px; border-radius: 3px; background: var(--fill) }
@@ -32,10 +33,15 @@
 .column.enough { background: var(--backed) }
 .threshold { position: absolute; inset-inline: 0; border-top: 1px dashed var(--foreground); pointer-events: none }
 
-.as-text ul { columns: 22rem; margin-block: .5rem 0; padding: 0; font-size: .8125rem; list-style: none }
+.as-text ul { columns: 22rem; margin-block: .5rem 0; padding: 0; font-size: .8125rem; list-style: none; overflow-wrap: anywhere }
 .as-text li { margin: 0 }
 
 @media (width < 40rem) {
   .timeline { --names: 6.25rem }
   .tick:nth-last-child(even) span { display: none }
+
+  /* There's no room for an address beside its bar, so it goes above. */
+  .has-address { margin-block: .4rem }
+  .has-address .name { position: relative; grid-column: 1 / -1 }
+  .has-address .track { grid-column: 2 }
 }

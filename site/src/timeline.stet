@@ -54,8 +54,9 @@ pub fn headcount_text(count: Headcount) -> Text {
   "{count.span.text()}: {count.agents.with_noun("agent", "agents")}"
 }
 
-pub view Lane(frame: Span, label: Str, pieces: List<Piece>) {
-  <div class="lane">
+// A long label is cut short, unless it has an address, which is what tells it from another.
+pub view Lane(frame: Span, label: Str, pieces: List<Piece>, has_address: Bool = false) {
+  <div class="lane" class.has-address={has_address}>
     <span class="name">{label}</span>
     <div class="track">
       for i, piece in pieces key i {
