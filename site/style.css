@@ -22,10 +22,13 @@
 
 .alert { max-width: none }
 .list small { white-space: normal; overflow-wrap: anywhere }
-.tip { overflow-wrap: anywhere }
 .combobox, label [role=combobox] { width: 100% }
 .me { display: flex; align-items: center; gap: .5rem; color: inherit; text-decoration: none }
 .short-form { max-width: 28rem }
+
+/* A name may come with a long address, which has no spaces to break at. */
+.tip, td.agent-name { overflow-wrap: anywhere }
+td.agent-name { min-width: 9rem; white-space: normal }
 
 .sign-in { width: 100%; max-width: 24rem; margin-inline: auto }
 .signed-out { visibility: hidden }

@@ -1,10 +1,12 @@
 import test_tabs { css }
-import server/scenarios
+import server/scenarios { wait }
 import ./account { joined, signed_in }
 import ./center { set_settings }
 import ./claims { lose, today, yesterday }
 import ./days { Center, close_day }
+import ./evidence { day_of_two_marias, first_maria, long_mailbox, second_maria }
 import ./main { play }
+import ./people { id_of, invited }
 import ./remainders { day_in_review, remainder }
 import ./my_day
 import ./queue
@@ -100,5 +102,49 @@ test "two systems' faults on one day are kept apart" with scenarios {
       system => system.lanes.map(lane => "{system.name} {lane.agent} {lane.pieces.size}")
     )
     expect lanes == ["CRM ann 1", "CRM cy 1", "Phones ann 1", "Phones bo 1"]
+  })
+}
+
+test "the report tells namesakes apart" with scenarios, test_tabs {
+  play(() => {
+    tab = day_of_two_marias().1.open_tab("/report/2027-02")
+    expect tab.texts(css(".agents tbody td")).chunks(7).map(row => "{row[0]}: {row[5]}")
+      == ["Ben: 10 min", "{second_maria}: 45 min", "{first_maria}: 20 min"]
+  })
+}
+
+test "an invitation adds a namesake's address until it's withdrawn, and she sees no change"
+    with scenarios, test_tabs {
+  play(() => {
+    (maria, rae) = (invited("maria.g", called: "Maria Garcia").0, invited("rae", :reviewer).0)
+    lose(maria, "CRM", "10:00-10:20")
+    close_day(rae)
+    rae.send(Server.remainders.accept(remainder("maria.g", "CRM", "10:00")))
+    (report, own) = (rae.open_tab("/report/2027-02"), maria.open_tab("/claims?date=2027-02-28"))
+    (names, own_screen) = (css(".agents tbody td:first-child"), own.screen())
+    expect report.texts(names) == ["Maria Garcia"]
+
+    rae.send(Server.people.invite("maria garcia", "m.garcia@example.com", :agent))
+    wait(3s)
+    expect report.texts(names) == ["Maria Garcia (maria.g@example.com)"]
+    own.reload()
+    expect own.screen() == own_screen
+
+    rae.send(Server.people.withdraw(id_of(rae, "m.garcia")))
+    wait(3s)
+    expect report.texts(names) == ["Maria Garcia"] and own.screen() == own_screen
+  })
+}
+
+test "a namesake's whole address fits in the report on a phone" with scenarios, test_tabs {
+  (width, height) = each((320, 800), (844, 390))
+  play(() => {
+    lose(invited(long_mailbox, called: "Maria Garcia").0, "CRM", "11:00-11:20")
+    tab = day_of_two_marias().1.open_tab("/report/2027-02")
+    tab.resize(width, height)
+    expect tab.is_visible("Maria Garcia ({long_mailbox}@example.com)")
+    parts = ["html", ".agents tbody", ".agents td"]
+    expect parts.filter(part => tab.overflows_horizontally(css(part))) == []
+    expect tab.bounding_box(css(".agents table")).width <= F64(width)
   })
 }

@@ -6,7 +6,7 @@ import ./agent_names { Namesakes, full_name }
 pub view ClaimTable(rows: List<ClaimRow>, namesakes: Namesakes) {
   live named = rows.map(row => ClaimRow { ..row, agent: full_name(namesakes, row.agent_id, row.agent) })
   live columns = [
-    data_table.column("agent", "Agent"),
+    data_table.column("agent", "Agent", cell_class: "agent-name"),
     data_table.column("system", "System", filter: true),
     data_table.column("times", "Times"),
     data_table.column("minutes", "Minutes"),

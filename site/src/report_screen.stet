@@ -7,13 +7,16 @@ import extra/data_table { DataTable }
 import ../../share/minutes { length_text }
 import ../../share/outcomes
 import ../../src/center
+import ../../src/people
 import ../../src/report { AgentRow, Fault }
+import ./agent_names { Namesakes, full_name }
 import ./calendar { MonthPicker }
 import ./layout { Shell }
 import ./totals { TotalsBar, TotalsList, headline }
 
 view ReportScreen(month: YearMonth) at "/report/{month}" in Shell {
   live found = await Server.report.get(month)
+  live namesakes = await Server.people.namesakes()
   live today = await Server.center.today()
   live total = outcomes.add_up(@found.agents.map(row => row.totals))
 
@@ -41,16 +44,19 @@ view ReportScreen(month: YearMonth) at "/report/{month}" in Shell {
       <TotalsBar totals={@total}/>
       <TotalsList totals={@total}/>
     </div>
-    <section class="agents"><h2>"By agent"</h2><AgentTable rows={@found.agents}/></section>
+    <section class="agents">
+      <h2>"By agent"</h2><AgentTable rows={@found.agents} namesakes={@namesakes}/>
+    </section>
     <section class="faults">
       <h2>"When it was down for everyone"</h2><FaultTable rows={@found.faults}/>
     </section>
   }
 }
 
-view AgentTable(rows: List<AgentRow>) {
+view AgentTable(rows: List<AgentRow>, namesakes: Namesakes) {
+  live named = rows.map(row => AgentRow { ..row, name: full_name(namesakes, row.id, row.name) })
   live columns = [
-    data_table.column("name", "Agent"),
+    data_table.column("name", "Agent", cell_class: "agent-name"),
     data_table.column("days", "Days"),
     data_table.column("excused", "Excused"),
     data_table.column("totals.backed", "Backed"),
@@ -58,7 +64,7 @@ view AgentTable(rows: List<AgentRow>) {
     data_table.column("totals.waiting", "Waiting"),
     data_table.column("totals.returned", "Returned"),
   ]
-  live table = data_table.table(rows, row => row.id, @columns, default_sort: "name")
+  live table = data_table.table(@named, row => row.id, @columns, default_sort: "name")
 
   <DataTable table={@table} label="Agents">
     view cell(row, field) {
