@@ -4,7 +4,8 @@ import ../../src/evidence { ClaimRow }
 import ./agent_names { Namesakes, full_name }
 
 pub view ClaimTable(rows: List<ClaimRow>, namesakes: Namesakes) {
-  live named = rows.map(row => ClaimRow { ..row, agent: full_name(namesakes, row.agent_id, row.agent) })
+  live named =
+    rows.map(row => ClaimRow { ..row, agent: full_name(namesakes, row.agent_id, row.agent) })
   live columns = [
     data_table.column("agent", "Agent", cell_class: "agent-name"),
     data_table.column("system", "System", filter: true),

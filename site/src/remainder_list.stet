@@ -25,7 +25,11 @@ pub view RemainderList(all: List<Remainder>, required: Int, namesakes: Namesakes
     <ul class="remainders" tabindex="-1">
       for remainder in @shown
           key (remainder.ref.agent_id, remainder.ref.system_id, remainder.ref.start) {
-        <RemainderRow remainder={remainder} agent={full_name(namesakes, remainder.ref.agent_id, remainder.agent)} required={required}/>
+        <RemainderRow
+          remainder={remainder}
+          agent={full_name(namesakes, remainder.ref.agent_id, remainder.agent)}
+          required={required}
+        />
       }
     </ul>
   </div>

@@ -22,7 +22,12 @@ pub view SystemCard(system: SystemSheet, required: Int, namesakes: Namesakes) {
     <Timeline frame={@frame} bands={system.faults}>
       <HeadcountLane frame={@frame} headcounts={system.headcounts} required={required}/>
       for lane in system.lanes[..system.lanes.size - @hidden] {
-        <Lane frame={@frame} label={full_name(namesakes, lane.agent_id, lane.agent)} has_address={namesakes.has(lane.agent_id)} pieces={lane.pieces}/>
+        <Lane
+          frame={@frame}
+          label={full_name(namesakes, lane.agent_id, lane.agent)}
+          has_address={namesakes.has(lane.agent_id)}
+          pieces={lane.pieces}
+        />
       }
     </Timeline>
     if @hidden > 0 {
