@@ -10,7 +10,7 @@ import ./tally
 pub data Row { date: Date, agent_id: Text, span: Span }
 
 // Whether the stretch that's saved under this key has the minute, and has been accepted.
-spec fn excuses(db: State, key: StretchKey, minute: Int) -> Bool {
+pub spec fn excuses(db: State, key: StretchKey, minute: Int) -> Bool {
   stretch = db.stretch_at(key) else return false
   day = db.closed_days.row(key.0) else return false
   is_accepted = if stretch.is_supported {

@@ -58,13 +58,37 @@ export query list(staff: Staff) -> List<Person> {
 // it every two seconds, which would be too often for one that reads a day's claims.
 export query namesakes(staff: Staff) -> Map<Text, Text> { addresses_of_namesakes(list(staff)) }
 
+spec fn has_namesake(everyone: [Person], person: Person) -> Bool {
+  everyone.count(other => unicode.name_key(other.name) == unicode.name_key(person.name)) > 1
+}
+
 fn addresses_of_namesakes(everyone: [Person]) -> Map<Text, Text> {
+  // Someone's own address is given exactly when they have a namesake.
+  claim every person in everyone { not has_namesake(everyone, person) or result.has(person.id) }
+
+  claim every id, address in result {
+    any person in everyone {
+      person.id == id and person.email == address and has_namesake(everyone, person)
+    }
+  }
+
   var counts = Map<Text, Int>()
-  for person in everyone { counts.get_or_insert(unicode.name_key(person.name), 0) += 1 }
+  for done, person in everyone {
+    invariant every key: Text {
+      (counts.get(key) else 0) == everyone[..done].count(it => unicode.name_key(it.name) == key)
+    }
+
+    counts.get_or_insert(unicode.name_key(person.name), 0) += 1
+  }
 
   var addresses = Map<Text, Text>()
-  for person in everyone {
-    if counts.get(unicode.name_key(person.name)) != 1 { addresses[person.id] = person.email }
+  for done, person in everyone {
+    invariant every it in everyone[..done] {
+      not has_namesake(everyone, it) or addresses.has(it.id)
+    }
+
+    count = counts.get(unicode.name_key(person.name)) else panic("every name was counted")
+    if count > 1 { addresses[person.id] = person.email }
   }
 
   addresses

@@ -98,6 +98,17 @@ pub State is saved_state.Stored {
       excusing_is_impartial(before, after, tx),
     )
     proved require kept_impartial
+
+    // Whatever the rules above allow, nobody adds a minute of their own to the spreadsheet.
+    if not tx.skips_proof {
+      proved require every key: StretchKey {
+        every minute: Int {
+          key.1 != tx.user_id
+            or excused.excuses(before, key, minute)
+            or not excused.excuses(after, key, minute)
+        }
+      }
+    }
   }
 }
 

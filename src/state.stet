@@ -10,6 +10,7 @@ import server/saved_state { Tx }
 import server/store
 import ../share/minutes { Span }
 import ./clock
+import ./excused
 import ./history { Signature, Step }
 import ./roles { Role }
 import ./support
