@@ -42,6 +42,7 @@ def review_times(agents_count, systems_count, required):
             ("sheet/get", {"date": day}),
             ("evidence/for_remainders", {"date": day}),
             ("evidence/all_claims", {"date": day}),
+            ("people/namesakes", {}),
             ("queue/to_do", {}),
             ("queue/overview", {"chosen": month}),
             ("report/get", {"month": month}),

@@ -32,14 +32,14 @@ class Person:
     def __init__(self):
         self.headers = {}
 
-    def request(self, method, path, body=None):
+    def request(self, method, path, body=None, status=200):
         connection = http.client.HTTPConnection("127.0.0.1", PORT, timeout=60)
         extra = {"Content-Type": "application/json", "Idempotency-Key": str(uuid.uuid4())}
         connection.request(method, path, body, {**self.headers, **extra})
         reply = connection.getresponse()
         text = reply.read().decode("utf-8-sig")
         connection.close()
-        assert reply.status == 200, (path, reply.status, text)
+        assert reply.status == status, (path, reply.status, text)
         if cookie := reply.getheader("Set-Cookie"):
             self.headers["Cookie"] = cookie.split(";")[0]
         return text
@@ -121,10 +121,10 @@ def add_systems(admin, count):
 
 
 def add_agents(admin, log_path, count):
-    """Returns the signed-in agents, by their addresses."""
+    """Returns the signed-in agents, by their addresses. Every two of them share a name."""
     emails = [f"agent{number}@example.com" for number in range(count)]
-    for email in emails:
-        admin.call("people/invite", name=email.split("@")[0], email=email, role="agent")
+    for number, email in enumerate(emails):
+        admin.call("people/invite", name=f"Agent {number // 2}", email=email, role="agent")
 
     def mailed_code(email):
         with open(log_path) as log:
@@ -159,7 +159,16 @@ def play(admin, log_path):
     hand_in(agents, DAY, claims_by_agent)
 
     timed(admin, "days/close", seen={"date": DAY, "required": REQUIRED})
+
+    supported = supported_minutes(claims_by_agent)
+    promoted = next(person for person in admin.call("people/list") if person["email"] in supported)
+    admin.call("people/set_role", id=promoted["id"], role="reviewer")
+    refusal = agents[promoted["email"]].request(
+        "POST", "/_calls/days/accept_supported", json.dumps({"date": DAY}), status=403)
+    assert "Some of these minutes are your own" in refusal
+
     timed(admin, "days/accept_supported", date=DAY)
+    assert len(timed(admin, "people/namesakes")) == AGENTS
     timed(admin, "sheet/get", date=DAY)
     timed(admin, "report/get", month=DAY[:7])
     assert timed(admin, "evidence/for_remainders", date=DAY)
@@ -168,7 +177,7 @@ def play(admin, log_path):
     excused = collections.Counter()
     for row in csv.DictReader(admin.request("GET", f"/excused.csv?month={DAY[:7]}").splitlines()):
         excused[row["Email"]] += int(row["Minutes"])
-    assert excused and excused == supported_minutes(claims_by_agent)
+    assert excused and excused == supported
 
 
 if __name__ == "__main__":
