@@ -4,6 +4,8 @@ Call center agents claim the time that a broken system kept them off the phones.
 
 [NOTES.md](NOTES.md) has the rules.
 
+Nobody can accept their own time, but the app knows accounts and not people. An admin could invite a second account of their own and accept from it, and any reviewer could invite themselves as an agent. The app can't know that.
+
 ## Starting it
 
     ADMIN_EMAIL=you@example.com ADMIN_PASSWORD=choose-a-password stet run --watch
@@ -26,7 +28,7 @@ The proofs take the store's and the server library's word for what they do, and 
 **The spreadsheet** is proved to list only minutes that have been accepted, all of those, and each once for each agent (src/excused.stet). That's for the rows between two dates. Picking the month's first and last days, and writing the rows as CSV with names and addresses, are only tested.
 
 **Agents never see each other's claims** (src/privacy.stet). It's proved that what an agent is sent, refusals included, depends only on the settings, people's names, the systems, which days are closed, their own claims, and those of their own stretches that a reviewer has acted on.
-- Those stretches do show which of their own minutes were supported, so an agent who claims a whole day learns when colleagues were down, as NOTES.md says.
+- Those stretches do show which of their own minutes were supported, so an agent who claims a whole day learns when colleagues were down.
 - The proof covers every query that an agent can call today, and handing in, correcting, withdrawing and replying. A new export isn't covered until it's added there. Nor are signing in and passwords, or how long a reply takes.
 - Tests also play scenes with and without a colleague's claim, through to that colleague's remainder being accepted, returned or replied to, and compare the replies of every route, even a new one.
 - That an agent's open page isn't nudged by any of this is only tested.
@@ -37,13 +39,16 @@ The proofs take the store's and the server library's word for what they do, and 
 - Nobody claims time that hasn't passed on the center's clock. Reading that clock is only tested.
 - A day is closed with just the stretches that cutting up its claims gives, none of them decided. It waits for its supported minutes to be accepted exactly when it has some.
 - A closed day's claims never change. It stays closed, and keeps its required number and its stretches.
-- Only reviewers and admins close a day or accept its supported minutes, and neither is undone. They may have claims of their own among those minutes.
+- Only reviewers and admins close a day or accept its supported minutes, and neither is undone. Nobody accepts them if any are their own.
+- No change excuses a minute for the account that makes it, whatever its role. A day that someone accepted for themselves before this rule stays accepted.
 - No day is closed before it has begun on the center's clock.
 - A remainder is decided only once its day is closed and any supported minutes are accepted, and never by its own agent. Its history only grows, in the name of whoever acted.
 - A decision has to be undone before it's changed, and only a decision can be undone. Only its agent replies to a return, once for each remainder, and within seven days.
 - Only an admin changes the systems and the settings.
 
-A server that refused everything would keep those rules too. It's proved that a closed day's supported minutes can always be accepted in one step. That other fair requests succeed, and save what was asked, is only tested.
+A server that refused everything would keep those rules too. It's proved that a closed day's supported minutes can always be accepted in one step, by any reviewer or admin who has none among them. That other fair requests succeed, and save what was asked, is only tested.
+
+**Namesakes.** Given the list of people, it's proved that an address is picked out for everyone whose name is shared, that it's their own, and that no other is (src/people.stet). Making that list and putting the addresses on the page are only tested. So is the rule that an agent is never sent another person's address: scenes that differ only in an address, or in who has a namesake, compare the replies of every route.
 
 **Checked on every save,** and tested: a claim is for a listed system, and only staff set someone else's name.
 
