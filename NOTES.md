@@ -8,12 +8,13 @@ There are none.
 | Who | Sees | Does |
 |-|-|-|
 | Agent | Their own claims, and what was decided about them | Hands in, corrects and withdraws their own claims while the day is open. Replies to a return |
-| Reviewer | Every claim of a closed day, the monthly report, and the list of people | Closes days, accepts supported minutes, decides remainders, invites, disables and enables agents |
+| Reviewer | Every claim of a closed day, the monthly report, and the list of people | Closes days, sets claims aside and restores them, accepts supported minutes, decides remainders, invites, disables and enables agents |
 | Admin | What a reviewer sees | What a reviewer does. Also gives roles, lists the systems and changes the settings |
 
 Support
-1. A minute is supported only when the required number of different agents claim it for the same
-   system, and then it always is.
+1. An agent's minute is supported only when they're one of at least the required number of different
+   agents who claim it for the same system, in claims that stand, and then it always is. A claim
+   stands unless it's set aside.
 2. One agent's overlapping claims count once, so nobody can back themselves up.
 3. Every claimed minute of a closed day is either supported or in exactly one remainder, and no
    other minute is.
@@ -33,8 +34,8 @@ Review
    keeps the required number that it was closed with.
 10. Only reviewers close days and decide.
 11. Any reviewer or admin who has none among a closed day's supported minutes can always accept them,
-    in one step. That comes before any remainder is decided, and they stay accepted, whoever
-    accepted them.
+    in one step, from a screen that's up to date. That comes before any remainder is decided, and
+    they stay accepted, whoever accepted them.
 12. No minute is ever excused by its own agent's decision, whatever their role has become. So nobody
     decides their own remainder, or accepts a day's supported minutes if even one is their own.
 13. Every decision and reply stays on record, under the name of whoever made it.
@@ -44,6 +45,19 @@ People
 
 15. An agent is never sent another person's address.
 
+Setting aside
+
+16. A claim that's set aside backs nobody and is backed by nobody. The supported minutes are exactly
+    those that there would be had it never been handed in, with the number that the day was closed
+    with.
+17. Only reviewers and admins set a claim aside or restore it, only while its day waits for its
+    supported minutes to be accepted, and never for a system that they claimed themselves that day.
+18. The claim itself never changes. Each step stays on record for staff, with who, when and why.
+19. The supported minutes that a reviewer accepts are the ones that they were shown, and never change
+    afterwards.
+20. An agent is never told that a colleague's claim was set aside. They're told of their own only
+    once the supported minutes are accepted, and never of one that was restored.
+
 ## Other rules that a user would notice
 - People join by invitation only. Otherwise one agent could open three accounts and agree with
   themselves.
@@ -51,7 +65,7 @@ People
 - If anyone else in People has an agent's name, even someone who is disabled or only invited, staff
   see it with the address, as in "Maria Garcia (maria.g@example.com)". That's in the timelines and
   their text, the remainders and the agent's replies to them, the table of claims and the monthly
-  report. Whoever closed a day or made a decision is shown by name alone.
+  report. Whoever closed a day, made a decision or set a claim aside is shown by name alone.
 - Two names are the same, for people as for systems, if they differ only in case, in the spaces
   around them, or in how an accented letter was typed.
 - The required number is 3 until an admin changes it, and is never below 2.
@@ -74,7 +88,24 @@ People
   accept, they're told "Some of these minutes are your own, so another reviewer has to accept them."
   Once someone has, they may decide other people's remainders. Their own remainders, and their
   supported minutes on other days, don't stop them from accepting.
-- A reviewer can't refuse supported minutes.
+- A reviewer can't refuse supported minutes, except by setting aside the claims behind them, one at a
+  time. That takes a reason of up to 300 characters, and restoring takes none. A claim can't be set
+  aside twice in a row, or restored while it stands.
+- Staff are kept from a system by any claim of their own for it that day, even one that's set aside
+  or has no supported minute.
+- If a claim has been set aside or restored since a screen was drawn, accepting from that screen is
+  refused, even if the minutes have come back to what it shows. So is acting on that same claim.
+- If setting aside leaves nothing supported, the day still waits at that step. Its button reads "Go
+  on to the remainders", and counts as accepting.
+- A set-aside claim's minutes are remainders, unless another claim of its agent's has them supported.
+  They're decided like any others.
+- Staff see what's set aside marked in the table of claims, the timelines and their text. Totals,
+  faults and every count of agents who were down follow the claims that stand.
+- A remainder that shares a minute with a set-aside claim of its agent's, for its system, is marked
+  "Set aside" in place of its count of agents, with each such claim's reason. Returning it starts
+  with the reason that was given last.
+- An agent reads who set their claim aside and why. A colleague who lost backing sees an ordinary
+  remainder.
 - An agent sees which of their own minutes were supported, once those are accepted. They're never
   told who else claimed, or how many did.
 - A remainder is an unbroken stretch of one agent's unsupported minutes on one system, however many
@@ -82,11 +113,13 @@ People
 - Returning a remainder takes a reason, which the agent reads. A reviewer can undo a decision.
 - An agent can reply once to a return, within seven days, which puts it back in front of the
   reviewers. Its times can't change.
-- If a day has no supported minutes, closing it goes straight to the remainders.
+- If a day has no supported minutes, closing it goes straight to the remainders, and none of its
+  claims can be set aside.
 - A minute that's claimed for two systems is excused if either is accepted. Otherwise it's waiting
   if either is.
 - A system can be renamed or retired, but not deleted. A retired one takes no new claims. No two
   have the same name.
 - Someone who is promoted or disabled keeps their claims, and those still support their colleagues'.
   A promoted agent is still told of a return on their first screen, and can reply to it.
-- The report and its spreadsheet cover closed days only.
+- The report and its spreadsheet cover closed days only. The report's "Set aside" counts each agent's
+  claims that stand set aside, even on a day whose supported minutes aren't accepted yet.
