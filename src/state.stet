@@ -45,7 +45,7 @@ pub type Note = Text where it.char_count() <= 300, "Keep the note to 300 charact
 pub data Claim { system_id: Text, span: Span, note: Note, saved_at: Moment }
 
 pub fn Claim.lost_by(self, agent_id: Str) -> support.LostTime {
-  support.LostTime { agent_id, system_id: @system_id, span: @span }
+  support.LostTime { agent_id, system_id: @system_id, span: @span, stands: true }
 }
 
 // The rules ask `lost_by` too, so only this would notice a mistake in it.

@@ -2,8 +2,8 @@
 import ../share/minutes { Span, minutes_per_day }
 import ./runs
 
-// All that matters about a claim here.
-pub data LostTime { agent_id: Text, system_id: Text, span: Span }
+// All that matters about a claim here. It stands unless a reviewer has set it aside.
+pub data LostTime { agent_id: Text, system_id: Text, span: Span, stands: Bool }
 
 // An unbroken part of what one agent claimed for one system. If it isn't supported, it's a
 // remainder.
@@ -17,18 +17,30 @@ spec fn has_claimed(claims: [LostTime], agent_id: Str, system_id: Str, minute: I
   }
 }
 
+// Only a claim that stands is evidence.
+spec fn is_down(claims: [LostTime], agent_id: Str, system_id: Str, minute: Int) -> Bool {
+  any lost in claims {
+    lost.stands
+      and lost.agent_id == agent_id
+      and lost.system_id == system_id
+      and lost.span.start <= minute < lost.span.end
+  }
+}
+
 // A set has each agent once, however many of their claims overlap.
 spec fn agents_down(claims: [LostTime], system_id: Str, minute: Int) -> SpecSet<Text> {
   opaque
 
   // The claims below count this set, so only this one would notice a mistake in it.
   claim every agent_id: Text {
-    result.has(agent_id) == has_claimed(claims, agent_id, system_id, minute)
+    result.has(agent_id) == is_down(claims, agent_id, system_id, minute)
   }
 
   SpecSet.of(
     claims
-      .filter(lost => lost.system_id == system_id and lost.span.start <= minute < lost.span.end)
+      .filter(lost => {
+        lost.stands and lost.system_id == system_id and lost.span.start <= minute < lost.span.end
+      })
       .map(lost => lost.agent_id)
   )
 }
@@ -48,10 +60,12 @@ fn headcount(claims: [LostTime], system_id: Str, minute: Int) -> Int {
   var agents = Set<Text>()
   for done, lost in claims {
     invariant every agent_id: Text {
-      agents.has(agent_id) == has_claimed(claims[..done], agent_id, system_id, minute)
+      agents.has(agent_id) == is_down(claims[..done], agent_id, system_id, minute)
     }
 
-    if lost.span.has(minute) and lost.system_id == system_id { agents.add(lost.agent_id) }
+    if lost.span.has(minute) and lost.stands and lost.system_id == system_id {
+      agents.add(lost.agent_id)
+    }
   }
 
   proof same_size(agents.keys(), agents_down(claims, system_id, minute).keys())
@@ -64,7 +78,9 @@ fn claims_for(claims: [LostTime], system_id: Str) -> List<LostTime> {
   claim every agent_id: Text {
     every minute: Int {
       has_claimed(result, agent_id, system_id, minute)
-        == has_claimed(claims, agent_id, system_id, minute)
+          == has_claimed(claims, agent_id, system_id, minute)
+        and is_down(result, agent_id, system_id, minute)
+          == is_down(claims, agent_id, system_id, minute)
     }
   }
 
@@ -80,7 +96,7 @@ fn claims_for(claims: [LostTime], system_id: Str) -> List<LostTime> {
   claims.filter(lost => lost.system_id == system_id)
 }
 
-// How many different agents claim each minute of the day for this system.
+// How many different agents claim each minute of the day for this system, in claims that stand.
 pub fn headcounts(claims: [LostTime], system_id: Str) -> List<Int> {
   claim result.size == minutes_per_day
   claim every minute in 0..minutes_per_day {
@@ -91,17 +107,28 @@ pub fn headcounts(claims: [LostTime], system_id: Str) -> List<Int> {
   List.filled_by(minutes_per_day, minute => headcount(here, system_id, minute))
 }
 
+spec fn is_backed(
+  claims: [LostTime],
+  required: Int,
+  agent_id: Str,
+  system_id: Str,
+  minute: Int,
+) -> Bool {
+  is_down(claims, agent_id, system_id, minute)
+    and agents_down(claims, system_id, minute).size() >= required
+}
+
 spec fn is_right(cut: Cut, claims: [LostTime], required: Int) -> Bool {
   every minute in cut.span.start..cut.span.end {
     has_claimed(claims, cut.agent_id, cut.system_id, minute)
-      and cut.is_supported == (agents_down(claims, cut.system_id, minute).size() >= required)
+      and cut.is_supported == is_backed(claims, required, cut.agent_id, cut.system_id, minute)
   }
 }
 
 // Whether the agent claimed this minute too, and it's supported just if the stretch is.
 spec fn could_join(cut: Cut, claims: [LostTime], required: Int, minute: Int) -> Bool {
   has_claimed(claims, cut.agent_id, cut.system_id, minute)
-    and cut.is_supported == (agents_down(claims, cut.system_id, minute).size() >= required)
+    and cut.is_supported == is_backed(claims, required, cut.agent_id, cut.system_id, minute)
 }
 
 spec fn is_longest(cut: Cut, claims: [LostTime], required: Int) -> Bool {
@@ -129,8 +156,8 @@ spec fn are_apart(cuts: [Cut]) -> Bool {
 
 // Cuts a day's claims into supported stretches and remainders.
 pub fn split(claims: [LostTime], required: Int) -> List<Cut> {
-  // A stretch has only minutes that its agent claimed, and is supported just when enough agents
-  // claim each of them.
+  // A stretch has only minutes that its agent claimed, and is supported just when enough agents,
+  // its own among them, have a claim that stands for each of them.
   claim every cut in result { is_right(cut, claims, required) }
 
   // No claimed minute is lost, or comes twice.
@@ -202,7 +229,8 @@ fn split_agent(
 
   own = claims.filter(lost => lost.agent_id == agent_id and lost.system_id == system_id)
   is_supported = List.filled_by(minutes_per_day, minute => {
-    if own.any(lost => lost.span.has(minute)) { some(counts[minute] >= required) } else { none }
+    if not own.any(lost => lost.span.has(minute)) { return none }
+    some(counts[minute] >= required and own.any(lost => lost.stands and lost.span.has(minute)))
   })
 
   runs.of(is_supported)
@@ -213,7 +241,10 @@ fn split_agent(
 pub proof fn nobody_backs_themselves(claims: [LostTime], required: Int, cut: Cut, minute: Int) {
   require required >= 2, is_right(cut, claims, required), cut.is_supported, cut.span.has(minute)
   claim any lost in claims {
-    lost.agent_id != cut.agent_id and lost.system_id == cut.system_id and lost.span.has(minute)
+    lost.stands
+      and lost.agent_id != cut.agent_id
+      and lost.system_id == cut.system_id
+      and lost.span.has(minute)
   }
 
   // At least two different agents were counted, and they can't both be this one.
