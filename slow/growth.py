@@ -38,7 +38,7 @@ def review_times(agents_count, systems_count, required):
         times = {}
         for export, arguments in [
             ("days/close", {"seen": {"date": day, "required": required}}),
-            ("days/accept_supported", {"date": day}),
+            ("days/accept_supported", {"seen": {"date": day, "revision": 0}}),
             ("sheet/get", {"date": day}),
             ("evidence/for_remainders", {"date": day}),
             ("evidence/all_claims", {"date": day}),

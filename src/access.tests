@@ -8,7 +8,7 @@ import server/two_worlds
 import ./account { joined, signed_in }
 import ./center { set_settings }
 import ./claims { claims_of, details, lose, today, yesterday }
-import ./days { Center, close_day, summary_of }
+import ./days { Center, as_seen, close_day, summary_of }
 import ./main { play }
 import ./people { id_of, invited }
 import ./queue
@@ -49,7 +49,15 @@ test "only staff can tell what an agent's email address is" with scenarios {
     )
 
     hand_in_examples(bo, "bo")
+    try_reviewing(bo)
   })
+}
+
+// two_worlds can't make up the arguments of these calls, so it needs to see them tried.
+fn try_reviewing(agent: TestClient) {
+  for outsider in [copy agent, anonymous()] {
+    _ = outsider.post_call(Server.days.accept_supported(as_seen(yesterday)))
+  }
 }
 
 // Bo's history names the reviewer, whose name the invitation shares in one world, as it does Bo's
@@ -119,7 +127,7 @@ test "once minutes are accepted, an agent can't tell who backed them, or for how
     )
 
     close_day(rae)
-    rae.send(Server.days.accept_supported(yesterday))
+    rae.send(Server.days.accept_supported(as_seen(yesterday)))
     _ = claims_of(ann)
     expect bo.send(Server.my_day.get(yesterday)).totals.backed == 30
   })
@@ -147,7 +155,7 @@ test "a reviewer can't tell what's in a claim while its day is open" with scenar
       // These work on a closed day, and are refused on Ann's.
       review_examples(signed_in("avocet"), rae, "avocet")
       guess = remainder("ann", "Phones", "09:00")
-      _ = rae.post_call(Server.days.accept_supported(yesterday))
+      _ = rae.post_call(Server.days.accept_supported(as_seen(yesterday)))
       _ = rae.post_call(Server.remainders.accept(guess))
       _ = rae.post_call(Server.remainders.send_back(guess, "Is it here?"))
       _ = rae.post_call(Server.remainders.undo(guess))
@@ -177,7 +185,7 @@ test "an agent can't tell what becomes of a colleague's remainder" with scenario
     running_on = Server.claims.hand_in(yesterday, details("Phones", "10:20-11:00"))
     _ = worlds.secretly(owner: ann, outsiders: [bo, anonymous()], () => ann.post_call(running_on))
     close_day(rae)
-    rae.send(Server.days.accept_supported(yesterday))
+    rae.send(Server.days.accept_supported(as_seen(yesterday)))
     rae.send(Server.remainders.send_back(remainder("bo", "Phones", "12:00"), "Only Bo says so"))
 
     anns = remainder("ann", "Phones", "10:30")
@@ -333,7 +341,7 @@ fn review_examples(agent: TestClient, reviewer: TestClient, name: Str) {
   _ = reviewer.get("/excused.csv?month=2027-02")
   _ = reviewer.send(Server.report.get(date.year_month()))
   _ = reviewer.send(Server.queue.overview(date.year_month()))
-  reviewer.send(Server.days.accept_supported(date))
+  reviewer.send(Server.days.accept_supported(as_seen(date)))
 
   seen = RemainderRef { ..remainder(name, "Phones", "10:00").value, date }
   reviewer.send(Server.remainders.accept(Seen.of(seen)))

@@ -65,20 +65,33 @@ fn row_for(cut: Cut) -> Private<Stretch> {
   Private(cut.agent_id, Stretch { span: cut.span, is_supported: cut.is_supported })
 }
 
-// This takes no `Seen`, since a closed day's supported minutes never change. If two reviewers press
-// at once, the first one's name stands.
-export mutation accept_supported(staff: Staff, edit db: State, edit tx: Tx, date: Date) {
-  // The rules would all hold if this did nothing.
+// The supported minutes that a reviewer saw. They only change along with the day's revision.
+pub data Accepting { date: Date, revision: Int }
+
+// If two reviewers press at once, the first one's name stands.
+export mutation accept_supported(staff: Staff, edit db: State, edit tx: Tx, seen: Seen<Accepting>) {
+  // The rules would all hold if this did nothing, or accepted minutes that nobody had seen.
+  spec is_current = (old db).closed_days.row(seen.value.date)?.revision == seen.value.revision
   spec has_own = any key: StretchKey {
-    key.0 == date and key.1 == (old tx).user_id and (old db).stretch_at(key)?.is_supported == true
+    key.0 == seen.value.date
+      and key.1 == (old tx).user_id
+      and (old db).stretch_at(key)?.is_supported == true
   }
 
-  claim succeeds == ((old db).closed_days.has(date) and not has_own)
+  claim succeeds == (is_current and not has_own)
   claim if succeeds {
-    db.closed_days.row(date)?.support is some(:accepted(_) | :none_found)
+    db.closed_days.row(seen.value.date) is some(saved)
+      and saved.revision == seen.value.revision
+      and saved.support is not :waiting
   }
 
+  date = seen.value.date
   day = access.closed_day(db, date)
+  seen.check_unchanged(
+    Accepting { date, revision: day.revision },
+    message: "Someone has just set a claim aside or restored one. Look at the supported minutes again.",
+  )
+
   if access.accepting_refusal(db, staff, tx.user_id, date) is some(reason) {
     fail calls.forbidden(reason)
   }

@@ -43,6 +43,14 @@ pub fn close_day(reviewer: TestClient, date: Date = yesterday) {
   reviewer.send(Server.days.close(Seen.of(Closing { date, required })))
 }
 
+// The day's supported minutes, as they were at this revision.
+pub fn as_seen(date: Date, revision: Int = 0) -> Seen<Accepting> {
+  Seen.of(Accepting { date, revision })
+}
+
+pub const look_again =
+  "Someone has just set a claim aside or restored one. Look at the supported minutes again."
+
 test "a day is closed, and then its supported minutes are accepted" with scenarios {
   play(() => {
     rae = bad_day().rae
@@ -56,13 +64,13 @@ test "a day is closed, and then its supported minutes are accepted" with scenari
     }
 
     expect summary_of(rae) == open
-    expect rae.send(Server.days.accept_supported(yesterday)) fails e
+    expect rae.send(Server.days.accept_supported(as_seen(yesterday))) fails e
       and e.message == "This day is still open. Close it before you review it."
 
     close_day(rae)
     expect summary_of(rae) == Summary { ..open, stage: :supported_waiting, remainders_waiting: 5 }
     expect close_day(rae) fails e and e.message == "This day has already been closed."
-    rae.send(Server.days.accept_supported(yesterday))
+    rae.send(Server.days.accept_supported(as_seen(yesterday)))
     kill()
     start([])
     expect summary_of(rae).stage is :remainders_waiting
@@ -150,7 +158,8 @@ test "only a reviewer closes a day or accepts it, and not before it begins" with
     expect ann.send(closing) fails e and e.kind is :forbidden
     expect anonymous().send(closing) fails e and e.kind is :signed_out
     rae.send(closing)
-    expect ann.send(Server.days.accept_supported(yesterday)) fails e and e.kind is :forbidden
+    expect ann.send(Server.days.accept_supported(as_seen(yesterday))) fails e
+      and e.kind is :forbidden
     expect close_day(rae, Date { ..today, day: 2 }) fails e
       and e.message == "This day hasn't begun yet."
     close_day(rae, today)
@@ -163,10 +172,21 @@ test "if two reviewers accept the supported minutes, the first one's name stands
     rae = bad_day().rae
     close_day(rae)
     for reviewer in [copy rae, signed_in("admin")] {
-      reviewer.send(Server.days.accept_supported(yesterday))
+      reviewer.send(Server.days.accept_supported(as_seen(yesterday)))
     }
 
     expect rae.send(Server.sheet.get(yesterday))?.accepted_by == "rae, Mar 1, 09:00"
+  })
+}
+
+test "supported minutes are only accepted at the day's own revision" with scenarios {
+  play(() => {
+    rae = bad_day().rae
+    close_day(rae)
+    expect rae.send(Server.sheet.get(yesterday))?.revision == 0
+    expect rae.send(Server.days.accept_supported(as_seen(yesterday, revision: 1))) fails e
+      and e.message == look_again
+    expect summary_of(rae).stage is :supported_waiting
   })
 }
 
@@ -197,7 +217,7 @@ test "staff can't accept supported minutes that include their own, and another r
   role = each(Role.reviewer, :admin)
   play(() => {
     (ana, rae) = closed_by_ana(role)
-    accepting = Server.days.accept_supported(yesterday)
+    accepting = Server.days.accept_supported(as_seen(yesterday))
     expect ana.send(accepting) fails e and e.kind is :forbidden and e.message == own_minutes
     expect summary_of(ana).stage is :supported_waiting
     expect ana.get("/excused.csv?month=2027-02").body.lines().size == 1
@@ -217,9 +237,10 @@ test "one supported minute stops a reviewer from accepting, but not from decidin
     lose(ana, "Phones", "09:29-10:00")
     promote("ana")
     close_day(rae)
-    expect ana.send(Server.days.accept_supported(yesterday)) fails e and e.message == own_minutes
+    expect ana.send(Server.days.accept_supported(as_seen(yesterday))) fails e
+      and e.message == own_minutes
 
-    rae.send(Server.days.accept_supported(yesterday))
+    rae.send(Server.days.accept_supported(as_seen(yesterday)))
     ana.send(Server.remainders.accept(remainder("ben", "Phones", "09:00")))
     expect ana.send(Server.remainders.accept(remainder("ana", "Phones", "09:30"))) fails e
       and e.message == "Another reviewer has to decide your own time."
@@ -239,16 +260,17 @@ test "a reviewer may accept if her own time is remainders, or is supported on ot
 
     promote("ana")
     for date in [other_day, yesterday] { close_day(ana, date) }
-    ana.send(Server.days.accept_supported(yesterday))
+    ana.send(Server.days.accept_supported(as_seen(yesterday)))
     expect standing(ana) == ["ana 0 60", "ben 30 0", "cy 30 0", "dee 30 0"]
-    expect ana.send(Server.days.accept_supported(other_day)) fails e and e.message == own_minutes
+    expect ana.send(Server.days.accept_supported(as_seen(other_day))) fails e
+      and e.message == own_minutes
   })
 }
 
 test "if she and another reviewer accept at once, it's in the other's name" with scenarios {
   play(() => {
     (ana, rae) = closed_by_ana()
-    accepting = Server.days.accept_supported(yesterday)
+    accepting = Server.days.accept_supported(as_seen(yesterday))
     statuses =
       tasks.all(() => ana.post_call(accepting).status(), () => rae.post_call(accepting).status())
     expect statuses == (403, 200)

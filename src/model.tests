@@ -8,7 +8,7 @@ import ../share/outcomes { Outcome, Totals }
 import ./account { joined, signed_in }
 import ./center { set_settings }
 import ./claims { lose, yesterday }
-import ./days { close_day, summary_of }
+import ./days { as_seen, close_day, summary_of }
 import ./main { play }
 import ./people { promote }
 import ./remainders { remainder }
@@ -167,13 +167,13 @@ test "agents, the report and the spreadsheet agree with a plain model" (
     check_reviewer(model, admin)
 
     promote(promoted.name)
-    tried = agents[Int(promoted)].post_call(Server.days.accept_supported(yesterday))
+    tried = agents[Int(promoted)].post_call(Server.days.accept_supported(as_seen(yesterday)))
     model.is_accepted = not model.has_supported_minute(promoted)
     expect tried.status() == if model.is_accepted { 200 } else { 403 }
     check_agents(model, agents)
     check_reviewer(model, admin)
 
-    admin.send(Server.days.accept_supported(yesterday))
+    admin.send(Server.days.accept_supported(as_seen(yesterday)))
     model.is_accepted = true
     check_agents(model, agents)
     check_reviewer(model, admin)

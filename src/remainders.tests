@@ -4,7 +4,7 @@ import ../share/minutes { at, minute_of }
 import ./account { signed_in }
 import ./center { set_settings }
 import ./claims { yesterday }
-import ./days { Center, bad_day, close_day, summary_of }
+import ./days { Center, as_seen, bad_day, close_day, summary_of }
 import ./main { play }
 import ./people { id_of }
 import ./systems { system_id }
@@ -26,7 +26,7 @@ pub fn remainder(agent: Str, system: Str, start: Str, steps: Int = 0) -> Seen<Re
 pub fn day_in_review() -> Center {
   center = bad_day()
   close_day(center.rae)
-  center.rae.send(Server.days.accept_supported(yesterday))
+  center.rae.send(Server.days.accept_supported(as_seen(yesterday)))
   center
 }
 
@@ -37,7 +37,7 @@ test "a remainder is decided only after closing and after the supported minutes"
     expect rae.send(accepting) fails e and e.message.contains("still open")
     close_day(rae)
     expect rae.send(accepting) fails e and e.message == "Accept the supported minutes first."
-    rae.send(Server.days.accept_supported(yesterday))
+    rae.send(Server.days.accept_supported(as_seen(yesterday)))
     rae.send(accepting)
     expect summary_of(rae).remainders_waiting == 4
     expect rae.send(Server.remainders.send_back(remainder("bo", "Phones", "09:30"), "No")) fails e

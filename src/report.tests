@@ -3,7 +3,7 @@ import server/scenarios { wait }
 import ./account { joined, signed_in }
 import ./center { set_settings }
 import ./claims { lose, today, yesterday }
-import ./days { Center, close_day }
+import ./days { Center, as_seen, close_day }
 import ./evidence { day_of_two_marias, first_maria, long_mailbox, second_maria }
 import ./main { play }
 import ./people { id_of, invited }
@@ -76,7 +76,7 @@ test "a month includes its 31st day, wherever it's shown" with scenarios {
     set_settings(required: 2)
     for agent in [copy ann, bo] { lose(agent, "CRM", "10:00-10:20", on: last) }
     close_day(admin, last)
-    admin.send(Server.days.accept_supported(last))
+    admin.send(Server.days.accept_supported(as_seen(last)))
 
     expect ann.send(Server.my_day.month(last)).get(30)?.backed == 20
     expect admin.send(Server.queue.overview(last.year_month())).days.get(30)?.claims == 2

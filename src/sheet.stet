@@ -29,9 +29,11 @@ pub data SystemSheet {
   lanes: List<Lane>,
 }
 
+// - `revision` is sent with the minutes that it stands for, so that it's those that are accepted.
 // - `accepting_refusal` says why this reviewer can't accept the supported minutes, if they can't.
 // - `totals` counts supported minutes as backed, even before they've been accepted.
 pub data Sheet {
+  revision: Int,
   closed_by: Text,
   accepted_by: Text?,
   accepting_refusal: Text?,
@@ -51,6 +53,7 @@ export query get(staff: Staff, db: State, date: Date) -> Sheet? {
 
   totals = pieces_by_agent(stretches).map((_, pieces) => tally.totals(pieces))
   Sheet {
+    revision: day.revision,
     closed_by: signed_text(db, day.closed),
     accepted_by: if day.support is :accepted(signed) { signed_text(db, signed) } else { none },
     accepting_refusal: access.accepting_refusal(db, staff, staff.id, date),

@@ -1,7 +1,7 @@
 import time { Date }
 import server/scenarios { TestClient, anonymous }
 import ./claims { lose, today, yesterday }
-import ./days { Center, close_day }
+import ./days { Center, as_seen, close_day }
 import ./main { play }
 import ./remainders { remainder }
 import ./report { bad_month }
@@ -32,7 +32,7 @@ test "the spreadsheet covers just its month, and drops a decision that's undone"
     for agent in [ann, bo, cy] { lose(agent, "CRM", "00:00-00:05", on: today) }
     close_day(rae, today)
     for date in [today, Date { ..yesterday, day: 1 }] {
-      rae.send(Server.days.accept_supported(date))
+      rae.send(Server.days.accept_supported(as_seen(date)))
     }
 
     rae.send(Server.remainders.undo(remainder("ann", "CRM", "09:45", steps: 1)))

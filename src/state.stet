@@ -68,7 +68,8 @@ pub proof fn signature_is_the_callers(tx: Tx) {
 // How a closed day's supported minutes stand.
 pub type Support = none_found | waiting | accepted(Signature)
 
-pub data ClosedDay { required: Required, closed: Signature, support: Support }
+// `revision` counts the times that its stretches have been worked out again since it was closed.
+pub data ClosedDay { required: Required, closed: Signature, support: Support, revision: Int = 0 }
 
 pub fn ClosedDay.is_support_accepted(self) -> Bool { @support is :accepted(_) }
 

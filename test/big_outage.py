@@ -163,11 +163,12 @@ def play(admin, log_path):
     supported = supported_minutes(claims_by_agent)
     promoted = next(person for person in admin.call("people/list") if person["email"] in supported)
     admin.call("people/set_role", id=promoted["id"], role="reviewer")
+    seen = {"date": DAY, "revision": 0}
     refusal = agents[promoted["email"]].request(
-        "POST", "/_calls/days/accept_supported", json.dumps({"date": DAY}), status=403)
+        "POST", "/_calls/days/accept_supported", json.dumps({"seen": seen}), status=403)
     assert "Some of these minutes are your own" in refusal
 
-    timed(admin, "days/accept_supported", date=DAY)
+    timed(admin, "days/accept_supported", seen=seen)
     assert len(timed(admin, "people/namesakes")) == AGENTS
     timed(admin, "sheet/get", date=DAY)
     timed(admin, "report/get", month=DAY[:7])

@@ -6,7 +6,7 @@ import time { Date }
 import widgets/dialog
 import ../../share/minutes { length_text }
 import ../../src/center
-import ../../src/days { Closing }
+import ../../src/days { Accepting, Closing }
 import ../../src/evidence
 import ../../src/people
 import ../../src/queue { Stage, Summary }
@@ -129,6 +129,8 @@ view Sealed(summary: Summary, today: Date) {
 }
 
 view DayTotals(date: Date, stage: Stage, laid: Sheet) {
+  live decision = calls.deciding_on(Accepting { date, revision: laid.revision })
+
   <div class="card stack day-totals" class.supported={stage is :supported_waiting}>
     <div class="row">
       if stage is :supported_waiting {
@@ -141,7 +143,7 @@ view DayTotals(date: Date, stage: Stage, laid: Sheet) {
         if laid.accepting_refusal is some(reason) {
           <p class="end refusal">{reason}</p>
         } else {
-          <button class="primary end" on.click={await Server.days.accept_supported(date)}>
+          <button class="primary end" on.click={await Server.days.accept_supported(@decision.seen)}>
             "Accept all supported minutes"
           </button>
         }
