@@ -5,6 +5,9 @@ import time { Date }
 import server/backend { Staff, User }
 import server/private_rows { Private }
 import ./roles { Role }
+import ./rulings
+import ./rulings { Ruling }
+import ./support { LostTime }
 import ./state { Claim, ClaimKey, ClosedDay, State, Stretch, StretchKey }
 
 const days_to_claim = 30
@@ -171,12 +174,20 @@ pub fn stretch_to_review(db: State, staff: Staff, key: StretchKey) -> Stretch {
   for_review(db, staff, key.0, db.stretches.get(key) else fail calls.not_found())
 }
 
-pub data AgentClaim { agent_id: Text, value: Claim }
+pub fn rulings_to_review(db: State, staff: Staff, key: ClaimKey) -> List<Ruling> {
+  for_review(db, staff, key.0, db.rulings.get(key) else return [])
+}
+
+pub data AgentClaim { agent_id: Text, number: Int, value: Claim, rulings: List<Ruling> }
+
+pub fn AgentClaim.lost(self) -> LostTime { @value.lost_by(@agent_id, rulings.stands(@rulings)) }
 
 pub fn claims_to_review(db: State, staff: Staff, date: Date) -> List<AgentClaim> {
   db.claims.all().under(date).to_list().map(((key, stored)) => AgentClaim {
     agent_id: key.1,
+    number: key.2,
     value: for_review(db, staff, key.0, stored),
+    rulings: rulings_to_review(db, staff, key),
   })
 }
 

@@ -30,7 +30,7 @@ export mutation close(staff: Staff, edit db: State, edit tx: Tx, seen: Seen<Clos
   day = ClosedDay { required, closed: signature(tx), support: :none_found }
   db.closed_days.insert(date, day)
   claims = access.claims_to_review(db, staff, date)
-  cuts = support.split(claims.map(row => row.value.lost_by(row.agent_id)), required)
+  cuts = support.split(claims.map(row => row.lost()), required)
   save_stretches(edit db.stretches, date, cuts)
   if cuts.any(cut => cut.is_supported) {
     db.closed_days.put(date, ClosedDay { ..day, support: :waiting })

@@ -41,7 +41,7 @@ export query for_remainders(staff: Staff, db: State, date: Date) -> List<Remaind
   day = db.closed_days.get(date) else return []
   claims = access.claims_to_review(db, staff, date)
   stretches = access.stretches_to_review(db, staff, date)
-  lost = claims.map(row => row.value.lost_by(row.agent_id))
+  lost = claims.map(row => row.lost())
   system_ids = Set.of(lost.map(it => it.system_id)).keys()
   headcounts = Map.of(system_ids, id => (copy id, support.headcounts(lost, id)))
 

@@ -9,7 +9,7 @@ pub State is saved_state.Stored {
 
   fn rules(before: State, after: State, edit tx: Tx) {
     // A new table won't compile until it's listed here.
-    State { settings, names, systems, claims, closed_days, stretches: _ } = after
+    State { settings, names, systems, claims, closed_days, stretches: _, rulings: _ } = after
     is_admin = tx.role >= Role.admin.rank()
 
     tx.guard_rule(
@@ -53,7 +53,7 @@ pub State is saved_state.Stored {
     proved require kept_closed_claims
 
     kept_days = tx.keeps_rule(
-      "only a reviewer closes a day or accepts its supported minutes, and neither is undone",
+      "only a reviewer closes a day, revises it or accepts its supported minutes, and none is undone",
       days_move_forward(before, after, tx),
     )
     proved require kept_days
@@ -72,16 +72,30 @@ pub State is saved_state.Stored {
     )
     proved require kept_future
 
+    kept_rulings = tx.keeps_rule(
+      "a claim's rulings only grow, and each makes a new revision of its day",
+      rulings_grow(before, after, tx),
+    )
+    proved require kept_rulings
+
+    kept_own_systems = tx.keeps_rule(
+      "nobody sets aside or restores a claim for a system that they claimed that day",
+      ruling_is_impartial(before, after, tx),
+    )
+    proved require kept_own_systems
+
     kept_split = tx.keeps_rule(
-      "a day is closed with just the stretches that its claims make",
+      "a day is closed or revised with just the stretches that its claims make",
       closed_days.all_changes(before.closed_days, (date, old_day, new_day) => {
-        old_day is not none or (new_day is some(day) and after.is_split_rightly(date, day))
+        day = new_day else return false
+        old_day?.revision == day.revision
+          or after.is_split_rightly(date, day, is_closing: old_day is none)
       }),
     )
     proved require kept_split
 
     kept_stretches = tx.keeps_rule(
-      "stretches are made as their day closes, and keep their minutes",
+      "stretches are made as their day is closed or revised, and otherwise keep their minutes",
       stretches_stay(before, after),
     )
     proved require kept_stretches
@@ -143,8 +157,10 @@ fn days_move_forward(before: State, after: State, tx: Tx) -> Bool {
       none => day.required == after.settings.required
         and day.closed == signature(tx)
         and day.support is not :accepted(_)
+        and day.revision == 0
       some(was) => was.support is :waiting
-        and day == ClosedDay { ..was, support: :accepted(signature(tx)) }
+        and (day == ClosedDay { ..was, support: :accepted(signature(tx)) }
+          or day == ClosedDay { ..was, revision: was.revision + 1 })
     }
 
     is_reviewer(tx) and is_next
@@ -161,12 +177,15 @@ fn accepting_is_impartial(before: State, after: State, tx: Tx) -> Bool {
   })
 }
 
-fn State.is_split_rightly(self, date: Date, day: ClosedDay) -> Bool {
-  claims =
-    @claims.all().under(date).to_list().map(((key, stored)) => contents(stored).lost_by(key.1))
+// A revised day goes on waiting even if nothing is supported, so that a claim can be restored.
+fn State.is_split_rightly(self, date: Date, day: ClosedDay, is_closing: Bool) -> Bool {
+  claims = @claims.all().under(date).to_list().map(((key, stored)) => {
+    contents(stored).lost_by(key.1, rulings.stands(rulings_in(@rulings.get(key))))
+  })
+
   cuts = support.split(claims, day.required)
   @stretches.count_under(date) == cuts.size
-    and (day.support is :waiting) == cuts.any(cut => cut.is_supported)
+    and (not is_closing or (day.support is :waiting) == cuts.any(cut => cut.is_supported))
     and cuts.all(cut => @has_saved(date, cut))
 }
 
@@ -175,24 +194,30 @@ fn State.has_saved(self, date: Date, cut: support.Cut) -> Bool {
     == Private(cut.agent_id, Stretch { span: cut.span, is_supported: cut.is_supported })
 }
 
+// Whether this change closes the day or revises it.
+fn is_cut_afresh(before: State, after: State, date: Date) -> Bool {
+  after.closed_days.get(date) is some(day)
+    and before.closed_days.get(date)?.revision != day.revision
+}
+
 fn stretches_stay(before: State, after: State) -> Bool {
   after.stretches.all_changes(before.stretches, (key, old_row, new_row) => {
-    stored = new_row else return false
-    stretch = contents(stored)
-    is_kept = match old_row {
-      none => not before.closed_days.has(key.0) and after.closed_days.has(key.0)
-      some(was) =>
-        contents(was).span == stretch.span and contents(was).is_supported == stretch.is_supported
-    }
-
-    stored.owner == key.1 and is_kept
+    is_kept = old_row is some(was)
+      and new_row is some(stored)
+      and contents(was).span == contents(stored).span
+      and contents(was).is_supported == contents(stored).is_supported
+    (new_row?.owner else key.1) == key.1 and (is_kept or is_cut_afresh(before, after, key.0))
   })
+}
+
+fn has_history(row: Private<Stretch>?) -> Bool {
+  row is some(stored) and not contents(stored).history.is_empty()
 }
 
 fn histories_grow(before: State, after: State, tx: Tx) -> Bool {
   after.stretches.all_changes(before.stretches, (key, old_row, new_row) => {
-    stretch = contents(new_row else return true)
-    was = contents(old_row else return stretch.history.is_empty())
+    if not has_history(old_row) and not has_history(new_row) { return true }
+    (was, stretch) = (contents(old_row else return false), contents(new_row else return false))
     step = stretch.history.last() else return false
     stretch.history[..stretch.history.size - 1] == was.history
       and step.signed == signature(tx)
@@ -216,4 +241,33 @@ fn excusing_is_impartial(before: State, after: State, tx: Tx) -> Bool {
 
 fn is_granted(row: Private<Stretch>?) -> Bool {
   row is some(stored) and history.outcome(contents(stored).history) is :granted
+}
+
+// ## Setting aside
+
+fn rulings_in(row: Private<List<Ruling>>?) -> List<Ruling> { contents(row else return []) }
+
+// Only a reviewer revises a day, and only while it waits, so the same goes for a ruling.
+fn rulings_grow(before: State, after: State, tx: Tx) -> Bool {
+  after.rulings.all_changes(before.rulings, (key, old_row, new_row) => {
+    (was, now) = (rulings_in(old_row), rulings_in(new_row))
+    ruling = now.last() else return false
+    old_day = before.closed_days.get(key.0) else return false
+    now[..now.size - 1] == was
+      and new_row?.owner == key.1
+      and ruling.signed == signature(tx)
+      and rulings.refusal(was, ruling.verdict) is none
+      and ruling.revision != old_day.revision
+      and after.closed_days.get(key.0)?.revision == ruling.revision
+  })
+}
+
+fn ruling_is_impartial(before: State, after: State, tx: Tx) -> Bool {
+  after.rulings.all_changes(before.rulings, (key, _, _) => {
+    system_id = contents(after.claims.get(key) else return false).system_id
+    after.claims.all()
+      .under((key.0, tx.user_id))
+      .to_list()
+      .all(((_, stored)) => contents(stored).system_id != system_id)
+  })
 }

@@ -125,7 +125,7 @@ test "no day is closed before it has begun" {
   expect closing == has_begun
 }
 
-test "a closed day only changes by having its supported minutes accepted" {
+test "a closed day keeps its number, and its supported minutes stay accepted" {
   (waiting, accepted) =
     (ClosedDay { ..closed, support: :waiting }, ClosedDay { ..closed, support: :accepted(by_rae) })
   expect is_allowed(
@@ -199,7 +199,7 @@ test "a day is closed as having supported minutes just when it has some" {
   expect is_closed == ((support is :waiting) == is_backed)
 }
 
-test "stretches are made as their day closes, and keep their minutes" {
+test "stretches keep their minutes unless their day is closed or revised" {
   supported = Private("ann", Stretch { ..remainder, is_supported: true })
   key: StretchKey = (today, "ann", "phones", each(540, 600))
   expect not is_allowed(
@@ -292,4 +292,125 @@ test "only someone else, who is a reviewer, changes whether a remainder is excus
   after.stretches.put(remainder_key, Private("ann", now))
   expect excusing_is_impartial(before, after, saved_state.fake_tx(user_id, noon, role))
     == (user_id == "rae")
+}
+
+// ## Setting aside
+
+const anns_claim: ClaimKey = (today, "ann", 1)
+const bos_key: StretchKey = (today, "bo", "phones", 540)
+const waiting_day = ClosedDay { ..closed, required: 2, support: :waiting }
+
+fn save_both(edit current: State, is_supported: Bool) {
+  for key in [remainder_key, bos_key] {
+    current.stretches.put(key, Private(key.1, Stretch { ..remainder, is_supported }))
+  }
+}
+
+// Ann and Bo back each other.
+fn backed_state(day: ClosedDay = waiting_day) -> State {
+  var made = closed_state(day)
+  made.claims.insert((today, "bo", 1), claim_by("bo"))
+  save_both(edit made, is_supported: true)
+  made
+}
+
+fn ruling(verdict: rulings.Verdict, revision: Int, user_id: Str = "rae") -> Ruling {
+  Ruling { verdict, signed: Signature { user_id, at: noon }, revision }
+}
+
+// Gives Ann's claim these rulings, and the day the revision and the stretches that go with them.
+fn record(edit current: State, made: List<Ruling>) {
+  current.rulings.put(anns_claim, Private("ann", made))
+  _ = current.closed_days.update(today, day => { day.revision += 1 })
+  save_both(edit current, is_supported: rulings.stands(made))
+}
+
+const doubted = ruling(:set_aside("No"), 1)
+
+fn doubted_state() -> State {
+  var made = backed_state()
+  record(edit made, [doubted])
+  made
+}
+
+test "a claim is set aside by a reviewer, in their own name, while its day waits" {
+  (user_id, role) = (each("rae", "ray"), each(0, reviewer))
+  support = each(Support.waiting, :none_found, :accepted(by_rae))
+  before = backed_state(ClosedDay { ..waiting_day, support })
+  expect is_allowed(user_id, role, before, current => record(edit current, [doubted]))
+    == (user_id == "rae" and role == reviewer and support is :waiting)
+}
+
+test "an open day's claim isn't set aside, and nor is one that was never handed in" {
+  expect not is_allowed("rae", reviewer, current => current.rulings.put(anns_claim, Private("ann", [
+    doubted,
+  ])))
+  expect not is_allowed("rae", reviewer, backed_state(), current => {
+    record(edit current, [doubted])
+    current.rulings.put((today, "ann", 2), Private("ann", [doubted]))
+  })
+}
+
+test "nobody sets aside a claim for a system that they claimed that day" {
+  (day, system_id) = (each(1, 2), each("phones", "crm"))
+  var before = backed_state()
+  before.claims.insert((Date { ..today, day }, "rae", 1), claim_by("rae", "11:00-11:30", system_id))
+  if day == 1 {
+    own = Stretch { ..remainder, span: span("11:00-11:30") }
+    before.stretches.insert((today, "rae", system_id, 660), Private("rae", own))
+  }
+
+  expect is_allowed("rae", reviewer, before, current => record(edit current, [doubted]))
+    == (day == 2 or system_id == "crm")
+}
+
+test "a claim's rulings only grow, by turns, and in the order of the day's revisions" {
+  restored = ruling(:restored, 2)
+  expect is_allowed("rae", reviewer, doubted_state(), current => record(edit current, [
+    doubted,
+    restored,
+  ]))
+
+  wrong: List<Ruling> = each(
+    [],
+    [restored],
+    [ruling(:set_aside("Reworded"), 1), restored],
+    [doubted, ruling(:set_aside("Again"), 2)],
+    [doubted, ruling(:restored, 3)],
+  )
+  expect not is_allowed("rae", reviewer, doubted_state(), current => record(edit current, wrong))
+  expect not is_allowed("rae", reviewer, backed_state(), current => record(edit current, [
+    ruling(:restored, 1),
+  ]))
+}
+
+test "a ruling comes with the next revision, and with the stretches that the claims then make" {
+  expect not is_allowed("rae", reviewer, backed_state(), current => {
+    record(edit current, [doubted])
+    match each(1, 2, 3, 4, 5) {
+      1 => save_both(edit current, is_supported: true)
+      2 => current.stretches.remove(bos_key)
+      3 => current.rulings.put(anns_claim, Private("bo", [doubted]))
+      4 => current.closed_days.put(today, ClosedDay {
+        ..waiting_day,
+        revision: 1,
+        support: :accepted(by_rae),
+      })
+      else => current.closed_days.put(today, waiting_day)
+    }
+  })
+
+  expect not is_allowed("rae", reviewer, backed_state(), current => {
+    current.rulings.put(anns_claim, Private("ann", [ruling(:set_aside("No"), 0)]))
+  })
+}
+
+test "revising a day loses no decision" {
+  var before = backed_state()
+  before.stretches.put(bos_key, Private("bo", Stretch {
+    ..remainder,
+    history: [step("rae", :returned("No"))],
+  }))
+
+  expect not is_allowed("rae", reviewer, before, current => record(edit current, [doubted]))
 }

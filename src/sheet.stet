@@ -45,7 +45,7 @@ pub data Sheet {
 // Gives none while the day is open.
 export query get(staff: Staff, db: State, date: Date) -> Sheet? {
   day = try db.closed_days.get(date)
-  claims = access.claims_to_review(db, staff, date).map(row => row.value.lost_by(row.agent_id))
+  claims = access.claims_to_review(db, staff, date).map(row => row.lost())
   stretches = access.stretches_to_review(db, staff, date)
   system_sheets = Set.of(claims.map(lost => lost.system_id)).map(id => {
     lay_together(db, id, support.headcounts(claims, id), day.required, stretches)

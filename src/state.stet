@@ -13,6 +13,8 @@ import ./clock
 import ./excused
 import ./history { Signature, Step }
 import ./roles { Role }
+import ./rulings
+import ./rulings { Ruling }
 import ./support
 import ./tally { Piece }
 
@@ -44,14 +46,15 @@ pub type Note = Text where it.char_count() <= 300, "Keep the note to 300 charact
 
 pub data Claim { system_id: Text, span: Span, note: Note, saved_at: Moment }
 
-pub fn Claim.lost_by(self, agent_id: Str) -> support.LostTime {
-  support.LostTime { agent_id, system_id: @system_id, span: @span, stands: true }
+pub fn Claim.lost_by(self, agent_id: Str, stands: Bool) -> support.LostTime {
+  support.LostTime { agent_id, system_id: @system_id, span: @span, stands }
 }
 
 // The rules ask `lost_by` too, so only this would notice a mistake in it.
-pub proof fn lost_time_is_as_claimed(saved: Claim, agent_id: Str) {
-  spec lost = saved.lost_by(agent_id)
+pub proof fn lost_time_is_as_claimed(saved: Claim, agent_id: Str, stands: Bool) {
+  spec lost = saved.lost_by(agent_id, stands)
   claim lost.agent_id == agent_id and lost.system_id == saved.system_id and lost.span == saved.span
+  claim lost.stands == stands
 }
 
 // The day, the agent's id, and a number that counts that agent's claims for that day. An id from
@@ -68,7 +71,7 @@ pub proof fn signature_is_the_callers(tx: Tx) {
 // How a closed day's supported minutes stand.
 pub type Support = none_found | waiting | accepted(Signature)
 
-// `revision` counts the times that its stretches have been worked out again since it was closed.
+// `revision` counts the times that one of its claims has been set aside or restored.
 pub data ClosedDay { required: Required, closed: Signature, support: Support, revision: Int = 0 }
 
 pub fn ClosedDay.is_support_accepted(self) -> Bool { @support is :accepted(_) }
@@ -123,6 +126,9 @@ pub type State {
   pub closed_days: store.Table<Date, ClosedDay> = store.Table(),  // Any other day is open.
   pub stretches: store.Table<StretchKey, Private<Stretch>, store.InMemory, StretchIndexes> =
     store.Table(),
+
+  // These are kept apart from the claims, which never change. Most claims have no row.
+  pub rulings: store.Table<ClaimKey, Private<List<Ruling>>> = store.Table(),
 }
 
 pub State is store.Tables
