@@ -174,6 +174,10 @@ pub fn stretch_to_review(db: State, staff: Staff, key: StretchKey) -> Stretch {
   for_review(db, staff, key.0, db.stretches.get(key) else fail calls.not_found())
 }
 
+pub fn claim_to_review(db: State, staff: Staff, key: ClaimKey) -> Claim {
+  for_review(db, staff, key.0, db.claims.get(key) else fail calls.not_found())
+}
+
 pub fn rulings_to_review(db: State, staff: Staff, key: ClaimKey) -> List<Ruling> {
   for_review(db, staff, key.0, db.rulings.get(key) else return [])
 }
@@ -216,6 +220,27 @@ pub fn accepting_refusal(db: State, staff: Staff, reviewer_id: Str, date: Date) 
   rows = db.stretches.all().under((date, reviewer_id)).to_list()
   if rows.any(((key, stored)) => for_review(db, staff, key.0, stored).is_supported) {
     return "Some of these minutes are your own, so another reviewer has to accept them."
+  }
+
+  none
+}
+
+// Returns why this reviewer can't set aside or restore a closed day's claims for this system, or
+// none if they can.
+pub fn ruling_refusal(
+  db: State,
+  staff: Staff,
+  reviewer_id: Str,
+  date: Date,
+  system_id: Str,
+) -> Text? {
+  if closed_day(db, date).support is not :waiting {
+    return "Claims can only be set aside or restored while supported minutes wait to be accepted."
+  }
+
+  rows = db.claims.all().under((date, reviewer_id)).to_list()
+  if rows.any(((key, stored)) => for_review(db, staff, key.0, stored).system_id == system_id) {
+    return "You claimed this system too, so it's up to another reviewer."
   }
 
   none

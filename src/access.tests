@@ -14,6 +14,7 @@ import ./people { id_of, invited }
 import ./queue
 import ./report
 import ./remainders { RemainderRef, day_in_review, remainder }
+import ./rulings { claim_of }
 import ./systems { system_id }
 import ./my_day
 
@@ -55,8 +56,11 @@ test "only staff can tell what an agent's email address is" with scenarios {
 
 // two_worlds can't make up the arguments of these calls, so it needs to see them tried.
 fn try_reviewing(agent: TestClient) {
+  own = claim_of("bo")
   for outsider in [copy agent, anonymous()] {
     _ = outsider.post_call(Server.days.accept_supported(as_seen(yesterday)))
+    _ = outsider.post_call(Server.days.set_aside(own, "Is it here?"))
+    _ = outsider.post_call(Server.days.restore(own))
   }
 }
 

@@ -1,4 +1,5 @@
-// A reviewer closes a day, and then accepts its supported minutes.
+// A reviewer closes a day, sets aside any claim that they don't believe, and then accepts its
+// supported minutes.
 import calls { Seen }
 import time { Date }
 import server/backend { Staff, Tx }
@@ -6,6 +7,9 @@ import server/private_rows { Private }
 import server/store
 import ./access
 import ./clock
+import ./history { Message }
+import ./rulings
+import ./rulings { Ruling, Verdict }
 import ./state { ClosedDay, State, Stretch, StretchIndexes, StretchKey, signature }
 import ./support
 import ./support { Cut }
@@ -13,7 +17,6 @@ import ./support { Cut }
 // What a reviewer agrees to when they close a day.
 pub data Closing { date: Date, required: Int }
 
-// The stretches are worked out here, once, since the claims can't change afterwards.
 export mutation close(staff: Staff, edit db: State, edit tx: Tx, seen: Seen<Closing>) {
   (date, required) = (seen.value.date, db.settings.required)
   if db.closed_days.has(date) { fail calls.invalid("This day has already been closed.") }
@@ -29,12 +32,62 @@ export mutation close(staff: Staff, edit db: State, edit tx: Tx, seen: Seen<Clos
   if db.stretches.count_under(date) > 0 { panic("stretches are only made as their day closes") }
   day = ClosedDay { required, closed: signature(tx), support: :none_found }
   db.closed_days.insert(date, day)
-  claims = access.claims_to_review(db, staff, date)
-  cuts = support.split(claims.map(row => row.lost()), required)
+  cuts = cut_up(db, staff, date, required)
   save_stretches(edit db.stretches, date, cuts)
   if cuts.any(cut => cut.is_supported) {
     db.closed_days.put(date, ClosedDay { ..day, support: :waiting })
   }
+}
+
+// A claim as a reviewer saw it. Its rulings only grow, so their number shows any change.
+pub data ClaimRef { date: Date, agent_id: Text, number: Int, rulings: Int }
+
+export mutation set_aside(
+  staff: Staff,
+  edit db: State,
+  edit tx: Tx,
+  seen: Seen<ClaimRef>,
+  reason: Message,
+) {
+  rule_on(staff, edit db, tx, seen, :set_aside(reason))
+}
+
+export mutation restore(staff: Staff, edit db: State, edit tx: Tx, seen: Seen<ClaimRef>) {
+  rule_on(staff, edit db, tx, seen, :restored)
+}
+
+fn rule_on(staff: Staff, edit db: State, tx: Tx, seen: Seen<ClaimRef>, verdict: Verdict) {
+  date = seen.value.date
+  key = (date, copy seen.value.agent_id, seen.value.number)
+  day = access.closed_day(db, date)
+  system_id = access.claim_to_review(db, staff, key).system_id
+  if access.ruling_refusal(db, staff, tx.user_id, date, system_id) is some(reason) {
+    fail calls.forbidden(reason)
+  }
+
+  var made = access.rulings_to_review(db, staff, key)
+  if rulings.refusal(made, verdict) is some(reason) { fail calls.invalid(reason) }
+  seen.check_unchanged(
+    ClaimRef { ..seen.value, rulings: made.size },
+    message: "Someone else has just acted on this claim. Look at it again.",
+  )
+
+  if access.stretches_to_review(db, staff, date)
+      .any(((_, stretch)) => not stretch.history.is_empty()) {
+    panic("no remainder is decided while the supported minutes wait")
+  }
+
+  revision = day.revision + 1
+  made.push(Ruling { verdict, signed: signature(tx), revision })
+  db.rulings.put(key, Private(key.1, made))
+  db.closed_days.put(date, ClosedDay { ..day, revision })
+  cuts = cut_up(db, staff, date, day.required)
+  _ = db.stretches.remove_range(:under(date))
+  save_stretches(edit db.stretches, date, cuts)
+}
+
+fn cut_up(db: State, staff: Staff, date: Date, required: Int) -> List<Cut> {
+  support.split(access.claims_to_review(db, staff, date).map(row => row.lost()), required)
 }
 
 type Stretches = store.Table<StretchKey, Private<Stretch>, store.InMemory, StretchIndexes>
