@@ -12,6 +12,8 @@ import ./clock
 import ./history
 import ./remainders
 import ./remainders { RemainderRef, ShownStep }
+import ./rulings
+import ./rulings { Verdict }
 import ./state { State, Stretch, StretchKey }
 import ./support
 import ./systems
@@ -94,20 +96,32 @@ fn excused_elsewhere(own: [(StretchKey, Stretch)], system_id: Str, span: Span) -
   excused.sum(other => max(0, min(other.end, span.end) - max(other.start, span.start)))
 }
 
+pub data ShownRuling { verdict: Verdict, by: Text, at: Text }
+
+pub table Standing | label: Str {
+  stands           | "Stands"
+  set_aside        | "Set aside"
+}
+
 pub data ClaimRow {
   key id: Text,
   agent_id: Text,
+  number: Int,
   agent: Text,
+  system_id: Text,
   system: Text,
   times: Text,
   minutes: Int,
   note: Text,
   handed_in: Text,
+  standing: Standing,
+  rulings: List<ShownRuling>,
 }
 
 pub ClaimRow is fields.Fields
 
-// The claims as they were handed in. There are none while the day is open.
+// The claims as they were handed in, with any rulings on them. There are none while the day is
+// open.
 export query all_claims(staff: Staff, db: State, date: Date) -> List<ClaimRow> {
   if not db.closed_days.has(date) { return [] }
   var rows = List<ClaimRow>()
@@ -115,12 +129,20 @@ export query all_claims(staff: Staff, db: State, date: Date) -> List<ClaimRow> {
     rows.push(ClaimRow {
       id: "{i}",
       agent_id: row.agent_id,
+      number: row.number,
       agent: account.name_of(db, row.agent_id),
+      system_id: row.value.system_id,
       system: systems.name_of(db, row.value.system_id),
       times: row.value.span.text(),
       minutes: row.value.span.length(),
       note: row.value.note,
       handed_in: clock.text(db.settings.time_zone, row.value.saved_at),
+      standing: if rulings.stands(row.rulings) { :stands } else { :set_aside },
+      rulings: row.rulings.map(ruling => ShownRuling {
+        verdict: ruling.verdict,
+        by: account.name_of(db, ruling.signed.user_id),
+        at: clock.text(db.settings.time_zone, ruling.signed.at),
+      }),
     })
   }
 

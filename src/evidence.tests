@@ -37,8 +37,9 @@ test "each remainder is listed with its notes and its clues" with scenarios, tes
 
     tab.click("The claims as they were handed in")
     expect tab.count(css("tbody tr")) == 5
-    expect tab.texts(css("tbody tr:first-child td"))
-      == ["ann", "Phones", "09:00–09:40", "40", "No dial tone", "Mar 1, 09:00"]
+    expect tab.texts(css("tbody tr:first-child td")) == [
+      "ann", "Phones", "09:00–09:40", "40", "No dial tone", "Mar 1, 09:00", "Stands", "Set aside",
+    ]
   })
 }
 
@@ -133,7 +134,7 @@ test "a review shows namesakes with their addresses, and the spreadsheet doesn't
     expect lines.all(line => tab.count(css(".bar[data-tip='{line}']")) == 1)
 
     tab.click("The claims as they were handed in")
-    expect tab.texts(css("tbody td")).chunks(6).map(row => "{row[0]}: {row[3]}")
+    expect tab.texts(css("tbody td")).chunks(7).map(row => "{row[0]}: {row[3]}")
       == ["{first_maria}: 20", "{second_maria}: 45", "Ben: 10"]
     tab.type(css("details input[type=search]"), "m.garcia@")
     wait(1s)

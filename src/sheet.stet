@@ -31,12 +31,14 @@ pub data SystemSheet {
 
 // - `revision` is sent with the minutes that it stands for, so that it's those that are accepted.
 // - `accepting_refusal` says why this reviewer can't accept the supported minutes, if they can't.
+// - `ruling_refusals` says why they can't set aside or restore a system's claims, by its id.
 // - `totals` counts supported minutes as backed, even before they've been accepted.
 pub data Sheet {
   revision: Int,
   closed_by: Text,
   accepted_by: Text?,
   accepting_refusal: Text?,
+  ruling_refusals: Map<Text, Text>,
   systems: List<SystemSheet>,
   totals: Totals,
   backed_agents: Int,
@@ -51,12 +53,20 @@ export query get(staff: Staff, db: State, date: Date) -> Sheet? {
     lay_together(db, id, support.headcounts(claims, id), day.required, stretches)
   })
 
+  var ruling_refusals = Map<Text, Text>()
+  for system in system_sheets {
+    if access.ruling_refusal(db, staff, staff.id, date, system.id) is some(reason) {
+      ruling_refusals[system.id] = reason
+    }
+  }
+
   totals = pieces_by_agent(stretches).map((_, pieces) => tally.totals(pieces))
   Sheet {
     revision: day.revision,
     closed_by: signed_text(db, day.closed),
     accepted_by: if day.support is :accepted(signed) { signed_text(db, signed) } else { none },
     accepting_refusal: access.accepting_refusal(db, staff, staff.id, date),
+    ruling_refusals,
     systems: system_sheets.sorted_by(it => (it.faults.is_empty(), unicode.name_key(it.name))),
     totals: outcomes.add_up(totals),
     backed_agents: totals.count(it => it.backed > 0),

@@ -1,5 +1,6 @@
-// A remainder's history, which its agent and the reviewers both read.
+// A remainder's history, which its agent and the reviewers both read, and a claim's, for staff.
 import ../../share/outcomes { Outcome }
+import ../../src/evidence { ShownRuling }
 import ../../src/remainders { ShownStep }
 
 // Only its agent replies. Staff pass `agent`, which has the address too if the name is shared.
@@ -15,6 +16,22 @@ pub view HistoryList(steps: List<ShownStep>, agent: Str? = none) {
             :replied(text) => "{agent else step.by} replied: “{text}”"
           }
           <span class="muted">" · {step.at}"</span>
+        </li>
+      }
+    </ol>
+  }
+}
+
+pub view RulingList(rulings: List<ShownRuling>) {
+  if not rulings.is_empty() {
+    <ol class="history">
+      for i, ruling in rulings key i {
+        <li>
+          match ruling.verdict {
+            :set_aside(reason) => "{ruling.by} set it aside: “{reason}”"
+            :restored => "{ruling.by} restored it"
+          }
+          <span class="muted">" · {ruling.at}"</span>
         </li>
       }
     </ol>

@@ -24,6 +24,16 @@ view ReviewScreen(date: Date) at "/review/{date}" in Shell {
   live claims = await Server.evidence.all_claims(date)
   live namesakes = await Server.people.namesakes()
   live today = await Server.center.today()
+  live is_waiting = @summary.stage is :supported_waiting
+  var is_showing_claims = false
+
+  // On a phone, the table would otherwise open out of sight.
+  fn show_claims() {
+    @is_showing_claims = true
+    await next_draw()
+    Window.focus("claims-heading")
+    Window.scroll_into_view("claims")
+  }
 
   <title>"Review of {locale.date(date)}"</title>
   <header>
@@ -39,7 +49,25 @@ view ReviewScreen(date: Date) at "/review/{date}" in Shell {
     if laid.systems.is_empty() {
       <p class="empty">"Nobody claimed any time on this day."</p>
     } else {
-      <DayTotals laid={laid} date={date} stage={@summary.stage}/>
+      <DayTotals
+        laid={laid}
+        date={date}
+        stage={@summary.stage}
+        on.show_claims={await show_claims()}
+      />
+    }
+
+    // While claims can be set aside, they're next to the minutes that they support, and not below
+    // what may be thousands of remainders.
+    if @is_waiting {
+      <ClaimTable
+        date={date}
+        rows={@claims}
+        namesakes={@namesakes}
+        refusals={laid.ruling_refusals}
+        is_waiting
+        is_open={edit @is_showing_claims}
+      />
     }
     for system in laid.systems {
       <SystemCard system={system} required={@summary.required} namesakes={@namesakes}/>
@@ -47,7 +75,15 @@ view ReviewScreen(date: Date) at "/review/{date}" in Shell {
     if not @remainders.is_empty() {
       <RemainderList all={@remainders} required={@summary.required} namesakes={@namesakes}/>
     }
-    if not @claims.is_empty() { <ClaimTable rows={@claims} namesakes={@namesakes}/> }
+    if not @is_waiting and not @claims.is_empty() {
+      <ClaimTable
+        date={date}
+        rows={@claims}
+        namesakes={@namesakes}
+        refusals={laid.ruling_refusals}
+        is_open={edit @is_showing_claims}
+      />
+    }
   } else {
     <Sealed summary={@summary} today={@today}/>
   }
@@ -66,7 +102,11 @@ view Progress(summary: Summary, closed_sheet: Sheet?) {
       if closed_sheet is some(laid) {
         {
           laid.accepted_by
-            else if laid.totals.backed == 0 { "There were none" } else { "All in one step" }
+            else if summary.stage is :supported_waiting {
+              "All in one step"
+            } else {
+              "There were none"
+            }
         }
       } else {
         "All in one step"
@@ -128,23 +168,32 @@ view Sealed(summary: Summary, today: Date) {
   </div>
 }
 
-view DayTotals(date: Date, stage: Stage, laid: Sheet) {
+view DayTotals(date: Date, stage: Stage, laid: Sheet, on.show_claims) {
   live decision = calls.deciding_on(Accepting { date, revision: laid.revision })
 
   <div class="card stack day-totals" class.supported={stage is :supported_waiting}>
     <div class="row">
       if stage is :supported_waiting {
         <div>
-          <h2>"{length_text(laid.totals.backed)} of lost time is supported"</h2>
-          <p class="muted">
-            "That's the green time below, added up for {laid.backed_agents} agents, with no minute counted twice."
-          </p>
+          if laid.totals.backed == 0 {
+            <h2>"No lost time is supported now"</h2>
+            <p class="muted">"Once you go on, the claims that are set aside can't be restored."</p>
+          } else {
+            <h2>"{length_text(laid.totals.backed)} of lost time is supported"</h2>
+            <p class="muted">
+              "That's the green time below, added up for {laid.backed_agents} agents, with no minute counted twice."
+            </p>
+          }
         </div>
         if laid.accepting_refusal is some(reason) {
           <p class="end refusal">{reason}</p>
         } else {
           <button class="primary end" on.click={await Server.days.accept_supported(@decision.seen)}>
-            "Accept all supported minutes"
+            if laid.totals.backed == 0 {
+              "Go on to the remainders"
+            } else {
+              "Accept all supported minutes"
+            }
           </button>
         }
       } else {
@@ -153,5 +202,11 @@ view DayTotals(date: Date, stage: Stage, laid: Sheet) {
       }
     </div>
     <TotalsList totals={laid.totals}/>
+    if stage is :supported_waiting {
+      <div class="row">
+        <button on.click={await on.show_claims()}>"Set aside or restore a claim"</button>
+        <small class="muted">"You can until the supported minutes are accepted."</small>
+      </div>
+    }
   </div>
 }
