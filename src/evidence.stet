@@ -20,7 +20,8 @@ import ./systems
 import ./tally
 
 // - `notes` are from the claims that it came from.
-// - `most_agents` is the most who claim any one of its minutes.
+// - `reasons_set_aside` are for those of them that are set aside, with the latest first.
+// - `most_agents` is the most who claim any one of its minutes, in claims that stand.
 // - `borders_fault` says that it runs into supported minutes, or out of them.
 // - `excused_elsewhere` counts its minutes that are already excused for another system.
 // - `refusal` says why this reviewer can't decide it, if they can't.
@@ -31,6 +32,7 @@ pub data Remainder {
   span: Span,
   outcome: Outcome,
   notes: List<Text>,
+  reasons_set_aside: List<Text>,
   most_agents: Int,
   borders_fault: Bool,
   excused_elsewhere: Int,
@@ -58,13 +60,16 @@ export query for_remainders(staff: Staff, db: State, date: Date) -> List<Remaind
     counts = headcounts.get(system_id) else panic("a stretch comes from a claim")
     own_claims = claims_by_agent.get(agent_id) else panic("a stretch comes from a claim")
     own_stretches = stretches_by_agent.get(agent_id) else panic("this one is among them")
+    sources =
+      own_claims.filter(row => row.value.system_id == system_id and row.value.span.overlaps(span))
     found.push(Remainder {
       ref: remainders.shown(key, stretch),
       agent: account.name_of(db, agent_id),
       system: systems.name_of(db, system_id),
       span,
       outcome: history.outcome(stretch.history),
-      notes: notes_for(own_claims, system_id, span),
+      notes: Set.of(sources.map(row => row.value.note)).keys().filter(note => not note.is_blank()),
+      reasons_set_aside: reasons_set_aside(sources),
       most_agents: counts[span.start..span.end].max() else panic("a span isn't empty"),
       borders_fault: [span.start - 1, span.end].any(
         minute => (counts.get(minute) else 0) >= day.required
@@ -84,9 +89,14 @@ fn grouped<T: Copy + Owned>(rows: [T], agent_of: fn(T) -> Text) -> Map<Text, Lis
   groups
 }
 
-fn notes_for(own: [AgentClaim], system_id: Str, span: Span) -> List<Text> {
-  sources = own.filter(row => row.value.system_id == system_id and row.value.span.overlaps(span))
-  Set.of(sources.map(row => row.value.note)).keys().filter(note => not note.is_blank())
+fn reasons_set_aside(claims: [AgentClaim]) -> List<Text> {
+  latest_first =
+    claims.filter_map(row => copy row.rulings.last()).sorted_by(ruling => -ruling.revision)
+  Set.of(latest_first.filter_map(ruling => if ruling.verdict is :set_aside(reason) {
+    Text(reason)
+  } else {
+    none
+  })).keys()
 }
 
 fn excused_elsewhere(own: [(StretchKey, Stretch)], system_id: Str, span: Span) -> Int {

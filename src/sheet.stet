@@ -11,14 +11,16 @@ import ./history { Signature }
 import ./runs
 import ./state { State, Stretch, StretchKey }
 import ./support
+import ./support { LostTime }
 import ./systems
 import ./tally
 import ./tally { Piece }
 
-// A span over which this many different agents claimed the system.
+// A span over which this many different agents claimed the system, in claims that stand.
 pub data Headcount { span: Span, agents: Int }
 
-pub data Lane { key agent_id: Text, agent: Text, pieces: List<Piece> }
+// `set_aside` has the span of each claim that's set aside. Its minutes are among the pieces too.
+pub data Lane { key agent_id: Text, agent: Text, pieces: List<Piece>, set_aside: List<Span> }
 
 // `faults` are the supported spans.
 pub data SystemSheet {
@@ -49,8 +51,9 @@ export query get(staff: Staff, db: State, date: Date) -> Sheet? {
   day = try db.closed_days.get(date)
   claims = access.claims_to_review(db, staff, date).map(row => row.lost())
   stretches = access.stretches_to_review(db, staff, date)
+  set_aside = claims.filter(lost => not lost.stands).sorted_by(lost => lost.span.start)
   system_sheets = Set.of(claims.map(lost => lost.system_id)).map(id => {
-    lay_together(db, id, support.headcounts(claims, id), day.required, stretches)
+    lay_together(db, id, support.headcounts(claims, id), day.required, stretches, set_aside)
   })
 
   var ruling_refusals = Map<Text, Text>()
@@ -79,9 +82,16 @@ fn lay_together(
   counts: [Int],
   required: Int,
   stretches: [(StretchKey, Stretch)],
+  set_aside: [LostTime],
 ) -> SystemSheet {
+  set_aside_here = set_aside.filter(lost => lost.system_id == system_id)
   lanes = pieces_by_agent(stretches.filter(((key, _)) => key.2 == system_id))
-    .map((agent_id, pieces) => Lane { agent_id, agent: account.name_of(db, agent_id), pieces })
+    .map((agent_id, pieces) => Lane {
+      agent_id,
+      agent: account.name_of(db, agent_id),
+      pieces,
+      set_aside: set_aside_here.filter(lost => lost.agent_id == agent_id).map(lost => lost.span),
+    })
 
   SystemSheet {
     id: system_id,

@@ -13,6 +13,7 @@
 .who small, q { display: block }
 .evidence { min-width: 0 }
 .clues { display: flex; flex-wrap: wrap; gap: .35rem }
+.reason { align-self: center; overflow-wrap: anywhere }
 q { margin-top: .3rem; overflow-wrap: anywhere }
 .verdict { justify-content: end }
 

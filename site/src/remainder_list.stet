@@ -88,6 +88,7 @@ view RemainderRow(remainder: Remainder, agent: Str, required: Int) {
         <div>
           <input
             name="reason"
+            value={remainder.reasons_set_aside.first() else ""}
             aria-label="Reason"
             placeholder="Tell {agent} why"
             required
@@ -106,13 +107,14 @@ view Clues(remainder: Remainder, required: Int) {
     if remainder.borders_fault {
       <span class="badge success">"Next to supported minutes"</span>
     }
-    <span class="badge">
-      if remainder.most_agents == 1 {
-        "Nobody else claims this"
-      } else {
-        "Up to {remainder.most_agents} of {required} agents"
-      }
-    </span>
+    if not remainder.reasons_set_aside.is_empty() {
+      <span class="badge danger">"Set aside"</span>
+      for reason in remainder.reasons_set_aside { <small class="reason">"“{reason}”"</small> }
+    } else if remainder.most_agents == 1 {
+      <span class="badge">"Nobody else claims this"</span>
+    } else {
+      <span class="badge">"Up to {remainder.most_agents} of {required} agents"</span>
+    }
     if remainder.excused_elsewhere > 0 {
       <span class="badge primary">
         "{length_text(remainder.excused_elsewhere)} already excused for another system"

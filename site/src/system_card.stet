@@ -1,14 +1,16 @@
 // One system's claims for a day: how many agents agree on each minute, and then each agent's own.
 import ../../src/sheet { SystemSheet }
 import ./agent_names { Namesakes, full_name }
-import ./timeline { AsText, HeadcountLane, Lane, Timeline }
+import ./timeline { AsText, HeadcountLane, Lane, SetAsideLane, Timeline }
 
 // A fault that hit the whole floor would otherwise push the remainders far down the screen.
 const lanes_at_first = 12
 
 pub view SystemCard(system: SystemSheet, required: Int, namesakes: Namesakes) {
   var is_showing_all = false
-  live frame = timeline.frame_around(system.headcounts.map(count => count.span))
+  live frame = timeline.frame_around(
+    system.headcounts.map(count => count.span) + system.lanes.flat_map(lane => lane.set_aside)
+  )
   live hidden = if @is_showing_all { 0 } else { max(0, system.lanes.size - lanes_at_first) }
 
   <div class="card stack system">
@@ -28,6 +30,13 @@ pub view SystemCard(system: SystemSheet, required: Int, namesakes: Namesakes) {
           has_address={namesakes.has(lane.agent_id)}
           pieces={lane.pieces}
         />
+        if not lane.set_aside.is_empty() {
+          <SetAsideLane
+            frame={@frame}
+            label={full_name(namesakes, lane.agent_id, lane.agent)}
+            spans={lane.set_aside}
+          />
+        }
       }
     </Timeline>
     if @hidden > 0 {
@@ -40,9 +49,11 @@ pub view SystemCard(system: SystemSheet, required: Int, namesakes: Namesakes) {
         <li>{timeline.headcount_text(count)}</li>
       }
       for lane in system.lanes {
+        agent = full_name(namesakes, lane.agent_id, lane.agent)
         for piece in lane.pieces key piece.span.start {
-          <li>{timeline.piece_text(full_name(namesakes, lane.agent_id, lane.agent), piece)}</li>
+          <li>{timeline.piece_text(agent, piece)}</li>
         }
+        for i, span in lane.set_aside key i { <li>{timeline.set_aside_text(agent, span)}</li> }
       }
     </AsText>
   </div>

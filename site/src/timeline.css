@@ -27,6 +27,11 @@
 .track { position: relative; height: 1.15rem }
 .bar { position: absolute; inset-block: 0; min-width: 3px; border-radius: 3px; background: var(--fill) }
 
+.set-aside { margin-top: -2px; margin-bottom: 2px }
+.set-aside .caption { color: var(--returned); font-size: .75rem }
+.set-aside .track { height: .7rem }
+.set-aside .bar { border: 2px dashed var(--returned); background: none }
+
 .headcounts { margin-bottom: .5rem; font-weight: 500 }
 .headcounts .track { height: 4rem; border-bottom: 1px solid var(--muted-foreground) }
 .column { position: absolute; bottom: 0; min-width: 1px; background: light-dark(#b4bac8, #565e70) }

@@ -50,6 +50,10 @@ pub fn piece_text(label: Str, piece: Piece) -> Text {
   "{label}, {piece.span.text()}, {length_text(piece.span.length())}: {piece.outcome.label}"
 }
 
+pub fn set_aside_text(label: Str, span: Span) -> Text {
+  "{label}, {span.text()}, {length_text(span.length())}: Set aside"
+}
+
 pub fn headcount_text(count: Headcount) -> Text {
   "{count.span.text()}: {count.agents.with_noun("agent", "agents")}"
 }
@@ -69,6 +73,19 @@ pub view Lane(frame: Span, label: Str, pieces: List<Piece>, has_address: Bool = 
           aria-label={tip}
           data-tip={tip}
         />
+      }
+    </div>
+  </div>
+}
+
+// Goes under an agent's lane, since a claim that's set aside may overlap one that stands.
+pub view SetAsideLane(frame: Span, label: Str, spans: List<Span>) {
+  <div class="lane set-aside">
+    <span class="caption">"↳ Set aside"</span>
+    <div class="track">
+      for i, span in spans key i {
+        tip = set_aside_text(label, span)
+        <Block frame={frame} span={span} class="bar" role="img" aria-label={tip} data-tip={tip}/>
       }
     </div>
   </div>
