@@ -8,6 +8,7 @@ import ./evidence { day_of_two_marias, first_maria, long_mailbox, second_maria }
 import ./main { play }
 import ./people { id_of, invited }
 import ./remainders { day_in_review, remainder }
+import ./rulings { accept_day, claim_of, day_of_three_friends, doubt }
 import ./my_day
 import ./queue
 
@@ -42,10 +43,10 @@ test "the report adds up each agent's closed days, and lists the faults" with sc
     expect tab.has_text(css(".alert"), "This leaves out 1 day with claims")
     expect tab.is_visible("1 h 15 min excused, of 2 h 41 min claimed")
     expect tab.attribute(css(".totals-bar .is-returned"), "style") == "flex-grow: 25;"
-    expect tab.texts(css(".agents tbody td")).chunks(7).map(row => row.join(" | ")) == [
-      "ann | 2 | 35 min | 20 min | 15 min | 37 min | –",
-      "bo | 2 | 20 min | 20 min | – | 17 min | –",
-      "cy | 2 | 20 min | 20 min | – | 7 min | 25 min",
+    expect tab.texts(css(".agents tbody td")).chunks(8).map(row => row.join(" | ")) == [
+      "ann | 2 | 35 min | 20 min | 15 min | 37 min | – | –",
+      "bo | 2 | 20 min | 20 min | – | 17 min | – | –",
+      "cy | 2 | 20 min | 20 min | – | 7 min | 25 min | –",
     ]
     expect tab.texts(css(".faults tbody td")).chunks(5).map(row => row.join(" | ")) == [
       "Feb 1, 2027 | CRM | 23:53–24:00 | 7 min | 3",
@@ -54,6 +55,33 @@ test "the report adds up each agent's closed days, and lists the faults" with sc
 
     tab.click("Previous month")
     expect tab.is_visible("No day with claims has been closed in this month.")
+  })
+}
+
+test "the report counts each agent's claims that stand set aside in the month"
+    with scenarios, test_tabs {
+  play(() => {
+    (rae, _) = day_of_three_friends()
+    (first, ben) = (Date { ..yesterday, day: 1 }, signed_in("ben"))
+    for on in [first, today] {
+      for name in ["ana", "ben", "cy"] { lose(signed_in(name), "Phones", "08:00-08:10", on: on) }
+      lose(ben, "CRM", "07:00-07:05", on: on)
+      close_day(rae, on)
+      rae.send(Server.days.set_aside(claim_of("ben", 1, on: on), "No"))
+      rae.send(Server.days.set_aside(claim_of("ben", 2, on: on), "No"))
+    }
+
+    close_day(rae)
+    for name in ["dee", "fay"] { doubt(rae, name) }
+    rae.send(Server.days.restore(claim_of("fay", rulings: 1)))
+    accept_day(rae)
+
+    tab = rae.open_tab("/report/2027-02")
+    expect tab.texts(css(".agents th:last-child")) == ["Set aside"]
+    expect tab.texts(css(".agents tbody td")).chunks(8).map(row => "{row[0]} {row[7]}")
+      == ["ana –", "ben 2", "cy –", "dee 1", "eli –", "fay –"]
+    expect tab.texts(css(".faults tbody td"))
+      == ["Feb 28, 2027", "Phones", "09:00–09:30", "30 min", "3"]
   })
 }
 
@@ -108,7 +136,7 @@ test "two systems' faults on one day are kept apart" with scenarios {
 test "the report tells namesakes apart" with scenarios, test_tabs {
   play(() => {
     tab = day_of_two_marias().1.open_tab("/report/2027-02")
-    expect tab.texts(css(".agents tbody td")).chunks(7).map(row => "{row[0]}: {row[5]}")
+    expect tab.texts(css(".agents tbody td")).chunks(8).map(row => "{row[0]}: {row[5]}")
       == ["Ben: 10 min", "{second_maria}: 45 min", "{first_maria}: 20 min"]
   })
 }

@@ -63,6 +63,7 @@ view AgentTable(rows: List<AgentRow>, namesakes: Namesakes) {
     data_table.column("totals.granted", "Accepted"),
     data_table.column("totals.waiting", "Waiting"),
     data_table.column("totals.returned", "Returned"),
+    data_table.column("set_aside", "Set aside"),
   ]
   live table = data_table.table(@named, row => row.id, @columns, default_sort: "name")
 
@@ -74,6 +75,7 @@ view AgentTable(rows: List<AgentRow>, namesakes: Namesakes) {
         "totals.granted" => <Length minutes={row.totals.granted}/>
         "totals.waiting" => <Length minutes={row.totals.waiting}/>
         "totals.returned" => <Length minutes={row.totals.returned}/>
+        "set_aside" if row.set_aside == 0 => <span class="muted">"–"</span>
         else => "{@table.cell_text(row, field)}"
       }
     }
