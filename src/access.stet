@@ -79,6 +79,19 @@ pub fn own_decided_stretches(db: State, user: User, date: Date) -> List<(Stretch
   )
 }
 
+// All that an agent is told about a claim of theirs that's set aside. The ruling's revision would
+// count those on their colleagues' claims.
+pub data SetAside { reviewer_id: Text, reason: Text }
+
+// Returns none until the day's supported minutes are accepted, and for a claim that stands.
+pub fn own_set_aside(db: State, user: User, key: ClaimKey) -> SetAside? {
+  stored = try db.rulings.get(key)
+  ruling = try (try own(user, stored)).last()
+  :set_aside(reason) = ruling.verdict else return none
+  if not (try db.closed_days.get(key.0)).is_support_accepted() { return none }
+  SetAside { reviewer_id: ruling.signed.user_id, reason }
+}
+
 // The user's remainders that stand returned, on any day.
 pub fn own_returned_stretches(db: State, user: User) -> List<(StretchKey, Stretch)> {
   claim are_in_order(result)

@@ -8,15 +8,16 @@ import server/two_worlds
 import ./account { joined, signed_in }
 import ./center { set_settings }
 import ./claims { claims_of, details, lose, today, yesterday }
-import ./days { Center, as_seen, close_day, summary_of }
+import ./days { Center, as_seen, bad_day, close_day, summary_of }
 import ./main { play }
 import ./people { id_of, invited }
 import ./queue
 import ./report
 import ./remainders { RemainderRef, day_in_review, remainder }
-import ./rulings { claim_of }
+import ./rulings { accept_day, claim_of, doubt }
 import ./systems { system_id }
 import ./my_day
+import ./evidence
 
 fn play_with_phones(scene: fn()) {
   play(() => {
@@ -160,6 +161,8 @@ test "a reviewer can't tell what's in a claim while its day is open" with scenar
       review_examples(signed_in("avocet"), rae, "avocet")
       guess = remainder("ann", "Phones", "09:00")
       _ = rae.post_call(Server.days.accept_supported(as_seen(yesterday)))
+      _ = rae.post_call(Server.days.set_aside(claim_of("ann"), "Is it here?"))
+      _ = rae.post_call(Server.days.restore(claim_of("ann")))
       _ = rae.post_call(Server.remainders.accept(guess))
       _ = rae.post_call(Server.remainders.send_back(guess, "Is it here?"))
       _ = rae.post_call(Server.remainders.undo(guess))
@@ -207,6 +210,48 @@ test "an agent can't tell what becomes of a colleague's remainder" with scenario
   })
 }
 
+// Ann's claim is all that would back Bo's.
+test "an agent can't tell a colleague's claim that was set aside from one that was never made"
+    with scenarios {
+  set_time_limit(5m)
+  two_worlds.run(play_with_phones, worlds => {
+    (ann, bo, rae) = (joined("ann"), joined("bo"), invited("rae", :reviewer).0)
+    set_settings(required: 2)
+    hand_in_examples(bo, "bo")
+    backing = Server.claims.hand_in(yesterday, details("Phones", "10:10-10:20"))
+    _ = worlds.secretly(owner: ann, outsiders: [bo, anonymous()], () => ann.post_call(backing))
+    close_day(rae)
+    doubting = rae.post_call(Server.days.set_aside(claim_of("ann"), "Ann took calls"))
+    expect (doubting.status() == 200) == not claims_of(ann).is_empty()
+    accept_day(rae)
+    rae.send(Server.remainders.send_back(remainder("bo", "Phones", "10:00"), "Only Bo says so"))
+    expect bo.send(Server.my_day.get(yesterday)).totals.returned == 30
+    try_reviewing(bo)
+  })
+}
+
+test "an agent can't tell that their own claim is set aside until that's final, or that it ever was"
+    with scenarios {
+  set_time_limit(5m)
+  is_restored = each(false, true)
+  two_worlds.run(play_with_phones, worlds => {
+    (ann, bo, rae) = (joined("ann"), joined("bo"), invited("rae", :reviewer).0)
+    set_settings(required: 2)
+    hand_in_examples(bo, "bo")
+    lose(ann, "Phones", "10:10-10:20")
+    close_day(rae)
+    doubting = Server.days.set_aside(claim_of("bo"), "Bo took calls")
+    _ = worlds.secretly(owner: rae, outsiders: [bo, anonymous()], () => rae.post_call(doubting))
+    if is_restored {
+      _ = rae.post_call(Server.days.restore(claim_of("bo", rulings: 1)))
+      accept_day(rae)
+    }
+
+    _ = (claims_of(bo), rae.send(Server.evidence.all_claims(yesterday)))
+    try_reviewing(bo)
+  })
+}
+
 // Waits for the next thing that the server sends the tab, and returns it with how many seconds that
 // took. `becomes_true` doesn't look often enough to time it more closely.
 fn next_news(tab: BrowserTab, meanwhile: fn()) -> (Text, Int) {
@@ -240,6 +285,23 @@ test "an agent's open page isn't nudged by what colleagues do" with scenarios, t
     })
 
     expect own.0.contains("2027-02-28") and own.1 < quiet.1
+  })
+}
+
+test "an agent's open page isn't nudged by a ruling, even on their own claim"
+    with scenarios, test_tabs {
+  play(() => {
+    Center { bo, rae, .. } = bad_day()
+    close_day(rae)
+    tab = bo.open_tab("/claims?date=2027-02-28")
+    _ = next_news(tab, () => {})
+    quiet = next_news(tab, () => {})
+    busy = next_news(tab, () => {
+      for name in ["bo", "cy"] { doubt(rae, name) }
+      rae.send(Server.days.restore(claim_of("bo", rulings: 1)))
+    })
+
+    expect busy == quiet
   })
 }
 

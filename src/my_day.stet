@@ -5,6 +5,7 @@ import server/backend { Now, User }
 import ../share/minutes { Span }
 import ../share/outcomes { Outcome, Totals }
 import ./access
+import ./account
 import ./claims
 import ./claims { OwnClaim }
 import ./clock
@@ -16,7 +17,9 @@ import ./systems
 import ./tally
 import ./tally { Piece }
 
-pub data ListedClaim { own: OwnClaim, system: Text, span: Span }
+pub data ShownSetAside { by: Text, reason: Text }
+
+pub data ListedClaim { own: OwnClaim, system: Text, span: Span, set_aside: ShownSetAside? }
 
 pub data SystemLane { key id: Text, system: Text, pieces: List<Piece> }
 
@@ -77,6 +80,8 @@ fn listed_claims(db: State, user: User, date: Date) -> List<ListedClaim> {
     own: claims.shown(date, key.2, saved),
     system: systems.name_of(db, saved.system_id),
     span: saved.span,
+    set_aside: access.own_set_aside(db, user, key)
+      .map(it => ShownSetAside { by: account.name_of(db, it.reviewer_id), reason: it.reason }),
   })
 
   listed.sorted_by(it => it.span.start)

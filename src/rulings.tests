@@ -133,7 +133,12 @@ test "a claim is set aside with the day's own number, and restored after a resta
     sam.send(Server.days.restore(claim_of("dee", rulings: 1)))
     expect supported(sam) == 180 and left_over(sam) == at_first
     accept_day(sam)
-    expect signed_in("dee").send(Server.my_day.get(yesterday)).totals.excused() == 50
+    dees = signed_in("dee").send(Server.my_day.get(yesterday))
+    expect dees.totals.excused() == 50 and dees.claims.map(it => it.set_aside) == [none]
+    expect sam.send(Server.report.get(yesterday.year_month())).agents.all(it => it.set_aside == 0)
+    expect sam.send(Server.evidence.all_claims(yesterday))
+        .flat_map(row => row.rulings.map(it => (copy it.by, copy it.verdict)))
+      == [("rae", :set_aside("Took calls then")), ("sam", :restored)]
   })
 }
 
@@ -556,5 +561,58 @@ test "a remainder has the reasons for just its own claims, and a return starts w
     tab = rae.open_tab(review)
     tab.click("Return dee, CRM, 10:00–11:40")
     expect tab.value("Reason") == "Third"
+  })
+}
+
+// ## What agents see
+
+const own_day = "/claims?date=2027-02-28"
+
+test "an agent is told of their own claim once the day is accepted, and a colleague never is"
+    with scenarios, test_tabs {
+  play(() => {
+    (rae, sam) = day_of_three_friends()
+    close_day(rae)
+    agents = ["ana", "ben", "cy", "dee", "eli", "fay"].map(name => signed_in(name))
+    before = agents.map(agent => agent.send(Server.my_day.get(yesterday)))
+    (dees, elis) = (agents[3].open_tab(own_day), agents[4].open_tab(own_day))
+    screens = (dees.screen(), elis.screen())
+    doubt(rae, "dee")
+    wait(3s)
+    expect agents.map(agent => agent.send(Server.my_day.get(yesterday))) == before
+    expect (dees.screen(), elis.screen()) == screens
+
+    accept_day(sam)
+    wait(3s)
+    told = "rae set this claim aside: “Took calls then”"
+    expect dees.is_visible(told) and dees.is_visible("2 h waiting for review")
+    expect elis.screen() == screens.1 and elis.is_visible("2 h waiting for review")
+
+    rae.send(Server.remainders.send_back(remainder("dee", "CRM", "14:00"), "Took calls then"))
+    wait(3s)
+    dees.type("Reply about CRM, 14:00–16:00", "See ticket 7")
+    dees.click("Send reply")
+    sam.send(Server.remainders.accept(remainder("dee", "CRM", "14:00", steps: 2)))
+    wait(3s)
+    expect dees.is_visible("2 h excused, of 2 h claimed") and dees.is_visible(told)
+    expect not elis.received_text().contains("Took calls")
+  })
+}
+
+test "an agent sees only the last word on each of their claims" with scenarios, test_tabs {
+  play(() => {
+    (rae, sam) = day_of_two_claims_by_ana()
+    close_day(rae)
+    for number in [1, 2] {
+      doubt(rae, "ana", number, "A slip")
+      rae.send(Server.days.restore(claim_of("ana", number, rulings: 1)))
+    }
+
+    sam.send(Server.days.set_aside(claim_of("ana", 2, rulings: 2), "On a break"))
+    accept_day(rae)
+    tab = signed_in("ana").open_tab(own_day)
+    expect tab.texts(css(".claims small"))
+      == ["40 min", "1 h 10 min", "sam set this claim aside: “On a break”"]
+    expect not tab.received_text().contains("A slip")
   })
 }

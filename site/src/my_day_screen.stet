@@ -107,6 +107,9 @@ view ClaimRow(row: ListedClaim, listed: List<ListedSystem>, is_today: Bool, may_
           {length_text(row.span.length())}
           if not row.own.details.note.is_blank() { " · {row.own.details.note}" }
         </small>
+        if row.set_aside is some(ruling) {
+          <small class="danger">"{ruling.by} set this claim aside: “{ruling.reason}”"</small>
+        }
       </div>
       if may_change {
         <button class="ghost small" aria-label="Correct {@title}" on.click={@is_editing = true}>
