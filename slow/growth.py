@@ -35,10 +35,19 @@ def review_times(agents_count, systems_count, required):
         claims = {email: [draw() for _ in range(big_outage.CLAIMS_EACH)] for email in agents}
         big_outage.hand_in(agents, day, claims)
 
+        # A day with nothing supported never waits, so none of its claims can be set aside.
+        agent_id = next(it["id"] for it in admin.call("people/list") if it["email"] in agents)
+        claim = {"date": day, "agent_id": agent_id, "number": 1}
+        rulings = [] if required == AGENTS else [
+            ("days/set_aside", {"seen": {**claim, "rulings": 0}, "reason": "Took calls then"}),
+            ("days/restore", {"seen": {**claim, "rulings": 1}}),
+        ]
+
         times = {}
         for export, arguments in [
             ("days/close", {"seen": {"date": day, "required": required}}),
-            ("days/accept_supported", {"seen": {"date": day, "revision": 0}}),
+            *rulings,
+            ("days/accept_supported", {"seen": {"date": day, "revision": len(rulings)}}),
             ("sheet/get", {"date": day}),
             ("evidence/for_remainders", {"date": day}),
             ("evidence/all_claims", {"date": day}),

@@ -8,10 +8,12 @@ import ../share/outcomes { Outcome, Totals }
 import ./account { joined, signed_in }
 import ./center { set_settings }
 import ./claims { lose, yesterday }
-import ./days { as_seen, close_day, summary_of }
+import ./days { ClaimRef, as_seen, close_day, summary_of }
 import ./main { play }
 import ./people { promote }
 import ./remainders { remainder }
+import ./rulings { claim_of }
+import ./evidence
 import ./my_day
 import ./report
 
@@ -29,33 +31,61 @@ type Steps = List<(Act, u8)> where it.size <= 10
 
 data Remainder { agent: Agent, system: System, start: Int, acts: List<Act> = [] }
 
-data Model { claims: List<Lost>, is_accepted: Bool = false, remainders: List<Remainder> = [] }
+// Each picks a claim to set aside, or to restore if it's set aside already.
+type Doubts = List<u8> where it.size <= 4
 
-fn Model.has_claimed(self, agent: Agent, system: System, minute: Int) -> Bool {
-  @claims.any(it => {
+// `ruled_on` has a claim's position once for each time that it has been set aside or restored.
+data Model {
+  claims: List<Lost>,
+  ruled_on: List<Int> = [],
+  is_accepted: Bool = false,
+  remainders: List<Remainder> = [],
+}
+
+fn Model.rulings(self, position: Int) -> Int { @ruled_on.count(it => it == position) }
+
+fn Model.claims_where(self, is_set_aside: Bool) -> List<Lost> {
+  var found = List<Lost>()
+  for position, lost in @claims {
+    if (@rulings(position) % 2 == 1) == is_set_aside { found.push(lost) }
+  }
+
+  found
+}
+
+fn covers(claims: [Lost], agent: Agent, system: System, minute: Int) -> Bool {
+  claims.any(it => {
     it.agent == agent and it.system == system and it.start <= minute <= it.start + it.extra
   })
 }
 
-fn Model.is_supported(self, system: System, minute: Int) -> Bool {
-  Agent.all.count(agent => @has_claimed(agent, system, minute)) >= 2
+fn Model.has_claimed(self, agent: Agent, system: System, minute: Int) -> Bool {
+  covers(@claims, agent, system, minute)
+}
+
+// It's as if the claims that are set aside had never been handed in.
+fn Model.is_supported(self, agent: Agent, system: System, minute: Int) -> Bool {
+  handed_in = @claims_where(is_set_aside: false)
+  down = Agent.all.filter(it => covers(handed_in, it, system, minute))
+  down.has(agent) and down.size >= 2
 }
 
 fn Model.is_left(self, agent: Agent, system: System, minute: Int) -> Bool {
-  @has_claimed(agent, system, minute) and not @is_supported(system, minute)
+  @has_claimed(agent, system, minute) and not @is_supported(agent, system, minute)
 }
 
 fn Model.has_supported_minute(self, agent: Agent) -> Bool {
   for system in System.all {
     for minute in 0..day_length {
-      if @has_claimed(agent, system, minute) and @is_supported(system, minute) { return true }
+      if @is_supported(agent, system, minute) { return true }
     }
   }
 
   false
 }
 
-fn Model.close(edit self) {
+fn Model.find_remainders(edit self) {
+  @remainders.clear()
   for agent in Agent.all {
     for system in System.all {
       for start in 0..day_length {
@@ -65,6 +95,23 @@ fn Model.close(edit self) {
       }
     }
   }
+}
+
+fn Model.is_marked(self, remainder: Remainder) -> Bool {
+  var minute = remainder.start
+  while @is_left(remainder.agent, remainder.system, minute) {
+    if covers(@claims_where(is_set_aside: true), remainder.agent, remainder.system, minute) {
+      return true
+    }
+
+    minute += 1
+  }
+
+  false
+}
+
+fn Model.count_set_aside(self, agent: Agent) -> Int {
+  @claims_where(is_set_aside: true).count(it => it.agent == agent)
 }
 
 fn Remainder.outcome(self) -> Outcome {
@@ -85,7 +132,7 @@ fn Remainder.allows(self, act: Act) -> Bool {
 
 fn Model.outcome(self, agent: Agent, system: System, minute: Int) -> Outcome? {
   if not @has_claimed(agent, system, minute) { return none }
-  if @is_supported(system, minute) {
+  if @is_supported(agent, system, minute) {
     return if @is_accepted { :backed } else { :waiting }
   }
 
@@ -116,6 +163,8 @@ fn check_agents(model: Model, agents: [TestClient]) {
   for agent in Agent.all {
     day = agents[Int(agent)].send(Server.my_day.get(yesterday))
     expect day.totals == model.totals(agent)
+    expect day.claims.count(it => it.set_aside is not none)
+      == if model.is_accepted { model.count_set_aside(agent) } else { 0 }
     for system in System.all {
       pieces = day.lanes.filter(lane => lane.system == system.name).flat_map(lane => lane.pieces)
       for minute in 0..day_length {
@@ -130,6 +179,14 @@ fn check_reviewer(model: Model, reviewer: TestClient) {
   expect summary_of(reviewer).remainders_waiting
     == model.remainders.count(it => it.outcome() is :waiting)
 
+  listed = reviewer.send(Server.evidence.for_remainders(yesterday))
+  expect listed
+      .map(it => "{it.agent} {it.system} {it.span.start} {not it.reasons_set_aside.is_empty()}")
+      .sorted()
+    == model.remainders
+      .map(it => "{it.agent.name} {it.system.name} {it.start} {model.is_marked(it)}")
+      .sorted()
+
   report = reviewer.send(Server.report.get(yesterday.year_month()))
   rows = reviewer.get("/excused.csv?month=2027-02").body
     .lines()[1..]
@@ -138,6 +195,8 @@ fn check_reviewer(model: Model, reviewer: TestClient) {
     expected = model.totals(agent)
     expect (report.agents.first_where(it => it.name == agent.name)?.totals else Totals {})
       == expected
+    expect (report.agents.first_where(it => it.name == agent.name)?.set_aside else 0)
+      == model.count_set_aside(agent)
     expect rows
         .filter(row => row[1] == agent.name)
         .sum(row => row[5].to_int() else panic("minutes"))
@@ -145,9 +204,19 @@ fn check_reviewer(model: Model, reviewer: TestClient) {
   }
 }
 
+// Sets the claim aside or restores it, whichever comes next, and returns the reply's status.
+fn rule(reviewer: TestClient, seen: Seen<ClaimRef>) -> Int {
+  if seen.value.rulings % 2 == 1 {
+    return reviewer.post_call(Server.days.restore(seen)).status()
+  }
+
+  reviewer.post_call(Server.days.set_aside(seen, "No")).status()
+}
+
 test "agents, the report and the spreadsheet agree with a plain model" (
   claims: Claims,
   promoted: Agent,
+  doubts: Doubts,
   steps: Steps,
 ) with scenarios {
   set_time_limit(5m)
@@ -162,18 +231,38 @@ test "agents, the report and the spreadsheet agree with a plain model" (
     var model = Model { claims }
     check_agents(model, agents)
     close_day(admin)
-    model.close()
+    model.find_remainders()
     check_agents(model, agents)
     check_reviewer(model, admin)
 
     promote(promoted.name)
-    tried = agents[Int(promoted)].post_call(Server.days.accept_supported(as_seen(yesterday)))
+    is_waiting = Agent.all.any(agent => model.has_supported_minute(agent))
+    for choice in doubts {
+      position = Int(choice) % claims.size
+      (lost, made) = (claims[position], model.rulings(position))
+      seen =
+        claim_of(lost.agent.name, claims[..=position].count(it => it.agent == lost.agent), made)
+      is_own_system = claims.any(it => it.agent == promoted and it.system == lost.system)
+      expect rule(agents[Int(promoted)], seen)
+        == if is_waiting and not is_own_system { 200 } else { 403 }
+      if is_own_system {
+        expect rule(admin, seen) == if is_waiting { 200 } else { 403 }
+      }
+
+      if is_waiting { model.ruled_on.push(position) }
+      model.find_remainders()
+      check_agents(model, agents)
+      check_reviewer(model, admin)
+    }
+
+    accepting = Server.days.accept_supported(as_seen(yesterday, model.ruled_on.size))
+    tried = agents[Int(promoted)].post_call(accepting)
     model.is_accepted = not model.has_supported_minute(promoted)
     expect tried.status() == if model.is_accepted { 200 } else { 403 }
     check_agents(model, agents)
     check_reviewer(model, admin)
 
-    admin.send(Server.days.accept_supported(as_seen(yesterday)))
+    admin.send(accepting)
     model.is_accepted = true
     check_agents(model, agents)
     check_reviewer(model, admin)

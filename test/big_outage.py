@@ -1,7 +1,8 @@
 #!/usr/bin/env python3
 """Plays a large outage through the built server, with agents who hand in their claims at once.
 
-The spreadsheet is then compared with a count that's made here, minute by minute.
+Some claims are set aside, and the spreadsheet is then compared with a count that's made here, minute
+by minute, as if those had never been handed in.
 """
 import collections
 import concurrent.futures
@@ -65,6 +66,10 @@ def draw_claims(rng, system_ids):
     for _ in range(CLAIMS_EACH):
         start = int(min(max(rng.gauss(720, 200), 0), 1300))
         yield rng.choice(system_ids), start, start + rng.randint(1, 90)
+
+
+def minutes_near_noon(_system_id, start, end):
+    return min(end, 780) - max(start, 660)
 
 
 def supported_minutes(claims_by_agent):
@@ -160,18 +165,36 @@ def play(admin, log_path):
 
     timed(admin, "days/close", seen={"date": DAY, "required": REQUIRED})
 
+    # Three agents each have a claim from the busiest hours set aside, and the last is restored.
+    everyone = admin.call("people/list")
     supported = supported_minutes(claims_by_agent)
-    promoted = next(person for person in admin.call("people/list") if person["email"] in supported)
+    *doubted, promoted = [person for person in everyone if person["email"] in supported][:4]
+    for person in doubted:
+        claims = claims_by_agent[person["email"]]
+        position = max(range(CLAIMS_EACH), key=lambda at: minutes_near_noon(*claims[at]))
+        claim = {"date": DAY, "agent_id": person["id"], "number": position + 1, "rulings": 0}
+        timed(admin, "days/set_aside", seen=claim, reason="Took calls then")
+        if person is doubted[-1]:
+            timed(admin, "days/restore", seen={**claim, "rulings": 1})
+        else:
+            del claims[position]
+
+    at_first, supported = supported, supported_minutes(claims_by_agent)
+    assert supported != at_first
+    stale = json.dumps({"seen": {"date": DAY, "revision": 0}})
+    refusal = admin.request("POST", "/_calls/days/accept_supported", stale, status=400)
+    assert "Look at the supported minutes again" in refusal
+
     admin.call("people/set_role", id=promoted["id"], role="reviewer")
-    seen = {"date": DAY, "revision": 0}
+    seen = {"date": DAY, "revision": timed(admin, "sheet/get", date=DAY)["revision"]}
     refusal = agents[promoted["email"]].request(
         "POST", "/_calls/days/accept_supported", json.dumps({"seen": seen}), status=403)
     assert "Some of these minutes are your own" in refusal
 
     timed(admin, "days/accept_supported", seen=seen)
     assert len(timed(admin, "people/namesakes")) == AGENTS
-    timed(admin, "sheet/get", date=DAY)
-    timed(admin, "report/get", month=DAY[:7])
+    report = timed(admin, "report/get", month=DAY[:7])
+    assert sum(row["set_aside"] for row in report["agents"]) == 2
     assert timed(admin, "evidence/for_remainders", date=DAY)
     assert len(timed(admin, "evidence/all_claims", date=DAY)) == AGENTS * CLAIMS_EACH
 
