@@ -82,8 +82,7 @@ fn rule_on(staff: Staff, edit db: State, tx: Tx, seen: Seen<ClaimRef>, verdict: 
   db.rulings.put(key, Private(key.1, made))
   db.closed_days.put(date, ClosedDay { ..day, revision })
   cuts = cut_up(db, staff, date, day.required)
-  _ = db.stretches.remove_range(:under(date))
-  save_stretches(edit db.stretches, date, cuts)
+  replace_stretches(edit db.stretches, date, cuts)
 }
 
 fn cut_up(db: State, staff: Staff, date: Date, required: Int) -> List<Cut> {
@@ -107,6 +106,20 @@ fn save_stretches(edit stretches: Stretches, date: Date, cuts: [Cut]) {
     invariant stretches.count_in(:under(date)) == (old stretches).count_in(:under(date)) + done
 
     stretches.insert(key_for(date, cut), row_for(cut))
+  }
+}
+
+// Writes only the rows that differ. On a large day that's a small part of them, and to write them
+// all again would take more memory than closing did.
+fn replace_stretches(edit stretches: Stretches, date: Date, cuts: [Cut]) {
+  wanted = Set.of(cuts.map(cut => key_for(date, cut)))
+  for key in stretches.keys_in(:under(date)) {
+    if not wanted.has(key) { stretches.remove(key) }
+  }
+
+  for cut in cuts {
+    (key, row) = (key_for(date, cut), row_for(cut))
+    if stretches.get(key) != row { stretches.put(key, row) }
   }
 }
 
