@@ -85,6 +85,11 @@ pub data SetAside { reviewer_id: Text, reason: Text }
 
 // Returns none until the day's supported minutes are accepted, and for a claim that stands.
 pub fn own_set_aside(db: State, user: User, key: ClaimKey) -> SetAside? {
+  claim if result is not none {
+    db.rulings.row(key)?.owner == user.id
+      and db.closed_days.row(key.0)?.support is some(:accepted(_))
+  }
+
   stored = try db.rulings.get(key)
   ruling = try (try own(user, stored)).last()
   :set_aside(reason) = ruling.verdict else return none
@@ -188,6 +193,8 @@ pub fn stretch_to_review(db: State, staff: Staff, key: StretchKey) -> Stretch {
 }
 
 pub fn claim_to_review(db: State, staff: Staff, key: ClaimKey) -> Claim {
+  claim if succeeds { db.claim_at(key) == result }
+
   for_review(db, staff, key.0, db.claims.get(key) else fail calls.not_found())
 }
 
@@ -247,6 +254,15 @@ pub fn ruling_refusal(
   date: Date,
   system_id: Str,
 ) -> Text? {
+  spec is_own_system = any key: ClaimKey {
+    key.0 == date and key.1 == reviewer_id and db.claim_at(key)?.system_id == system_id
+  }
+
+  claim succeeds == db.closed_days.has(date)
+  claim if succeeds {
+    (result is none) == (db.closed_days.row(date)?.support is some(:waiting) and not is_own_system)
+  }
+
   if closed_day(db, date).support is not :waiting {
     return "Claims can only be set aside or restored while supported minutes wait to be accepted."
   }

@@ -77,16 +77,27 @@ fn rule_on(staff: Staff, edit db: State, tx: Tx, seen: Seen<ClaimRef>, verdict: 
     panic("no remainder is decided while the supported minutes wait")
   }
 
+  prove every other: StretchKey {
+    if other.0 == date and db.stretch_at(other) is some(stretch) { stretch.history.is_empty() }
+  }
+
   revision = day.revision + 1
   made.push(Ruling { verdict, signed: signature(tx), revision })
   db.rulings.put(key, Private(key.1, made))
   db.closed_days.put(date, ClosedDay { ..day, revision })
   cuts = cut_up(db, staff, date, day.required)
   replace_stretches(edit db.stretches, date, cuts)
+
+  // For the proof of the rules: the day had no decisions to lose, and it has none now.
+  prove every other: StretchKey {
+    if other.0 == date and db.stretch_at(other) is some(stretch) { stretch.history.is_empty() }
+  }
 }
 
 fn cut_up(db: State, staff: Staff, date: Date, required: Int) -> List<Cut> {
-  support.split(access.claims_to_review(db, staff, date).map(row => row.lost()), required)
+  claims = access.claims_to_review(db, staff, date).map(row => row.lost())
+  prove identical(claims, db.lost_on(date))  // which is what the rules cut up
+  support.split(claims, required)
 }
 
 type Stretches = store.Table<StretchKey, Private<Stretch>, store.InMemory, StretchIndexes>
@@ -112,15 +123,71 @@ fn save_stretches(edit stretches: Stretches, date: Date, cuts: [Cut]) {
 // Writes only the rows that differ. On a large day that's a small part of them, and to write them
 // all again would take more memory than closing did.
 fn replace_stretches(edit stretches: Stretches, date: Date, cuts: [Cut]) {
-  wanted = Set.of(cuts.map(cut => key_for(date, cut)))
-  for key in stretches.keys_in(:under(date)) {
-    if not wanted.has(key) { stretches.remove(key) }
+  // For the proof of the rules: this leaves a row for each cut, and changes no other day's.
+  proved require cuts.all_distinct(cut => key_for(date, cut))
+  claim stretches.count_in(:under(date)) == cuts.size
+  claim every cut in cuts { stretches.row(key_for(date, cut)) == row_for(cut) }
+  claim every key: StretchKey {
+    if key.0 != date {
+      identical(stretches.row(key), (old stretches).row(key))
+    } else {
+      stretches.row(key) is none or any cut in cuts {
+        key == key_for(date, cut) and stretches.row(key) == row_for(cut)
+      }
+    }
   }
 
-  for cut in cuts {
+  for done, cut in cuts {
+    invariant every earlier in cuts[..done] {
+      stretches.row(key_for(date, earlier)) == row_for(earlier)
+    }
+
+    invariant every other: StretchKey {
+      other.0 == date or identical(stretches.row(other), (old stretches).row(other))
+    }
+
     (key, row) = (key_for(date, cut), row_for(cut))
     if stretches.get(key) != row { stretches.put(key, row) }
   }
+
+  keep_only(edit stretches, date, Set.of(cuts.map(cut => key_for(date, cut))))
+}
+
+fn keep_only(edit stretches: Stretches, date: Date, wanted: Set<StretchKey>) {
+  proved require every key in wanted { key.0 == date and stretches.row(key) is not none }
+  claim stretches.count_in(:under(date)) == wanted.size
+  claim every key: StretchKey {
+    if key.0 == date and not wanted.has(key) {
+      stretches.row(key) is none
+    } else {
+      identical(stretches.row(key), (old stretches).row(key))
+    }
+  }
+
+  saved = stretches.all().under(date).keys()
+  prove every key: StretchKey {
+    saved.has(key) == (key.0 == date and stretches.row(key) is not none)
+  }
+
+  for done, key in saved {
+    invariant stretches.count_in(:under(date))
+      == saved.size - done + saved[..done].count(it => wanted.has(it))
+    invariant every other: StretchKey {
+      if saved[..done].has(other) and not wanted.has(other) {
+        stretches.row(other) is none
+      } else {
+        identical(stretches.row(other), (old stretches).row(other))
+      }
+    }
+
+    if not wanted.has(key) { stretches.remove(key) }
+  }
+
+  // The keys that are left are the wanted ones, so there are as many.
+  spec left = saved.filter(it => wanted.has(it))
+  proof pigeonhole(left, it => it, wanted.keys())
+  prove every key in wanted.keys() { saved.has(key) and left.has(key) }
+  proof pigeonhole(wanted.keys(), it => it, left)
 }
 
 fn key_for(date: Date, cut: Cut) -> StretchKey {

@@ -80,11 +80,15 @@ fn listed_claims(db: State, user: User, date: Date) -> List<ListedClaim> {
     own: claims.shown(date, key.2, saved),
     system: systems.name_of(db, saved.system_id),
     span: saved.span,
-    set_aside: access.own_set_aside(db, user, key)
-      .map(it => ShownSetAside { by: account.name_of(db, it.reviewer_id), reason: it.reason }),
+    set_aside: shown_set_aside(db, user, key),
   })
 
   listed.sorted_by(it => it.span.start)
+}
+
+fn shown_set_aside(db: State, user: User, key: ClaimKey) -> ShownSetAside? {
+  told = try access.own_set_aside(db, user, key)
+  ShownSetAside { by: account.name_of(db, told.reviewer_id), reason: told.reason }
 }
 
 fn lanes_of(db: State, user: User, date: Date) -> List<SystemLane> {

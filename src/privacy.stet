@@ -7,6 +7,7 @@ import time { Date, TimeOfDay }
 import server/backend { Now, Tx, User }
 import server/private_rows { Private }
 import ./access
+import ./access { SetAside }
 import ./account
 import ./account { Me }
 import ./center
@@ -16,14 +17,16 @@ import ./history { Message }
 import ./my_day
 import ./remainders
 import ./remainders { RemainderRef }
+import ./rulings { Ruling }
 import ./state { Claim, ClaimKey, ClosedDay, State, Stretch, StretchKey }
 import ./systems
 import ./systems { ListedSystem }
 
 // ## What an agent may know
 
-// That's the settings, people's names, the systems, which days are closed, their own claims, and
-// those of their own stretches that a reviewer has acted on.
+// That's the settings, people's names, the systems, which days are closed, their own claims, those
+// of their own stretches that a reviewer has acted on, and which of their own claims are set aside
+// for good.
 spec fn look_alike(here: State, there: State, agent_id: Str) -> Bool {
   identical(here.settings, there.settings)
     and identical(here.names, there.names)
@@ -37,9 +40,12 @@ spec fn look_alike(here: State, there: State, agent_id: Str) -> Bool {
     and (every key: StretchKey {
       key.1 != agent_id or identical(decided_at(here, key), decided_at(there, key))
     })
+    and (every key: ClaimKey {
+      key.1 != agent_id or identical(set_aside_at(here, key), set_aside_at(there, key))
+    })
 }
 
-// This doesn't call access.stet, or a mistake there would change the rule along with the code.
+// These two don't call access.stet, or a mistake there would change the rule along with the code.
 spec fn decided_at(db: State, key: StretchKey) -> Stretch? {
   stretch = try db.stretch_at(key)
   is_decided = if stretch.is_supported {
@@ -49,6 +55,17 @@ spec fn decided_at(db: State, key: StretchKey) -> Stretch? {
   }
 
   if is_decided and db.stretches.row(key)?.owner == key.1 { stretch } else { none }
+}
+
+spec fn set_aside_at(db: State, key: ClaimKey) -> SetAside? {
+  stored = try db.rulings.row(key)
+  last = try (try stored.read(private_rows.read_as(key.1))).last()
+  is_final = db.closed_days.row(key.0)?.support is some(:accepted(_))
+  if is_final and last.verdict is :set_aside(reason) {
+    SetAside { reviewer_id: last.signed.user_id, reason }
+  } else {
+    none
+  }
 }
 
 // The proofs below would say little if `look_alike` asked for too much. This shows that it lets a
@@ -71,6 +88,24 @@ pub fn colleagues_may_differ(
   db.claims.put(claim_key, claimed)
   db.stretches.put(stretch_key, stretch)
   db.closed_days.put(stretch_key.0, day)
+  proof_only(look_alike(was, db, agent_id))
+}
+
+// It also lets any rulings on a colleague's claim differ, and on the agent's own while its day
+// waits.
+pub fn rulings_may_differ(
+  edit db: State,
+  agent_id: Str,
+  key: ClaimKey,
+  made: Private<List<Ruling>>,
+  revision: Int,
+) -> ProofOnly<Bool> {
+  proved require key.1 != agent_id or db.closed_days.row(key.0)?.support is some(:waiting)
+  claim result
+
+  was = copy db
+  db.rulings.put(key, made)
+  _ = db.closed_days.update(key.0, day => { day.revision = revision })
   proof_only(look_alike(was, db, agent_id))
 }
 
@@ -243,6 +278,11 @@ proof fn same_own_rows(here: State, there: State, user: User) {
         and access.own_decided_stretches(there, user, date) returns b {
       same_members_sorted(a, b, (x, y) => x.0 < y.0)
     }
+  }
+
+  claim every key: ClaimKey {
+    key.1 != user.id
+      or identical(access.own_set_aside(here, user, key), access.own_set_aside(there, user, key))
   }
 
   claim if access.own_returned_stretches(here, user) returns a

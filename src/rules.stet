@@ -122,8 +122,32 @@ pub State is saved_state.Stored {
             or not excused.excuses(after, key, minute)
         }
       }
+
+      // A closed day's supported minutes only change with a later revision, so a reviewer who saw
+      // this revision saw these minutes. Once they're accepted, they never change.
+      proved require every key: StretchKey {
+        if before.closed_days.row(key.0) is some(was) {
+          supported_at(before, key) == supported_at(after, key)
+            or (was.support is :waiting
+              and after.closed_days.row(key.0) is some(day)
+              and day.support is :waiting
+              and day.revision > was.revision)
+        }
+      }
+
+      // Only a reviewer or an admin sets a claim aside or restores it, and only while its day
+      // waits.
+      proved require every key: ClaimKey {
+        before.rulings.row(key) == after.rulings.row(key)
+          or (is_reviewer(tx) and before.closed_days.row(key.0)?.support is some(:waiting))
+      }
     }
   }
+}
+
+spec fn supported_at(db: State, key: StretchKey) -> Span? {
+  stretch = try db.stretch_at(key)
+  if stretch.is_supported { stretch.span } else { none }
 }
 
 fn is_reviewer(tx: Tx) -> Bool { tx.role >= Role.reviewer.rank() }
@@ -179,14 +203,17 @@ fn accepting_is_impartial(before: State, after: State, tx: Tx) -> Bool {
 
 // A revised day goes on waiting even if nothing is supported, so that a claim can be restored.
 fn State.is_split_rightly(self, date: Date, day: ClosedDay, is_closing: Bool) -> Bool {
-  claims = @claims.all().under(date).to_list().map(((key, stored)) => {
-    contents(stored).lost_by(key.1, rulings.stands(rulings_in(@rulings.get(key))))
-  })
-
-  cuts = support.split(claims, day.required)
+  cuts = support.split(@lost_on(date), day.required)
   @stretches.count_under(date) == cuts.size
     and (not is_closing or (day.support is :waiting) == cuts.any(cut => cut.is_supported))
     and cuts.all(cut => @has_saved(date, cut))
+}
+
+// This is public for a proof in days.stet. The claim in main.stet stops code from calling it.
+pub fn State.lost_on(self, date: Date) -> List<support.LostTime> {
+  @claims.all().under(date).to_list().map(((key, stored)) => {
+    contents(stored).lost_by(key.1, rulings.stands(rulings_in(@rulings.get(key))))
+  })
 }
 
 fn State.has_saved(self, date: Date, cut: support.Cut) -> Bool {
@@ -264,10 +291,18 @@ fn rulings_grow(before: State, after: State, tx: Tx) -> Bool {
 
 fn ruling_is_impartial(before: State, after: State, tx: Tx) -> Bool {
   after.rulings.all_changes(before.rulings, (key, _, _) => {
-    system_id = contents(after.claims.get(key) else return false).system_id
-    after.claims.all()
-      .under((key.0, tx.user_id))
-      .to_list()
-      .all(((_, stored)) => contents(stored).system_id != system_id)
+    system_id = contents(before.claims.get(key) else return false).system_id
+    not before.has_claim_for(key.0, tx.user_id, system_id)
   })
+}
+
+fn State.has_claim_for(self, date: Date, agent_id: Str, system_id: Str) -> Bool {
+  claim result == any key: ClaimKey {
+    key.0 == date and key.1 == agent_id and @claim_at(key)?.system_id == system_id
+  }
+
+  @claims.all()
+    .under((date, agent_id))
+    .to_list()
+    .any(((_, stored)) => contents(stored).system_id == system_id)
 }

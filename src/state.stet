@@ -139,6 +139,11 @@ pub spec fn State.stretch_at(self, key: StretchKey) -> Stretch? {
   stored.read(private_rows.read_as(stored.owner))
 }
 
+pub spec fn State.claim_at(self, key: ClaimKey) -> Claim? {
+  stored = try @claims.row(key)
+  stored.read(private_rows.read_as(stored.owner))
+}
+
 pub const database = saved_state.Database<State>.new()
 
 // Users sign in with an email address that they've shown is theirs. Their session is in a cookie.

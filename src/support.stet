@@ -251,3 +251,60 @@ pub proof fn nobody_backs_themselves(claims: [LostTime], required: Int, cut: Cut
   agents = agents_down(claims, cut.system_id, minute)
   prove agents.keys()[0] != agents.keys()[1]
 }
+
+spec fn supports(cuts: [Cut], agent_id: Str, system_id: Str, minute: Int) -> Bool {
+  any cut in cuts {
+    cut.is_supported
+      and cut.agent_id == agent_id
+      and cut.system_id == system_id
+      and cut.span.has(minute)
+  }
+}
+
+// The supported minutes are those that there would be if only the claims that stand had been handed
+// in.
+pub proof fn as_if_never_handed_in(
+  claims: [LostTime],
+  handed_in: [LostTime],
+  required: Int,
+  agent_id: Str,
+  system_id: Str,
+  minute: Int,
+) {
+  require every lost: LostTime { handed_in.has(lost) == (claims.has(lost) and lost.stands) }
+  claim supports(split(claims, required), agent_id, system_id, minute)
+    == supports(split(handed_in, required), agent_id, system_id, minute)
+
+  same_size(
+    agents_down(claims, system_id, minute).keys(),
+    agents_down(handed_in, system_id, minute).keys(),
+  )
+}
+
+// Setting claims aside never gains anyone a minute. Nor can it cost one on another system, so staff
+// who keep off their own systems can't move their own minutes either way.
+pub proof fn setting_aside_only_takes_away(
+  was: [LostTime],
+  now: [LostTime],
+  doubted_system: Str,
+  required: Int,
+  agent_id: Str,
+  system_id: Str,
+  minute: Int,
+) {
+  require now.size == was.size
+  require every i in 0..was.size {
+    now[i] == was[i]
+      or (was[i].system_id == doubted_system and now[i] == LostTime { ..was[i], stands: false })
+  }
+
+  spec was_supported = supports(split(was, required), agent_id, system_id, minute)
+  spec is_supported = supports(split(now, required), agent_id, system_id, minute)
+  claim was_supported or not is_supported
+  claim system_id == doubted_system or is_supported == was_supported
+
+  (before, after) =
+    (agents_down(was, system_id, minute).keys(), agents_down(now, system_id, minute).keys())
+  pigeonhole(after, id => id, before)
+  if system_id != doubted_system { same_size(before, after) }
+}
