@@ -613,6 +613,8 @@ test "an agent sees only the last word on each of their claims" with scenarios, 
     tab = signed_in("ana").open_tab(own_day)
     expect tab.texts(css(".claims small"))
       == ["40 min", "1 h 10 min", "sam set this claim aside: “On a break”"]
+    expect tab.texts(css(".claims li:has(.badge) :is(strong, .badge)"))
+      == ["Phones, 09:20–10:30", "Set aside"]
     expect not tab.received_text().contains("A slip")
   })
 }

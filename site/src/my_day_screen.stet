@@ -103,12 +103,13 @@ view ClaimRow(row: ListedClaim, listed: List<ListedSystem>, is_today: Bool, may_
     } else {
       <div>
         <strong>{@title}</strong>
+        if row.set_aside is not none { " " <span class="badge danger">"Set aside"</span> }
         <small>
           {length_text(row.span.length())}
           if not row.own.details.note.is_blank() { " · {row.own.details.note}" }
         </small>
         if row.set_aside is some(ruling) {
-          <small class="danger">"{ruling.by} set this claim aside: “{ruling.reason}”"</small>
+          <small>"{ruling.by} set this claim aside: “{ruling.reason}”"</small>
         }
       </div>
       if may_change {
