@@ -95,6 +95,8 @@ Setting aside
   or has no supported minute.
 - If a claim has been set aside or restored since a screen was drawn, accepting from that screen is
   refused, even if the minutes have come back to what it shows. So is acting on that same claim.
+- While a day's supported minutes wait, its table of claims is right below them, and has the buttons
+  to set aside and restore. Afterwards it's at the end of the review, and still has each step.
 - If setting aside leaves nothing supported, the day still waits at that step. Its button reads "Go
   on to the remainders", and counts as accepting.
 - A set-aside claim's minutes are remainders, unless another claim of its agent's has them supported.
