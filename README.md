@@ -57,7 +57,7 @@ A server that refused everything would keep those rules too. It's proved that a 
 
 **Checked on every save,** and tested: a claim is for a listed system, and only staff set someone else's name.
 
-**Everything else is only tested,** including all that the page shows, which remainders are marked "Set aside", the limits of 30 days and 50 claims, that only staff can use the staff's routes, and that reviewers can't read an open day's claims. Their counts for such a day come from the rows' keys, which aren't private. The tests cover old screens, lost replies, restarts and people acting at once. src/model.tests compares generated days with a plain model, and test/big_outage.py plays 25,000 claims by 500 agents through the built server, and sets some aside. slow/growth.py, which is run by hand, checks that a review takes time in step with its claims.
+**Everything else is only tested,** including all that the page shows, which remainders are marked "Set aside", the limits of 30 days and 50 claims, that only staff can use the staff's routes, and that reviewers can't read an open day's claims. Their counts for such a day come from the rows' keys, which aren't private. The tests cover old screens, lost replies, restarts and people acting at once. src/model.tests compares generated days with a plain model, and test/big_outage.py plays 25,000 claims by 500 agents through the built server, and sets some aside. test/many_stretches.py does so on a day that's cut into 300,000 stretches. slow/growth.py, which is run by hand, checks that a review takes time in step with its claims.
 
 The access test notes that it had no ids for a leaver to try, because no query takes one. It checks instead that a disabled admin is refused by every route that needs an account.
 

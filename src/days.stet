@@ -137,33 +137,43 @@ fn replace_stretches(edit stretches: Stretches, date: Date, cuts: [Cut]) {
     }
   }
 
+  // This comes first, so that its lists of keys are freed before any rows are added.
+  remove_others(edit stretches, date, cuts)
+  spec kept = stretches
   for done, cut in cuts {
+    invariant stretches.count_in(:under(date))
+      == kept.count_in(:under(date)) + done - cuts[..done].count(it => has_row(kept, date, it))
     invariant every earlier in cuts[..done] {
       stretches.row(key_for(date, earlier)) == row_for(earlier)
     }
 
     invariant every other: StretchKey {
-      other.0 == date or identical(stretches.row(other), (old stretches).row(other))
+      identical(stretches.row(other), kept.row(other))
+        or any earlier in cuts[..done] { other == key_for(date, earlier) }
     }
 
     (key, row) = (key_for(date, cut), row_for(cut))
     if stretches.get(key) != row { stretches.put(key, row) }
   }
-
-  keep_only(edit stretches, date, Set.of(cuts.map(cut => key_for(date, cut))))
 }
 
-fn keep_only(edit stretches: Stretches, date: Date, wanted: Set<StretchKey>) {
-  proved require every key in wanted { key.0 == date and stretches.row(key) is not none }
-  claim stretches.count_in(:under(date)) == wanted.size
+spec fn has_row(stretches: Stretches, date: Date, cut: Cut) -> Bool {
+  stretches.row(key_for(date, cut)) is not none
+}
+
+// Removes those of the day's rows that no cut has the key of.
+fn remove_others(edit stretches: Stretches, date: Date, cuts: [Cut]) {
+  proved require cuts.all_distinct(cut => key_for(date, cut))
+  claim stretches.count_in(:under(date)) == cuts.count(cut => has_row(stretches, date, cut))
   claim every key: StretchKey {
-    if key.0 == date and not wanted.has(key) {
+    if key.0 == date and every cut in cuts { key != key_for(date, cut) } {
       stretches.row(key) is none
     } else {
       identical(stretches.row(key), (old stretches).row(key))
     }
   }
 
+  wanted = Set.of(cuts.map(cut => key_for(date, cut)))
   saved = stretches.all().under(date).keys()
   prove every key: StretchKey {
     saved.has(key) == (key.0 == date and stretches.row(key) is not none)
@@ -183,11 +193,16 @@ fn keep_only(edit stretches: Stretches, date: Date, wanted: Set<StretchKey>) {
     if not wanted.has(key) { stretches.remove(key) }
   }
 
-  // The keys that are left are the wanted ones, so there are as many.
-  spec left = saved.filter(it => wanted.has(it))
-  proof pigeonhole(left, it => it, wanted.keys())
-  prove every key in wanted.keys() { saved.has(key) and left.has(key) }
-  proof pigeonhole(wanted.keys(), it => it, left)
+  // Each key that's left is one cut's, so there are as many of either.
+  spec left = saved.filter(key => wanted.has(key))
+  spec matched = cuts.filter(cut => has_row(stretches, date, cut))
+  prove every cut in matched { left.has(key_for(date, cut)) }
+  prove every key in left {
+    any cut in matched { key == key_for(date, cut) }
+  }
+
+  proof pigeonhole(matched, cut => key_for(date, cut), left)
+  proof pigeonhole(left, key => key, matched.map(cut => key_for(date, cut)))
 }
 
 fn key_for(date: Date, cut: Cut) -> StretchKey {
