@@ -1,7 +1,13 @@
 # Notes
 
 ## Open questions
-There are none.
+- **Which system should the spreadsheet name for a minute that was accepted for two?** A row for each
+  would excuse the minute twice, which rule 4 forbids, so it names one. For now a row runs on for as
+  long as its system's minutes are accepted, and the other system gets what's left. If a row could
+  start with either, it takes the one that was added to Settings first. So Phones 09:00–09:30 and CRM
+  09:20–10:00 give Phones 30 minutes and CRM 30, and a stretch that lies within another system's row
+  gets no row at all. A vendor's total can therefore be less than the time that was accepted for
+  their system. If both vendors should be asked for such a minute, that needs a separate list.
 
 ## Rules that always hold
 
@@ -57,6 +63,11 @@ Setting aside
     afterwards.
 20. An agent is never told that a colleague's claim was set aside. They're told of their own only
     once the supported minutes are accepted, and never of one that was restored.
+
+The spreadsheet
+
+21. Every row says which system, and never names one for which those minutes weren't accepted.
+22. Downloading the same month twice, with nothing changed in between, gives the same file.
 
 ## Other rules that a user would notice
 - People join by invitation only. Otherwise one agent could open three accounts and agree with
@@ -125,3 +136,9 @@ Setting aside
   A promoted agent is still told of a return on their first screen, and can reply to it.
 - The report and its spreadsheet cover closed days only. The report's "Set aside" counts each agent's
   claims that stand set aside, even on a day whose supported minutes aren't accepted yet.
+- The spreadsheet's columns are Date, Agent, Email, From, Until, Minutes and System. It goes by day,
+  then by agent, and then by each row's start.
+- A row is an unbroken stretch of an agent's excused time on one system, whether that's supported
+  minutes, accepted remainders or both. The open question says what happens where two systems overlap.
+- A row has the name that its system has at the download, even if it's retired. A name that a
+  spreadsheet would run as a formula or change, such as =1+1, gets a ' before it, as an agent's does.
