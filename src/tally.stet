@@ -133,3 +133,47 @@ pub fn excused_spans(pieces: [Piece]) -> List<Span> {
 
   runs.spans_where(minute => outcome_at(pieces, minute)?.is_excused == true)
 }
+
+// Excused minutes, and the system that they were lost to.
+pub data Loss { system_id: Text, span: Span }
+
+pub spec fn is_lost_to(losses: [Loss], system_id: Str, minute: Int) -> Bool {
+  any loss in losses {
+    loss.system_id == system_id and loss.span.start <= minute < loss.span.end
+  }
+}
+
+// The same minutes, in order and each under just one system. A system keeps its turn until its
+// minutes run out, so no unbroken stretch comes in two parts.
+pub fn one_system_at_a_time(losses: [Loss]) -> List<Loss> {
+  claim every turn in result {
+    every minute in turn.span.start..turn.span.end { is_lost_to(losses, turn.system_id, minute) }
+  }
+
+  claim every loss in losses {
+    every minute in loss.span.start..loss.span.end {
+      any turn in result { turn.span.has(minute) }
+    }
+  }
+
+  claim every later in 0..result.size {
+    every earlier in 0..later { result[earlier].span.end <= result[later].span.start }
+  }
+
+  claim every turn in result { not is_lost_to(losses, turn.system_id, turn.span.end) }
+
+  var turns = List<Loss>(), start = 0
+  while start < minutes_per_day {
+    var end = start + 1
+
+    // The least id is that of the system that was added first, so renaming one moves no minute.
+    if losses.filter(it => it.span.has(start)).map(it => it.system_id).min() is some(system_id) {
+      while losses.any(it => it.span.has(end) and it.system_id == system_id) { end += 1 }
+      turns.push(Loss { system_id, span: Span { start, end } })
+    }
+
+    start = end
+  }
+
+  turns
+}
