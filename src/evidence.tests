@@ -142,7 +142,7 @@ test "a review shows namesakes with their addresses, and the spreadsheet doesn't
 
     tab.click("Accept {first_maria}, CRM, 10:00–10:20")
     expect rae.get("/excused.csv?month=2027-02").body.lines()[1..].map(line => Text(line.trim()))
-      == [`"2027-02-28","Maria Garcia","maria.g@example.com","10:00","10:20","20"`]
+      == [`"2027-02-28","Maria Garcia","maria.g@example.com","10:00","10:20","20","CRM"`]
   })
 }
 

@@ -3,11 +3,12 @@
 import time { Date }
 import server/backend { Staff }
 import ../share/minutes { Span, minutes_per_day }
-import ./report
+import ./access
 import ./state { State, StretchKey }
 import ./tally
+import ./tally { Loss }
 
-pub data Row { date: Date, agent_id: Text, span: Span }
+pub data Row { date: Date, agent_id: Text, system_id: Text, span: Span }
 
 // Whether the stretch that's saved under this key has the minute, and has been accepted.
 pub spec fn excuses(db: State, key: StretchKey, minute: Int) -> Bool {
@@ -25,8 +26,21 @@ pub spec fn excuses(db: State, key: StretchKey, minute: Int) -> Bool {
 spec fn is_accepted(db: State, row: Row) -> Bool {
   every minute in row.span.start..row.span.end {
     any key: StretchKey {
-      key.0 == row.date and key.1 == row.agent_id and excuses(db, key, minute)
+      key.0 == row.date
+        and key.1 == row.agent_id
+        and key.2 == row.system_id
+        and excuses(db, key, minute)
     }
+  }
+}
+
+// The minute after the row's last wasn't accepted for its system.
+spec fn runs_to_its_end(db: State, row: Row) -> Bool {
+  every key: StretchKey {
+    key.0 != row.date
+      or key.1 != row.agent_id
+      or key.2 != row.system_id
+      or not excuses(db, key, row.span.end)
   }
 }
 
@@ -40,22 +54,27 @@ spec fn is_listed(rows: [Row], db: State, key: StretchKey) -> Bool {
   }
 }
 
+// An agent's rows for a day go by their start, and never overlap, whatever their systems.
 spec fn are_apart(rows: [Row]) -> Bool {
   every later in 0..rows.size {
     every earlier in 0..later {
       rows[earlier].date != rows[later].date
         or rows[earlier].agent_id != rows[later].agent_id
-        or rows[earlier].span.end < rows[later].span.start
+        or rows[earlier].span.end <= rows[later].span.start
     }
   }
 }
 
 pub fn rows(db: State, staff: Staff, first: Date, last: Date) -> List<Row> {
-  // The rows have only accepted minutes, all of them, and each once.
+  // The rows have only minutes that were accepted for their system, every accepted minute, and each
+  // once.
   claim succeeds and every row in result { first <= row.date <= last and is_accepted(db, row) }
   claim succeeds
     and every key: StretchKey { not (first <= key.0 <= last) or is_listed(result, db, key) }
   claim succeeds and are_apart(result)
+
+  // Time that runs on with the same system is never cut into two rows.
+  claim succeeds and every row in result { runs_to_its_end(db, row) }
 
   dates = first.through(last)
   var found = List<Row>()
@@ -73,26 +92,47 @@ fn rows_on(db: State, staff: Staff, date: Date) -> List<Row> {
   claim succeeds and every row in result { row.date == date and is_accepted(db, row) }
   claim succeeds and every key: StretchKey { key.0 != date or is_listed(result, db, key) }
   claim succeeds and are_apart(result)
+  claim succeeds and every row in result { runs_to_its_end(db, row) }
 
-  by_agent = report.reviewed_pieces(db, staff, date)
+  by_agent = losses_by_agent(db, staff, date)
   prove every key: StretchKey {
     every minute in 0..minutes_per_day {
       if key.0 == date and excuses(db, key, minute) {
-        by_agent.get(key.1) is some(pieces) and tally.is_excused(pieces, minute)
+        by_agent.get(key.1) is some(losses) and tally.is_lost_to(losses, key.2, minute)
       }
     }
   }
 
   var found = List<Row>()
-  for agent_id, pieces in by_agent {
+  for agent_id, losses in by_agent {
     invariant every key: StretchKey {
       key.0 != date or _rest.has(key.1) or is_listed(found, db, key)
     }
 
     invariant are_apart(found) and every row in found { not _rest.has(row.agent_id) }
 
-    found.append(tally.excused_spans(pieces).map(span => Row { date, agent_id, span }))
+    turns = tally.one_system_at_a_time(losses)
+    found.append(turns.map(turn => Row {
+      date,
+      agent_id,
+      system_id: turn.system_id,
+      span: turn.span,
+    }))
   }
 
   found
+}
+
+// Each agent's accepted stretches, in the order of the agents' ids. It's empty while the day is
+// open.
+fn losses_by_agent(db: State, staff: Staff, date: Date) -> Map<Text, List<Loss>> {
+  day = db.closed_days.get(date) else return Map()
+  var by_agent = Map<Text, List<Loss>>()
+  for (key, stretch) in access.stretches_to_review(db, staff, date) {
+    if stretch.piece(day.is_support_accepted()).outcome.is_excused {
+      by_agent.get_or_insert(key.1, []).push(Loss { system_id: key.2, span: stretch.span })
+    }
+  }
+
+  by_agent
 }

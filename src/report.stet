@@ -59,7 +59,7 @@ export query get(staff: Staff, db: State, month: YearMonth) -> Report {
 }
 
 // What has become of each agent's time, by their id. It's empty while the day is open.
-pub fn reviewed_pieces(db: State, staff: Staff, date: Date) -> Map<Text, List<Piece>> {
+fn reviewed_pieces(db: State, staff: Staff, date: Date) -> Map<Text, List<Piece>> {
   day = db.closed_days.get(date) else return Map()
   sheet.pieces_by_agent(access.stretches_to_review(db, staff, date), day.is_support_accepted())
 }

@@ -85,7 +85,7 @@ fn left_over(reviewer: TestClient) -> List<Text> {
 fn excused_rows(reviewer: TestClient) -> List<Text> {
   reviewer.get("/excused.csv?month=2027-02").body.lines()[1..].map(line => {
     cells = line.trim().replace(`"`, "")
-    "{cells.split(',').list()[1]} {cells.cut_last(',').1 else ""}"
+    "{cells.split(',').list()[1]} {cells.split(',').list()[5]}"
   })
 }
 

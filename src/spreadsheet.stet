@@ -10,6 +10,7 @@ import ../share/minutes { clock_text }
 import ./account
 import ./excused
 import ./state { State, database }
+import ./systems
 
 data Chosen is http.Query { month: YearMonth }
 
@@ -28,8 +29,9 @@ pub fn add_route(edit router: backend.Router) {
 }
 
 fn excused_time(db: State, staff: Staff, month: YearMonth, emails: Map<Text, Text>) -> csv.Writer {
-  var sheet = csv.Writer.for_people(',', [:general, :words])
-  sheet.write_row(["Date", "Agent", "Email", "From", "Until", "Minutes"])
+  var sheet =
+    csv.Writer.for_people(',', [:general, :words, :general, :general, :general, :general, :words])
+  sheet.write_row(["Date", "Agent", "Email", "From", "Until", "Minutes", "System"])
   for row in excused.rows(db, staff, month.first_day(), month.last_day()) {
     email = emails.get(row.agent_id) else panic("an account that has been used is never removed")
     sheet.write_row([
@@ -39,6 +41,7 @@ fn excused_time(db: State, staff: Staff, month: YearMonth, emails: Map<Text, Tex
       clock_text(row.span.start),
       clock_text(row.span.end),
       "{row.span.length()}",
+      systems.name_of(db, row.system_id),
     ])
   }
 

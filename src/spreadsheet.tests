@@ -1,10 +1,16 @@
+import calls { Edit }
+import csv
 import time { Date }
-import server/scenarios { TestClient, anonymous }
+import server/scenarios { TestClient, anonymous, kill, start }
+import ./account { signed_in }
 import ./claims { lose, today, yesterday }
 import ./days { Center, as_seen, close_day }
 import ./main { play }
+import ./people { invited }
 import ./remainders { remainder }
 import ./report { bad_month }
+import ./rulings { accept_day, day_with, doubt }
+import ./systems { system_id }
 
 fn lines_for(reviewer: TestClient, month: Str) -> List<Text> {
   reviewer.get("/excused.csv?month={month}").body.lines()[1..].map(line => Text(line.trim()))
@@ -15,11 +21,12 @@ test "the spreadsheet has each excused minute once, and only reviewers get it" w
     Center { ann, rae, .. } = bad_month()
     address = "/excused.csv?month=2027-02"
 
-    // Ann's row joins her supported minutes to the overlapping ones that were accepted for the CRM.
+    // Ann's 09:45–09:50 was accepted for the CRM too, and stays in her row for the phones.
     expect lines_for(rae, "2027-02") == [
-      `"2027-02-28","ann","ann@example.com","09:30","10:05","35"`,
-      `"2027-02-28","bo","bo@example.com","09:30","09:50","20"`,
-      `"2027-02-28","cy","cy@example.com","09:30","09:50","20"`,
+      `"2027-02-28","ann","ann@example.com","09:30","09:50","20","Phones"`,
+      `"2027-02-28","ann","ann@example.com","09:50","10:05","15","CRM"`,
+      `"2027-02-28","bo","bo@example.com","09:30","09:50","20","Phones"`,
+      `"2027-02-28","cy","cy@example.com","09:30","09:50","20","Phones"`,
     ]
 
     expect ann.get(address).status() == 403 and anonymous().get(address).status() == 401
@@ -37,11 +44,137 @@ test "the spreadsheet covers just its month, and drops a decision that's undone"
 
     rae.send(Server.remainders.undo(remainder("ann", "CRM", "09:45", steps: 1)))
     expect lines_for(rae, "2027-02").filter(line => line.contains("ann")) == [
-      `"2027-02-01","ann","ann@example.com","23:53","24:00","7"`,
-      `"2027-02-28","ann","ann@example.com","09:30","09:50","20"`,
+      `"2027-02-01","ann","ann@example.com","23:53","24:00","7","CRM"`,
+      `"2027-02-28","ann","ann@example.com","09:30","09:50","20","Phones"`,
     ]
     expect lines_for(rae, "2027-03").filter(line => line.contains("ann"))
-      == [`"2027-03-01","ann","ann@example.com","00:00","00:05","5"`]
+      == [`"2027-03-01","ann","ann@example.com","00:00","00:05","5","CRM"`]
     expect lines_for(rae, "2027-01").is_empty()
+  })
+}
+
+fn february(reviewer: TestClient) -> Text { Text(reviewer.get("/excused.csv?month=2027-02").body) }
+
+// Each row after the heading, as its Agent, From, Until, Minutes and System.
+fn rows_for(reviewer: TestClient) -> List<Text> {
+  csv.rows(february(reviewer), ',')[1..].map(cells => "{cells[1]}: {cells[3..].join(" | ")}")
+}
+
+fn rename(was: Str, now: Str) {
+  _ = signed_in("admin").send(Server.systems.rename(system_id(was), Edit.of(Text(was), Text(now))))
+}
+
+test "each row has its system's name as it is now, even once that's retired" with scenarios {
+  play(() => {
+    (rae, _) = day_with(["ana ben cy: Phones 09:00-09:30"])
+    close_day(rae)
+    expect february(rae) == "\u{feff}Date,Agent,Email,From,Until,Minutes,System\r\n"
+
+    accept_day(rae)
+    agents = ["ana", "ben", "cy"]
+    expect rows_for(rae) == agents.map(name => "{name}: 09:00 | 09:30 | 30 | Phones")
+
+    east = `Phones, "east"`
+    rename("Phones", east)
+    signed_in("admin").send(Server.systems.set_retired(system_id(east), true))
+    expect rows_for(rae) == agents.map(name => "{name}: 09:00 | 09:30 | 30 | {east}")
+    rename(east, "=1+1")
+    expect rows_for(rae) == agents.map(name => "{name}: 09:00 | 09:30 | 30 | '=1+1")
+  })
+}
+
+test "a system's name is written as an agent's is" with scenarios {
+  (name, written) = each(("=1+1", "'=1+1"), ("007", "'007"), ("3-4", "'3-4"), ("a;=b", "a;'=b"))
+  play(() => {
+    (ana, rae) = (invited("ana", called: name).0, invited("rae", :reviewer).0)
+    lose(ana, name, "09:00-09:30")
+    close_day(rae)
+    rae.send(Server.remainders.accept(remainder("ana", name, "09:00")))
+    expect lines_for(rae, "2027-02") == [
+      "\"2027-02-28\",\"{written}\",\"ana@example.com\",\"09:00\",\"09:30\",\"30\",\"{written}\"",
+    ]
+  })
+}
+
+test "time that runs straight on to another system gets another row" with scenarios {
+  play(() => {
+    (rae, _) = day_with(["ana ben cy: Phones 09:00-09:30", "ana ben cy: CRM 09:30-10:15"])
+    close_day(rae)
+    accept_day(rae)
+    expect rows_for(rae) == [
+      "ana: 09:00 | 09:30 | 30 | Phones",
+      "ana: 09:30 | 10:15 | 45 | CRM",
+      "ben: 09:00 | 09:30 | 30 | Phones",
+      "ben: 09:30 | 10:15 | 45 | CRM",
+      "cy: 09:00 | 09:30 | 30 | Phones",
+      "cy: 09:30 | 10:15 | 45 | CRM",
+    ]
+  })
+}
+
+test "supported minutes and an accepted remainder on one system make one row" with scenarios {
+  play(() => {
+    (rae, _) = day_with(["ben cy: Phones 09:00-09:30", "ana: Phones 08:55-09:40"])
+    close_day(rae)
+    accept_day(rae)
+    rae.send(Server.remainders.accept(remainder("ana", "Phones", "08:55")))
+    rae.send(Server.remainders.send_back(remainder("ana", "Phones", "09:30"), "Too late"))
+    others = ["ben", "cy"].map(name => "{name}: 09:00 | 09:30 | 30 | Phones")
+    expect rows_for(rae) == others + ["ana: 08:55 | 09:30 | 35 | Phones"]
+
+    rae.send(Server.remainders.undo(remainder("ana", "Phones", "08:55", steps: 1)))
+    expect rows_for(rae) == others + ["ana: 09:00 | 09:30 | 30 | Phones"]
+  })
+}
+
+test "an agent's rows go by their start, and a restart changes nothing" with scenarios {
+  play(() => {
+    (rae, _) = day_with(["dee: CRM 10:20-10:30", "dee: Phones 10:10-10:20", "dee: CRM 10:00-10:10"])
+    close_day(rae)
+    for (system, from) in [("CRM", "10:20"), ("Phones", "10:10"), ("CRM", "10:00")] {
+      rae.send(Server.remainders.accept(remainder("dee", system, from)))
+    }
+
+    (first, last) = ("dee: 10:00 | 10:10 | 10 | CRM", "dee: 10:20 | 10:30 | 10 | CRM")
+    expect rows_for(rae) == [first, "dee: 10:10 | 10:20 | 10 | Phones", last]
+    before = february(rae)
+    kill()
+    start([])
+    expect february(rae) == before
+
+    rae.send(Server.remainders.undo(remainder("dee", "Phones", "10:10", steps: 1)))
+    expect rows_for(rae) == [first, last]
+  })
+}
+
+test "a remainder that's left by setting a claim aside has its system too" with scenarios {
+  play(() => {
+    (rae, _) = day_with(["dee eli fay: CRM 23:00-00:00"])
+    close_day(rae)
+    doubt(rae, "dee")
+    accept_day(rae)
+    rae.send(Server.remainders.accept(remainder("eli", "CRM", "23:00")))
+    expect rows_for(rae) == ["eli: 23:00 | 24:00 | 60 | CRM"]
+    expect signed_in("eli").get("/excused.csv?month=2027-02").status() == 403
+  })
+}
+
+test "a minute that's claimed for two systems is listed once, under one that was accepted"
+    with scenarios {
+  play(() => {
+    (rae, _) = day_with(["dee: Phones 10:00-10:30", "dee: CRM 10:00-10:40"])
+    close_day(rae)
+    rae.send(Server.remainders.accept(remainder("dee", "CRM", "10:00")))
+    expect rows_for(rae) == ["dee: 10:00 | 10:40 | 40 | CRM"]
+    rae.send(Server.remainders.send_back(remainder("dee", "Phones", "10:00"), "No ticket"))
+    expect rows_for(rae) == ["dee: 10:00 | 10:40 | 40 | CRM"]
+
+    // Phones was added first, so it wins the tie, whatever it's called.
+    rae.send(Server.remainders.undo(remainder("dee", "Phones", "10:00", steps: 1)))
+    rae.send(Server.remainders.accept(remainder("dee", "Phones", "10:00", steps: 2)))
+    rest = "dee: 10:30 | 10:40 | 10 | CRM"
+    expect rows_for(rae) == ["dee: 10:00 | 10:30 | 30 | Phones", rest]
+    rename("Phones", "Audio")
+    expect rows_for(rae) == ["dee: 10:00 | 10:30 | 30 | Audio", rest]
   })
 }
