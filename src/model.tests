@@ -159,6 +159,27 @@ fn Model.totals(self, agent: Agent) -> Totals {
   counted
 }
 
+// The agent's rows in the spreadsheet, as their From, Until, Minutes and System. A minute that was
+// accepted for both systems goes on with the row before it, or else to the one that was added
+// first.
+fn Model.rows(self, agent: Agent) -> List<Text> {
+  var rows = List<(System, Int, Int)>()
+  as_added = @claims.map(it => it.system)
+  for minute in 0..day_length {
+    accepted =
+      as_added.filter(system => @outcome(agent, system, minute) is some(:backed | :granted))
+    if rows.last() is some((system, _, end)) and end == minute and accepted.has(system) {
+      rows[rows.size - 1].2 += 1
+    } else if accepted.first() is some(system) {
+      rows.push((system, minute, minute + 1))
+    }
+  }
+
+  rows.map(
+    ((system, start, end)) => "{clock_text(start)} {clock_text(end)} {end - start} {system.name}"
+  )
+}
+
 fn check_agents(model: Model, agents: [TestClient]) {
   for agent in Agent.all {
     day = agents[Int(agent)].send(Server.my_day.get(yesterday))
@@ -201,6 +222,8 @@ fn check_reviewer(model: Model, reviewer: TestClient) {
         .filter(row => row[1] == agent.name)
         .sum(row => row[5].to_int() else panic("minutes"))
       == expected.backed + expected.granted
+    expect rows.filter(row => row[1] == agent.name).map(row => row[3..].join(" "))
+      == model.rows(agent)
   }
 }
 

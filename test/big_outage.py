@@ -68,19 +68,28 @@ def draw_claims(rng, system_ids):
         yield rng.choice(system_ids), start, start + rng.randint(1, 90)
 
 
+def minute_of(text):
+    return int(text[:2]) * 60 + int(text[3:])
+
+
 def minutes_near_noon(_system_id, start, end):
     return min(end, 780) - max(start, 660)
 
 
-def supported_minutes(claims_by_agent):
-    """Returns how many different minutes each agent has supported, on any system."""
+def supported_by_system(claims_by_agent):
+    """Returns an agent's address, a system's id and a minute, for each that's supported."""
     down = collections.defaultdict(set)
     for email, claims in claims_by_agent.items():
         for system_id, start, end in claims:
             for minute in range(start, end):
                 down[system_id, minute].add(email)
-    excused = {(email, minute) for (_, minute), emails in down.items()
-               if len(emails) >= REQUIRED for email in emails}
+    return {(email, system_id, minute) for (system_id, minute), emails in down.items()
+            if len(emails) >= REQUIRED for email in emails}
+
+
+def supported_minutes(claims_by_agent):
+    """Returns how many different minutes each agent has supported, on any system."""
+    excused = {(email, minute) for email, _, minute in supported_by_system(claims_by_agent)}
     return collections.Counter(email for email, _ in excused)
 
 
@@ -198,9 +207,18 @@ def play(admin, log_path):
     assert timed(admin, "evidence/for_remainders", date=DAY)
     assert len(timed(admin, "evidence/all_claims", date=DAY)) == AGENTS * CLAIMS_EACH
 
-    excused = collections.Counter()
-    for row in csv.DictReader(admin.request("GET", f"/excused.csv?month={DAY[:7]}").splitlines()):
-        excused[row["Email"]] += int(row["Minutes"])
+    spreadsheet = admin.request("GET", f"/excused.csv?month={DAY[:7]}")
+    assert admin.request("GET", f"/excused.csv?month={DAY[:7]}") == spreadsheet
+    ids = {system["name"]: system["id"] for system in admin.call("systems/list")}
+    accepted, excused = supported_by_system(claims_by_agent), collections.Counter()
+    free_from = collections.Counter()
+    for row in csv.DictReader(spreadsheet.splitlines()):
+        email, system_id = row["Email"], ids[row["System"]]
+        start, end = minute_of(row["From"]), minute_of(row["Until"])
+        assert all((email, system_id, minute) in accepted for minute in range(start, end)), row
+        assert (email, system_id, end) not in accepted and start >= free_from[email], row
+        free_from[email] = end
+        excused[email] += int(row["Minutes"])
     assert excused and excused == supported
 
 

@@ -2,6 +2,7 @@
 """Sets aside and restores a claim that decides how all of a day's 300,000 stretches are cut.
 
 Closing such a day takes most of the memory that a request may have, and restoring mustn't take more.
+Its spreadsheet has to fit too.
 """
 import random
 
@@ -34,3 +35,8 @@ with big_outage.running_server() as (admin, log_path):
     assert supported() == 0
     timed(admin, "days/restore", seen={**claim, "rulings": 1})
     assert supported() == FLICKERING * MINUTES_EACH * (ALL_DAY + 1)
+
+    admin.call("days/accept_supported", seen={"date": DAY, "revision": 2})
+    rows = admin.request("GET", f"/excused.csv?month={DAY[:7]}").splitlines()[1:]
+    assert len(rows) == FLICKERING * MINUTES_EACH * (ALL_DAY + 1)
+    assert all(row.endswith('"1","System 0"') for row in rows)
