@@ -32,7 +32,9 @@ fn excused_time(db: State, staff: Staff, month: YearMonth, emails: Map<Text, Tex
   var sheet =
     csv.Writer.for_people(',', [:general, :words, :general, :general, :general, :general, :words])
   sheet.write_row(["Date", "Agent", "Email", "From", "Until", "Minutes", "System"])
-  for row in excused.rows(db, staff, month.first_day(), month.last_day()) {
+
+  // Each row is freed once it's written, which leaves a very large month more room for its text.
+  for row in take excused.rows(db, staff, month.first_day(), month.last_day()) {
     email = emails.get(row.agent_id) else panic("an account that has been used is never removed")
     sheet.write_row([
       "{row.date}",
