@@ -95,14 +95,6 @@ fn rows_on(db: State, staff: Staff, date: Date) -> List<Row> {
   claim succeeds and every row in result { runs_to_its_end(db, row) }
 
   by_agent = losses_by_agent(db, staff, date)
-  prove every key: StretchKey {
-    every minute in 0..minutes_per_day {
-      if key.0 == date and excuses(db, key, minute) {
-        by_agent.get(key.1) is some(losses) and tally.is_lost_to(losses, key.2, minute)
-      }
-    }
-  }
-
   var found = List<Row>()
   for agent_id, losses in by_agent {
     invariant every key: StretchKey {
@@ -126,9 +118,31 @@ fn rows_on(db: State, staff: Staff, date: Date) -> List<Row> {
 // Each agent's accepted stretches, in the order of the agents' ids. It's empty while the day is
 // open.
 fn losses_by_agent(db: State, staff: Staff, date: Date) -> Map<Text, List<Loss>> {
+  claim succeeds and every agent_id, losses in result {
+    every loss in losses {
+      is_accepted(db, Row { date, agent_id, system_id: loss.system_id, span: loss.span })
+    }
+  }
+
+  claim succeeds and every key: StretchKey {
+    every minute in 0..minutes_per_day {
+      if key.0 == date and excuses(db, key, minute) {
+        result.get(key.1) is some(losses) and tally.is_lost_to(losses, key.2, minute)
+      }
+    }
+  }
+
   day = db.closed_days.get(date) else return Map()
+  stretches = access.stretches_to_review(db, staff, date)
   var by_agent = Map<Text, List<Loss>>()
-  for (key, stretch) in access.stretches_to_review(db, staff, date) {
+  for done, (key, stretch) in stretches {
+    invariant every (seen, saved) in stretches[..done] {
+      if saved.piece(day.is_support_accepted()).outcome.is_excused {
+        by_agent.get(seen.1) is some(losses)
+          and losses.has(Loss { system_id: seen.2, span: saved.span })
+      }
+    }
+
     if stretch.piece(day.is_support_accepted()).outcome.is_excused {
       by_agent.get_or_insert(key.1, []).push(Loss { system_id: key.2, span: stretch.span })
     }

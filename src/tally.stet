@@ -164,6 +164,12 @@ pub fn one_system_at_a_time(losses: [Loss]) -> List<Loss> {
 
   var turns = List<Loss>(), start = 0
   while start < minutes_per_day {
+    invariant every loss in losses {
+      every minute in loss.span.start..loss.span.end {
+        minute >= start or any turn in turns { turn.span.has(minute) }
+      }
+    }
+
     var end = start + 1
 
     // The least id is that of the system that was added first, so renaming one moves no minute.
