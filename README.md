@@ -1,6 +1,6 @@
 # Was It Down for Everyone
 
-Call center agents claim the time that a broken system kept them off the phones. When a reviewer closes a day, the app lays its claims together and finds the minutes when enough different agents reported the same system. The reviewer can set aside a claim that they don't believe, which takes it out of the evidence. They accept the supported minutes in one step, and then accept or return each remainder. Agents see what became of their own time, and can reply once to a return. A monthly report and a spreadsheet list the time that's excused.
+Call center agents claim the time that a broken system kept them off the phones. When a reviewer closes a day, the app lays its claims together and finds the minutes when enough different agents reported the same system. The reviewer can set aside a claim that they don't believe, which takes it out of the evidence. They accept the supported minutes in one step, and then accept or return each remainder. Agents see what became of their own time, and can reply once to a return. A monthly report and a spreadsheet list the time that's excused, and the spreadsheet says which system it was lost to. A minute that was accepted for two systems is listed once, under one of them.
 
 [NOTES.md](NOTES.md) has the rules.
 
@@ -28,7 +28,7 @@ The proofs take the store's and the server library's word for what they do, and 
 - Every claimed minute, set aside or not, is in exactly one of that agent's stretches for that system, and no other minute is. No stretch could be longer.
 - Adding up an agent's day counts each claimed minute once, under the best of its outcomes: backed, then accepted by a reviewer, then waiting, then returned. Gathering the stretches to add up is only tested, and so are the report's figures.
 
-**The spreadsheet** is proved to list only minutes that have been accepted, all of those, and each once for each agent (src/excused.stet). That's for the rows between two dates. Picking the month's first and last days, and writing the rows as CSV with names and addresses, are only tested.
+**The spreadsheet** is proved to list every minute that has been accepted, once for each agent, and no other (src/excused.stet). Each row's minutes were accepted for that row's system, and the row runs on until they stop. An agent's rows for a day go by their start. That's for the rows between two dates. Picking the month's first and last days, the order of days and agents, which of two accepted systems a row starts with, and writing the rows as CSV with addresses and the names of agents and systems, are only tested. So is getting the same file twice.
 
 **Agents never see each other's claims** (src/privacy.stet). It's proved that what an agent is sent, refusals included, depends only on the settings, people's names, the systems, which days are closed, their own claims, those of their own stretches that a reviewer has acted on, and, once a day's supported minutes are accepted, which of their own claims stand set aside, by whom and why.
 - Those stretches do show which of their own minutes were supported, so an agent who claims a whole day learns when colleagues were down. One who knows that enough colleagues claimed, and still gets a remainder, can guess that a claim was set aside.
