@@ -22,44 +22,52 @@ That needs Node 22.15 or later. Sign in at http://127.0.0.1:8081, list the syste
 
 The proofs take the store's and the server library's word for what they do, and say nothing of a call that panics.
 
+Closing a day cuts up each agent's claims for a system into *stretches*. A stretch is unbroken, and is either all supported or else a remainder. A claim *stands* unless it's set aside.
+
 **Supported minutes and totals** are proved for any claims (src/support.stet and src/tally.stet):
 - Cutting up a day marks an agent's minute as supported exactly when the required number of different agents, that one included, claim it for the same system in claims that stand. So a supported minute always has another account behind it. That each account is a different person is up to whoever invites them.
 - The supported minutes are those that there would be if the set-aside claims had never been handed in. Setting a claim aside gains nobody a supported minute, and costs nobody one on another system.
 - Every claimed minute, set aside or not, is in exactly one of that agent's stretches for that system, and no other minute is. No stretch could be longer.
 - Adding up an agent's day counts each claimed minute once, under the best of its outcomes: backed, then accepted by a reviewer, then waiting, then returned. Gathering the stretches to add up is only tested, and so are the report's figures.
 
-**The spreadsheet** is proved to list every minute that has been accepted, once for each agent, and no other (src/excused.stet). Each row's minutes were accepted for that row's system, and the row runs on until they stop. An agent's rows for a day go by their start. That's for the rows between two dates. Picking the month's first and last days, the order of days and agents, which of two accepted systems a row starts with, and writing the rows as CSV with addresses and the names of agents and systems, are only tested. So is getting the same file twice.
+**The spreadsheet's rows** are proved for any range of dates (src/excused.stet):
+- Every minute that has been accepted is listed once for its agent, and no other minute is.
+- Each row's minutes were accepted for that row's system, and the row runs on until they stop. A minute that was accepted for two systems is under just one, so a system's rows can add up to less than was accepted for it, or even to nothing.
+- An agent's rows for a day go by their start.
 
-**Agents never see each other's claims** (src/privacy.stet). It's proved that what an agent is sent, refusals included, depends only on the settings, people's names, the systems, which days are closed, their own claims, those of their own stretches that a reviewer has acted on, and, once a day's supported minutes are accepted, which of their own claims stand set aside, by whom and why.
+The rest of the spreadsheet is only tested: picking the month's first and last days, the order of days and agents, which of two systems a row starts with, writing each row's times, minutes, names and address into the file, and getting the same file twice.
+
+**Agents never see each other's claims** (src/privacy.stet). It's proved that what an agent is sent, refusals included, depends on nothing saved but the settings, people's names, the systems, which days are closed, and their own time. That means their own claims, and those of their own stretches that a reviewer has acted on. Once a day's supported minutes are accepted, it also means which of their own claims are set aside, by whom and why.
 - Those stretches do show which of their own minutes were supported, so an agent who claims a whole day learns when colleagues were down. One who knows that enough colleagues claimed, and still gets a remainder, can guess that a claim was set aside.
 - The proof covers every query that an agent can call today, and handing in, correcting, withdrawing and replying. A new export isn't covered until it's added there. Nor are signing in and passwords, or how long a reply takes.
 - Tests also play scenes with and without a colleague's claim, through to that colleague's remainder being accepted, returned or replied to, or their claim being set aside, and compare the replies of every route, even a new one.
-- That an agent's open page isn't nudged by any of this is only tested.
+- That an agent's open page gives no sign when any of this happens is only tested.
 - The compiler checks that only the rules and two functions in src/access.stet can look inside a claim, or the record of its being set aside.
 
-**Every mutation** is proved to keep these rules, including any that's added later (src/rules.stet). They're about changes, so they say nothing of rows that another release saved.
+**Every mutation** is proved to keep these rules, including any that's added later (src/rules.stet). They're about changes, so they say nothing of what another release saved. Reading the center's clock in its time zone is only tested.
 - Only agents hand in claims, and each changes only their own.
-- Nobody claims time that hasn't passed on the center's clock. Reading that clock is only tested.
+- Nobody claims time that hasn't passed on the center's clock, and no day is closed before it has begun.
 - A day is closed with just the stretches that cutting up its claims gives, none of them decided. It waits for its supported minutes to be accepted exactly when it has some.
 - A closed day's claims never change. It stays closed, and keeps its required number.
-- Only reviewers and admins set a claim aside or restore it, by turns, while its day's supported minutes wait, and never for a system that they claimed that day. Each step is added to the claim's record in their own name, and none is changed or removed.
-- Each such step gives the day a new revision, with just the stretches that cutting up its claims then gives. Its supported minutes can't change without a new revision, and never change once they're accepted.
+- Only reviewers and admins set a claim aside or restore it, only while its day's supported minutes wait, and never for a system that they claimed that day. Neither is done twice in a row. Each step is added to the claim's record in their own name, and none is changed or removed.
+- Each such step cuts up the day's claims afresh, and gives the day a new revision number. Its supported minutes can't change without a new revision, and never change once they're accepted.
 - Only reviewers and admins close a day or accept its supported minutes, and neither is undone. Nobody accepts them if any are their own.
 - No change excuses a minute for the account that makes it, whatever its role. A day that someone accepted for themselves before this rule stays accepted.
-- No day is closed before it has begun on the center's clock.
 - A remainder is decided only once its day is closed and any supported minutes are accepted, and never by its own agent. Its history only grows, in the name of whoever acted.
 - A decision has to be undone before it's changed, and only a decision can be undone. Only its agent replies to a return, once for each remainder, and within seven days.
 - Only an admin changes the systems and the settings.
 
-A server that refused everything would keep those rules too. It's proved that a closed day's supported minutes can always be accepted in one step, by any reviewer or admin who has none among them and names the day's current revision, and that any other revision is refused. That the page names the revision of the minutes that it shows is only tested. That other fair requests succeed, and save what was asked, is only tested.
+A server that refused everything would keep those rules too. So it's also proved that the server accepts a closed day's supported minutes in one step, from any reviewer or admin who has none among them and names the day's current revision, and that it refuses any other revision. That the page offers the button, and names the revision of the minutes that it shows, is only tested. That other fair requests succeed, and save what was asked, is only tested.
 
-**Namesakes.** Given the list of people, it's proved that an address is picked out for everyone whose name is shared, that it's their own, and that no other is (src/people.stet). Making that list and putting the addresses on the page are only tested. So is the rule that an agent is never sent another person's address: scenes that differ only in an address, or in who has a namesake, compare the replies of every route.
+**Namesakes.** Given the list of people, it's proved that an address is picked out for everyone whose name is shared, that it's their own, and that no other is (src/people.stet). Names that only look alike, as when one has a doubled space, don't count as shared. Making that list and putting the addresses on the page are only tested. So is the rule that an agent is never sent another person's address: scenes that differ only in an address, or in who has a namesake, compare the replies of every route.
 
 **Checked on every save,** and tested: a claim is for a listed system, and only staff set someone else's name.
 
-**Everything else is only tested,** including all that the page shows, which remainders are marked "Set aside", the limits of 30 days and 50 claims, that only staff can use the staff's routes, and that reviewers can't read an open day's claims. Their counts for such a day come from the rows' keys, which aren't private. The tests cover old screens, lost replies, restarts and people acting at once. src/model.tests compares generated days with a plain model, and test/big_outage.py plays 25,000 claims by 500 agents through the built server, and sets some aside. test/many_stretches.py does so on a day that's cut into 300,000 stretches. slow/growth.py, which is run by hand, checks that a review takes time in step with its claims.
+**Everything else is only tested,** including all that the page shows, which remainders are marked "Set aside", the limits of 30 days and 50 claims, who may invite people and give roles, that only staff can use the staff's routes, and that reviewers can't read an open day's claims. Their counts for such a day come from the rows' keys, which aren't private.
 
-The access test notes that it had no ids for a leaver to try, because no query takes one. It checks instead that a disabled admin is refused by every route that needs an account.
+The tests cover old screens, lost replies, restarts and people acting at once. src/model.tests compares generated days with a plain model, and test/big_outage.py plays 25,000 claims by 500 agents through the built server, and sets some aside. test/many_stretches.py does so on a day that's cut into 300,000 stretches. slow/growth.py, which is run by hand, checks that the server's time for a review grows in step with its claims. None of these three scripts opens the page, and a review with 10,000 remainders freezes it for about a minute. [REVIEWS.md](REVIEWS.md) has the figures, and the other bug that's known.
+
+The access test prints a note that it had no ids to try for someone who has left, because no query takes one. It checks instead that a disabled admin is refused by every route that needs an account.
 
 ## Finding your way
 - src/ is the server. Start with state.stet (the data), rules.stet (how it may change), access.stet (who may see it) and support.stet (which minutes are supported).
