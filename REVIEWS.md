@@ -67,3 +67,56 @@ These are known or look deliberate. I tried each, and each could hurt someone.
   correcting a claim that another tab has withdrawn and replaced.
 
 I didn't try a real mail relay, backups, or any browser but Chromium.
+
+## 2027-01-09, at ad846d0
+
+I looked where the review above didn't, and found no new bug. No code has changed since, so its two
+bugs are still open.
+
+Whoever fixes its bug 2 should try this too, which I saw in a scene. March 1 is closed overnight. The
+agent answers "It's for Mar 1", is told that it's closed, and clicks "Go to today". Last night's times
+are put back in the form, with a notice but no question, and "Hand in claim" saves them for March 2.
+
+### For the owner to decide
+
+These look deliberate, or come from a default. I tried each, and each could hurt someone.
+- **Should a session outlast closing the browser at a shared desk?** Ana signed in and quit Chromium
+  without signing out. Opening it again showed her claims and notes, with Correct and Withdraw, and
+  asked for no password. A session lasts 30 days, however long it's idle.
+- **Should a believed claim share a remainder with one that's set aside?** An agent claimed Phones for
+  09:00–12:00 and 12:00–12:10, and the first was set aside. That left one remainder of 09:00–12:10, so
+  the ten minutes can't be accepted without the three hours.
+- **Should changing the time zone warn about open days?** With the zone still at UTC, three agents
+  claimed 07:00–10:00. An admin then chose New York, where it was 05:46. The day was closed and
+  accepted, and the spreadsheet excused three hours that hadn't yet begun there.
+- **Should staff be told when an invitation can't be delivered?** The relay refused one address for
+  good, and couldn't take josé@example.com. Both invitations succeeded, and only the log said so.
+
+### Smaller things, which changed no saved answer
+- While a day's supported minutes still waited, a remainder was marked "10 min already excused for
+  another system", though nothing on that day had been accepted.
+- Typing America/New_York in Settings finds no time zone, since it's listed as "America/New York".
+- One note of 300 characters with no spaces pushes the table of claims' Status and "Set aside" off the
+  side of a 1,280-pixel window.
+
+### What else I tried
+- Mail through a relay on the same machine: 200 invitations at once, refused, deferred and slow
+  addresses among good ones, and a kill while the relay was down. The good ones all arrived.
+- Invitations that were sent again, disabled, withdrawn or promoted before they were accepted, and 300
+  people joining and signing in from one address behind a proxy.
+- Data from 87588ed, before claims could be set aside. It got the System column, and its waiting day
+  could have a claim set aside. The old build then refused it. A second server on the same folder was
+  refused too, as was a journal that was cut short, emptied or had one bit changed.
+- A real midnight in Chromium, with tabs that were frozen, offline or cut off by a stopped server. All
+  moved on to the new day. Times typed before a session ended still got the question afterwards.
+- In Chromium: double clicks with "Hide decided" on, a colleague's decision or ruling just before a
+  click, Back with a dialog open, two tabs correcting one claim, nine tabs at once, and signing out
+  offline. No reason, reply or correction turned up in another row, day or account.
+- The tables' sorting, searching, filters and pages, and a reviewer who is disabled or demoted with a
+  review open.
+- 1,000 scripted agents asking for their screens over and over, while 300 claims were handed in. The
+  slowest claim took 0.9 s. A day of 12,000 claims in New York's and London's zones took under 0.3 s
+  for each query.
+
+I couldn't try backups or `stet deploy docker`, which need a tool that this copy of Stet leaves out. I
+didn't try a relay with TLS or a login, or any browser but Chromium.
