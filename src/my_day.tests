@@ -1,6 +1,6 @@
 import test_tabs { BrowserTab, css }
 import time { Date }
-import server/scenarios { wait }
+import server/scenarios { TestClient, wait }
 import ./account { joined, signed_in }
 import ./center { set_settings }
 import ./claims { claims_of, lose, today, yesterday }
@@ -94,6 +94,61 @@ test "a claim that was filled in before midnight waits to be told its day"
     tab.click(answer)
     tab.click("Hand in claim")
     expect claims_of(ann, date).size == 1
+  })
+}
+
+// Ann signs in at 23:50 on March 1, and types a claim that she doesn't hand in.
+fn typed_at_ten_to_midnight() -> (TestClient, BrowserTab) {
+  _ = (system_id("Phones"), joined("ann"))
+  wait(14h + 50m)
+  ann = signed_in("ann")
+  tab = ann.open_tab("/claims")
+  fill_in(tab, "Phones", "08:00", "08:30")
+  (ann, tab)
+}
+
+const which_day = "Midnight has passed since you began this. Which day is it for?"
+
+fn is_empty_or_asking(tab: BrowserTab) -> Bool {
+  (tab.value("From"), tab.value("Until")) == ("", "")
+    or (tab.is_visible(which_day) and tab.is_disabled("Hand in claim"))
+}
+
+test "last night's times aren't offered for today after a click on the app's name"
+    with scenarios, test_tabs {
+  play(() => {
+    (_, tab) = typed_at_ten_to_midnight()
+    wait(15m)
+    tab.click("Was It Down")
+    expect tab.is_visible("March 2, 2027") and is_empty_or_asking(tab)
+  })
+}
+
+test "last night's times aren't offered for today after a visit to her account"
+    with scenarios, test_tabs {
+  (leaves_after, goes_back) = (each(5m, 12m), each(true, false))
+  play(() => {
+    (_, tab) = typed_at_ten_to_midnight()
+    wait(leaves_after)
+    tab.click("Your account")
+    wait(15m - leaves_after)
+    if goes_back { tab.back() } else { tab.click("My claims") }
+    expect tab.is_visible("March 2, 2027") and is_empty_or_asking(tab)
+  })
+}
+
+test "last night's times aren't offered for today after she has said that they're last night's"
+    with scenarios, test_tabs {
+  is_closed = each(true, false)
+  play(() => {
+    (ann, tab) = typed_at_ten_to_midnight()
+    wait(12m)
+    if is_closed { close_day(signed_in("admin"), today) }
+    wait(3m)
+    tab.click("It's for Mar 1")
+    expect tab.has_text(css("main"), "This day has been closed") == is_closed
+    tab.click("Go to today")
+    expect is_empty_or_asking(tab) and claims_of(ann, tomorrow).is_empty()
   })
 }
 
