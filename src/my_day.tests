@@ -152,6 +152,76 @@ test "last night's times aren't offered for today after she has said that they'r
   })
 }
 
+// Every way to leave the form, come back to it or change what's around it.
+table Detour    | link: Str? {
+  app_name      | "Was It Down"
+  account       | "Your account"
+  my_claims     | "My claims"
+  day_before    | "Day before"
+  today         | "Go to today"
+  last_night    | "It's for Mar 1"
+  back          | none
+  forward       | none
+  reload        | none
+  close_march_1 | none
+  retire_phones | none
+}
+
+type Detours = List<Detour> where it.size <= 5
+
+// A test fails if it goes past an end of the tab's history, so this counts the entries each way.
+data Wanderer { tab: BrowserTab, behind: Int = 0, ahead: Int = 0 }
+
+fn Wanderer.take_detour(edit self, detour: Detour) {
+  match detour {
+    :back => if @behind > 0 {
+      @tab.back()
+      (@behind, @ahead) = (@behind - 1, @ahead + 1)
+    }
+    :forward => if @ahead > 0 {
+      @tab.forward()
+      (@behind, @ahead) = (@behind + 1, @ahead - 1)
+    }
+    :reload => @tab.reload()
+    :close_march_1 => {
+      admin = signed_in("admin")
+      if summary_of(admin, today).stage is :open { close_day(admin, today) }
+    }
+
+    // With no system in use, the form is taken away until there's one again.
+    :retire_phones => for is_retired in [true, false] {
+      signed_in("admin").send(Server.systems.set_retired(system_id("Phones"), is_retired))
+      wait(3s)
+    }
+    else => if detour.link is some(link) and @tab.is_visible(link) {
+      left = @tab.address()
+      @tab.click(link)
+      if detour is :app_name or @tab.address() != left { @behind += 1 }
+      @ahead = 0
+    }
+  }
+
+  wait(3s)
+}
+
+test "wherever she goes, times typed before midnight can't be handed in for the new day unasked" (
+  evening: Detours,
+  morning: Detours,
+) with scenarios, test_tabs {
+  set_time_limit(5m)
+  play(() => {
+    var ann = Wanderer { tab: typed_at_ten_to_midnight().1 }
+    for detour in evening { ann.take_detour(detour) }
+    wait(15m)
+    for detour in morning + [Detour.my_claims] {
+      if ann.tab.is_visible("March 2, 2027") { expect is_empty_or_asking(ann.tab) }
+      ann.take_detour(detour)
+    }
+
+    expect is_empty_or_asking(ann.tab)
+  })
+}
+
 type Move = type_time | press_now | pass_midnight | day_before | go_to_today | hand_in
 
 // A claim is meant for the day that was shown when its first time was entered, unless the agent has
