@@ -69,6 +69,10 @@ The spreadsheet
 21. Every row says which system, and never names one for which those minutes weren't accepted.
 22. Downloading the same month twice, with nothing changed in between, gives the same file.
 
+Midnight
+
+23. Times typed before midnight are never saved for the new day unless their agent says so.
+
 ## Other rules that a user would notice
 - People join by invitation only. Otherwise one agent could open three accounts and agree with
   themselves.
@@ -85,7 +89,9 @@ The spreadsheet
 - A claim stays within one day. An end of 00:00 is the midnight that ends it, and a fault that runs
   on takes a second claim on the next day. 00:00–00:00 is refused, so a whole day takes two claims.
 - An agent's screen moves on to the new day at midnight. If the form has times in it then, it asks
-  which day they're for before they can be handed in.
+  which day they're for before they can be handed in. It asks again if they go to another day's form
+  and back. If the form itself has gone meanwhile, as on a visit to another screen, it comes back
+  empty, and a notice may quote what was typed.
 - A claim can't include the hour that's skipped when the clocks go forward.
 - The hour that's repeated when the clocks go back counts as one. So a claim from its first pass
   backs a claim from its second, an agent who loses both is excused for one, and during the second

@@ -100,7 +100,7 @@ test "a claim that was filled in before midnight waits to be told its day"
 // Ann signs in at 23:50 on March 1, and types a claim that she doesn't hand in.
 fn typed_at_ten_to_midnight() -> (TestClient, BrowserTab) {
   _ = (system_id("Phones"), joined("ann"))
-  wait(14h + 50m)
+  wait(14h + 50m, jumps: 1)
   ann = signed_in("ann")
   tab = ann.open_tab("/claims")
   fill_in(tab, "Phones", "08:00", "08:30")
@@ -149,6 +149,23 @@ test "last night's times aren't offered for today after she has said that they'r
     expect tab.has_text(css("main"), "This day has been closed") == is_closed
     tab.click("Go to today")
     expect is_empty_or_asking(tab) and claims_of(ann, tomorrow).is_empty()
+  })
+}
+
+test "times typed since midnight come back after a visit to her account, with no question"
+    with scenarios, test_tabs {
+  play(() => {
+    (ann, tab) = typed_at_ten_to_midnight()
+    wait(15m)
+    tab.click("It's for Mar 1")
+    tab.click("Hand in claim")
+    expect claims_of(ann, today).size == 1
+    tab.click("Go to today")
+    fill_in(tab, "Phones", "00:01", "00:04")
+    tab.click("Your account")
+    tab.back()
+    tab.click("Hand in claim")
+    expect tab.texts(css(".claims strong")) == ["Phones, 00:01–00:04"]
   })
 }
 
@@ -212,7 +229,8 @@ test "wherever she goes, times typed before midnight can't be handed in for the 
   play(() => {
     var ann = Wanderer { tab: typed_at_ten_to_midnight().1 }
     for detour in evening { ann.take_detour(detour) }
-    wait(15m)
+    wait(15m, jumps: 1)
+    wait(3s)
     for detour in morning + [Detour.my_claims] {
       if ann.tab.is_visible("March 2, 2027") { expect is_empty_or_asking(ann.tab) }
       ann.take_detour(detour)
@@ -225,7 +243,7 @@ test "wherever she goes, times typed before midnight can't be handed in for the 
 type Move = type_time | press_now | pass_midnight | day_before | go_to_today | hand_in
 
 // A claim is meant for the day that was shown when its first time was entered, unless the agent has
-// since gone to another.
+// since gone to another. Today's form asks if that time was entered before midnight.
 test "a claim is handed in for the day that its agent meant" with scenarios, test_tabs {
   set_time_limit(5m)
   evening: List<Move> = each(
@@ -243,17 +261,17 @@ test "a claim is handed in for the day that its agent meant" with scenarios, tes
     tab = ann.open_tab("/claims")
 
     // Days are counted from the scene's first. With none chosen, the tab follows the clock.
-    var now = 0, chosen: Int? = none, meant: Int? = none
+    var now = 0, chosen: Int? = none, meant: Int? = none, typed_on: Int? = none
     for move in evening + [Move.pass_midnight] + morning + [Move.hand_in] {
       shown = chosen else now
       match move {
         :type_time => {
           tab.type("Until", "08:30")
-          meant = meant else shown
+          (meant, typed_on) = (meant else shown, typed_on else now)
         }
         :press_now => if shown == now {
           tab.click("From now")
-          meant = meant else shown
+          (meant, typed_on) = (meant else shown, typed_on else now)
         }
         :pass_midnight => {
           tab.hide()
@@ -276,14 +294,18 @@ test "a claim is handed in for the day that its agent meant" with scenarios, tes
           date = today.plus_days(day) else panic("it's near")
           before = claims_of(ann, date).size
           fill_in(tab, "Phones", "08:00", "08:30")
-          if day != shown and tab.is_disabled("Hand in claim") {
+          is_asked = shown == now and (typed_on else now) < now
+          expect tab.is_disabled("Hand in claim") == is_asked
+          if day != shown {
             tab.click(css(".new-claim a"))
             chosen = day
+          } else if is_asked {
+            tab.click("It's for today")
           }
 
           tab.click("Hand in claim")
           expect claims_of(ann, date).size == before + 1
-          meant = none
+          (meant, typed_on) = (none, none)
         }
       }
 

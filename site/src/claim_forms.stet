@@ -12,17 +12,16 @@ pub view NewClaimForm(date: Date, today: Date, time_zone: Str, listed: List<List
   var draft = Draft<Details>.blank()
 
   // Today's screen moves on at midnight, but times that are already in the form may be last
-  // night's. So `begun_on` stays behind while there are any, until the agent says which day they're
-  // for.
+  // night's. So `begun_on` stays behind while there are any, unless the agent says that they're for
+  // today.
   var begun_on = today
   live has_times = not (@draft.start.text().is_empty() and @draft.end.text().is_empty())
-  live is_tied_to_today = @has_times and date == today
-  live is_day_in_doubt = @is_tied_to_today and @begun_on != today
+  live is_day_in_doubt = @has_times and date == today and @begun_on != today
 
   task follow_the_clock {
     restart on date, today
 
-    if not @is_tied_to_today { @begun_on = today }
+    if not @has_times { @begun_on = today }
   }
 
   <form
@@ -43,7 +42,10 @@ pub view NewClaimForm(date: Date, today: Date, time_zone: Str, listed: List<List
         "Give the times on the center's clock, which is set to {time_zone.replace("_", " ")}."
       </p>
     }
+    // The page puts typing back when a form is drawn again, by when `begun_on` has started over.
+    // With this key it only does so for the same day, and otherwise quotes it in a notice.
     <ClaimFields
+      key={@begun_on}
       details={edit @draft}
       is_today={date == today}
       choices={listed.filter(system => not system.is_retired)}
