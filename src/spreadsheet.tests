@@ -178,3 +178,39 @@ test "a minute that's claimed for two systems is listed once, under one that was
     expect rows_for(rae) == ["dee: 10:00 | 10:30 | 30 | Audio", rest]
   })
 }
+
+fn anas_rows(reviewer: TestClient) -> List<Text> {
+  rows_for(reviewer).filter_map(row => row.strip_prefix("ana: ").map(rest => Text(rest)))
+}
+
+test "accepting a remainder leaves supported minutes under the system that colleagues backed"
+    with scenarios {
+  (times, expected): (Str, List<Text>) = each(
+    ("09:09-10:00", ["09:09 | 09:10 | 1 | CRM", "09:10 | 10:00 | 50 | Phones"]),
+    (
+      "09:00-10:30",
+      ["09:00 | 09:10 | 10 | CRM", "09:10 | 10:00 | 50 | Phones", "10:00 | 10:30 | 30 | CRM"],
+    ),
+  )
+  play(() => {
+    (rae, _) = day_with(["ana ben cy: Phones 09:10-10:00", "ana: CRM {times}"])
+    close_day(rae)
+    accept_day(rae)
+    rae.send(Server.remainders.accept(remainder("ana", "CRM", times[..5])))
+    expect anas_rows(rae) == expected
+    rae.send(Server.remainders.undo(remainder("ana", "CRM", times[..5], steps: 1)))
+    expect anas_rows(rae) == ["09:10 | 10:00 | 50 | Phones"]
+  })
+}
+
+test "a minute that's supported for two systems stays with the row that's running" with scenarios {
+  play(() => {
+    (rae, _) = day_with(["ana ben cy: Phones 09:00-09:30", "ana ben cy: CRM 09:20-10:00"])
+    close_day(rae)
+    accept_day(rae)
+    expect rows_for(rae) == ["ana", "ben", "cy"].flat_map(name => [
+      "{name}: 09:00 | 09:30 | 30 | Phones",
+      "{name}: 09:30 | 10:00 | 30 | CRM",
+    ])
+  })
+}
