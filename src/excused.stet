@@ -34,6 +34,27 @@ spec fn is_accepted(db: State, row: Row) -> Bool {
   }
 }
 
+// Whether colleagues backed the agent's minute for this system, and that has been accepted.
+spec fn is_backed(db: State, date: Date, agent_id: Str, system_id: Str, minute: Int) -> Bool {
+  any key: StretchKey {
+    key.0 == date
+      and key.1 == agent_id
+      and key.2 == system_id
+      and excuses(db, key, minute)
+      and db.stretch_at(key)?.is_supported == true
+  }
+}
+
+// Whether colleagues backed this minute of the row's agent's, but not for the row's system.
+spec fn belongs_elsewhere(db: State, row: Row, minute: Int) -> Bool {
+  not is_backed(db, row.date, row.agent_id, row.system_id, minute)
+    and any system_id: Text { is_backed(db, row.date, row.agent_id, system_id, minute) }
+}
+
+spec fn blames_rightly(db: State, row: Row) -> Bool {
+  every minute in row.span.start..row.span.end { not belongs_elsewhere(db, row, minute) }
+}
+
 // The minute after the row's last wasn't accepted for its system.
 spec fn runs_to_its_end(db: State, row: Row) -> Bool {
   every key: StretchKey {
@@ -73,6 +94,9 @@ pub fn rows(db: State, staff: Staff, first: Date, last: Date) -> List<Row> {
     and every key: StretchKey { not (first <= key.0 <= last) or is_listed(result, db, key) }
   claim succeeds and are_apart(result)
 
+  // Whatever remainders are accepted, a supported minute is under a system that colleagues backed.
+  claim succeeds and every row in result { blames_rightly(db, row) }
+
   // Time that runs on with the same system is never cut into two rows.
   claim succeeds and every row in result { runs_to_its_end(db, row) }
 
@@ -92,6 +116,7 @@ fn rows_on(db: State, staff: Staff, date: Date) -> List<Row> {
   claim succeeds and every row in result { row.date == date and is_accepted(db, row) }
   claim succeeds and every key: StretchKey { key.0 != date or is_listed(result, db, key) }
   claim succeeds and are_apart(result)
+  claim succeeds and every row in result { blames_rightly(db, row) }
   claim succeeds and every row in result { runs_to_its_end(db, row) }
 
   by_agent = losses_by_agent(db, staff, date)

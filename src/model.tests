@@ -159,15 +159,16 @@ fn Model.totals(self, agent: Agent) -> Totals {
   counted
 }
 
-// The agent's rows in the spreadsheet, as their From, Until, Minutes and System. A minute that was
-// accepted for both systems goes on with the row before it, or else to the one that was added
-// first.
+// The agent's rows in the spreadsheet, as their From, Until, Minutes and System. A supported minute
+// goes under a system for which it's supported. If that leaves two, it goes on with the row before
+// it, or else to the one that was added first.
 fn Model.rows(self, agent: Agent) -> List<Text> {
   var rows = List<(System, Int, Int)>()
   as_added = @claims.map(it => it.system)
   for minute in 0..day_length {
-    accepted =
-      as_added.filter(system => @outcome(agent, system, minute) is some(:backed | :granted))
+    backed = as_added.filter(system => @outcome(agent, system, minute) is some(:backed))
+    granted = as_added.filter(system => @outcome(agent, system, minute) is some(:granted))
+    accepted = if backed.is_empty() { granted } else { backed }
     if rows.last() is some((system, _, end)) and end == minute and accepted.has(system) {
       rows[rows.size - 1].2 += 1
     } else if accepted.first() is some(system) {
