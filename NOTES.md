@@ -1,13 +1,7 @@
 # Notes
 
 ## Open questions
-- **Which system should the spreadsheet name for a minute that was accepted for two?** A row for each
-  would excuse the minute twice, which rule 4 forbids, so it names one. For now a row runs on for as
-  long as its system's minutes are accepted, and the other system gets what's left. If a row could
-  start with either, it takes the one that was added to Settings first. So Phones 09:00–09:30 and CRM
-  09:20–10:00 give Phones 30 minutes and CRM 30, and a stretch that lies within another system's row
-  gets no row at all. A vendor's total can therefore be less than the time that was accepted for
-  their system. If both vendors should be asked for such a minute, that needs a separate list.
+None.
 
 ## Rules that always hold
 
@@ -66,7 +60,8 @@ Setting aside
 
 The spreadsheet
 
-21. Every row says which system, and never names one for which those minutes weren't accepted.
+21. Every row says which system, and never names one for which those minutes weren't accepted. A
+    supported minute is under a system for which it's supported, whatever remainders are accepted.
 22. Downloading the same month twice, with nothing changed in between, gives the same file.
 
 Midnight
@@ -145,6 +140,11 @@ Midnight
 - The spreadsheet's columns are Date, Agent, Email, From, Until, Minutes and System. It goes by day,
   then by agent, and then by each row's start.
 - A row is an unbroken stretch of an agent's excused time on one system, whether that's supported
-  minutes, accepted remainders or both. The open question says what happens where two systems overlap.
+  minutes, accepted remainders or both.
+- A minute that was accepted for two systems has one row, in any month, and there's no separate list.
+  Where both are supported, or both are remainders, the row that's running keeps it. If a row could
+  start with either, it takes the one that was added to Settings first. So Phones 09:00–09:30 and CRM
+  09:20–10:00 give Phones 30 minutes and CRM 30, and a vendor's total can be less than the time that
+  was accepted for their system.
 - A row has the name that its system has at the download, even if it's retired. A name that a
   spreadsheet would run as a formula or change, such as =1+1, gets a ' before it, as an agent's does.

@@ -1,6 +1,6 @@
 # Was It Down for Everyone
 
-Call center agents claim the time that a broken system kept them off the phones. When a reviewer closes a day, the app lays its claims together and finds the minutes when enough different agents reported the same system. The reviewer can set aside a claim that they don't believe, which takes it out of the evidence. They accept the supported minutes in one step, and then accept or return each remainder. Agents see what became of their own time, and can reply once to a return. A monthly report and a spreadsheet list the time that's excused, and the spreadsheet says which system it was lost to. A minute that was accepted for two systems is listed once, under one of them.
+Call center agents claim the time that a broken system kept them off the phones. When a reviewer closes a day, the app lays its claims together and finds the minutes when enough different agents reported the same system. The reviewer can set aside a claim that they don't believe, which takes it out of the evidence. They accept the supported minutes in one step, and then accept or return each remainder. Agents see what became of their own time, and can reply once to a return. A monthly report and a spreadsheet list the time that's excused, and the spreadsheet says which system it was lost to. A minute that was accepted for two systems is listed once, under one of them, and a supported minute is always under a system that colleagues backed.
 
 [NOTES.md](NOTES.md) has the rules.
 
@@ -32,7 +32,8 @@ Closing a day cuts up each agent's claims for a system into *stretches*. A stret
 
 **The spreadsheet's rows** are proved for any range of dates (src/excused.stet):
 - Every minute that has been accepted is listed once for its agent, and no other minute is.
-- Each row's minutes were accepted for that row's system, and the row runs on until they stop. A minute that was accepted for two systems is under just one, so a system's rows can add up to less than was accepted for it, or even to nothing.
+- Each row's minutes were accepted for that row's system. A supported minute is under a system for which it's supported, whatever remainders are accepted.
+- A row runs on until its system's accepted minutes stop, or until one that's supported only for other systems. A minute that was accepted for two systems is under just one, so a system's rows can add up to less than was accepted for it, or even to nothing.
 - An agent's rows for a day go by their start.
 
 The rest of the spreadsheet is only tested: picking the month's first and last days, the order of days and agents, which of two systems a row starts with, writing each row's times, minutes, names and address into the file, and getting the same file twice.

@@ -34,30 +34,30 @@ spec fn is_accepted(db: State, row: Row) -> Bool {
   }
 }
 
-// Whether colleagues backed the agent's minute for this system, and that has been accepted.
-spec fn is_backed(db: State, date: Date, agent_id: Str, system_id: Str, minute: Int) -> Bool {
-  any key: StretchKey {
-    key.0 == date
-      and key.1 == agent_id
-      and key.2 == system_id
-      and excuses(db, key, minute)
-      and db.stretch_at(key)?.is_supported == true
-  }
+spec fn is_backed(db: State, key: StretchKey, minute: Int) -> Bool {
+  excuses(db, key, minute) and db.stretch_at(key)?.is_supported == true
 }
 
 // Whether colleagues backed this minute of the row's agent's, but not for the row's system.
 spec fn belongs_elsewhere(db: State, row: Row, minute: Int) -> Bool {
-  not is_backed(db, row.date, row.agent_id, row.system_id, minute)
-    and any system_id: Text { is_backed(db, row.date, row.agent_id, system_id, minute) }
+  (any key: StretchKey {
+    key.0 == row.date and key.1 == row.agent_id and is_backed(db, key, minute)
+  })
+    and every key: StretchKey {
+      key.0 != row.date
+        or key.1 != row.agent_id
+        or key.2 != row.system_id
+        or not is_backed(db, key, minute)
+    }
 }
 
 spec fn blames_rightly(db: State, row: Row) -> Bool {
   every minute in row.span.start..row.span.end { not belongs_elsewhere(db, row, minute) }
 }
 
-// The minute after the row's last wasn't accepted for its system.
+// The minute after the row's last wasn't accepted for its system, or has to go under another.
 spec fn runs_to_its_end(db: State, row: Row) -> Bool {
-  every key: StretchKey {
+  belongs_elsewhere(db, row, row.span.end) or every key: StretchKey {
     key.0 != row.date
       or key.1 != row.agent_id
       or key.2 != row.system_id
@@ -97,7 +97,7 @@ pub fn rows(db: State, staff: Staff, first: Date, last: Date) -> List<Row> {
   // Whatever remainders are accepted, a supported minute is under a system that colleagues backed.
   claim succeeds and every row in result { blames_rightly(db, row) }
 
-  // Time that runs on with the same system is never cut into two rows.
+  // Time that runs on with the same system is only cut where another's supported minutes come in.
   claim succeeds and every row in result { runs_to_its_end(db, row) }
 
   dates = first.through(last)
@@ -140,19 +140,33 @@ fn rows_on(db: State, staff: Staff, date: Date) -> List<Row> {
   found
 }
 
+spec fn is_saved_at(db: State, key: StretchKey, loss: Loss) -> Bool {
+  db.stretch_at(key) is some(stretch)
+    and loss.system_id == key.2
+    and loss.span == stretch.span
+    and loss.is_supported == stretch.is_supported
+}
+
 // Each agent's accepted stretches, in the order of the agents' ids. It's empty while the day is
 // open.
 fn losses_by_agent(db: State, staff: Staff, date: Date) -> Map<Text, List<Loss>> {
   claim succeeds and every agent_id, losses in result {
     every loss in losses {
-      is_accepted(db, Row { date, agent_id, system_id: loss.system_id, span: loss.span })
+      every minute in loss.span.start..loss.span.end {
+        any key: StretchKey {
+          key.0 == date
+            and key.1 == agent_id
+            and excuses(db, key, minute)
+            and is_saved_at(db, key, loss)
+        }
+      }
     }
   }
 
   claim succeeds and every key: StretchKey {
     every minute in 0..minutes_per_day {
       if key.0 == date and excuses(db, key, minute) {
-        result.get(key.1) is some(losses) and tally.is_lost_to(losses, key.2, minute)
+        result.get(key.1) is some(losses) and any loss in losses { is_saved_at(db, key, loss) }
       }
     }
   }
@@ -163,13 +177,17 @@ fn losses_by_agent(db: State, staff: Staff, date: Date) -> Map<Text, List<Loss>>
   for done, (key, stretch) in stretches {
     invariant every (seen, saved) in stretches[..done] {
       if saved.piece(day.is_support_accepted()).outcome.is_excused {
-        by_agent.get(seen.1) is some(losses)
-          and losses.has(Loss { system_id: seen.2, span: saved.span })
+        by_agent.get(seen.1) is some(losses) and losses.has(Loss {
+          system_id: seen.2,
+          span: saved.span,
+          is_supported: saved.is_supported,
+        })
       }
     }
 
     if stretch.piece(day.is_support_accepted()).outcome.is_excused {
-      by_agent.get_or_insert(key.1, []).push(Loss { system_id: key.2, span: stretch.span })
+      by_agent.get_or_insert(key.1, [])
+        .push(Loss { system_id: key.2, span: stretch.span, is_supported: stretch.is_supported })
     }
   }
 
