@@ -1,12 +1,13 @@
 // Scenes get their users from `joined`, `signed_in` and `join_by_form`, and from people.tests.
 import test_tabs { BrowserTab, css, open_tab }
 import server/scenarios {
-  Checkpoint, Reply, TestClient, anonymous, as_user, becomes_true, checkpoint, last_as_reply,
-  move_clock, wait,
+  Checkpoint, Reply, TestClient, anonymous, as_user, becomes_true, checkpoint, kill, last_as_reply,
+  move_clock, start, wait,
 }
 import ./claims { lose, today }
 import ./main { play }
 import ./people { invited }
+import ./roles { Role }
 import ./center
 
 // `Server.FILE.NAME(…)` makes the call that the page would. A client's `send` sends it and returns
@@ -94,12 +95,13 @@ test "a browser that's opened again after half an hour asks for a sign-in, and s
     first = open_tab("/claims")
     sign_in_by_form(first, "ana", "a-password")
     wait(5m)
+    known = first.received_text().size  // That's all that her browser has had, in any tab.
     first.close()
     wait(away)
     tab = open_tab("/claims")
     expect tab.is_visible("Sign in") != is_signed_in
     expect tab.is_visible("Withdraw Phones, 08:00–08:30") == is_signed_in
-    expect tab.received_text().contains("No dial tone") == is_signed_in
+    expect tab.received_text()[known..].contains("No dial tone") == is_signed_in
   })
 }
 
@@ -115,5 +117,62 @@ test "someone who uses the app all day has to sign in again after twelve hours" 
     wait(20m)
     expect ben.send(Server.account.me()) fails e and e.kind is :signed_out
     _ = signed_in("ben").send(Server.account.me())
+  })
+}
+
+// Each is how many minutes pass before the next request.
+type Pause = Int where 11 <= it <= 40
+type Pauses = List<Pause> where it.size <= 6
+
+// How many pauses of 25 minutes come first, which can take a sign-in up to its last hour.
+type Busy = Int where 0 <= it <= 28
+
+test "in any role, a request is answered just while both limits hold" (
+  role: Role,
+  busy: Busy,
+  pauses: Pauses,
+) with scenarios {
+  play(() => {
+    person = invited("ann", role).0
+    var age = 0s, is_signed_in = true
+    for pause in List.filled(busy, 25) + pauses.map(it => Int(it)) {
+      // The extra second keeps clear of the limits themselves.
+      wait(1m * pause + 1s, jumps: 1)
+      age += 1m * pause + 1s
+      is_signed_in = is_signed_in and pause < 30 and age < 12h
+      expect person.post_call(Server.account.me()).status() == if is_signed_in { 200 } else { 401 }
+    }
+  })
+}
+
+// A browser's fourth tab polls for changes, where the others hold a connection.
+test "screens that are left open hide themselves after half an hour, however busy the server is"
+    with scenarios, test_tabs {
+  set_time_limit(5m)
+  play(() => {
+    ann = joined("ann")
+    tabs = List.filled_by(4, _ => ann.open_tab("/"))
+    for number in 1..=2 {
+      wait(14m + 50s, jumps: 3)
+      lose(joined("bo{number}"), "Phones {number}", "08:00-08:30")
+    }
+
+    expect tabs.all(tab => tab.is_visible("Your account"))
+    wait(1m)
+    expect tabs.all(tab => tab.is_visible("Sign in") and not tab.is_visible(css("main")))
+  })
+}
+
+test "a restart neither ends a sign-in nor lengthens it" with scenarios {
+  (away, status) = each((14m, 200), (16m, 401))
+  play(() => {
+    ann = joined("ann")
+    wait(20m)
+    _ = ann.send(Server.account.me())
+    wait(15m)
+    kill()
+    start([])
+    wait(away)
+    expect ann.post_call(Server.account.me()).status() == status
   })
 }
