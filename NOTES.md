@@ -71,6 +71,9 @@ Midnight
 ## Other rules that a user would notice
 - People join by invitation only. Otherwise one agent could open three accounts and agree with
   themselves.
+- In every role, a sign-in ends after 30 minutes with no request from its browser, and in any case 12
+  hours after it began. Typing, reading, and a screen that keeps itself up to date aren't requests.
+  An open screen then hides itself, and is there again if the same person signs in.
 - Two people may have the same name, and a name can't be changed once its invitation is accepted.
 - If anyone else in People has an agent's name, even someone who is disabled or only invited, staff
   see it with the address, as in "Maria Garcia (maria.g@example.com)". That's in the timelines and

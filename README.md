@@ -6,6 +6,8 @@ Call center agents claim the time that a broken system kept them off the phones.
 
 Nobody can accept their own time, but the app knows accounts and not people. An admin could invite a second account of their own and accept from it, and any reviewer could invite themselves as an agent. The app can't know that.
 
+A sign-in ends after 30 minutes with no request from its browser, and in any case 12 hours after it began. That's for every role. Quitting the browser doesn't end it sooner, so at a shared desk, sign out before you leave.
+
 Accepting a day's supported minutes is final, and so is "Go on to the remainders". After that, no claim of that day can be set aside or restored, even if a call log turns up later. A claim that was set aside by mistake can still have its remainder accepted, as can the colleagues who lost its backing, but it stays set aside and is counted in the report. An agent reads the reason for their own claim as it was typed, so it shouldn't name a colleague.
 
 ## Starting it
@@ -64,7 +66,7 @@ A server that refused everything would keep those rules too. So it's also proved
 
 **Checked on every save,** and tested: a claim is for a listed system, and only staff set someone else's name.
 
-**Everything else is only tested,** including all that the page shows, which remainders are marked "Set aside", the limits of 30 days and 50 claims, who may invite people and give roles, that only staff can use the staff's routes, and that reviewers can't read an open day's claims. Their counts for such a day come from the rows' keys, which aren't private.
+**Everything else is only tested,** including all that the page shows, which remainders are marked "Set aside", the limits of 30 days and 50 claims, how long a sign-in lasts, who may invite people and give roles, that only staff can use the staff's routes, and that reviewers can't read an open day's claims. Their counts for such a day come from the rows' keys, which aren't private.
 
 The tests cover old screens, lost replies, restarts and people acting at once. src/model.tests compares generated days with a plain model, and test/big_outage.py plays 25,000 claims by 500 agents through the built server, and sets some aside. test/many_stretches.py does so on a day that's cut into 300,000 stretches. slow/growth.py, which is run by hand, checks that the server's time for a review grows in step with its claims. None of these three scripts opens the page, and a review with 10,000 remainders freezes it for about a minute. [REVIEWS.md](REVIEWS.md) has the figures, and the other bug that's known.
 

@@ -153,7 +153,7 @@ test "screens that are left open hide themselves after half an hour, however bus
     ann = joined("ann")
     tabs = List.filled_by(4, _ => ann.open_tab("/"))
     for number in 1..=2 {
-      wait(14m + 50s, jumps: 3)
+      wait(14m + 50s, jumps: 10)  // The polls of a longer jump would be taken for a loop.
       lose(joined("bo{number}"), "Phones {number}", "08:00-08:30")
     }
 

@@ -61,15 +61,16 @@ test "the center's clock decides what has passed" with scenarios {
     lose(ann, "Phones", "22:00-23:00")
     expect lose(ann, "Phones", "23:00-00:00") fails e and e.message.contains("It's only 23:00")
     wait(1h)
-    lose(ann, "Phones", "23:00-00:00")
+    lose(signed_in("ann"), "Phones", "23:00-00:00")
   })
 }
 
 test "a center that's ahead of UTC can claim as soon as its day begins" with scenarios {
   play(() => {
-    ann = joined("ann")
+    _ = joined("ann")
     set_settings(time_zone: "Pacific/Kiritimati")  // It's 23:00 on Monday there.
     wait(90m)
+    ann = signed_in("ann")
     lose(ann, "Phones", "00:00-00:30", on: Date { ..today, day: 2 })
     expect ann.send(Server.my_day.get(none)).totals.waiting == 30
   })

@@ -1,7 +1,7 @@
 import test_tabs { BrowserTab, css }
 import time { Date }
 import server/scenarios { TestClient, wait }
-import ./account { joined, signed_in }
+import ./account { joined, sign_in_by_form, signed_in }
 import ./center { set_settings }
 import ./claims { claims_of, lose, today, yesterday }
 import ./days { Center, bad_day, close_day, summary_of }
@@ -63,14 +63,20 @@ test "an agent is told when there's no system to claim for" with scenarios, test
   })
 }
 
+// Ann's sign-in ends while she's away, but her screen is still there once she has signed in again.
+fn come_back_after(tab: BrowserTab, time: Duration) {
+  tab.hide()
+  wait(time)
+  tab.show()
+  sign_in_by_form(tab, "ann", "a-password")
+}
+
 test "a tab that's left open moves on to the new day" with scenarios, test_tabs {
   play(() => {
     ann = joined("ann")
     lose(ann, "Phones", "08:00-08:30", on: today)
     tab = ann.open_tab("/claims")
-    tab.hide()
-    wait(15h)
-    tab.show()
+    come_back_after(tab, 15h)
     expect tab.texts(css("hgroup > *")) == ["Today", "March 2, 2027"]
     tab.click("Day before")
     expect tab.is_visible("Yesterday") and tab.is_visible("Phones, 08:00–08:30")
@@ -83,10 +89,11 @@ const tomorrow = Date { ..today, day: 2 }
 test "a claim that was filled in before midnight waits to be told its day"
     with scenarios, test_tabs {
   play(() => {
-    (_, ann) = (system_id("Phones"), joined("ann"))
-    tab = ann.open_tab("/claims")
+    _ = system_id("Phones")
+    tab = joined("ann").open_tab("/claims")
     fill_in(tab, "Phones", "08:00", "08:30")
-    wait(24h)
+    come_back_after(tab, 24h)
+    ann = signed_in("ann")
     tab.press_in("Until", "enter")
     expect tab.is_disabled("Hand in claim") and claims_of(ann, tomorrow).is_empty()
 
@@ -149,6 +156,22 @@ test "last night's times aren't offered for today after she has said that they'r
     expect tab.has_text(css("main"), "This day has been closed") == is_closed
     tab.click("Go to today")
     expect is_empty_or_asking(tab) and claims_of(ann, tomorrow).is_empty()
+  })
+}
+
+test "last night's times aren't offered for today after her sign-in has ended on another screen"
+    with scenarios, test_tabs {
+  is_back_first = each(true, false)
+  play(() => {
+    (_, tab) = typed_at_ten_to_midnight()
+    tab.click("Your account")
+    tab.hide()
+    wait(1h)
+    tab.show()
+    if is_back_first { tab.back() }
+    sign_in_by_form(tab, "ann", "a-password")
+    if not is_back_first { tab.back() }
+    expect tab.is_visible("March 2, 2027") and is_empty_or_asking(tab)
   })
 }
 
@@ -257,8 +280,8 @@ test "a claim is handed in for the day that its agent meant" with scenarios, tes
   morning: List<Move> =
     each([], [:press_now], [:pass_midnight], [:day_before, :go_to_today], [:hand_in])
   play(() => {
-    (_, ann) = (system_id("Phones"), joined("ann"))
-    tab = ann.open_tab("/claims")
+    _ = system_id("Phones")
+    tab = joined("ann").open_tab("/claims")
 
     // Days are counted from the scene's first. With none chosen, the tab follows the clock.
     var now = 0, chosen: Int? = none, meant: Int? = none, typed_on: Int? = none
@@ -274,9 +297,7 @@ test "a claim is handed in for the day that its agent meant" with scenarios, tes
           (meant, typed_on) = (meant else shown, typed_on else now)
         }
         :pass_midnight => {
-          tab.hide()
-          wait(24h)
-          tab.show()
+          come_back_after(tab, 24h)
           now += 1
         }
         :day_before => {
@@ -292,6 +313,7 @@ test "a claim is handed in for the day that its agent meant" with scenarios, tes
         :hand_in => {
           day = meant else shown
           date = today.plus_days(day) else panic("it's near")
+          ann = signed_in("ann")
           before = claims_of(ann, date).size
           fill_in(tab, "Phones", "08:00", "08:30")
           is_asked = shown == now and (typed_on else now) < now

@@ -151,6 +151,8 @@ pub const store_options: saved_state.Options = saved_state.Options {
   members: members.Options {
     token_transport: :cookie,
     names: :confirmed_emails,
+    idle_timeout: 30m,  // Agents share desks, and may leave without signing out.
+    lifetime: 12h,
     top_role: Role.admin.rank(),  // so that an admin who leaves can be removed by another
   },
 }
