@@ -564,6 +564,50 @@ test "a remainder has the reasons for just its own claims, and a return starts w
   })
 }
 
+// Each of Ana's remainders, with the reasons that it's marked with.
+fn anas_remainders(reviewer: TestClient) -> List<Text> {
+  reviewer.send(Server.evidence.for_remainders(yesterday))
+    .filter(it => it.agent == "ana")
+    .map(it => "{it.span.text()} [{it.reasons_set_aside.join(",")}]")
+}
+
+test "a claim that stands is decided apart from the set-aside one that it touches"
+    with scenarios, test_tabs {
+  play(() => {
+    (rae, _) =
+      day_with(["ana: Phones 09:00-12:00", "ana: Phones 12:00-12:10", "ben cy: Phones 09:00-09:30"])
+    close_day(rae)
+    expect anas_remainders(rae) == ["09:30–12:10 []"]
+    doubt(rae, "ana")
+    expect anas_remainders(rae) == ["09:00–12:00 [Took calls then]", "12:00–12:10 []"]
+    rae.send(Server.days.restore(claim_of("ana", rulings: 1)))
+    expect anas_remainders(rae) == ["09:30–12:10 []"]
+    rae.send(Server.days.set_aside(claim_of("ana", rulings: 2), "On a break"))
+
+    tab = rae.open_tab(review)
+    tab.click("Go on to the remainders")
+    expect tab.texts(css(".remainders > li:nth-child(-n+2) .clues > *"))
+      == ["Set aside", "“On a break”", "Nobody else claims this"]
+    tab.click("Return ana, Phones, 09:00–12:00")
+    tab.click("Return it")
+    tab.click("Accept ana, Phones, 12:00–12:10")
+    expect rae.get("/excused.csv?month=2027-02").body.lines()[1..].map(line => Text(line.trim()))
+      == [`"2027-02-28","ana","ana@example.com","12:00","12:10","10","Phones"`]
+  })
+}
+
+test "a claim that stands within a set-aside one is a remainder of its own" with scenarios {
+  play(() => {
+    (rae, _) =
+      day_with(["ana: Phones 09:00-12:00", "ana: Phones 10:00-10:10", "ben cy: Phones 09:00-09:30"])
+    close_day(rae)
+    doubt(rae, "ana", reason: "First")
+    expect anas_remainders(rae) == ["09:00–10:00 [First]", "10:00–10:10 []", "10:10–12:00 [First]"]
+    doubt(rae, "ana", number: 2, reason: "Second")
+    expect anas_remainders(rae) == ["09:00–12:00 [Second,First]"]
+  })
+}
+
 // ## What agents see
 
 const own_day = "/claims?date=2027-02-28"
