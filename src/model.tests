@@ -63,6 +63,10 @@ fn Model.has_claimed(self, agent: Agent, system: System, minute: Int) -> Bool {
   covers(@claims, agent, system, minute)
 }
 
+fn Model.stands(self, agent: Agent, system: System, minute: Int) -> Bool {
+  covers(@claims_where(is_set_aside: false), agent, system, minute)
+}
+
 // It's as if the claims that are set aside had never been handed in.
 fn Model.is_supported(self, agent: Agent, system: System, minute: Int) -> Bool {
   handed_in = @claims_where(is_set_aside: false)
@@ -89,7 +93,9 @@ fn Model.find_remainders(edit self) {
   for agent in Agent.all {
     for system in System.all {
       for start in 0..day_length {
-        if @is_left(agent, system, start) and not @is_left(agent, system, start - 1) {
+        runs_on = @is_left(agent, system, start - 1)
+          and @stands(agent, system, start - 1) == @stands(agent, system, start)
+        if @is_left(agent, system, start) and not runs_on {
           @remainders.push(Remainder { agent, system, start })
         }
       }
@@ -98,16 +104,7 @@ fn Model.find_remainders(edit self) {
 }
 
 fn Model.is_marked(self, remainder: Remainder) -> Bool {
-  var minute = remainder.start
-  while @is_left(remainder.agent, remainder.system, minute) {
-    if covers(@claims_where(is_set_aside: true), remainder.agent, remainder.system, minute) {
-      return true
-    }
-
-    minute += 1
-  }
-
-  false
+  not @stands(remainder.agent, remainder.system, remainder.start)
 }
 
 fn Model.count_set_aside(self, agent: Agent) -> Int {

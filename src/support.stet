@@ -125,6 +125,14 @@ spec fn is_right(cut: Cut, claims: [LostTime], required: Int) -> Bool {
   }
 }
 
+// Either all of its minutes are in claims that stand, or none is.
+spec fn is_unmixed(cut: Cut, claims: [LostTime]) -> Bool {
+  every minute in cut.span.start..cut.span.end {
+    is_down(claims, cut.agent_id, cut.system_id, minute)
+      == is_down(claims, cut.agent_id, cut.system_id, cut.span.start)
+  }
+}
+
 // Whether the agent claimed this minute too, and it's supported just if the stretch is.
 spec fn could_join(cut: Cut, claims: [LostTime], required: Int, minute: Int) -> Bool {
   has_claimed(claims, cut.agent_id, cut.system_id, minute)
@@ -164,6 +172,9 @@ pub fn split(claims: [LostTime], required: Int) -> List<Cut> {
   claim every lost in claims { is_covered(result, lost) }
   claim are_apart(result)
 
+  // A reviewer never has to decide minutes that stand along with minutes that don't.
+  claim every cut in result { is_unmixed(cut, claims) }
+
   // No stretch could be longer, so a reviewer never decides in parts what's really one remainder.
   claim every cut in result { is_longest(cut, claims, required) }
 
@@ -186,7 +197,9 @@ fn split_system(claims: [LostTime], system_id: Str, required: Int) -> List<Cut> 
 
   claim every lost in claims { lost.system_id != system_id or is_covered(result, lost) }
   claim are_apart(result)
-  claim every cut in result { is_longest(cut, claims, required) }
+  claim every cut in result {
+    is_unmixed(cut, claims) and is_longest(cut, claims, required)
+  }
 
   counts = headcounts(claims, system_id)
   agent_ids = Set.of(claims.filter(lost => lost.system_id == system_id).map(lost => lost.agent_id))
@@ -225,7 +238,9 @@ fn split_agent(
   }
 
   claim are_apart(result)
-  claim every cut in result { is_longest(cut, claims, required) }
+  claim every cut in result {
+    is_unmixed(cut, claims) and is_longest(cut, claims, required)
+  }
 
   own = claims.filter(lost => lost.agent_id == agent_id and lost.system_id == system_id)
   is_supported = List.filled_by(minutes_per_day, minute => {
