@@ -57,16 +57,17 @@ Setting aside
     afterwards.
 20. An agent is never told that a colleague's claim was set aside. They're told of their own only
     once the supported minutes are accepted, and never of one that was restored.
+21. No new remainder mixes minutes that stand with minutes that are only in set-aside claims.
 
 The spreadsheet
 
-21. Every row says which system, and never names one for which those minutes weren't accepted. A
+22. Every row says which system, and never names one for which those minutes weren't accepted. A
     supported minute is under a system for which it's supported, whatever remainders are accepted.
-22. Downloading the same month twice, with nothing changed in between, gives the same file.
+23. Downloading the same month twice, with nothing changed in between, gives the same file.
 
 Midnight
 
-23. Times typed before midnight are never saved for the new day unless their agent says so.
+24. Times typed before midnight are never saved for the new day unless their agent says so.
 
 ## Other rules that a user would notice
 - People join by invitation only. Otherwise one agent could open three accounts and agree with
@@ -118,15 +119,18 @@ Midnight
   They're decided like any others.
 - Staff see what's set aside marked in the table of claims, the timelines and their text. Totals,
   faults and every count of agents who were down follow the claims that stand.
-- A remainder that shares a minute with a set-aside claim of its agent's, for its system, is marked
-  "Set aside" in place of its count of agents, with each such claim's reason. Returning it starts
-  with the reason that was given last.
+- A remainder whose minutes its agent claims for that system only in set-aside claims is marked "Set
+  aside" in place of its count of agents, with each such claim's reason. Returning it starts with the
+  reason that was given last. One whose minutes are also in a claim that stands isn't marked.
+- A remainder that an earlier release saved may have both kinds of minute, and is then marked. It
+  stays whole, with its decisions, unless its day still waits and a claim is set aside or restored.
 - An agent reads who set their claim aside and why. A colleague who lost backing sees an ordinary
   remainder.
 - An agent sees which of their own minutes were supported, once those are accepted. They're never
   told who else claimed, or how many did.
 - A remainder is an unbroken stretch of one agent's unsupported minutes on one system, however many
-  of their claims it came from.
+  of their claims it came from. It ends where minutes that stand meet minutes that are only in
+  set-aside claims, and restoring the claim joins them again.
 - Returning a remainder takes a reason, which the agent reads. A reviewer can undo a decision.
 - An agent can reply once to a return, within seven days, which puts it back in front of the
   reviewers. Its times can't change.

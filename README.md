@@ -29,7 +29,8 @@ Closing a day cuts up each agent's claims for a system into *stretches*. A stret
 **Supported minutes and totals** are proved for any claims (src/support.stet and src/tally.stet):
 - Cutting up a day marks an agent's minute as supported exactly when the required number of different agents, that one included, claim it for the same system in claims that stand. So a supported minute always has another account behind it. That each account is a different person is up to whoever invites them.
 - The supported minutes are those that there would be if the set-aside claims had never been handed in. Setting a claim aside gains nobody a supported minute, and costs nobody one on another system.
-- Every claimed minute, set aside or not, is in exactly one of that agent's stretches for that system, and no other minute is. No stretch could be longer.
+- Every claimed minute, set aside or not, is in exactly one of that agent's stretches for that system, and no other minute is.
+- No stretch mixes minutes that are in a claim of its agent's that stands with minutes that are only in set-aside ones. Apart from that, no stretch could be longer. A day that an earlier release cut up may still have such a mix.
 - Adding up an agent's day counts each claimed minute once, under the best of its outcomes: backed, then accepted by a reviewer, then waiting, then returned. Gathering the stretches to add up is only tested, and so are the report's figures.
 
 **The spreadsheet's rows** are proved for any range of dates (src/excused.stet):

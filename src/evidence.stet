@@ -20,7 +20,8 @@ import ./systems
 import ./tally
 
 // - `notes` are from the claims that it came from.
-// - `reasons_set_aside` are for those of them that are set aside, with the latest first.
+// - `reasons_set_aside` are for those of them that are set aside, with the latest first. There are
+//   none if all of its minutes are in claims that stand.
 // - `most_agents` is the most who claim any one of its minutes, in claims that stand.
 // - `borders_fault` says that it runs into supported minutes, or out of them.
 // - `excused_elsewhere` counts its minutes that are already excused for another system.
@@ -69,7 +70,7 @@ export query for_remainders(staff: Staff, db: State, date: Date) -> List<Remaind
       span,
       outcome: history.outcome(stretch.history),
       notes: Set.of(sources.map(row => row.value.note)).keys().filter(note => not note.is_blank()),
-      reasons_set_aside: reasons_set_aside(sources),
+      reasons_set_aside: reasons_set_aside(sources, span),
       most_agents: counts[span.start..span.end].max() else panic("a span isn't empty"),
       borders_fault: [span.start - 1, span.end].any(
         minute => (counts.get(minute) else 0) >= day.required
@@ -89,7 +90,11 @@ fn grouped<T: Copy + Owned>(rows: [T], agent_of: fn(T) -> Text) -> Map<Text, Lis
   groups
 }
 
-fn reasons_set_aside(claims: [AgentClaim]) -> List<Text> {
+// This looks at every minute, since a remainder that an earlier release saved may have both kinds.
+fn reasons_set_aside(claims: [AgentClaim], span: Span) -> List<Text> {
+  standing = claims.filter(row => rulings.stands(row.rulings)).map(row => row.value.span)
+  if every minute in span.start..span.end { standing.any(it => it.has(minute)) } { return [] }
+
   latest_first =
     claims.filter_map(row => copy row.rulings.last()).sorted_by(ruling => -ruling.revision)
   Set.of(latest_first.filter_map(ruling => if ruling.verdict is :set_aside(reason) {

@@ -1,11 +1,14 @@
 import test_tabs { css }
 import server/scenarios { TestClient, wait }
+import ../share/minutes { span }
 import ./account { joined, signed_in }
 import ./claims { lose, yesterday }
 import ./days { Center, bad_day, close_day, summary_of }
 import ./main { play }
 import ./people { invited }
+import ./rulings { Ruling }
 import ./sheet
+import ./state { Claim }
 import ./remainders { day_in_review, remainder }
 
 test "each remainder is listed with its notes and its clues" with scenarios, test_tabs {
@@ -96,6 +99,18 @@ test "only an agent's own minutes count as already excused" with scenarios {
     expect found.map(it => "{it.agent} {it.excused_elsewhere}") == ["ann 5", "di 0"]
     expect rae.send(Server.sheet.get(yesterday))?.backed_agents == 3
   })
+}
+
+fn claimed(times: Str, made: List<Ruling> = []) -> AgentClaim {
+  value = Claim { system_id: "crm", span: span(times), note: "", saved_at: Clock.now() }
+  AgentClaim { agent_id: "ann", number: 1, value, rulings: made }
+}
+
+test "a remainder that an earlier release saved with both kinds of minute is still marked" {
+  signed = history.Signature { user_id: "rae", at: Clock.now() }
+  doubted = claimed("09:00-12:00", [Ruling { verdict: :set_aside("No"), signed, revision: 1 }])
+  (times, whole) = each(("12:00-12:10", "09:00-12:10"), ("08:50-09:00", "08:50-12:00"))
+  expect reasons_set_aside([doubted, claimed(times)], span(whole)) == ["No"]
 }
 
 // Two agents are both Maria Garcia, and each has a remainder, as Ben does. This returns the first

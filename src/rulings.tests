@@ -556,10 +556,15 @@ test "a remainder has the reasons for just its own claims, and a return starts w
     accept_day(rae)
     expect rae.send(Server.evidence.for_remainders(yesterday))
         .map(it => "{it.system} {it.span.text()} {it.reasons_set_aside.join(",")}")
-      == ["Phones 10:00–10:30 ", "CRM 10:00–11:40 Third,Second,First", "CRM 12:00–12:30 "]
+      == [
+        "Phones 10:00–10:30 ",
+        "CRM 10:00–11:30 Third,Second,First",
+        "CRM 11:30–11:40 ",
+        "CRM 12:00–12:30 ",
+      ]
 
     tab = rae.open_tab(review)
-    tab.click("Return dee, CRM, 10:00–11:40")
+    tab.click("Return dee, CRM, 10:00–11:30")
     expect tab.value("Reason") == "Third"
   })
 }

@@ -133,10 +133,13 @@ spec fn is_unmixed(cut: Cut, claims: [LostTime]) -> Bool {
   }
 }
 
-// Whether the agent claimed this minute too, and it's supported just if the stretch is.
+// Whether the agent claimed this minute too, and it's like the stretch in whether it's supported
+// and whether it stands.
 spec fn could_join(cut: Cut, claims: [LostTime], required: Int, minute: Int) -> Bool {
   has_claimed(claims, cut.agent_id, cut.system_id, minute)
     and cut.is_supported == is_backed(claims, required, cut.agent_id, cut.system_id, minute)
+    and is_down(claims, cut.agent_id, cut.system_id, minute)
+      == is_down(claims, cut.agent_id, cut.system_id, cut.span.start)
 }
 
 spec fn is_longest(cut: Cut, claims: [LostTime], required: Int) -> Bool {
@@ -175,7 +178,8 @@ pub fn split(claims: [LostTime], required: Int) -> List<Cut> {
   // A reviewer never has to decide minutes that stand along with minutes that don't.
   claim every cut in result { is_unmixed(cut, claims) }
 
-  // No stretch could be longer, so a reviewer never decides in parts what's really one remainder.
+  // Otherwise no stretch could be longer, so a reviewer never decides in parts what's really one
+  // remainder.
   claim every cut in result { is_longest(cut, claims, required) }
 
   system_ids = Set.of(claims.map(lost => lost.system_id))
@@ -217,6 +221,9 @@ fn split_system(claims: [LostTime], system_id: Str, required: Int) -> List<Cut> 
   cuts
 }
 
+// A stretch has minutes of just one kind. One is `set_aside` if it's in no claim that stands.
+type Kind = supported | unsupported | set_aside
+
 fn split_agent(
   claims: [LostTime],
   agent_id: Str,
@@ -243,13 +250,14 @@ fn split_agent(
   }
 
   own = claims.filter(lost => lost.agent_id == agent_id and lost.system_id == system_id)
-  is_supported = List.filled_by(minutes_per_day, minute => {
+  kinds = List.filled_by(minutes_per_day, minute => {
     if not own.any(lost => lost.span.has(minute)) { return none }
-    some(counts[minute] >= required and own.any(lost => lost.stands and lost.span.has(minute)))
+    if not own.any(lost => lost.stands and lost.span.has(minute)) { return some(Kind.set_aside) }
+    some(if counts[minute] >= required { Kind.supported } else { Kind.unsupported })
   })
 
-  runs.of(is_supported)
-    .map(run => Cut { agent_id, system_id, span: run.span, is_supported: run.value })
+  runs.of(kinds)
+    .map(run => Cut { agent_id, system_id, span: run.span, is_supported: run.value is :supported })
 }
 
 // However an agent repeats or slices their claims, a supported minute has a colleague behind it.

@@ -56,7 +56,7 @@ test "a claim that's set aside is one remainder, even where enough others were d
     ]
 }
 
-test "an agent's other claims still count, and their remainder joins the one that's set aside" {
+test "an agent's other claims still count, and their remainder is apart from what's set aside" {
   claims: [Str] = [
     "ann crm 09:00-09:40",
     "ann crm 09:20-10:30 aside",
@@ -65,7 +65,8 @@ test "an agent's other claims still count, and their remainder joins the one tha
   ]
   expect split_texts(2, claims) == [
     "ann crm 09:00–09:40 supported",
-    "ann crm 09:40–11:00 remainder",
+    "ann crm 09:40–10:30 remainder",
+    "ann crm 10:30–11:00 remainder",
     "bo crm 09:00–09:40 supported",
     "bo crm 09:40–10:00 remainder",
   ]
@@ -102,9 +103,14 @@ test "matches a plain count of heads at each minute" (drawn: List<Drawn>, beyond
     }
   }
 
-  // Two stretches of one kind never touch, since they'd be one.
+  // No stretch has two kinds of minute, and two of one kind never touch, since they'd be one.
   for cut in cuts {
-    expect not cuts.any(next => {
+    standing = claims.filter(
+      it => it.stands and (it.agent_id, it.system_id) == (cut.agent_id, cut.system_id)
+    )
+    stands = List.filled_by(25, minute => standing.any(it => it.span.has(minute)))
+    expect Set.of(stands[cut.span.start..cut.span.end]).size == 1
+    expect stands[cut.span.end] != stands[cut.span.start] or not cuts.any(next => {
       (next.agent_id, next.system_id, next.is_supported, next.span.start)
         == (cut.agent_id, cut.system_id, cut.is_supported, cut.span.end)
     })
