@@ -1,0 +1,72 @@
+#!/usr/bin/env python3
+"""Reviews two large days in Chromium, and times each step until its result has been painted."""
+import datetime
+import os
+import random
+import sys
+import time
+
+import big_outage
+import chromium
+
+# In seconds. These leave room for a machine that's running the other scripts too.
+TO_OPEN = 8
+TO_ACT = 5
+
+
+def close_day(admin, agents, day, system_ids, claims_each, longest, required):
+    rng = random.Random(1)
+
+    def draw():
+        start = rng.randint(7 * 60, 21 * 60 + 40)
+        return rng.choice(system_ids), start, start + rng.randint(1, longest)
+
+    big_outage.set_required(admin, required)
+    big_outage.hand_in(agents, day, {email: [draw() for _ in range(claims_each)] for email in agents})
+    admin.call("days/close", seen={"date": day, "required": required})
+
+
+def review(tab, admin, day):
+    count = admin.call("queue/summary", date=day)["remainders_waiting"]
+    print(f"{day} has {count} remainders")
+
+    def step(title, limit, act, selector, text):
+        time.sleep(1)  # The page drops a click on a button that has only just moved.
+        began = time.monotonic()
+        act()
+        tab.wait_to_show(selector, text)
+        took = time.monotonic() - began
+        print(f"  {title} took {took:.1f} s", flush=True)
+        assert took < limit, title
+
+    address = f"http://127.0.0.1:{big_outage.PORT}/review/{day}"
+    step("opening", TO_OPEN, lambda: tab.send("Page.navigate", url=address),
+         ".card .muted", f"0 of {count} decided")
+    step("accepting the supported minutes", TO_ACT, lambda: tab.click(".supported .primary"),
+         ".day-totals h2", "excused")
+
+    # Names sort as text, so this is the last of them.
+    step("reaching the last remainder", TO_ACT, lambda: tab.run("scrollTo(0, document.body.scrollHeight)"),
+         ".remainders > li:last-child .who", "Agent 99")
+    step("accepting it", TO_ACT, lambda: tab.click(".remainders [aria-label^=Accept]"),
+         ".card .muted", f"1 of {count} decided")
+    assert tab.texts(".remainders > li:last-child .outcome") == ["Accepted by a reviewer"]
+
+
+if chromium.PATH is None:
+    with open(os.environ["SKIP_FILE"], "w") as reason:
+        reason.write("Chromium wasn't found.")
+    sys.exit()
+
+with big_outage.running_server() as (admin, log_path):
+    system_ids = big_outage.add_systems(admin, 60)
+    agents = big_outage.add_agents(admin, log_path, 500)
+    days = [str(big_outage.TODAY - datetime.timedelta(days=ago)) for ago in (1, 2)]
+    close_day(admin, agents, days[0], system_ids[:40], claims_each=20, longest=20, required=8)
+    close_day(admin, agents, days[1], system_ids, claims_each=50, longest=90, required=25)
+
+    with chromium.open_tab() as tab:
+        name, value = admin.headers["Cookie"].split("=", 1)
+        tab.send("Network.setCookie", name=name, value=value, url=f"http://127.0.0.1:{big_outage.PORT}")
+        for day in days:
+            review(tab, admin, day)
