@@ -1,5 +1,8 @@
 #!/usr/bin/env python3
-"""Reviews two large days in Chromium, and times each step until its result has been painted."""
+"""Reviews large days in Chromium, and times each step until its result has been painted.
+
+Whatever a day's shape, and whatever is unfolded, the page may only draw so much of it at once.
+"""
 import datetime
 import os
 import random
@@ -12,6 +15,9 @@ import chromium
 # In seconds. These leave room for a machine that's running the other scripts too.
 TO_OPEN = 8
 TO_ACT = 5
+
+# A browser draws this many in about a second. Any of these days has several times as many, in full.
+MAX_ELEMENTS = 25_000
 
 
 def close_day(admin, agents, day, system_ids, claims_each, longest, required):
@@ -36,12 +42,18 @@ def review(tab, admin, day):
         act()
         tab.wait_to_show(selector, text)
         took = time.monotonic() - began
-        print(f"  {title} took {took:.1f} s", flush=True)
+        elements = tab.run("document.querySelectorAll('*').length")
+        print(f"  {title} took {took:.1f} s, and left {elements} elements", flush=True)
+        assert elements < MAX_ELEMENTS, f"{title} left {elements} elements"
         assert took < limit, title
 
     address = f"http://127.0.0.1:{big_outage.PORT}/review/{day}"
     step("opening", TO_OPEN, lambda: tab.send("Page.navigate", url=address),
          ".card .muted", f"0 of {count} decided")
+    step("showing a system's agents", TO_ACT, lambda: tab.click(".system > .ghost"),
+         ".system:not(:has(> .ghost))", "Agent")
+    step("showing it as text", TO_ACT, lambda: tab.click(".as-text > button"), ".as-text li", "agent")
+    step("showing the claims", TO_ACT, lambda: tab.click("#claims-heading"), "#claims[open] td", "Agent")
     step("accepting the supported minutes", TO_ACT, lambda: tab.click(".supported .primary"),
          ".day-totals h2", "excused")
 
@@ -61,9 +73,10 @@ if chromium.PATH is None:
 with big_outage.running_server() as (admin, log_path):
     system_ids = big_outage.add_systems(admin, 60)
     agents = big_outage.add_agents(admin, log_path, 500)
-    days = [str(big_outage.TODAY - datetime.timedelta(days=ago)) for ago in (1, 2)]
+    days = [str(big_outage.TODAY - datetime.timedelta(days=ago)) for ago in (1, 2, 3)]
     close_day(admin, agents, days[0], system_ids[:40], claims_each=20, longest=20, required=8)
     close_day(admin, agents, days[1], system_ids, claims_each=50, longest=90, required=25)
+    close_day(admin, agents, days[2], system_ids[:1], claims_each=20, longest=20, required=110)
 
     with chromium.open_tab() as tab:
         name, value = admin.headers["Cookie"].split("=", 1)
