@@ -106,9 +106,7 @@ fn reasons_set_aside(claims: [AgentClaim], span: Span) -> List<Text> {
 
 fn excused_elsewhere(own: [(StretchKey, Stretch)], system_id: Str, span: Span) -> Int {
   others = own.filter(((key, stretch)) => key.2 != system_id and stretch.span.overlaps(span))
-  excused =
-    tally.excused_spans(others.map(((_, stretch)) => stretch.piece(is_support_accepted: true)))
-  excused.sum(other => max(0, min(other.end, span.end) - max(other.start, span.start)))
+  tally.excused_within(others.map(((_, stretch)) => stretch.piece(is_support_accepted: true)), span)
 }
 
 pub data ShownRuling { verdict: Verdict, by: Text, at: Text }

@@ -120,18 +120,16 @@ pub proof fn merging_hides_cuts(
   claim merged(claimed, decided) == merged(reclaimed, recut)
 }
 
-// The excused minutes, as spans that are in order and don't overlap.
-pub fn excused_spans(pieces: [Piece]) -> List<Span> {
-  claim every minute in 0..minutes_per_day {
-    (any span in result { span.has(minute) }) == is_excused(pieces, minute)
+// How many of the span's minutes are excused.
+pub fn excused_within(pieces: [Piece], span: Span) -> Int {
+  claim result == range_list(span.start, span.end).count(minute => is_excused(pieces, minute))
+
+  var count = 0
+  for minute in span.start..span.end {
+    if outcome_at(pieces, minute)?.is_excused == true { count += 1 }
   }
 
-  // There's a gap between any two, so no minute comes twice and no span could be longer.
-  claim every later in 0..result.size {
-    every earlier in 0..later { result[earlier].end < result[later].start }
-  }
-
-  runs.spans_where(minute => outcome_at(pieces, minute)?.is_excused == true)
+  count
 }
 
 // Excused minutes, the system that they were lost to, and whether colleagues backed them.

@@ -12,7 +12,9 @@ test "a minute that's claimed twice counts once, under its better outcome" {
 
   expected = Totals { backed: 7, granted: 18, waiting: 15, returned: 20 }
   expect totals(pieces) == expected and totals(pieces.reversed()) == expected
-  expect excused_spans(pieces) == [span("09:15-09:40")]
+  expect ["09:00-09:15", "09:15-09:40", "09:39-10:00"].map(
+    times => excused_within(pieces, span(times))
+  ) == [0, 25, 1]
 }
 
 test "merging joins the pieces that touch or overlap, and leaves the gaps" {
@@ -40,8 +42,8 @@ test "a decision is laid over its claim, even if it's worse than waiting" {
 
 expect totals([]) == Totals {}
 
-test "the excused spans add up to the excused total" (pieces: List<Piece>) {
-  expect excused_spans(pieces).sum(it => it.length()) == totals(pieces).excused()
+test "the whole day's excused minutes are the excused total" (pieces: List<Piece>) {
+  expect excused_within(pieces, Span { start: 0, end: minutes_per_day }) == totals(pieces).excused()
 }
 
 test "merging changes no total" (pieces: List<Piece>) {
