@@ -131,6 +131,9 @@ Midnight
 - A remainder is an unbroken stretch of one agent's unsupported minutes on one system, however many
   of their claims it came from. It ends where minutes that stand meet minutes that are only in
   set-aside claims, and restoring the claim joins them again.
+- A review shows a long list a page at a time: 20 systems, 50 agents in a system's timeline or its
+  text, and 100 remainders. Every total covers the whole day, but the browser's Find and a printout
+  only have the pages that are showing. "Hide decided" goes back to the first page of remainders.
 - Returning a remainder takes a reason, which the agent reads. A reviewer can undo a decision.
 - An agent can reply once to a return, within seven days, which puts it back in front of the
   reviewers. Its times can't change.

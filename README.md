@@ -67,9 +67,9 @@ A server that refused everything would keep those rules too. So it's also proved
 
 **Checked on every save,** and tested: a claim is for a listed system, and only staff set someone else's name.
 
-**Everything else is only tested,** including all that the page shows, which remainders are marked "Set aside", the limits of 30 days and 50 claims, how long a sign-in lasts, who may invite people and give roles, that only staff can use the staff's routes, and that reviewers can't read an open day's claims. Their counts for such a day come from the rows' keys, which aren't private.
+**Everything else is only tested,** including all that the page shows, the question about times typed before midnight, which remainders are marked "Set aside", the limits of 30 days and 50 claims, how long a sign-in lasts, who may invite people and give roles, that only staff can use the staff's routes, and that reviewers can't read an open day's claims. Their counts for such a day come from the rows' keys, which aren't private.
 
-The tests cover old screens, lost replies, restarts and people acting at once. src/model.tests compares generated days with a plain model, and test/big_outage.py plays 25,000 claims by 500 agents through the built server, and sets some aside. test/many_stretches.py does so on a day that's cut into 300,000 stretches. slow/growth.py, which is run by hand, checks that the server's time for a review grows in step with its claims. None of these three scripts opens the page, and a review with 10,000 remainders freezes it for about a minute. [REVIEWS.md](REVIEWS.md) has the figures, and the other bug that's known.
+The tests cover old screens, lost replies, restarts and people acting at once. src/model.tests compares generated days with a plain model, and test/big_outage.py plays 25,000 claims by 500 agents through the built server, and sets some aside. test/many_stretches.py does so on a day that's cut into 300,000 stretches. slow/growth.py, which is run by hand, checks that the server's time for a review grows in step with its claims. test/large_review.py reviews days of up to 25,000 claims in Chromium, and limits each step's time and how much is drawn. Such a day opens in about two seconds, and shows a decision in one or two. On the day of 300,000 stretches, each takes about four. [REVIEWS.md](REVIEWS.md) has what reviewers have tried.
 
 The access test prints a note that it had no ids to try for someone who has left, because no query takes one. It checks instead that a disabled admin is refused by every route that needs an account.
 
@@ -78,7 +78,7 @@ The access test prints a note that it had no ids to try for someone who has left
 - site/src/ is the page, which starts in app.stet. share/ has what both sides use.
 - package.stet limits what the server and the page can access.
 
-The page uses Stet's look, data tables, dialogs, menus, toasts, tooltips, combobox and icons. It leaves out two parts that might have fitted. A claim's times are typed, since widgets/range_slider can't easily pick one minute out of 1,440. The remainders are a list and not an extra/data_table, since each has a history and a form under it, and has to keep its place once it's decided. Stet has no part for charts, so the timelines and the calendar are drawn here.
+The page uses Stet's look, data tables, pagination, dialogs, menus, toasts, tooltips, combobox and icons. It leaves out two parts that might have fitted. A claim's times are typed, since widgets/range_slider can't easily pick one minute out of 1,440. The remainders are a list and not an extra/data_table, since each has a history and a form under it, and has to keep its place once it's decided. Long lists are in pages, since a loop's `row_height` would drop a row's open form when it's scrolled away. Stet has no part for charts, so the timelines and the calendar are drawn here.
 
 ## Putting it online
 Stet's pages are experimental, and `stet doc KNOWN.pages` lists their known bugs.

@@ -1,5 +1,9 @@
 # Reviews
 
+Each review describes the commit that it names. Both bugs below have since been fixed, and the
+questions about two systems, shared desks and set-aside remainders are settled in NOTES.md. The owner
+wants no change for the other questions.
+
 ## 2027-01-09, at 844246f
 
 Two bugs, both in the page. I found no wrong total, lost claim or leak in the server.

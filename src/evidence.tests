@@ -1,14 +1,16 @@
-import test_tabs { css }
+import test_tabs { BrowserTab, css }
 import server/scenarios { TestClient, wait }
-import ../share/minutes { span }
+import ../share/minutes { span, time_at }
 import ./account { joined, signed_in }
-import ./claims { lose, yesterday }
+import ./center { set_settings }
+import ./claims { Details, lose, yesterday }
 import ./days { Center, bad_day, close_day, summary_of }
 import ./main { play }
 import ./people { invited }
 import ./rulings { Ruling }
 import ./sheet
 import ./state { Claim }
+import ./systems { system_id }
 import ./remainders { day_in_review, remainder }
 
 test "each remainder is listed with its notes and its clues" with scenarios, test_tabs {
@@ -87,6 +89,61 @@ test "a decision whose reply is lost is recorded once" with scenarios, test_tabs
     tab.click("Accept bo, Phones, 09:20–09:30")
     wait(30s)
     expect tab.texts(css(".history li")) == ["rae accepted it · Mar 1, 09:00"]
+  })
+}
+
+fn listed_remainders(tab: BrowserTab) -> List<Text> {
+  tab.texts(css(".who > *")).chunks(2).map(pair => pair.join(": "))
+}
+
+// Ann and Bo each have as many remainders as they may have claims, and Cy has one.
+fn day_of_101_remainders() -> TestClient {
+  (crm, rae) = (system_id("CRM"), invited("rae", :reviewer).0)
+  for (name, count) in [("ann", 50), ("bo", 50), ("cy", 1)] {
+    agent = joined(name)
+    for number in 0..count {
+      (start, end) = (time_at(number * 2), time_at(number * 2 + 1))
+      agent.send(Server.claims.hand_in(yesterday, Details { system_id: crm, start, end }))
+    }
+  }
+
+  set_settings(required: 4)
+  close_day(rae)
+  rae
+}
+
+test "each remainder is on one page, and the totals cover them all" with scenarios, test_tabs {
+  set_time_limit(2m)
+  play(() => {
+    rae = day_of_101_remainders()
+    tab = rae.open_tab("/review/2027-02-28")
+    first_page = listed_remainders(tab)
+    expect first_page.size == 100 and tab.is_visible("0 of 101 decided")
+    tab.click(css(".remainders + * [aria-label='Next page']"))
+    expect tab.is_focused(css(".row:has(+ .remainders)"))
+    expect tab.texts(css(".card [role=status]")) == ["101–101 of 101 remainders"]
+    expect first_page + listed_remainders(tab)
+      == rae.send(Server.evidence.for_remainders(yesterday))
+        .map(it => "{it.agent}: CRM · {it.span.text()} · 1 min")
+
+    tab.click("Accept cy, CRM, 00:00–00:01")
+    expect tab.is_visible("1 of 101 decided") and tab.is_visible("Undo cy, CRM, 00:00–00:01")
+    expect tab.is_visible("1 min excused, of 1 h 41 min claimed")
+  })
+}
+
+test "hiding what's decided starts at the first page, and never leaves an empty one"
+    with scenarios, test_tabs {
+  set_time_limit(2m)
+  play(() => {
+    tab = day_of_101_remainders().open_tab("/review/2027-02-28")
+    next = css(".remainders + * [aria-label='Next page']")
+    tab.click(next)
+    tab.click("Hide decided")
+    expect listed_remainders(tab)[0] == "ann: CRM · 00:00–00:01 · 1 min"
+    tab.click(next)
+    tab.click("Accept cy, CRM, 00:00–00:01")
+    expect listed_remainders(tab).size == 100 and tab.count(next) == 0
   })
 }
 

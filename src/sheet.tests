@@ -135,6 +135,42 @@ test "a long list of agents is folded, but they're all counted" with scenarios, 
   })
 }
 
+test "every system's timeline is on one of the pages" with scenarios, test_tabs {
+  play(() => {
+    (ann, rae) = (joined("ann"), invited("rae", :reviewer).0)
+    names = List.filled_by(21, number => "System {number.zero_pad(2)}")
+    for number, name in names { lose(ann, name, "10:{number.zero_pad(2)}-10:30") }
+    close_day(rae)
+    tab = rae.open_tab("/review/2027-02-28")
+    expect tab.texts(css(".system h2")) == names[..20]
+    tab.click(css(".system + * [aria-label='Page 2']"))
+    expect tab.texts(css(".system h2")) == names[20..]
+    expect tab.is_visible("30 min waiting for review")
+  })
+}
+
+test "every agent's lane is on one of the pages, and so is its text" with scenarios, test_tabs {
+  set_time_limit(2m)
+  play(() => {
+    names = List.filled_by(51, number => "agent{number.zero_pad(2)}")
+    for name in names { lose(joined(name), "Phones", "10:00-10:30") }
+    rae = invited("rae", :reviewer).0
+    close_day(rae)
+    tab = rae.open_tab("/review/2027-02-28")
+    tab.click("Show 39 more agents")
+    tab.click("Show as text: Phones")
+    lines = names.map(name => "{name}, 10:00–10:30, 30 min: Backed by colleagues")
+    for (page, from, to) in [(2, 50, 51), (1, 0, 50)] {
+      for list in [".timeline", ".as-text ul"] {
+        tab.click(css("{list} + * [aria-label='Page {page}']"))
+      }
+
+      expect tab.texts(css(".lane:not(.headcounts) .name")) == names[from..to]
+      expect tab.texts(css(".as-text li")) == [Text("10:00–10:30: 51 agents")] + lines[from..to]
+    }
+  })
+}
+
 test "a reviewer can read the headcounts without a mouse" with scenarios, test_tabs {
   play(() => {
     rae = bad_day().rae

@@ -49,6 +49,13 @@ class Tab:
         """Clicks the last element that matches."""
         self.run(f"[...document.querySelectorAll({json.dumps(selector)})].at(-1).click()")
 
+    def type(self, selector, text):
+        """Replaces what's in the first field that matches, and then leaves it."""
+        field = f"document.querySelector({json.dumps(selector)})"
+        self.run(f"{field}.focus(), {field}.select()")
+        self.send("Input.insertText", text=text)
+        self.run(f"{field}.blur()")
+
     def wait_to_show(self, selector, text):
         """Returns once an element that matches has been painted with this text in it."""
         deadline = time.monotonic() + PATIENCE

@@ -37,7 +37,6 @@ def review(tab, admin, day):
     print(f"{day} has {count} remainders")
 
     def step(title, limit, act, selector, text):
-        time.sleep(1)  # The page drops a click on a button that has only just moved.
         began = time.monotonic()
         act()
         tab.wait_to_show(selector, text)
@@ -57,9 +56,13 @@ def review(tab, admin, day):
     step("accepting the supported minutes", TO_ACT, lambda: tab.click(".supported .primary"),
          ".day-totals h2", "excused")
 
+    step("going to a page in the middle", TO_ACT, lambda: tab.type(".row:has(+ .remainders) input", "50"),
+         "[role=status]", f"4,901–5,000 of {count:,} remainders")
+
     # Names sort as text, so this is the last of them.
-    step("reaching the last remainder", TO_ACT, lambda: tab.run("scrollTo(0, document.body.scrollHeight)"),
+    step("reaching the last remainder", TO_ACT, lambda: tab.click(".remainders + * .pagination-page"),
          ".remainders > li:last-child .who", "Agent 99")
+    assert any(f"–{count:,} of {count:,} remainders" in text for text in tab.texts("[role=status]"))
     step("accepting it", TO_ACT, lambda: tab.click(".remainders [aria-label^=Accept]"),
          ".card .muted", f"1 of {count} decided")
     assert tab.texts(".remainders > li:last-child .outcome") == ["Accepted by a reviewer"]

@@ -18,11 +18,13 @@ pub view Outcomes(day: MyDay) {
       }
     </Timeline>
     <AsText name="your day">
-      for lane in day.lanes {
-        for piece in lane.pieces key piece.span.start {
-          <li>{timeline.piece_text(lane.system, piece)}</li>
+      <ul>
+        for lane in day.lanes {
+          for piece in lane.pieces key piece.span.start {
+            <li>{timeline.piece_text(lane.system, piece)}</li>
+          }
         }
-      }
+      </ul>
     </AsText>
     <TotalsList totals={day.totals}/>
     if day.claims.sum(listed => listed.span.length()) > day.totals.claimed() {

@@ -5,6 +5,7 @@ import ../../src/evidence { Remainder }
 import ../../src/remainders
 import ./agent_names { Namesakes, full_name }
 import ./history_list { HistoryList, OutcomeLabel }
+import ./paged { Paged }
 
 // A row stays in its place once it's decided, so that the next one doesn't slide under the pointer.
 pub view RemainderList(all: List<Remainder>, required: Int, namesakes: Namesakes) {
@@ -22,16 +23,20 @@ pub view RemainderList(all: List<Remainder>, required: Int, namesakes: Namesakes
       </label>
     </div>
     if @shown.is_empty() { <p class="empty">"Nothing is waiting for a decision."</p> }
-    <ul class="remainders" tabindex="-1">
-      for remainder in @shown
-          key (remainder.ref.agent_id, remainder.ref.system_id, remainder.ref.start) {
-        <RemainderRow
-          remainder={remainder}
-          agent={full_name(namesakes, remainder.ref.agent_id, remainder.agent)}
-          required={required}
-        />
+    <Paged items={@shown} size={100} noun="remainders" is_filtered={@is_hiding_decided}>
+      view part(on_page) {
+        <ul class="remainders" tabindex="-1">
+          for remainder in on_page
+              key (remainder.ref.agent_id, remainder.ref.system_id, remainder.ref.start) {
+            <RemainderRow
+              remainder={remainder}
+              agent={full_name(namesakes, remainder.ref.agent_id, remainder.agent)}
+              required={required}
+            />
+          }
+        </ul>
       }
-    </ul>
+    </Paged>
   </div>
 }
 

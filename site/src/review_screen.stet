@@ -13,6 +13,7 @@ import ../../src/queue { Stage, Summary }
 import ../../src/sheet { Sheet }
 import ./claim_table { ClaimTable }
 import ./layout { Shell }
+import ./paged { Paged }
 import ./remainder_list { RemainderList }
 import ./system_card { SystemCard }
 import ./totals { TotalsList, headline }
@@ -69,9 +70,13 @@ view ReviewScreen(date: Date) at "/review/{date}" in Shell {
         is_open={edit @is_showing_claims}
       />
     }
-    for system in laid.systems {
-      <SystemCard system={system} required={@summary.required} namesakes={@namesakes}/>
-    }
+    <Paged items={laid.systems} size={20} noun="systems">
+      view part(systems) {
+        for system in systems {
+          <SystemCard system={system} required={@summary.required} namesakes={@namesakes}/>
+        }
+      }
+    </Paged>
     if not @remainders.is_empty() {
       <RemainderList all={@remainders} required={@summary.required} namesakes={@namesakes}/>
     }

@@ -38,7 +38,7 @@
 .column.enough { background: var(--backed) }
 .threshold { position: absolute; inset-inline: 0; border-top: 1px dashed var(--foreground); pointer-events: none }
 
-.as-text ul { columns: 22rem; margin-block: .5rem 0; padding: 0; font-size: .8125rem; list-style: none; overflow-wrap: anywhere }
+.as-text :global(ul) { columns: 22rem; margin-block: .5rem 0; padding: 0; font-size: .8125rem; list-style: none; overflow-wrap: anywhere }
 .as-text li { margin: 0 }
 
 @media (width < 40rem) {

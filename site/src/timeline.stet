@@ -130,6 +130,6 @@ pub view AsText(name: Str, children: view()) {
     >
       "Show as text"
     </button>
-    if @is_open { <ul>children()</ul> }
+    if @is_open { children() }
   </div>
 }
