@@ -6,6 +6,7 @@ Whatever a day's shape, and whatever is unfolded, the page may only draw so much
 import datetime
 import os
 import random
+import subprocess
 import sys
 import time
 
@@ -68,11 +69,20 @@ def review(tab, admin, day):
     assert tab.texts(".remainders > li:last-child .outcome") == ["Accepted by a reviewer"]
 
 
+def wait_for_play_sh():
+    """Its tool fails to remove Chromium's profile if this loads the machine while it's finishing."""
+    for _ in range(60):
+        time.sleep(1)
+        if "--skip-without-chromium" not in subprocess.getoutput("ps -A -ww -o args"):
+            return
+
+
 if chromium.PATH is None:
     with open(os.environ["SKIP_FILE"], "w") as reason:
         reason.write("Chromium wasn't found.")
     sys.exit()
 
+wait_for_play_sh()
 with big_outage.running_server() as (admin, log_path):
     system_ids = big_outage.add_systems(admin, 60)
     agents = big_outage.add_agents(admin, log_path, 500)
