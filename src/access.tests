@@ -5,19 +5,22 @@ import server/access_test { Customer }
 import server/scenarios
 import server/scenarios { TestClient, anonymous, becomes_true }
 import server/two_worlds
-import ./account { joined, signed_in }
-import ./center { set_settings }
-import ./claims { claims_of, details, lose, today, yesterday }
-import ./days { Center, as_seen, bad_day, close_day, summary_of }
-import ./main { play }
-import ./people { id_of, invited }
-import ./queue
-import ./report
-import ./remainders { RemainderRef, day_in_review, remainder }
-import ./rulings { accept_day, claim_of, doubt }
-import ./systems { system_id }
-import ./my_day
+import ./claims
+import ./days
 import ./evidence
+import ./main { play }
+import ./my_day
+import ./people
+import ./queue
+import ./remainders { RemainderRef }
+import ./report
+import ./helpers/accounts { id_of, invited, joined, signed_in }
+import ./helpers/actions {
+  accept_day, as_seen, claim_of, close_day, details, doubt, lose, remainder, set_settings,
+  system_id, today, yesterday,
+}
+import ./helpers/answers { claims_of, summary_of }
+import ./helpers/sample_days { Center, bad_day, day_in_review }
 
 fn play_with_phones(scene: fn()) {
   play(() => {

@@ -1,14 +1,8 @@
 import test_tabs
 import server/scenarios { kill, start }
-import ./account { signed_in }
 import ./main { play }
-import ./people { invited }
-
-pub fn set_settings(required: state.Required = 3, time_zone: Str = "UTC") {
-  admin = signed_in("admin")
-  saved = admin.send(Server.center.settings())
-  _ = admin.send(Server.center.change_settings(Edit.of(saved, Settings { required, time_zone })))
-}
+import ./helpers/accounts { invited, signed_in }
+import ./helpers/actions { set_settings }
 
 test "an admin's settings outlast a restart, and one agent is never enough"
     with scenarios, test_tabs {

@@ -1,29 +1,11 @@
 import server/scenarios { TestClient, anonymous, kill, start, wait }
 import ../share/minutes { at }
-import ./account { joined, signed_in }
-import ./center { set_settings }
 import ./main { play }
 import ./my_day
-import ./people { invited }
-import ./systems { system_id }
-
-// A scene starts just after 09:00 UTC on this Monday.
-pub const today = Date { year: 2027, month: 3, day: 1 }
-pub const yesterday = Date { year: 2027, month: 2, day: 28 }
-
-// The times are written as "09:00-09:30".
-pub fn details(system: Str, times: Str, note: Note = "") -> Details {
-  (from, to) = times.cut('-')
-  Details { system_id: system_id(system), start: at(from), end: at(to else ""), note }
-}
-
-pub fn lose(agent: TestClient, system: Str, times: Str, note: Note = "", on: Date = yesterday) {
-  agent.send(Server.claims.hand_in(on, details(system, times, note)))
-}
-
-pub fn claims_of(agent: TestClient, on: Date = yesterday) -> List<OwnClaim> {
-  agent.send(Server.my_day.get(on)).claims.map(listed => listed.own)
-}
+import ./systems
+import ./helpers/accounts { invited, joined, signed_in }
+import ./helpers/actions { details, lose, set_settings, system_id, today, yesterday }
+import ./helpers/answers { claims_of }
 
 test "a claim is saved once, even if it's sent again after the server is killed" with scenarios {
   play(() => {

@@ -1,55 +1,20 @@
 import calls { Edit }
 import tasks
 import server/scenarios { TestClient, anonymous, kill, start, wait }
-import ./account { joined, signed_in }
-import ./center { set_settings }
-import ./claims { claims_of, details, lose, today, yesterday }
+import ./claims
+import ./evidence
 import ./main { play }
-import ./people { invited, promote }
 import ./queue { Summary }
-import ./remainders { remainder }
+import ./remainders
 import ./report
 import ./roles { Role }
 import ./sheet
-import ./evidence
-
-pub data Center { ann: TestClient, bo: TestClient, cy: TestClient, rae: TestClient }
-
-// Yesterday, three agents agree that the phones were down from 09:30 to 09:50. That leaves five
-// remainders: Ann's 09:00–09:30 and 09:50–10:00, Bo's 09:20–09:30, Cy's 09:50–10:15, and Ann's
-// claim for the CRM. Rae is a reviewer.
-pub fn bad_day() -> Center {
-  center = Center {
-    ann: joined("ann"),
-    bo: joined("bo"),
-    cy: joined("cy"),
-    rae: invited("rae", :reviewer).0,
-  }
-
-  lose(center.ann, "Phones", "09:00-09:40", note: "No dial tone")
-  lose(center.ann, "Phones", "09:25-10:00")
-  lose(center.ann, "CRM", "09:45-10:05", note: "Blank screen")
-  lose(center.bo, "Phones", "09:20-09:50")
-  lose(center.cy, "Phones", "09:30-10:15", note: "Calls dropped")
-  center
+import ./helpers/accounts { invited, joined, promote, signed_in }
+import ./helpers/actions {
+  as_seen, close_day, details, lose, remainder, set_settings, today, yesterday,
 }
-
-pub fn summary_of(reviewer: TestClient, date: Date = yesterday) -> Summary {
-  reviewer.send(Server.queue.summary(date))
-}
-
-pub fn close_day(reviewer: TestClient, date: Date = yesterday) {
-  required = summary_of(reviewer, date).required
-  reviewer.send(Server.days.close(Seen.of(Closing { date, required })))
-}
-
-// The day's supported minutes, as they were at this revision.
-pub fn as_seen(date: Date, revision: Int = 0) -> Seen<Accepting> {
-  Seen.of(Accepting { date, revision })
-}
-
-pub const look_again =
-  "Someone has just set a claim aside or restored one. Look at the supported minutes again."
+import ./helpers/answers { claims_of, look_again, own_minutes, summary_of }
+import ./helpers/sample_days { Center, bad_day, closed_by_ana }
 
 test "a day is closed, and then its supported minutes are accepted" with scenarios {
   play(() => {
@@ -191,19 +156,6 @@ test "supported minutes are only accepted at the day's own revision" with scenar
 }
 
 // ## Staff who have time of their own
-
-pub const own_minutes =
-  "Some of these minutes are your own, so another reviewer has to accept them."
-
-// Ana, Ben and Cy all lost the whole of yesterday's shift. Ana has since been promoted, and has
-// closed the day. This returns her and Rae.
-pub fn closed_by_ana(role: Role = :reviewer) -> (TestClient, TestClient) {
-  ana = joined("ana")
-  for agent in [copy ana, joined("ben"), joined("cy")] { lose(agent, "Phones", "09:00-17:00") }
-  promote("ana", role)
-  close_day(ana)
-  (ana, invited("rae", :reviewer).0)
-}
 
 // Each agent's name, and their minutes that are excused and that are waiting.
 fn standing(reviewer: TestClient) -> List<Text> {

@@ -1,17 +1,18 @@
 import test_tabs { BrowserTab, css }
 import server/scenarios { TestClient, wait }
 import ../share/minutes { span, time_at }
-import ./account { joined, signed_in }
-import ./center { set_settings }
-import ./claims { Details, lose, yesterday }
-import ./days { Center, bad_day, close_day, summary_of }
+import ./claims { Details }
 import ./main { play }
-import ./people { invited }
+import ./remainders
 import ./rulings { Ruling }
 import ./sheet
 import ./state { Claim }
-import ./systems { system_id }
-import ./remainders { day_in_review, remainder }
+import ./helpers/accounts { invited, joined, signed_in }
+import ./helpers/actions { close_day, lose, remainder, set_settings, system_id, yesterday }
+import ./helpers/answers { listed_remainders }
+import ./helpers/sample_days {
+  Center, bad_day, day_in_review, day_of_two_marias, first_maria, long_mailbox, second_maria,
+}
 
 test "each remainder is listed with its notes and its clues" with scenarios, test_tabs {
   play(() => {
@@ -92,10 +93,6 @@ test "a decision whose reply is lost is recorded once" with scenarios, test_tabs
   })
 }
 
-fn listed_remainders(tab: BrowserTab) -> List<Text> {
-  tab.texts(css(".who > *")).chunks(2).map(pair => pair.join(": "))
-}
-
 // Ann and Bo each have as many remainders as they may have claims, and Cy has one.
 fn day_of_101_remainders() -> TestClient {
   (crm, rae) = (system_id("CRM"), invited("rae", :reviewer).0)
@@ -170,20 +167,6 @@ test "a remainder that an earlier release saved with both kinds of minute is sti
   expect reasons_set_aside([doubted, claimed(times)], span(whole)) == ["No"]
 }
 
-// Two agents are both Maria Garcia, and each has a remainder, as Ben does. This returns the first
-// of them, and Rae, who has closed the day.
-pub fn day_of_two_marias() -> (TestClient, TestClient) {
-  (first, rae) = (invited("maria.g", called: "Maria Garcia").0, invited("rae", :reviewer).0)
-  lose(first, "CRM", "10:00-10:20")
-  lose(invited("m.garcia", called: "Maria Garcia").0, "CRM", "14:00-14:45")
-  lose(invited("ben", called: "Ben").0, "CRM", "16:00-16:10")
-  close_day(rae)
-  (first, rae)
-}
-
-pub const first_maria = "Maria Garcia (maria.g@example.com)"
-pub const second_maria = "Maria Garcia (m.garcia@example.com)"
-
 test "a review shows namesakes with their addresses, and the spreadsheet doesn't change"
     with scenarios, test_tabs {
   play(() => {
@@ -235,8 +218,6 @@ test "a namesake's reply has her address for staff, and she is sent none"
     ]
   })
 }
-
-pub const long_mailbox = "maria.de.los.angeles.garcia.fernandez.contractor.nightshift"
 
 test "a namesake's whole address fits in a review, even on a phone" with scenarios, test_tabs {
   width = each(320, 390, 1280)

@@ -5,17 +5,15 @@ import calls { Seen }
 import server/scenarios { TestClient }
 import ../share/minutes { clock_text }
 import ../share/outcomes { Outcome, Totals }
-import ./account { joined, signed_in }
-import ./center { set_settings }
-import ./claims { lose, yesterday }
-import ./days { ClaimRef, as_seen, close_day, summary_of }
-import ./main { play }
-import ./people { promote }
-import ./remainders { remainder }
-import ./rulings { claim_of }
+import ./days { ClaimRef }
 import ./evidence
+import ./main { play }
 import ./my_day
+import ./remainders
 import ./report
+import ./helpers/accounts { joined, promote, signed_in }
+import ./helpers/actions { as_seen, claim_of, close_day, lose, remainder, set_settings, yesterday }
+import ./helpers/answers { summary_of }
 
 // The model's day has eight minutes, so that claims often overlap.
 const day_length = 8

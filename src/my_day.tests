@@ -1,22 +1,17 @@
 import test_tabs { BrowserTab, css }
 import time { Date }
 import server/scenarios { TestClient, wait }
-import ./account { joined, sign_in_by_form, signed_in }
-import ./center { set_settings }
-import ./claims { claims_of, lose, today, yesterday }
-import ./days { Center, bad_day, close_day, summary_of }
 import ./main { play }
-import ./people { id_of }
-import ./remainders { day_in_review, remainder }
+import ./people
+import ./remainders
 import ./roles { Role }
-import ./sheet { bars }
-import ./systems { system_id }
-
-fn fill_in(tab: BrowserTab, system: Str, from: Str, until: Str) {
-  tab.type("System", system)
-  tab.type("From", from)
-  tab.type("Until", until)
+import ./systems
+import ./helpers/accounts { id_of, joined, sign_in_by_form, signed_in }
+import ./helpers/actions {
+  close_day, fill_in, lose, remainder, set_settings, system_id, today, yesterday,
 }
+import ./helpers/answers { bars, claims_of, summary_of }
+import ./helpers/sample_days { Center, bad_day, day_in_review }
 
 test "an agent hands in claims, corrects one and withdraws another" with scenarios, test_tabs {
   play(() => {

@@ -1,30 +1,10 @@
 import test_tabs { css, open_tab }
 import server/scenarios { TestClient, anonymous, checkpoint }
-import ./account { mailed_code, signed_in }
 import ./main { play }
-import ./people
 import ./reset
 import ./roles { Role }
 import ./systems
-
-// Returns someone whom the admin has invited, and their account's id. Their address begins with
-// `name`, which is also what they're called unless you say otherwise.
-pub fn invited(name: Str, role: Role = :agent, called: Str? = none) -> (TestClient, Text) {
-  (admin, since) = (signed_in("admin"), checkpoint())
-  admin.send(Server.people.invite(called else name, "{name}@example.com", role))
-  anonymous().send(Server.reset.set_password(mailed_code(name, since), "a-password"))
-  (signed_in(name), id_of(admin, name))
-}
-
-pub fn id_of(staff: TestClient, name: Str) -> Text {
-  everyone = staff.send(Server.people.list())
-  copy (everyone.first_where(it => it.email == "{name}@example.com") else panic("not listed")).id
-}
-
-pub fn promote(name: Str, role: Role = :reviewer) {
-  admin = signed_in("admin")
-  admin.send(Server.people.set_role(id_of(admin, name), role))
-}
+import ./helpers/accounts { id_of, invited, mailed_code, signed_in }
 
 test "an admin invites someone as a reviewer, demotes them, and disables them"
     with scenarios, test_tabs {

@@ -1,10 +1,10 @@
 import test_tabs { css }
 import server/scenarios
-import ./account { joined, signed_in }
-import ./claims { lose, today, yesterday }
-import ./days { Center, bad_day, close_day }
 import ./main { play }
-import ./remainders { remainder }
+import ./remainders
+import ./helpers/accounts { joined, signed_in }
+import ./helpers/actions { close_day, lose, remainder, today, yesterday }
+import ./helpers/sample_days { Center, bad_day }
 
 test "the queue has each unfinished day, oldest first, with its next step"
     with scenarios, test_tabs {

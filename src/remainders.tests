@@ -1,34 +1,13 @@
 import tasks
 import server/scenarios { TestClient, wait }
-import ../share/minutes { at, minute_of }
-import ./account { signed_in }
-import ./center { set_settings }
-import ./claims { yesterday }
-import ./days { Center, as_seen, bad_day, close_day, summary_of }
+import ./days
 import ./main { play }
-import ./people { id_of }
-import ./systems { system_id }
 import ./my_day
-
-// The remainder that starts at this time yesterday, as it was after this many steps.
-pub fn remainder(agent: Str, system: Str, start: Str, steps: Int = 0) -> Seen<RemainderRef> {
-  agent_id = id_of(signed_in("admin"), agent)
-  Seen.of(RemainderRef {
-    date: yesterday,
-    agent_id,
-    system_id: system_id(system),
-    start: minute_of(at(start)),
-    steps,
-  })
-}
-
-// The bad day, with only its remainders left to decide.
-pub fn day_in_review() -> Center {
-  center = bad_day()
-  close_day(center.rae)
-  center.rae.send(Server.days.accept_supported(as_seen(yesterday)))
-  center
-}
+import ./people
+import ./helpers/accounts { id_of, signed_in }
+import ./helpers/actions { as_seen, close_day, remainder, set_settings, yesterday }
+import ./helpers/answers { summary_of }
+import ./helpers/sample_days { Center, bad_day, day_in_review }
 
 test "a remainder is decided only after closing and after the supported minutes" with scenarios {
   play(() => {

@@ -1,31 +1,19 @@
 import test_tabs { css }
 import server/scenarios { wait }
-import ./account { joined, signed_in }
-import ./center { set_settings }
-import ./claims { lose, today, yesterday }
-import ./days { Center, as_seen, close_day }
-import ./evidence { day_of_two_marias, first_maria, long_mailbox, second_maria }
+import ./days
 import ./main { play }
-import ./people { id_of, invited }
-import ./remainders { day_in_review, remainder }
-import ./rulings { accept_day, claim_of, day_of_three_friends, doubt }
 import ./my_day
+import ./people
 import ./queue
-
-// Beside the bad day, February has an earlier fault that nobody has accepted yet, and an open day.
-pub fn bad_month() -> Center {
-  center = day_in_review()
-  center.rae.send(Server.remainders.accept(remainder("ann", "CRM", "09:45")))
-  center.rae.send(Server.remainders.send_back(remainder("cy", "Phones", "09:50"), "Too late"))
-
-  first = Date { ..yesterday, day: 1 }
-  for agent in [copy center.ann, copy center.bo, copy center.cy] {
-    lose(agent, "CRM", "23:53-00:00", on: first)
-  }
-
-  close_day(center.rae, first)
-  lose(center.bo, "CRM", "10:00-12:00", on: Date { ..yesterday, day: 2 })
-  center
+import ./remainders
+import ./sheet
+import ./helpers/accounts { id_of, invited, joined, signed_in }
+import ./helpers/actions {
+  accept_day, as_seen, claim_of, close_day, doubt, lose, remainder, set_settings, today, yesterday,
+}
+import ./helpers/sample_days {
+  Center, bad_month, day_of_three_friends, day_of_two_marias, first_maria, long_mailbox,
+  second_maria,
 }
 
 test "the report adds up each agent's closed days, and lists the faults" with scenarios, test_tabs {

@@ -1,76 +1,30 @@
 import calls { Seen }
 import tasks
 import test_tabs { BrowserTab, css }
-import time { Date }
 import server/scenarios { TestClient, becomes_true, kill, start, wait }
-import ./account { joined, signed_in }
-import ./center { set_settings }
-import ./claims { lose, today, yesterday }
-import ./days { ClaimRef, as_seen, close_day, look_again, own_minutes, summary_of }
-import ./evidence { long_mailbox }
+import ./days
+import ./evidence
 import ./main { play }
 import ./my_day
-import ./people { id_of, invited, promote }
-import ./remainders { remainder }
-import ./report
-import ./sheet { bars }
 import ./queue
-
-// One of this agent's claims, as it was after this many rulings.
-pub fn claim_of(
-  agent: Str,
-  number: Int = 1,
-  rulings: Int = 0,
-  on: Date = yesterday,
-) -> Seen<ClaimRef> {
-  Seen.of(ClaimRef { date: on, agent_id: id_of(signed_in("admin"), agent), number, rulings })
+import ./remainders
+import ./report
+import ./sheet
+import ./helpers/accounts { invited, promote, signed_in }
+import ./helpers/actions {
+  accept_day, as_seen, claim_of, close_day, doubt, lose, remainder, set_settings, today, yesterday,
+}
+import ./helpers/answers { bars, look_again, own_minutes, own_system, summary_of }
+import ./helpers/sample_days {
+  day_of_three_friends, day_of_two_claims_by_ana, day_with, long_mailbox,
 }
 
-// Each line is written as "ana ben: Phones 09:00-09:30". This returns two reviewers, Rae and Sam.
-pub fn day_with(lines: [Str]) -> (TestClient, TestClient) {
-  var agents = Map<Text, TestClient>()
-  for line in lines {
-    (names, claimed) = line.cut(':')
-    [system, times] = (claimed else "").words().list() else panic("that isn't a claim")
-    for name in names.words() {
-      if not agents.has(name) { agents[name] = joined(name) }
-      lose(agents.get(name) else panic("they've joined"), system, times)
-    }
-  }
-
-  (invited("rae", :reviewer).0, invited("sam", :reviewer).0)
-}
-
-// The phones were down, and the CRM never was.
-pub fn day_of_three_friends() -> (TestClient, TestClient) {
-  day_with(["ana ben cy: Phones 09:00-09:30", "dee eli fay: CRM 14:00-16:00"])
-}
-
-pub fn day_of_a_blanket_claim() -> (TestClient, TestClient) {
+fn day_of_a_blanket_claim() -> (TestClient, TestClient) {
   day_with([
     "ana ben cy: Phones 09:00-09:30",
     "ben cy: Phones 11:00-11:20",
     "dee: Phones 08:00-17:00",
   ])
-}
-
-pub fn day_of_two_claims_by_ana() -> (TestClient, TestClient) {
-  day_with(["ben cy: Phones 09:00-10:00", "ana: Phones 09:00-09:40", "ana: Phones 09:20-10:30"])
-}
-
-pub fn doubt(
-  reviewer: TestClient,
-  agent: Str,
-  number: Int = 1,
-  reason: Message = "Took calls then",
-) {
-  reviewer.send(Server.days.set_aside(claim_of(agent, number), reason))
-}
-
-// Looks at the day afresh, and accepts what's supported.
-pub fn accept_day(reviewer: TestClient) {
-  revision = reviewer.send(Server.sheet.get(yesterday))?.revision else panic("it's closed")
-  reviewer.send(Server.days.accept_supported(as_seen(yesterday, revision)))
 }
 
 fn supported(reviewer: TestClient) -> Int? {
@@ -91,8 +45,6 @@ fn excused_rows(reviewer: TestClient) -> List<Text> {
 
 const too_late =
   "Claims can only be set aside or restored while supported minutes wait to be accepted."
-
-pub const own_system = "You claimed this system too, so it's up to another reviewer."
 
 test "setting one friend's claim aside leaves all three with remainders, and accepting makes it final"
     with scenarios {

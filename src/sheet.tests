@@ -1,20 +1,12 @@
 import test_tabs { BrowserTab, css }
 import server/scenarios { TestClient, becomes_true }
-import ./account { joined, signed_in }
-import ./claims { lose, today, yesterday }
-import ./days { Center, bad_day, close_day, closed_by_ana, own_minutes }
 import ./main { play }
-import ./people { invited, promote }
-import ./remainders { day_in_review, remainder }
+import ./remainders
 import ./roles { Role }
-
-// What each of these bars says, and where it's drawn.
-pub fn bars(tab: BrowserTab, selector: Str) -> List<Text> {
-  List.filled_by(tab.count(css(selector)), i => {
-    bar = css("{selector}:nth-of-type({i + 1})")
-    "{tab.attribute(bar, "aria-label") else ""} at {tab.attribute(bar, "style") else ""}"
-  })
-}
+import ./helpers/accounts { invited, joined, promote, signed_in }
+import ./helpers/actions { close_day, lose, remainder, yesterday }
+import ./helpers/answers { bars, own_minutes }
+import ./helpers/sample_days { Center, bad_day, closed_by_ana, day_in_review }
 
 test "a reviewer closes a day, sees the claims together, and accepts what's supported"
     with scenarios, test_tabs {

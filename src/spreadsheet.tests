@@ -2,15 +2,15 @@ import calls { Edit }
 import csv
 import time { Date }
 import server/scenarios { TestClient, anonymous, kill, start }
-import ./account { signed_in }
-import ./claims { lose, today, yesterday }
-import ./days { Center, as_seen, close_day }
+import ./days
 import ./main { play }
-import ./people { invited }
-import ./remainders { remainder }
-import ./report { bad_month }
-import ./rulings { accept_day, day_with, doubt }
-import ./systems { system_id }
+import ./remainders
+import ./systems
+import ./helpers/accounts { invited, signed_in }
+import ./helpers/actions {
+  accept_day, as_seen, close_day, doubt, lose, remainder, system_id, today, yesterday,
+}
+import ./helpers/sample_days { Center, bad_month, day_with }
 
 fn lines_for(reviewer: TestClient, month: Str) -> List<Text> {
   reviewer.get("/excused.csv?month={month}").body.lines()[1..].map(line => Text(line.trim()))

@@ -1,17 +1,7 @@
 import test_tabs { css }
 import server/scenarios { anonymous }
-import ./account { joined, signed_in }
 import ./main { play }
-import ./people { invited }
-
-// Has the admin add the system, unless it's there already.
-pub fn system_id(name: Str) -> Text {
-  admin = signed_in("admin")
-  found = admin.send(Server.systems.list()).first_where(system => system.name == name)
-  if found is some(system) { return system.id }
-  admin.send(Server.systems.add(name))
-  system_id(name)
-}
+import ./helpers/accounts { invited, joined, signed_in }
 
 test "a new center has no systems, and a stranger can't ask" with scenarios {
   play(() => {
