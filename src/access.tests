@@ -19,7 +19,7 @@ import ./helpers/actions {
   accept_day, as_seen, claim_of, close_day, details, doubt, lose, remainder, set_settings,
   system_id, today, yesterday,
 }
-import ./helpers/answers { claims_of, summary_of }
+import ./helpers/answers { claims_of, download, summary_of }
 import ./helpers/sample_days { Center, bad_day, day_in_review }
 
 fn play_with_phones(scene: fn()) {
@@ -135,7 +135,7 @@ test "once minutes are accepted, an agent can't tell who backed them, or for how
     )
 
     close_day(rae)
-    rae.send(Server.days.accept_supported(as_seen(yesterday)))
+    accept_day(rae)
     _ = claims_of(ann)
     expect bo.send(Server.my_day.get(yesterday)).totals.backed == 30
   })
@@ -195,7 +195,7 @@ test "an agent can't tell what becomes of a colleague's remainder" with scenario
     running_on = Server.claims.hand_in(yesterday, details("Phones", "10:20-11:00"))
     _ = worlds.secretly(owner: ann, outsiders: [bo, anonymous()], () => ann.post_call(running_on))
     close_day(rae)
-    rae.send(Server.days.accept_supported(as_seen(yesterday)))
+    accept_day(rae)
     rae.send(Server.remainders.send_back(remainder("bo", "Phones", "12:00"), "Only Bo says so"))
 
     anns = remainder("ann", "Phones", "10:30")
@@ -407,10 +407,10 @@ fn play_with_closed_days(scene: fn()) {
 
 fn review_examples(agent: TestClient, reviewer: TestClient, name: Str) {
   date = day_of(name)
-  _ = reviewer.get("/excused.csv?month=2027-02")
+  _ = download(reviewer)
   _ = reviewer.send(Server.report.get(date.year_month()))
   _ = reviewer.send(Server.queue.overview(date.year_month()))
-  reviewer.send(Server.days.accept_supported(as_seen(date)))
+  accept_day(reviewer, date)
 
   seen = RemainderRef { ..remainder(name, "Phones", "10:00").value, date }
   reviewer.send(Server.remainders.accept(Seen.of(seen)))

@@ -11,9 +11,9 @@ import ./roles { Role }
 import ./sheet
 import ./helpers/accounts { invited, joined, promote, signed_in }
 import ./helpers/actions {
-  as_seen, close_day, details, lose, remainder, set_settings, today, yesterday,
+  accept_day, as_seen, close_day, details, lose, remainder, set_settings, today, yesterday,
 }
-import ./helpers/answers { claims_of, look_again, own_minutes, summary_of }
+import ./helpers/answers { claims_of, look_again, own_minutes, spreadsheet_lines, summary_of }
 import ./helpers/sample_days { Center, bad_day, closed_by_ana }
 
 test "a day is closed, and then its supported minutes are accepted" with scenarios {
@@ -35,7 +35,7 @@ test "a day is closed, and then its supported minutes are accepted" with scenari
     close_day(rae)
     expect summary_of(rae) == Summary { ..open, stage: :supported_waiting, remainders_waiting: 5 }
     expect close_day(rae) fails e and e.message == "This day has already been closed."
-    rae.send(Server.days.accept_supported(as_seen(yesterday)))
+    accept_day(rae)
     kill()
     start([])
     expect summary_of(rae).stage is :remainders_waiting
@@ -136,9 +136,7 @@ test "if two reviewers accept the supported minutes, the first one's name stands
   play(() => {
     rae = bad_day().rae
     close_day(rae)
-    for reviewer in [copy rae, signed_in("admin")] {
-      reviewer.send(Server.days.accept_supported(as_seen(yesterday)))
-    }
+    for reviewer in [copy rae, signed_in("admin")] { accept_day(reviewer) }
 
     expect rae.send(Server.sheet.get(yesterday))?.accepted_by == "rae, Mar 1, 09:00"
   })
@@ -172,7 +170,7 @@ test "staff can't accept supported minutes that include their own, and another r
     accepting = Server.days.accept_supported(as_seen(yesterday))
     expect ana.send(accepting) fails e and e.kind is :forbidden and e.message == own_minutes
     expect summary_of(ana).stage is :supported_waiting
-    expect ana.get("/excused.csv?month=2027-02").body.lines().size == 1
+    expect spreadsheet_lines(ana).is_empty()
 
     rae.send(accepting)
     expect ana.send(accepting) fails e and e.message == own_minutes
@@ -189,10 +187,9 @@ test "one supported minute stops a reviewer from accepting, but not from decidin
     lose(ana, "Phones", "09:29-10:00")
     promote("ana")
     close_day(rae)
-    expect ana.send(Server.days.accept_supported(as_seen(yesterday))) fails e
-      and e.message == own_minutes
+    expect accept_day(ana) fails e and e.message == own_minutes
 
-    rae.send(Server.days.accept_supported(as_seen(yesterday)))
+    accept_day(rae)
     ana.send(Server.remainders.accept(remainder("ben", "Phones", "09:00")))
     expect ana.send(Server.remainders.accept(remainder("ana", "Phones", "09:30"))) fails e
       and e.message == "Another reviewer has to decide your own time."
@@ -212,10 +209,9 @@ test "a reviewer may accept if her own time is remainders, or is supported on ot
 
     promote("ana")
     for date in [other_day, yesterday] { close_day(ana, date) }
-    ana.send(Server.days.accept_supported(as_seen(yesterday)))
+    accept_day(ana)
     expect standing(ana) == ["ana 0 60", "ben 30 0", "cy 30 0", "dee 30 0"]
-    expect ana.send(Server.days.accept_supported(as_seen(other_day))) fails e
-      and e.message == own_minutes
+    expect accept_day(ana, other_day) fails e and e.message == own_minutes
   })
 }
 

@@ -9,7 +9,7 @@ import ./sheet
 import ./state { Claim }
 import ./helpers/accounts { invited, joined, signed_in }
 import ./helpers/actions { close_day, lose, remainder, set_settings, system_id, yesterday }
-import ./helpers/answers { listed_remainders }
+import ./helpers/answers { listed_remainders, spreadsheet_lines }
 import ./helpers/sample_days {
   Center, bad_day, day_in_review, day_of_two_marias, first_maria, long_mailbox, second_maria,
 }
@@ -20,7 +20,7 @@ test "each remainder is listed with its notes and its clues" with scenarios, tes
     expect rae.send(Server.evidence.all_claims(yesterday)).is_empty()
     close_day(rae)
     tab = rae.open_tab("/review/2027-02-28")
-    expect tab.texts(css(".who > *")).chunks(2).map(pair => pair.join(": ")) == [
+    expect listed_remainders(tab) == [
       "ann: Phones · 09:00–09:30 · 30 min",
       "ann: CRM · 09:45–10:05 · 20 min",
       "ann: Phones · 09:50–10:00 · 10 min",
@@ -172,7 +172,7 @@ test "a review shows namesakes with their addresses, and the spreadsheet doesn't
   play(() => {
     (_, rae) = day_of_two_marias()
     tab = rae.open_tab("/review/2027-02-28")
-    expect tab.texts(css(".who > *")).chunks(2).map(pair => pair.join(": ")) == [
+    expect listed_remainders(tab) == [
       "Ben: CRM · 16:00–16:10 · 10 min",
       "Maria Garcia (maria.g@example.com): CRM · 10:00–10:20 · 20 min",
       "Maria Garcia (m.garcia@example.com): CRM · 14:00–14:45 · 45 min",
@@ -196,7 +196,7 @@ test "a review shows namesakes with their addresses, and the spreadsheet doesn't
     expect tab.texts(css("tbody td:first-child")) == [second_maria]
 
     tab.click("Accept {first_maria}, CRM, 10:00–10:20")
-    expect rae.get("/excused.csv?month=2027-02").body.lines()[1..].map(line => Text(line.trim()))
+    expect spreadsheet_lines(rae)
       == [`"2027-02-28","Maria Garcia","maria.g@example.com","10:00","10:20","20","CRM"`]
   })
 }

@@ -13,7 +13,7 @@ import ./remainders
 import ./report
 import ./helpers/accounts { joined, promote, signed_in }
 import ./helpers/actions { as_seen, claim_of, close_day, lose, remainder, set_settings, yesterday }
-import ./helpers/answers { summary_of }
+import ./helpers/answers { rows_of, summary_of }
 
 // The model's day has eight minutes, so that claims often overlap.
 const day_length = 8
@@ -171,9 +171,9 @@ fn Model.rows(self, agent: Agent) -> List<Text> {
     }
   }
 
-  rows.map(
-    ((system, start, end)) => "{clock_text(start)} {clock_text(end)} {end - start} {system.name}"
-  )
+  rows.map(((system, start, end)) => {
+    "{clock_text(start)} | {clock_text(end)} | {end - start} | {system.name}"
+  })
 }
 
 fn check_agents(model: Model, agents: [TestClient]) {
@@ -205,21 +205,16 @@ fn check_reviewer(model: Model, reviewer: TestClient) {
       .sorted()
 
   report = reviewer.send(Server.report.get(yesterday.year_month()))
-  rows = reviewer.get("/excused.csv?month=2027-02").body
-    .lines()[1..]
-    .map(line => line.trim().replace(`"`, "").split(',').list().map(cell => Text(cell)))
   for agent in Agent.all {
     expected = model.totals(agent)
     expect (report.agents.first_where(it => it.name == agent.name)?.totals else Totals {})
       == expected
     expect (report.agents.first_where(it => it.name == agent.name)?.set_aside else 0)
       == model.count_set_aside(agent)
-    expect rows
-        .filter(row => row[1] == agent.name)
-        .sum(row => row[5].to_int() else panic("minutes"))
+    rows = rows_of(reviewer, agent.name)
+    expect rows.sum(row => row.split_text(" | ").list()[2].to_int() else panic("minutes"))
       == expected.backed + expected.granted
-    expect rows.filter(row => row[1] == agent.name).map(row => row[3..].join(" "))
-      == model.rows(agent)
+    expect rows == model.rows(agent)
   }
 }
 

@@ -2,11 +2,10 @@ import test_tabs { BrowserTab, css }
 import time { Date }
 import server/scenarios { TestClient, wait }
 import ./main { play }
-import ./people
 import ./remainders
 import ./roles { Role }
 import ./systems
-import ./helpers/accounts { id_of, joined, sign_in_by_form, signed_in }
+import ./helpers/accounts { joined, promote, sign_in_by_form, signed_in }
 import ./helpers/actions {
   close_day, fill_in, lose, remainder, set_settings, system_id, today, yesterday,
 }
@@ -373,23 +372,14 @@ test "an agent sees what was decided, and replies to a return" with scenarios, t
   })
 }
 
-test "an agent who has become a reviewer is told of a return" with scenarios, test_tabs {
-  play(() => {
-    (Center { bo, rae, .. }, admin) = (day_in_review(), signed_in("admin"))
-    admin.send(Server.people.set_role(id_of(admin, "bo"), :reviewer))
-    rae.send(Server.remainders.send_back(remainder("bo", "Phones", "09:20"), "Too early"))
-    expect bo.open_tab("/").has_text(css("main"), "Some of your time on Feb 28 was returned.")
-  })
-}
-
 test "in any role, someone's first screen leads them to reply to a return"
     with scenarios, test_tabs {
   (role, is_returned_first) = (each(Role.all), each(false, true))
   play(() => {
-    (Center { bo, rae, .. }, admin) = (day_in_review(), signed_in("admin"))
+    Center { bo, rae, .. } = day_in_review()
     returning = Server.remainders.send_back(remainder("bo", "Phones", "09:20"), "Too early")
     if is_returned_first { rae.send(returning) }
-    admin.send(Server.people.set_role(id_of(admin, "bo"), role))
+    promote("bo", role)
     tab = bo.open_tab("/")
     if not is_returned_first {
       expect not tab.has_text(css("main"), "was returned")
@@ -397,6 +387,7 @@ test "in any role, someone's first screen leads them to reply to a return"
       wait(3s)
     }
 
+    expect tab.has_text(css("main"), "Some of your time on Feb 28 was returned.")
     tab.click("Feb 28")
     tab.type("Reply about Phones, 09:20–09:30", "See ticket 7")
     tab.click("Send reply")

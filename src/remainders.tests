@@ -1,11 +1,9 @@
 import tasks
 import server/scenarios { TestClient, wait }
-import ./days
 import ./main { play }
 import ./my_day
-import ./people
-import ./helpers/accounts { id_of, signed_in }
-import ./helpers/actions { as_seen, close_day, remainder, set_settings, yesterday }
+import ./helpers/accounts { promote, signed_in }
+import ./helpers/actions { accept_day, close_day, remainder, set_settings, yesterday }
 import ./helpers/answers { summary_of }
 import ./helpers/sample_days { Center, bad_day, day_in_review }
 
@@ -16,7 +14,7 @@ test "a remainder is decided only after closing and after the supported minutes"
     expect rae.send(accepting) fails e and e.message.contains("still open")
     close_day(rae)
     expect rae.send(accepting) fails e and e.message == "Accept the supported minutes first."
-    rae.send(Server.days.accept_supported(as_seen(yesterday)))
+    accept_day(rae)
     rae.send(accepting)
     expect summary_of(rae).remainders_waiting == 4
     expect rae.send(Server.remainders.send_back(remainder("bo", "Phones", "09:30"), "No")) fails e
@@ -26,10 +24,10 @@ test "a remainder is decided only after closing and after the supported minutes"
 
 test "nobody decides their own remainder, even once they're a reviewer" with scenarios {
   play(() => {
-    (bo, admin) = (day_in_review().bo, signed_in("admin"))
+    bo = day_in_review().bo
     accepting = Server.remainders.accept(remainder("bo", "Phones", "09:20"))
     expect bo.send(accepting) fails e and e.kind is :forbidden
-    admin.send(Server.people.set_role(id_of(admin, "bo"), :reviewer))
+    promote("bo")
     promoted = signed_in("bo")
     expect promoted.send(accepting) fails e
       and e.message == "Another reviewer has to decide your own time."

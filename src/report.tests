@@ -9,8 +9,9 @@ import ./remainders
 import ./sheet
 import ./helpers/accounts { id_of, invited, joined, signed_in }
 import ./helpers/actions {
-  accept_day, as_seen, claim_of, close_day, doubt, lose, remainder, set_settings, today, yesterday,
+  accept_day, claim_of, close_day, doubt, lose, remainder, set_settings, today, yesterday,
 }
+import ./helpers/answers { download }
 import ./helpers/sample_days {
   Center, bad_month, day_of_three_friends, day_of_two_marias, first_maria, long_mailbox,
   second_maria,
@@ -92,12 +93,12 @@ test "a month includes its 31st day, wherever it's shown" with scenarios {
     set_settings(required: 2)
     for agent in [copy ann, bo] { lose(agent, "CRM", "10:00-10:20", on: last) }
     close_day(admin, last)
-    admin.send(Server.days.accept_supported(as_seen(last)))
+    accept_day(admin, last)
 
     expect ann.send(Server.my_day.month(last)).get(30)?.backed == 20
     expect admin.send(Server.queue.overview(last.year_month())).days.get(30)?.claims == 2
     expect admin.send(Server.report.get(last.year_month())).agents.map(it => it.excused) == [20, 20]
-    expect admin.get("/excused.csv?month=2027-01").contains(`"2027-01-31","ann"`)
+    expect download(admin, "2027-01").contains(`"2027-01-31","ann"`)
   })
 }
 

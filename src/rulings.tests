@@ -14,7 +14,9 @@ import ./helpers/accounts { invited, promote, signed_in }
 import ./helpers/actions {
   accept_day, as_seen, claim_of, close_day, doubt, lose, remainder, set_settings, today, yesterday,
 }
-import ./helpers/answers { bars, look_again, own_minutes, own_system, summary_of }
+import ./helpers/answers {
+  bars, look_again, own_minutes, own_system, spreadsheet_lines, spreadsheet_rows, summary_of,
+}
 import ./helpers/sample_days {
   day_of_three_friends, day_of_two_claims_by_ana, day_with, long_mailbox,
 }
@@ -35,14 +37,6 @@ fn left_over(reviewer: TestClient) -> List<Text> {
   reviewer.send(Server.evidence.for_remainders(yesterday)).map(it => "{it.agent} {it.span.text()}")
 }
 
-// Each of the spreadsheet's rows, as its agent and its minutes.
-fn excused_rows(reviewer: TestClient) -> List<Text> {
-  reviewer.get("/excused.csv?month=2027-02").body.lines()[1..].map(line => {
-    cells = line.trim().replace(`"`, "")
-    "{cells.split(',').list()[1]} {cells.split(',').list()[5]}"
-  })
-}
-
 const too_late =
   "Claims can only be set aside or restored while supported minutes wait to be accepted."
 
@@ -57,7 +51,8 @@ test "setting one friend's claim aside leaves all three with remainders, and acc
     expect left_over(rae) == ["dee 14:00–16:00", "eli 14:00–16:00", "fay 14:00–16:00"]
 
     accept_day(rae)
-    expect excused_rows(rae) == ["ana 30", "ben 30", "cy 30"]
+    expect spreadsheet_rows(rae)
+      == ["ana", "ben", "cy"].map(name => "{name}: 09:00 | 09:30 | 30 | Phones")
     expect rae.send(Server.report.get(yesterday.year_month())).faults.map(it => it.system)
       == ["Phones"]
     expect rae.send(Server.days.restore(claim_of("dee", rulings: 1))) fails e
@@ -120,11 +115,12 @@ test "a day with nothing left supported still waits at that step" with scenarios
     }
 
     accept_day(rae)
-    expect excused_rows(rae).is_empty()
+    expect spreadsheet_rows(rae).is_empty()
     expect rae.send(Server.days.restore(claim_of("ana", rulings: 1))) fails e
       and e.message == too_late
     for deciding in decisions { rae.send(deciding) }
-    expect excused_rows(rae) == ["ana 30", "ben 30", "cy 30"]
+    expect spreadsheet_rows(rae)
+      == ["ana", "ben", "cy"].map(name => "{name}: 09:00 | 09:30 | 30 | Phones")
   })
 }
 
@@ -228,7 +224,7 @@ test "when accepting races with setting aside, just one of them happens" with sc
     )
 
     expect is_set_aside != is_accepted
-    expect (supported(rae), excused_rows(rae).size)
+    expect (supported(rae), spreadsheet_rows(rae).size)
       == if is_accepted { (some(450), 6) } else { (some(90), 0) }
   })
 }
@@ -326,7 +322,7 @@ test "a reviewer whose screen is overtaken by a ruling is asked to look again"
     tab.set_network(:ok)
     expect becomes_true(10s, () => tab.is_visible(look_again))
     wait(5s)  // for the late request to arrive
-    expect excused_rows(rae).is_empty()
+    expect spreadsheet_rows(rae).is_empty()
 
     expect becomes_true(10s, () => tab.is_visible("7 h 30 min of lost time is supported"))
     tab.click("Accept all supported minutes")
@@ -548,7 +544,7 @@ test "a claim that stands is decided apart from the set-aside one that it touche
     tab.click("Return ana, Phones, 09:00–12:00")
     tab.click("Return it")
     tab.click("Accept ana, Phones, 12:00–12:10")
-    expect rae.get("/excused.csv?month=2027-02").body.lines()[1..].map(line => Text(line.trim()))
+    expect spreadsheet_lines(rae)
       == [`"2027-02-28","ana","ana@example.com","12:00","12:10","10","Phones"`]
   })
 }

@@ -1,35 +1,29 @@
 import calls { Edit }
-import csv
 import time { Date }
 import server/scenarios { TestClient, anonymous, kill, start }
-import ./days
 import ./main { play }
 import ./remainders
 import ./systems
 import ./helpers/accounts { invited, signed_in }
 import ./helpers/actions {
-  accept_day, as_seen, close_day, doubt, lose, remainder, system_id, today, yesterday,
+  accept_day, close_day, doubt, lose, remainder, system_id, today, yesterday,
 }
+import ./helpers/answers { download, rows_of, spreadsheet_lines, spreadsheet_rows }
 import ./helpers/sample_days { Center, bad_month, day_with }
-
-fn lines_for(reviewer: TestClient, month: Str) -> List<Text> {
-  reviewer.get("/excused.csv?month={month}").body.lines()[1..].map(line => Text(line.trim()))
-}
 
 test "the spreadsheet has each excused minute once, and only reviewers get it" with scenarios {
   play(() => {
     Center { ann, rae, .. } = bad_month()
-    address = "/excused.csv?month=2027-02"
 
     // Ann's 09:45–09:50 was accepted for the CRM too, and stays in her row for the phones.
-    expect lines_for(rae, "2027-02") == [
+    expect spreadsheet_lines(rae) == [
       `"2027-02-28","ann","ann@example.com","09:30","09:50","20","Phones"`,
       `"2027-02-28","ann","ann@example.com","09:50","10:05","15","CRM"`,
       `"2027-02-28","bo","bo@example.com","09:30","09:50","20","Phones"`,
       `"2027-02-28","cy","cy@example.com","09:30","09:50","20","Phones"`,
     ]
 
-    expect ann.get(address).status() == 403 and anonymous().get(address).status() == 401
+    expect download(ann).status() == 403 and download(anonymous()).status() == 401
   })
 }
 
@@ -38,26 +32,17 @@ test "the spreadsheet covers just its month, and drops a decision that's undone"
     Center { ann, bo, cy, rae } = bad_month()
     for agent in [ann, bo, cy] { lose(agent, "CRM", "00:00-00:05", on: today) }
     close_day(rae, today)
-    for date in [today, Date { ..yesterday, day: 1 }] {
-      rae.send(Server.days.accept_supported(as_seen(date)))
-    }
+    for date in [today, Date { ..yesterday, day: 1 }] { accept_day(rae, date) }
 
     rae.send(Server.remainders.undo(remainder("ann", "CRM", "09:45", steps: 1)))
-    expect lines_for(rae, "2027-02").filter(line => line.contains("ann")) == [
+    expect spreadsheet_lines(rae).filter(line => line.contains("ann")) == [
       `"2027-02-01","ann","ann@example.com","23:53","24:00","7","CRM"`,
       `"2027-02-28","ann","ann@example.com","09:30","09:50","20","Phones"`,
     ]
-    expect lines_for(rae, "2027-03").filter(line => line.contains("ann"))
+    expect spreadsheet_lines(rae, "2027-03").filter(line => line.contains("ann"))
       == [`"2027-03-01","ann","ann@example.com","00:00","00:05","5","CRM"`]
-    expect lines_for(rae, "2027-01").is_empty()
+    expect spreadsheet_lines(rae, "2027-01").is_empty()
   })
-}
-
-fn february(reviewer: TestClient) -> Text { Text(reviewer.get("/excused.csv?month=2027-02").body) }
-
-// Each row after the heading, as its Agent, From, Until, Minutes and System.
-fn rows_for(reviewer: TestClient) -> List<Text> {
-  csv.rows(february(reviewer), ',')[1..].map(cells => "{cells[1]}: {cells[3..].join(" | ")}")
 }
 
 fn rename(was: Str, now: Str) {
@@ -68,18 +53,18 @@ test "each row has its system's name as it is now, even once that's retired" wit
   play(() => {
     (rae, _) = day_with(["ana ben cy: Phones 09:00-09:30"])
     close_day(rae)
-    expect february(rae) == "\u{feff}Date,Agent,Email,From,Until,Minutes,System\r\n"
+    expect download(rae).body == "\u{feff}Date,Agent,Email,From,Until,Minutes,System\r\n"
 
     accept_day(rae)
     agents = ["ana", "ben", "cy"]
-    expect rows_for(rae) == agents.map(name => "{name}: 09:00 | 09:30 | 30 | Phones")
+    expect spreadsheet_rows(rae) == agents.map(name => "{name}: 09:00 | 09:30 | 30 | Phones")
 
     east = `Phones, "east"`
     rename("Phones", east)
     signed_in("admin").send(Server.systems.set_retired(system_id(east), true))
-    expect rows_for(rae) == agents.map(name => "{name}: 09:00 | 09:30 | 30 | {east}")
+    expect spreadsheet_rows(rae) == agents.map(name => "{name}: 09:00 | 09:30 | 30 | {east}")
     rename(east, "=1+1")
-    expect rows_for(rae) == agents.map(name => "{name}: 09:00 | 09:30 | 30 | '=1+1")
+    expect spreadsheet_rows(rae) == agents.map(name => "{name}: 09:00 | 09:30 | 30 | '=1+1")
   })
 }
 
@@ -90,7 +75,7 @@ test "a system's name is written as an agent's is" with scenarios {
     lose(ana, name, "09:00-09:30")
     close_day(rae)
     rae.send(Server.remainders.accept(remainder("ana", name, "09:00")))
-    expect lines_for(rae, "2027-02") == [
+    expect spreadsheet_lines(rae) == [
       "\"2027-02-28\",\"{written}\",\"ana@example.com\",\"09:00\",\"09:30\",\"30\",\"{written}\"",
     ]
   })
@@ -101,7 +86,7 @@ test "time that runs straight on to another system gets another row" with scenar
     (rae, _) = day_with(["ana ben cy: Phones 09:00-09:30", "ana ben cy: CRM 09:30-10:15"])
     close_day(rae)
     accept_day(rae)
-    expect rows_for(rae) == [
+    expect spreadsheet_rows(rae) == [
       "ana: 09:00 | 09:30 | 30 | Phones",
       "ana: 09:30 | 10:15 | 45 | CRM",
       "ben: 09:00 | 09:30 | 30 | Phones",
@@ -120,10 +105,10 @@ test "supported minutes and an accepted remainder on one system make one row" wi
     rae.send(Server.remainders.accept(remainder("ana", "Phones", "08:55")))
     rae.send(Server.remainders.send_back(remainder("ana", "Phones", "09:30"), "Too late"))
     others = ["ben", "cy"].map(name => "{name}: 09:00 | 09:30 | 30 | Phones")
-    expect rows_for(rae) == others + ["ana: 08:55 | 09:30 | 35 | Phones"]
+    expect spreadsheet_rows(rae) == others + ["ana: 08:55 | 09:30 | 35 | Phones"]
 
     rae.send(Server.remainders.undo(remainder("ana", "Phones", "08:55", steps: 1)))
-    expect rows_for(rae) == others + ["ana: 09:00 | 09:30 | 30 | Phones"]
+    expect spreadsheet_rows(rae) == others + ["ana: 09:00 | 09:30 | 30 | Phones"]
   })
 }
 
@@ -136,14 +121,14 @@ test "an agent's rows go by their start, and a restart changes nothing" with sce
     }
 
     (first, last) = ("dee: 10:00 | 10:10 | 10 | CRM", "dee: 10:20 | 10:30 | 10 | CRM")
-    expect rows_for(rae) == [first, "dee: 10:10 | 10:20 | 10 | Phones", last]
-    before = february(rae)
+    expect spreadsheet_rows(rae) == [first, "dee: 10:10 | 10:20 | 10 | Phones", last]
+    before = Text(download(rae).body)
     kill()
     start([])
-    expect february(rae) == before
+    expect download(rae).body == before
 
     rae.send(Server.remainders.undo(remainder("dee", "Phones", "10:10", steps: 1)))
-    expect rows_for(rae) == [first, last]
+    expect spreadsheet_rows(rae) == [first, last]
   })
 }
 
@@ -154,8 +139,8 @@ test "a remainder that's left by setting a claim aside has its system too" with 
     doubt(rae, "dee")
     accept_day(rae)
     rae.send(Server.remainders.accept(remainder("eli", "CRM", "23:00")))
-    expect rows_for(rae) == ["eli: 23:00 | 24:00 | 60 | CRM"]
-    expect signed_in("eli").get("/excused.csv?month=2027-02").status() == 403
+    expect spreadsheet_rows(rae) == ["eli: 23:00 | 24:00 | 60 | CRM"]
+    expect download(signed_in("eli")).status() == 403
   })
 }
 
@@ -165,22 +150,18 @@ test "a minute that's claimed for two systems is listed once, under one that was
     (rae, _) = day_with(["dee: Phones 10:00-10:30", "dee: CRM 10:00-10:40"])
     close_day(rae)
     rae.send(Server.remainders.accept(remainder("dee", "CRM", "10:00")))
-    expect rows_for(rae) == ["dee: 10:00 | 10:40 | 40 | CRM"]
+    expect spreadsheet_rows(rae) == ["dee: 10:00 | 10:40 | 40 | CRM"]
     rae.send(Server.remainders.send_back(remainder("dee", "Phones", "10:00"), "No ticket"))
-    expect rows_for(rae) == ["dee: 10:00 | 10:40 | 40 | CRM"]
+    expect spreadsheet_rows(rae) == ["dee: 10:00 | 10:40 | 40 | CRM"]
 
     // Phones was added first, so it wins the tie, whatever it's called.
     rae.send(Server.remainders.undo(remainder("dee", "Phones", "10:00", steps: 1)))
     rae.send(Server.remainders.accept(remainder("dee", "Phones", "10:00", steps: 2)))
     rest = "dee: 10:30 | 10:40 | 10 | CRM"
-    expect rows_for(rae) == ["dee: 10:00 | 10:30 | 30 | Phones", rest]
+    expect spreadsheet_rows(rae) == ["dee: 10:00 | 10:30 | 30 | Phones", rest]
     rename("Phones", "Audio")
-    expect rows_for(rae) == ["dee: 10:00 | 10:30 | 30 | Audio", rest]
+    expect spreadsheet_rows(rae) == ["dee: 10:00 | 10:30 | 30 | Audio", rest]
   })
-}
-
-fn anas_rows(reviewer: TestClient) -> List<Text> {
-  rows_for(reviewer).filter_map(row => row.strip_prefix("ana: ").map(rest => Text(rest)))
 }
 
 test "accepting a remainder leaves supported minutes under the system that colleagues backed"
@@ -197,9 +178,9 @@ test "accepting a remainder leaves supported minutes under the system that colle
     close_day(rae)
     accept_day(rae)
     rae.send(Server.remainders.accept(remainder("ana", "CRM", times[..5])))
-    expect anas_rows(rae) == expected
+    expect rows_of(rae, "ana") == expected
     rae.send(Server.remainders.undo(remainder("ana", "CRM", times[..5], steps: 1)))
-    expect anas_rows(rae) == ["09:10 | 10:00 | 50 | Phones"]
+    expect rows_of(rae, "ana") == ["09:10 | 10:00 | 50 | Phones"]
   })
 }
 
@@ -208,7 +189,7 @@ test "a minute that's supported for two systems stays with the row that's runnin
     (rae, _) = day_with(["ana ben cy: Phones 09:00-09:30", "ana ben cy: CRM 09:20-10:00"])
     close_day(rae)
     accept_day(rae)
-    expect rows_for(rae) == ["ana", "ben", "cy"].flat_map(name => [
+    expect spreadsheet_rows(rae) == ["ana", "ben", "cy"].flat_map(name => [
       "{name}: 09:00 | 09:30 | 30 | Phones",
       "{name}: 09:30 | 10:00 | 30 | CRM",
     ])

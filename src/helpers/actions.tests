@@ -80,15 +80,16 @@ pub fn doubt(
   reviewer.send(Server.days.set_aside(claim_of(agent, number), reason))
 }
 
-// The day's supported minutes, as they were at this revision.
+// The day's supported minutes, as they were at this revision. It's for a call that may be refused
+// or raced, where `accept_day` would look at the day first.
 pub fn as_seen(date: Date, revision: Int = 0) -> Seen<Accepting> {
   Seen.of(Accepting { date, revision })
 }
 
 // Looks at the day afresh, and accepts what's supported.
-pub fn accept_day(reviewer: TestClient) {
-  revision = reviewer.send(Server.sheet.get(yesterday))?.revision else panic("it's closed")
-  reviewer.send(Server.days.accept_supported(as_seen(yesterday, revision)))
+pub fn accept_day(reviewer: TestClient, date: Date = yesterday) {
+  revision = reviewer.send(Server.sheet.get(date))?.revision else panic("it's closed")
+  reviewer.send(Server.days.accept_supported(as_seen(date, revision)))
 }
 
 // The remainder that starts at this time yesterday, as it was after this many steps.

@@ -1,11 +1,10 @@
 // Days that many scenes start from. Their claims are yesterday's, unless they say otherwise.
 import time { Date }
 import server/scenarios { TestClient }
-import ../days
 import ../remainders
 import ../roles { Role }
 import ./accounts { invited, joined, promote }
-import ./actions { as_seen, close_day, lose, remainder, yesterday }
+import ./actions { accept_day, close_day, lose, remainder, yesterday }
 
 pub data Center { ann: TestClient, bo: TestClient, cy: TestClient, rae: TestClient }
 
@@ -32,7 +31,7 @@ pub fn bad_day() -> Center {
 pub fn day_in_review() -> Center {
   center = bad_day()
   close_day(center.rae)
-  center.rae.send(Server.days.accept_supported(as_seen(yesterday)))
+  accept_day(center.rae)
   center
 }
 
