@@ -17,7 +17,7 @@ import ./report
 import ./helpers/accounts { id_of, invited, joined, signed_in }
 import ./helpers/actions {
   accept_day, as_seen, claim_of, close_day, details, doubt, lose, remainder, set_settings,
-  system_id, today, yesterday,
+  system_id, today, yesterday, yesterdays_claims, yesterdays_review,
 }
 import ./helpers/answers { claims_of, download, summary_of }
 import ./helpers/sample_days { Center, bad_day, day_in_review }
@@ -268,7 +268,7 @@ test "an agent's open page isn't nudged by what colleagues do" with scenarios, t
   play(() => {
     Center { ann, bo, rae, .. } = day_in_review()
     lose(bo, "Phones", "08:00-08:30", on: today)
-    tab = bo.open_tab(each("/claims", "/claims?date=2027-02-28"))
+    tab = bo.open_tab(each("/claims", yesterdays_claims))
     _ = next_news(tab, () => {})
 
     // With no news, the server only says now and then that nothing has changed.
@@ -296,7 +296,7 @@ test "an agent's open page isn't nudged by a ruling, even on their own claim"
   play(() => {
     Center { bo, rae, .. } = bad_day()
     close_day(rae)
-    tab = bo.open_tab("/claims?date=2027-02-28")
+    tab = bo.open_tab(yesterdays_claims)
     _ = next_news(tab, () => {})
     quiet = next_news(tab, () => {})
     busy = next_news(tab, () => {
@@ -313,7 +313,7 @@ test "a reviewer who is disabled or made an agent hears no more on the page that
   is_demoted = each(false, true)
   play(() => {
     (rae, admin) = (day_in_review().rae, signed_in("admin"))
-    tab = rae.open_tab("/review/2027-02-28")
+    tab = rae.open_tab(yesterdays_review)
     admin.send(Server.remainders.send_back(remainder("bo", "Phones", "09:20"), "Too early"))
     expect becomes_true(10s, () => tab.received_text().contains("Too early"))
 

@@ -1,8 +1,5 @@
 import test_tabs { BrowserTab, css, open_tab }
-import server/scenarios {
-  Checkpoint, Reply, TestClient, anonymous, as_user, becomes_true, checkpoint, kill, last_as_reply,
-  move_clock, start, wait,
-}
+import server/scenarios { anonymous, checkpoint, kill, move_clock, start, wait }
 import ./center
 import ./main { play }
 import ./roles { Role }

@@ -1,4 +1,4 @@
-import server/scenarios { TestClient, anonymous, kill, start, wait }
+import server/scenarios { anonymous, kill, start, wait }
 import ../share/minutes { at }
 import ./main { play }
 import ./my_day

@@ -1,4 +1,4 @@
-import test_tabs { BrowserTab, css }
+import test_tabs { css }
 import server/scenarios { TestClient, wait }
 import ../share/minutes { span, time_at }
 import ./claims { Details }
@@ -8,7 +8,10 @@ import ./rulings { Ruling }
 import ./sheet
 import ./state { Claim }
 import ./helpers/accounts { invited, joined, signed_in }
-import ./helpers/actions { close_day, lose, remainder, set_settings, system_id, yesterday }
+import ./helpers/actions {
+  close_day, lose, remainder, set_settings, system_id, yesterday, yesterdays_claims,
+  yesterdays_review,
+}
 import ./helpers/answers { listed_remainders, spreadsheet_lines }
 import ./helpers/sample_days {
   Center, bad_day, day_in_review, day_of_two_marias, first_maria, long_mailbox, second_maria,
@@ -19,7 +22,7 @@ test "each remainder is listed with its notes and its clues" with scenarios, tes
     rae = bad_day().rae
     expect rae.send(Server.evidence.all_claims(yesterday)).is_empty()
     close_day(rae)
-    tab = rae.open_tab("/review/2027-02-28")
+    tab = rae.open_tab(yesterdays_review)
     expect listed_remainders(tab) == [
       "ann: Phones · 09:00–09:30 · 30 min",
       "ann: CRM · 09:45–10:05 · 20 min",
@@ -52,7 +55,7 @@ test "each remainder is listed with its notes and its clues" with scenarios, tes
 test "a reviewer accepts one remainder, returns another, and undoes a slip"
     with scenarios, test_tabs {
   play(() => {
-    tab = day_in_review().rae.open_tab("/review/2027-02-28")
+    tab = day_in_review().rae.open_tab(yesterdays_review)
     tab.click("Accept bo, Phones, 09:20–09:30")
     tab.click("Return cy, Phones, 09:50–10:15")
     tab.type("Reason", " ")
@@ -76,7 +79,7 @@ test "a reviewer accepts one remainder, returns another, and undoes a slip"
 
 test "a reviewer's screen follows a colleague's decisions" with scenarios, test_tabs {
   play(() => {
-    tab = day_in_review().rae.open_tab("/review/2027-02-28")
+    tab = day_in_review().rae.open_tab(yesterdays_review)
     signed_in("admin").send(Server.remainders.accept(remainder("bo", "Phones", "09:20")))
     wait(3s)
     expect tab.is_visible("1 of 5 decided") and not tab.is_visible("Accept bo, Phones, 09:20–09:30")
@@ -85,7 +88,7 @@ test "a reviewer's screen follows a colleague's decisions" with scenarios, test_
 
 test "a decision whose reply is lost is recorded once" with scenarios, test_tabs {
   play(() => {
-    tab = day_in_review().rae.open_tab("/review/2027-02-28")
+    tab = day_in_review().rae.open_tab(yesterdays_review)
     tab.set_network(:lost_reply(1))
     tab.click("Accept bo, Phones, 09:20–09:30")
     wait(30s)
@@ -113,7 +116,7 @@ test "each remainder is on one page, and the totals cover them all" with scenari
   set_time_limit(2m)
   play(() => {
     rae = day_of_101_remainders()
-    tab = rae.open_tab("/review/2027-02-28")
+    tab = rae.open_tab(yesterdays_review)
     first_page = listed_remainders(tab)
     expect first_page.size == 100 and tab.is_visible("0 of 101 decided")
     tab.click(css(".remainders + * [aria-label='Next page']"))
@@ -133,7 +136,7 @@ test "hiding what's decided starts at the first page, and never leaves an empty 
     with scenarios, test_tabs {
   set_time_limit(2m)
   play(() => {
-    tab = day_of_101_remainders().open_tab("/review/2027-02-28")
+    tab = day_of_101_remainders().open_tab(yesterdays_review)
     next = css(".remainders + * [aria-label='Next page']")
     tab.click(next)
     tab.click("Hide decided")
@@ -171,7 +174,7 @@ test "a review shows namesakes with their addresses, and the spreadsheet doesn't
     with scenarios, test_tabs {
   play(() => {
     (_, rae) = day_of_two_marias()
-    tab = rae.open_tab("/review/2027-02-28")
+    tab = rae.open_tab(yesterdays_review)
     expect listed_remainders(tab) == [
       "Ben: CRM · 16:00–16:10 · 10 min",
       "Maria Garcia (maria.g@example.com): CRM · 10:00–10:20 · 20 min",
@@ -206,13 +209,13 @@ test "a namesake's reply has her address for staff, and she is sent none"
   play(() => {
     (maria, rae) = day_of_two_marias()
     rae.send(Server.remainders.send_back(remainder("maria.g", "CRM", "10:00"), "No ticket"))
-    own = maria.open_tab("/claims?date=2027-02-28")
+    own = maria.open_tab(yesterdays_claims)
     own.type("Reply about CRM, 10:00–10:20", "It's 7")
     own.click("Send reply")
     expect own.is_visible("Maria Garcia replied: “It's 7” · Mar 1, 09:00")
     expect not own.received_text().contains("@example.com")
 
-    expect rae.open_tab("/review/2027-02-28").texts(css(".history li")) == [
+    expect rae.open_tab(yesterdays_review).texts(css(".history li")) == [
       "rae returned it: “No ticket” · Mar 1, 09:00",
       "{first_maria} replied: “It's 7” · Mar 1, 09:00",
     ]
@@ -228,7 +231,7 @@ test "a namesake's whole address fits in a review, even on a phone" with scenari
     rae.send(Server.remainders.send_back(remainder(long_mailbox, "CRM", "11:00"), "No ticket"))
     maria.send(Server.remainders.reply(remainder(long_mailbox, "CRM", "11:00", steps: 1), "It's 7"))
 
-    tab = rae.open_tab("/review/2027-02-28")
+    tab = rae.open_tab(yesterdays_review)
     tab.resize(width, 4000)  // so that the hover needn't scroll, which hides a tooltip
     tab.click("Show as text: CRM")
     tab.click("The claims as they were handed in")

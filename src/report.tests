@@ -10,6 +10,7 @@ import ./sheet
 import ./helpers/accounts { id_of, invited, joined, signed_in }
 import ./helpers/actions {
   accept_day, claim_of, close_day, doubt, lose, remainder, set_settings, today, yesterday,
+  yesterdays_claims,
 }
 import ./helpers/answers { download }
 import ./helpers/sample_days {
@@ -137,7 +138,7 @@ test "an invitation adds a namesake's address until it's withdrawn, and she sees
     lose(maria, "CRM", "10:00-10:20")
     close_day(rae)
     rae.send(Server.remainders.accept(remainder("maria.g", "CRM", "10:00")))
-    (report, own) = (rae.open_tab("/report/2027-02"), maria.open_tab("/claims?date=2027-02-28"))
+    (report, own) = (rae.open_tab("/report/2027-02"), maria.open_tab(yesterdays_claims))
     (names, own_screen) = (css(".agents tbody td:first-child"), own.screen())
     expect report.texts(names) == ["Maria Garcia"]
 

@@ -1,17 +1,19 @@
-import test_tabs { BrowserTab, css }
+import test_tabs { css }
 import server/scenarios { TestClient, becomes_true }
 import ./main { play }
 import ./remainders
 import ./roles { Role }
 import ./helpers/accounts { invited, joined, promote, signed_in }
-import ./helpers/actions { close_day, lose, remainder, yesterday }
+import ./helpers/actions {
+  close_day, lose, remainder, yesterday, yesterdays_claims, yesterdays_review,
+}
 import ./helpers/answers { bars, own_minutes }
 import ./helpers/sample_days { Center, bad_day, closed_by_ana, day_in_review }
 
 test "a reviewer closes a day, sees the claims together, and accepts what's supported"
     with scenarios, test_tabs {
   play(() => {
-    tab = bad_day().rae.open_tab("/review/2027-02-28")
+    tab = bad_day().rae.open_tab(yesterdays_review)
     expect tab.has_text(css("hgroup"), "5 claims from 3 agents")
     expect tab.is_visible("The claims are sealed until the day is closed")
       and not tab.is_visible("Phones")
@@ -36,7 +38,7 @@ test "staff with supported minutes are told to leave them to another reviewer"
   role = each(Role.reviewer, :admin)
   play(() => {
     (ana, rae) = closed_by_ana(role)
-    (anas, raes) = (ana.open_tab("/review/2027-02-28"), rae.open_tab("/review/2027-02-28"))
+    (anas, raes) = (ana.open_tab(yesterdays_review), rae.open_tab(yesterdays_review))
     expect anas.is_visible(
       "Some of these minutes are your own, so another reviewer has to accept them."
     )
@@ -57,7 +59,7 @@ test "a reviewer whose own time is all remainders has the button" with scenarios
     lose(di, "CRM", "09:30-09:50")
     promote("di")
     close_day(di)
-    tab = di.open_tab("/review/2027-02-28")
+    tab = di.open_tab(yesterdays_review)
     expect not tab.is_visible(own_minutes)
     tab.click("Accept all supported minutes")
     expect tab.is_visible("1 h excused, of 2 h 40 min claimed")
@@ -68,7 +70,7 @@ test "the timeline draws each headcount and stretch where it belongs" with scena
   play(() => {
     rae = bad_day().rae
     close_day(rae)
-    tab = rae.open_tab("/review/2027-02-28")
+    tab = rae.open_tab(yesterdays_review)
     phones = ".system:has(.success)"
     expect tab.texts(css("{phones} .lane:not(.headcounts) .name")) == ["ann", "bo", "cy"]
 
@@ -109,7 +111,7 @@ test "an agent who opens a review's address is refused" with scenarios, test_tab
   play(() => {
     Center { ann, rae, .. } = bad_day()
     close_day(rae)
-    expect ann.open_tab("/review/2027-02-28").is_visible("You don't have permission to do that.")
+    expect ann.open_tab(yesterdays_review).is_visible("You don't have permission to do that.")
     expect ann.send(Server.sheet.get(yesterday)) fails e and e.kind is :forbidden
   })
 }
@@ -119,7 +121,7 @@ test "a long list of agents is folded, but they're all counted" with scenarios, 
     for number in 1..=13 { lose(joined("agent{number}"), "Phones", "10:00-10:30") }
     rae = invited("rae", :reviewer).0
     close_day(rae)
-    tab = rae.open_tab("/review/2027-02-28")
+    tab = rae.open_tab(yesterdays_review)
     expect tab.attribute(css(".column"), "aria-label") == "10:00–10:30: 13 agents"
     expect tab.count(css(".bar")) == 12
     tab.click("Show 1 more agent")
@@ -133,7 +135,7 @@ test "every system's timeline is on one of the pages" with scenarios, test_tabs 
     names = List.filled_by(21, number => "System {number.zero_pad(2)}")
     for number, name in names { lose(ann, name, "10:{number.zero_pad(2)}-10:30") }
     close_day(rae)
-    tab = rae.open_tab("/review/2027-02-28")
+    tab = rae.open_tab(yesterdays_review)
     expect tab.texts(css(".system h2")) == names[..20]
     tab.click(css(".system + * [aria-label='Page 2']"))
     expect tab.texts(css(".system h2")) == names[20..]
@@ -148,7 +150,7 @@ test "every agent's lane is on one of the pages, and so is its text" with scenar
     for name in names { lose(joined(name), "Phones", "10:00-10:30") }
     rae = invited("rae", :reviewer).0
     close_day(rae)
-    tab = rae.open_tab("/review/2027-02-28")
+    tab = rae.open_tab(yesterdays_review)
     tab.click("Show 39 more agents")
     tab.click("Show as text: Phones")
     lines = names.map(name => "{name}, 10:00–10:30, 30 min: Backed by colleagues")
@@ -167,7 +169,7 @@ test "a reviewer can read the headcounts without a mouse" with scenarios, test_t
   play(() => {
     rae = bad_day().rae
     close_day(rae)
-    tab = rae.open_tab("/review/2027-02-28")
+    tab = rae.open_tab(yesterdays_review)
     expect not tab.has_text(css("main"), "09:20–09:30: 2 agents")
     tab.press_in("Show as text: Phones", "enter")
     expect tab.has_text(css("main"), "09:20–09:30: 2 agents")
@@ -179,9 +181,9 @@ test "whatever a tooltip tells a mouse, a keyboard can get as text" with scenari
     Center { ann, rae, .. } = day_in_review()
     rae.send(Server.remainders.accept(remainder("ann", "CRM", "09:45")))
     screens: List<(TestClient, Text)> = [
-      (copy ann, "/claims?date=2027-02-28"),
+      (copy ann, yesterdays_claims),
       (copy rae, "/review"),
-      (copy rae, "/review/2027-02-28"),
+      (copy rae, yesterdays_review),
       (copy rae, "/report/2027-02"),
       (copy rae, "/people"),
       (signed_in("admin"), "/settings"),

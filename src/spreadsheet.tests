@@ -1,6 +1,6 @@
 import calls { Edit }
 import time { Date }
-import server/scenarios { TestClient, anonymous, kill, start }
+import server/scenarios { anonymous, kill, start }
 import ./main { play }
 import ./remainders
 import ./systems

@@ -19,6 +19,10 @@ import ./accounts { id_of, signed_in }
 pub const today = Date { year: 2027, month: 3, day: 1 }
 pub const yesterday = Date { year: 2027, month: 2, day: 28 }
 
+// The addresses of the screens that show yesterday to staff and to an agent.
+pub const yesterdays_review = "/review/2027-02-28"
+pub const yesterdays_claims = "/claims?date=2027-02-28"
+
 // ## Admins
 
 pub fn set_settings(required: Required = 3, time_zone: Str = "UTC") {
