@@ -1,5 +1,6 @@
 import server/scenarios { anonymous, kill, start, wait }
 import ../share/minutes { at }
+import ./center
 import ./main { play }
 import ./my_day
 import ./systems
@@ -69,6 +70,27 @@ test "the hour that's skipped in spring can't be claimed" with scenarios {
     lose(again, "Phones", "01:30-02:00", on: spring)
     lose(again, "Phones", "03:00-03:30", on: spring)
     expect claims_of(again, spring).size == 2
+  })
+}
+
+test "the hour that's repeated in autumn counts once, and its second pass has to go by too"
+    with scenarios {
+  play(() => {
+    set_settings(time_zone: "Australia/Sydney")
+    _ = joined("ana")
+    autumn = Date { year: 2027, month: 4, day: 4 }  // The clocks go back from 03:00 to 02:00.
+    wait(33 * 24h + 6h + 40m)
+    expect signed_in("ana").send(Server.center.time_now()) == at("02:40")
+    lose(signed_in("ana"), "Phones", "02:00-02:30", on: autumn)
+
+    wait(30m)
+    ana = signed_in("ana")
+    expect lose(ana, "Phones", "02:00-02:30", on: autumn) fails e
+      and e.message == "It's only 02:10 at the center. Claim the time once it has passed."
+    wait(25m)
+    lose(ana, "Phones", "02:00-02:30", on: autumn)
+    day = ana.send(Server.my_day.get(autumn))
+    expect (day.claims.size, day.totals.waiting) == (2, 30)
   })
 }
 

@@ -1,3 +1,4 @@
+import calls { Edit }
 import test_tabs { css }
 import server/scenarios { TestClient, wait }
 import ../share/minutes { span, time_at }
@@ -9,12 +10,13 @@ import ./sheet
 import ./state { Claim }
 import ./helpers/accounts { invited, joined, signed_in }
 import ./helpers/actions {
-  close_day, lose, remainder, set_settings, system_id, yesterday, yesterdays_claims,
+  close_day, details, lose, remainder, set_settings, system_id, yesterday, yesterdays_claims,
   yesterdays_review,
 }
 import ./helpers/answers { listed_remainders, spreadsheet_lines }
 import ./helpers/sample_days {
-  Center, bad_day, day_in_review, day_of_two_marias, first_maria, long_mailbox, second_maria,
+  Center, bad_day, day_in_review, day_of_two_marias, day_with, first_maria, long_mailbox,
+  second_maria,
 }
 
 test "each remainder is listed with its notes and its clues" with scenarios, test_tabs {
@@ -49,6 +51,24 @@ test "each remainder is listed with its notes and its clues" with scenarios, tes
     expect tab.texts(css("tbody tr:first-child td")) == [
       "ann", "Phones", "09:00–09:40", "40", "No dial tone", "Mar 1, 09:00", "Stands", "Set aside",
     ]
+  })
+}
+
+test "a corrected claim is listed as handed in when it was corrected" with scenarios, test_tabs {
+  play(() => {
+    ana = joined("ana")
+    lose(ana, "Phones", "10:00-10:30")
+    wait(20m)
+    change = Edit.of(details("Phones", "10:00-10:30"), details("Phones", "10:00-10:45"))
+    _ = ana.send(Server.claims.correct(yesterday, 1, change))
+    wait(5m)
+    rae = invited("rae", :reviewer).0
+    close_day(rae)
+
+    tab = rae.open_tab(yesterdays_review)
+    tab.click("The claims as they were handed in")
+    expect tab.texts(css("tbody td"))
+      == ["ana", "Phones", "10:00–10:45", "45", "", "Mar 1, 09:20", "Stands"]
   })
 }
 
@@ -158,6 +178,21 @@ test "only an agent's own minutes count as already excused" with scenarios {
   })
 }
 
+test "a remainder is marked as already excused just while another system's is accepted"
+    with scenarios, test_tabs {
+  play(() => {
+    (rae, _) = day_with(["dee: Phones 10:00-10:30", "dee: CRM 10:20-10:40"])
+    close_day(rae)
+    tab = rae.open_tab(yesterdays_review)
+    (clues, alone) = (css(".clues > *"), "Nobody else claims this")
+    expect tab.texts(clues) == [alone, alone]
+    tab.click("Accept dee, Phones, 10:00–10:30")
+    expect tab.texts(clues) == [alone, alone, "10 min already excused for another system"]
+    tab.click("Undo dee, Phones, 10:00–10:30")
+    expect tab.texts(clues) == [alone, alone]
+  })
+}
+
 fn claimed(times: Str, made: List<Ruling> = []) -> AgentClaim {
   value = Claim { system_id: "crm", span: span(times), note: "", saved_at: Clock.now() }
   AgentClaim { agent_id: "ann", number: 1, value, rulings: made }
@@ -219,6 +254,19 @@ test "a namesake's reply has her address for staff, and she is sent none"
       "rae returned it: “No ticket” · Mar 1, 09:00",
       "{first_maria} replied: “It's 7” · Mar 1, 09:00",
     ]
+  })
+}
+
+test "a reviewer who has a namesake is shown by name alone" with scenarios, test_tabs {
+  play(() => {
+    (rae, _) = (invited("rae", :reviewer, called: "Rae").0, invited("other", called: "Rae"))
+    lose(joined("dee"), "Phones", "10:00-10:30")
+    close_day(rae)
+    tab = rae.open_tab(yesterdays_review)
+    tab.click("Accept dee, Phones, 10:00–10:30")
+    expect tab.texts(css(".progress small"))[0] == "Rae, Mar 1, 09:00"
+    expect tab.texts(css(".history li")) == ["Rae accepted it · Mar 1, 09:00"]
+    expect not tab.screen().contains("@example.com")
   })
 }
 

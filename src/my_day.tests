@@ -4,11 +4,11 @@ import server/scenarios { wait }
 import ./main { play }
 import ./remainders
 import ./roles { Role }
-import ./helpers/accounts { joined, promote, signed_in }
+import ./helpers/accounts { invited, joined, promote, signed_in }
 import ./helpers/actions {
   close_day, fill_in, lose, remainder, set_settings, system_id, today, yesterday, yesterdays_claims,
 }
-import ./helpers/answers { bars, claims_of, summary_of }
+import ./helpers/answers { bars, claims_of, spreadsheet_rows, summary_of }
 import ./helpers/sample_days { Center, bad_day, day_in_review }
 
 test "an agent hands in claims, corrects one and withdraws another" with scenarios, test_tabs {
@@ -46,6 +46,28 @@ test "a refused claim stays in the form, and a lost reply saves it once" with sc
     tab.click("Hand in claim")
     wait(30s)
     expect claims_of(ann, today).size == 1 and tab.is_visible("Phones, 08:30–08:50")
+  })
+}
+
+test "a note has up to 300 characters, and a whole day's two claims make one row"
+    with scenarios, test_tabs {
+  play(() => {
+    (_, ana, rae) = (system_id("Phones"), joined("ana"), invited("rae", :reviewer).0)
+    tab = ana.open_tab(yesterdays_claims)
+    fill_in(tab, "Phones", "00:00", "12:00")
+    tab.type("What happened (optional)", "é".repeat(301))
+    tab.click("Hand in claim")
+    expect tab.is_visible("Keep the note to 300 characters.") and claims_of(ana).is_empty()
+    tab.type("What happened (optional)", "é".repeat(300))
+    tab.click("Hand in claim")
+    fill_in(tab, "Phones", "12:00", "00:00")
+    tab.click("Hand in claim")
+    expect claims_of(ana).map(it => it.details.note.char_count()) == [300, 0]
+
+    close_day(rae)
+    expect summary_of(rae).remainders_waiting == 1
+    rae.send(Server.remainders.accept(remainder("ana", "Phones", "00:00")))
+    expect spreadsheet_rows(rae) == ["ana: 00:00 | 24:00 | 1440 | Phones"]
   })
 }
 

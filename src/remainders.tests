@@ -5,7 +5,7 @@ import ./my_day
 import ./helpers/accounts { promote, signed_in }
 import ./helpers/actions { accept_day, close_day, remainder, set_settings, yesterday }
 import ./helpers/answers { summary_of }
-import ./helpers/sample_days { Center, bad_day, day_in_review }
+import ./helpers/sample_days { Center, bad_day, day_in_review, day_with }
 
 test "a remainder is decided only after closing and after the supported minutes" with scenarios {
   play(() => {
@@ -92,6 +92,27 @@ test "a reply has to come within seven days" with scenarios {
     late = Server.remainders.reply(remainder("cy", "Phones", "09:50", steps: 1), "Why?")
     expect signed_in("cy").send(late) fails e
       and e.message == "The seven days to reply have passed."
+  })
+}
+
+test "returning a remainder again gives its agent another seven days" with scenarios {
+  play(() => {
+    (rae, _) = day_with(["dee: Phones 10:00-10:30"])
+    close_day(rae)
+    rae.send(Server.remainders.send_back(remainder("dee", "Phones", "10:00"), "No ticket"))
+    wait(8 * 24h)
+    late = Server.remainders.reply(remainder("dee", "Phones", "10:00", steps: 1), "It's 7")
+    expect signed_in("dee").send(late) fails e
+      and e.message == "The seven days to reply have passed."
+
+    again = signed_in("rae")
+    again.send(Server.remainders.undo(remainder("dee", "Phones", "10:00", steps: 1)))
+    again.send(Server.remainders.send_back(remainder("dee", "Phones", "10:00", steps: 2), "Which?"))
+    expect summary_of(again).remainders_waiting == 0
+    wait(24h)
+    in_time = Server.remainders.reply(remainder("dee", "Phones", "10:00", steps: 3), "It's 7")
+    signed_in("dee").send(in_time)
+    expect summary_of(signed_in("rae")).remainders_waiting == 1
   })
 }
 

@@ -2,9 +2,11 @@ import calls { Edit }
 import time { Date }
 import server/scenarios { anonymous, kill, start }
 import ./main { play }
+import ./people
 import ./remainders
+import ./sheet
 import ./systems
-import ./helpers/accounts { invited, signed_in }
+import ./helpers/accounts { id_of, invited, signed_in }
 import ./helpers/actions {
   accept_day, close_day, doubt, lose, remainder, system_id, today, yesterday,
 }
@@ -42,6 +44,22 @@ test "the spreadsheet covers just its month, and drops a decision that's undone"
     expect spreadsheet_lines(rae, "2027-03").filter(line => line.contains("ann"))
       == [`"2027-03-01","ann","ann@example.com","00:00","00:05","5","CRM"`]
     expect spreadsheet_lines(rae, "2027-01").is_empty()
+  })
+}
+
+test "an agent who is disabled before the day closes still backs the others, and has a row"
+    with scenarios {
+  play(() => {
+    (rae, _) = day_with(["ana ben cy: Phones 09:00-09:30"])
+    rae.send(Server.people.set_disabled(id_of(rae, "cy"), true))
+    close_day(rae)
+    expect rae.send(Server.sheet.get(yesterday))?.totals.backed == 90
+    accept_day(rae)
+    expect spreadsheet_lines(rae) == [
+      `"2027-02-28","ana","ana@example.com","09:00","09:30","30","Phones"`,
+      `"2027-02-28","ben","ben@example.com","09:00","09:30","30","Phones"`,
+      `"2027-02-28","cy","cy@example.com","09:00","09:30","30","Phones"`,
+    ]
   })
 }
 
