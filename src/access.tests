@@ -15,7 +15,10 @@ import ./queue
 import ./remainders { RemainderRef }
 import ./report
 import ./helpers/accounts { id_of, invited, joined, signed_in }
-import ./helpers/actions { accept_day, as_seen, claim_of, close_day, details, doubt, lose, remainder, set_settings, system_id, today, yesterday, yesterdays_claims, yesterdays_review }
+import ./helpers/actions {
+  accept_day, as_seen, claim_of, close_day, details, doubt, lose, remainder, set_settings,
+  system_id, today, yesterday, yesterdays_claims, yesterdays_review,
+}
 import ./helpers/answers { claims_of, download, summary_of }
 import ./helpers/sample_days { Center, bad_day, day_in_review }
 

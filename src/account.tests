@@ -1,26 +1,10 @@
-import test_tabs { BrowserTab, css, open_tab }
+import test_tabs { css, open_tab }
 import server/scenarios { anonymous, checkpoint, kill, move_clock, start, wait }
 import ./center
 import ./main { play }
 import ./roles { Role }
-import ./helpers/accounts { invited, joined, mailed_code, post_join, sign_in_by_form, signed_in }
+import ./helpers/accounts { invited, joined, sign_in_by_form, signed_in }
 import ./helpers/actions { lose, today }
-
-pub fn join_by_form(tab: BrowserTab, name: Str) {
-  if not anyone_may_join {
-    _ = invited(name)
-    return sign_in_by_form(tab, name, "a-password")
-  }
-
-  tab.click("Create an account")
-  tab.type("Email", "{name}@example.com")
-  tab.type("Name", name)
-  tab.type("Password", "a-password")
-  since = checkpoint()
-  tab.click("Join")
-  tab.type("Code", mailed_code(name, since))
-  tab.click("Join")
-}
 
 test "signing in takes the right password, which its owner can change" with scenarios, test_tabs {
   play(() => {
@@ -36,13 +20,16 @@ test "signing in takes the right password, which its owner can change" with scen
   })
 }
 
-test "nobody joins without the code that was mailed to their address" with scenarios {
+// The request is written out, so that this notices if one of its fields is renamed.
+test "a request to join is refused, and makes no account and sends no mail" with scenarios {
+  code = each("null", `""`, `"123456"`)
   play(() => {
     since = checkpoint()
-    _ = post_join("ann", none)
-    code = if anyone_may_join { mailed_code("ann", since) } else { "" }
-    refusal = if anyone_may_join { "That code is wrong" } else { "You need an invitation" }
-    expect post_join("bo", code).contains(refusal)
+    request = `{"name":"bo","email":"bo@example.com","password":"a-password","code":` + code + "}"
+    reply = anonymous().post("/_calls/account/join", request)
+    expect reply.status() == 403 and reply.text_at("message") == "You need an invitation to join."
+    wait(20s)
+    expect since.outgoing_calls("MAIL bo@example.com").is_empty()
     expect anonymous().send(Server.account.sign_in("bo@example.com", "a-password")) fails _
   })
 }

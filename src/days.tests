@@ -10,7 +10,9 @@ import ./report
 import ./roles { Role }
 import ./sheet
 import ./helpers/accounts { invited, joined, promote, signed_in }
-import ./helpers/actions { accept_day, as_seen, close_day, details, lose, remainder, set_settings, today, yesterday }
+import ./helpers/actions {
+  accept_day, as_seen, close_day, details, lose, remainder, set_settings, today, yesterday,
+}
 import ./helpers/answers { claims_of, look_again, own_minutes, spreadsheet_lines, summary_of }
 import ./helpers/sample_days { Center, bad_day, closed_by_ana }
 

@@ -8,9 +8,15 @@ import ./queue
 import ./remainders
 import ./sheet
 import ./helpers/accounts { id_of, invited, joined, signed_in }
-import ./helpers/actions { accept_day, claim_of, close_day, doubt, lose, remainder, set_settings, today, yesterday, yesterdays_claims }
+import ./helpers/actions {
+  accept_day, claim_of, close_day, doubt, lose, remainder, set_settings, today, yesterday,
+  yesterdays_claims,
+}
 import ./helpers/answers { download }
-import ./helpers/sample_days { Center, bad_month, day_of_three_friends, day_of_two_marias, first_maria, long_mailbox, second_maria }
+import ./helpers/sample_days {
+  Center, bad_month, day_of_three_friends, day_of_two_marias, first_maria, long_mailbox,
+  second_maria,
+}
 
 test "the report adds up each agent's closed days, and lists the faults" with scenarios, test_tabs {
   play(() => {

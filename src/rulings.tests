@@ -12,7 +12,9 @@ import ./remainders
 import ./report
 import ./sheet
 import ./helpers/accounts { promote, signed_in }
-import ./helpers/actions { accept_day, as_seen, claim_of, close_day, doubt, lose, remainder, set_settings, today, yesterday }
+import ./helpers/actions {
+  accept_day, as_seen, claim_of, close_day, doubt, lose, remainder, set_settings, today, yesterday,
+}
 import ./helpers/answers { look_again, own_minutes, own_system, spreadsheet_rows }
 import ./helpers/sample_days { day_of_three_friends, day_of_two_claims_by_ana, day_with }
 

@@ -7,7 +7,9 @@ import ./main { play }
 import ./my_day
 import ./remainders
 import ./helpers/accounts { signed_in }
-import ./helpers/actions { accept_day, claim_of, close_day, doubt, lose, remainder, yesterday, yesterdays_review }
+import ./helpers/actions {
+  accept_day, claim_of, close_day, doubt, lose, remainder, yesterday, yesterdays_review,
+}
 import ./helpers/answers { bars, spreadsheet_lines }
 import ./helpers/sample_days { day_of_three_friends, day_of_two_claims_by_ana, day_with }
 

@@ -6,7 +6,9 @@ import ./main { play }
 import ./my_day
 import ./remainders
 import ./helpers/accounts { signed_in }
-import ./helpers/actions { accept_day, claim_of, close_day, doubt, remainder, yesterday, yesterdays_claims }
+import ./helpers/actions {
+  accept_day, claim_of, close_day, doubt, remainder, yesterday, yesterdays_claims,
+}
 import ./helpers/sample_days { day_of_three_friends, day_of_two_claims_by_ana }
 
 test "an agent is told of their own claim once the day is accepted, and a colleague never is"

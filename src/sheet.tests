@@ -4,7 +4,9 @@ import ./main { play }
 import ./remainders
 import ./roles { Role }
 import ./helpers/accounts { invited, joined, promote, signed_in }
-import ./helpers/actions { close_day, lose, remainder, yesterday, yesterdays_claims, yesterdays_review }
+import ./helpers/actions {
+  close_day, lose, remainder, yesterday, yesterdays_claims, yesterdays_review,
+}
 import ./helpers/answers { bars, own_minutes }
 import ./helpers/sample_days { Center, bad_day, closed_by_ana, day_in_review }
 
