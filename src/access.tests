@@ -14,7 +14,7 @@ import ./people
 import ./queue
 import ./remainders { RemainderRef }
 import ./report
-import ./helpers/accounts { id_of, invited, joined, signed_in }
+import ./helpers/accounts { id_of, invited, invited_agent, signed_in }
 import ./helpers/actions {
   accept_day, as_seen, claim_of, close_day, details, doubt, lose, remainder, set_settings,
   system_id, today, yesterday, yesterdays_claims, yesterdays_review,
@@ -73,7 +73,7 @@ fn try_reviewing(agent: TestClient) {
 test "an agent can't tell who has a namesake" with scenarios {
   set_time_limit(5m)
   two_worlds.run(play_with_phones, worlds => {
-    (admin, bo, rae) = (signed_in("admin"), joined("bo"), invited("rae", :reviewer).0)
+    (admin, bo, rae) = (signed_in("admin"), invited_agent("bo"), invited("rae", :reviewer).0)
     _ = worlds.secretly_either(
       owner: admin,
       outsiders: [bo, anonymous()],
@@ -94,7 +94,7 @@ test "an agent can't tell who has a namesake" with scenarios {
 test "an agent can't tell that a colleague has claimed" with scenarios {
   set_time_limit(5m)
   two_worlds.run(play_with_phones, worlds => {
-    (ann, bo) = (joined("ann"), joined("bo"))
+    (ann, bo) = (invited_agent("ann"), invited_agent("bo"))
     same_time = Server.claims.hand_in(yesterday, details("Phones", "10:00-10:30"))
     _ = worlds.secretly(owner: ann, outsiders: [bo, anonymous()], () => ann.post_call(same_time))
     hand_in_examples(bo, "bo")
@@ -107,7 +107,7 @@ test "an agent can't tell that a colleague has claimed" with scenarios {
 test "closing a day tells an agent nothing about their colleagues" with scenarios {
   set_time_limit(5m)
   two_worlds.run(play_with_phones, worlds => {
-    (ann, bo, rae) = (joined("ann"), joined("bo"), invited("rae", :reviewer).0)
+    (ann, bo, rae) = (invited_agent("ann"), invited_agent("bo"), invited("rae", :reviewer).0)
     set_settings(required: 2)
     hand_in_examples(bo, "bo")
     middle = Server.claims.hand_in(yesterday, details("Phones", "10:10-10:20"))
@@ -124,7 +124,8 @@ test "once minutes are accepted, an agent can't tell who backed them, or for how
     with scenarios {
   set_time_limit(5m)
   two_worlds.run(play_with_phones, worlds => {
-    (ann, bo, cy, rae) = (joined("ann"), joined("bo"), joined("cy"), invited("rae", :reviewer).0)
+    (ann, bo, cy, rae) =
+      (invited_agent("ann"), invited_agent("bo"), invited_agent("cy"), invited("rae", :reviewer).0)
     set_settings(required: 2)
     hand_in_examples(bo, "bo")
     _ = worlds.secretly_either(
@@ -147,7 +148,7 @@ test "a reviewer can't tell what's in a claim while its day is open" with scenar
   two_worlds.run(
     play_with_closed_days,
     worlds => {
-      (ann, rae) = (joined("ann"), invited("rae", :reviewer).0)
+      (ann, rae) = (invited_agent("ann"), invited("rae", :reviewer).0)
       (early, late) =
         (details("Phones", "09:00-09:30", note: "Static"), details("CRM", "14:00-15:00"))
       _ = worlds.secretly_either(
@@ -187,7 +188,8 @@ test "an agent can't tell what becomes of a colleague's remainder" with scenario
   set_time_limit(5m)
   ending = each(Ending.accepted, :returned, :replied)
   two_worlds.run(play_with_phones, worlds => {
-    (ann, bo, cy, rae) = (joined("ann"), joined("bo"), joined("cy"), invited("rae", :reviewer).0)
+    (ann, bo, cy, rae) =
+      (invited_agent("ann"), invited_agent("bo"), invited_agent("cy"), invited("rae", :reviewer).0)
     set_settings(required: 2)
     hand_in_examples(bo, "bo")
     lose(bo, "Phones", "12:00-12:15")
@@ -218,7 +220,7 @@ test "an agent can't tell a colleague's claim that was set aside from one that w
     with scenarios {
   set_time_limit(5m)
   two_worlds.run(play_with_phones, worlds => {
-    (ann, bo, rae) = (joined("ann"), joined("bo"), invited("rae", :reviewer).0)
+    (ann, bo, rae) = (invited_agent("ann"), invited_agent("bo"), invited("rae", :reviewer).0)
     set_settings(required: 2)
     hand_in_examples(bo, "bo")
     backing = Server.claims.hand_in(yesterday, details("Phones", "10:10-10:20"))
@@ -238,7 +240,7 @@ test "an agent can't tell that their own claim is set aside until that's final, 
   set_time_limit(5m)
   is_restored = each(false, true)
   two_worlds.run(play_with_phones, worlds => {
-    (ann, bo, rae) = (joined("ann"), joined("bo"), invited("rae", :reviewer).0)
+    (ann, bo, rae) = (invited_agent("ann"), invited_agent("bo"), invited("rae", :reviewer).0)
     set_settings(required: 2)
     hand_in_examples(bo, "bo")
     lose(ann, "Phones", "10:10-10:20")
@@ -353,7 +355,7 @@ const only_for_admins = """
 // This is called for each of two users, on one server. If the test can't make an export work, it
 // prints a line to add here, and a release waits for that.
 fn set_up_users(name: Str) -> Customer {
-  (user, signed_out, admin) = (signed_in(name), joined("old-{name}"), signed_in("admin"))
+  (user, signed_out, admin) = (signed_in(name), invited_agent("old-{name}"), signed_in("admin"))
   expect signed_out.post("/_calls/sign_out", "").status() == 204
   ((clerk, _), (leaver, leaver_id)) =
     (invited("clerk-{name}", :reviewer), invited("left-{name}", :reviewer))
@@ -393,7 +395,7 @@ fn day_of(name: Str) -> Date { Date { ..yesterday, day: 10 + name.size } }
 fn play_with_closed_days(scene: fn()) {
   play_with_phones(() => {
     for name in access_test.names {
-      agent = joined(name)
+      agent = invited_agent(name)
       for times in ["10:00-10:30", "12:00-12:30"] {
         lose(agent, "Phones", times, note: "{name} heard only static", on: day_of(name))
       }

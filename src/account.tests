@@ -3,12 +3,12 @@ import server/scenarios { anonymous, checkpoint, kill, move_clock, start, wait }
 import ./center
 import ./main { play }
 import ./roles { Role }
-import ./helpers/accounts { invited, joined, sign_in_by_form, signed_in }
+import ./helpers/accounts { invited, invited_agent, sign_in_by_form, signed_in }
 import ./helpers/actions { lose, today }
 
 test "signing in takes the right password, which its owner can change" with scenarios, test_tabs {
   play(() => {
-    (_, tab) = (joined("ann"), open_tab("/"))
+    (_, tab) = (invited_agent("ann"), open_tab("/"))
     sign_in_by_form(tab, "ann", "a-wrong-one")
     expect tab.is_visible("Those details don't match an account.")
     sign_in_by_form(tab, "ann", "a-password")
@@ -40,7 +40,7 @@ test "a browser that's opened again after half an hour asks for a sign-in, and s
     with scenarios, test_tabs {
   (away, is_signed_in) = each((15m, true), (35m, false))
   play(() => {
-    lose(joined("ana"), "Phones", "08:00-08:30", note: "No dial tone", on: today)
+    lose(invited_agent("ana"), "Phones", "08:00-08:30", note: "No dial tone", on: today)
     first = open_tab("/claims")
     sign_in_by_form(first, "ana", "a-password")
     wait(5m)
@@ -56,7 +56,7 @@ test "a browser that's opened again after half an hour asks for a sign-in, and s
 
 test "someone who uses the app all day has to sign in again after twelve hours" with scenarios {
   play(() => {
-    ben = joined("ben")
+    ben = invited_agent("ben")
     for _ in 0..71 {
       move_clock(10m)
       _ = ben.send(Server.account.me())
@@ -99,11 +99,11 @@ test "screens that are left open hide themselves after half an hour, however bus
     with scenarios, test_tabs {
   set_time_limit(5m)
   play(() => {
-    ann = joined("ann")
+    ann = invited_agent("ann")
     tabs = List.filled_by(4, _ => ann.open_tab("/"))
     for number in 1..=2 {
       wait(14m + 50s, jumps: 10)  // The polls of a longer jump would be taken for a loop.
-      lose(joined("bo{number}"), "Phones {number}", "08:00-08:30")
+      lose(invited_agent("bo{number}"), "Phones {number}", "08:00-08:30")
     }
 
     expect tabs.all(tab => tab.is_visible("Your account"))
@@ -115,7 +115,7 @@ test "screens that are left open hide themselves after half an hour, however bus
 test "a restart neither ends a sign-in nor lengthens it" with scenarios {
   (away, status) = each((14m, 200), (16m, 401))
   play(() => {
-    ann = joined("ann")
+    ann = invited_agent("ann")
     wait(20m)
     _ = ann.send(Server.account.me())
     wait(15m)

@@ -4,13 +4,13 @@ import ./center
 import ./main { play }
 import ./my_day
 import ./systems
-import ./helpers/accounts { invited, joined, signed_in }
+import ./helpers/accounts { invited, invited_agent, signed_in }
 import ./helpers/actions { details, lose, set_settings, system_id, today, yesterday }
 import ./helpers/answers { claims_of }
 
 test "a claim is saved once, even if it's sent again after the server is killed" with scenarios {
   play(() => {
-    ann = joined("ann")
+    ann = invited_agent("ann")
     same_call = ann.with_header("idempotency-key", "k1")
     lose(same_call, "Phones", "10:00-10:30")
     kill()
@@ -22,7 +22,7 @@ test "a claim is saved once, even if it's sent again after the server is killed"
 
 test "a claim is for time that has passed, within the last 30 days" with scenarios {
   play(() => {
-    ann = joined("ann")
+    ann = invited_agent("ann")
     lose(ann, "Phones", "08:00-09:00", on: today)
     expect lose(ann, "Phones", "08:00-09:01", on: today) fails e
       and e.message == "It's only 09:00 at the center. Claim the time once it has passed."
@@ -38,7 +38,7 @@ test "a claim is for time that has passed, within the last 30 days" with scenari
 
 test "the center's clock decides what has passed" with scenarios {
   play(() => {
-    ann = joined("ann")
+    ann = invited_agent("ann")
     set_settings(time_zone: "Pacific/Honolulu")  // It's 23:00 on Sunday there.
     expect ann.send(Server.my_day.get(none)).date == yesterday
     lose(ann, "Phones", "22:00-23:00")
@@ -50,7 +50,7 @@ test "the center's clock decides what has passed" with scenarios {
 
 test "a center that's ahead of UTC can claim as soon as its day begins" with scenarios {
   play(() => {
-    _ = joined("ann")
+    _ = invited_agent("ann")
     set_settings(time_zone: "Pacific/Kiritimati")  // It's 23:00 on Monday there.
     wait(90m)
     ann = signed_in("ann")
@@ -62,7 +62,7 @@ test "a center that's ahead of UTC can claim as soon as its day begins" with sce
 test "the hour that's skipped in spring can't be claimed" with scenarios {
   play(() => {
     set_settings(time_zone: "America/New_York")
-    ann = joined("ann")
+    ann = invited_agent("ann")
     wait(14 * 24h)
     (again, spring) = (signed_in("ann"), Date { ..today, day: 14 })
     expect lose(again, "Phones", "01:30-03:30", on: spring) fails e
@@ -77,7 +77,7 @@ test "the hour that's repeated in autumn counts once, and its second pass has to
     with scenarios {
   play(() => {
     set_settings(time_zone: "Australia/Sydney")
-    _ = joined("ana")
+    _ = invited_agent("ana")
     autumn = Date { year: 2027, month: 4, day: 4 }  // The clocks go back from 03:00 to 02:00.
     wait(33 * 24h + 6h + 40m)
     expect signed_in("ana").send(Server.center.time_now()) == at("02:40")
@@ -96,7 +96,7 @@ test "the hour that's repeated in autumn counts once, and its second pass has to
 
 test "only agents claim, and only for a system that's in use" with scenarios {
   play(() => {
-    (ann, admin) = (joined("ann"), signed_in("admin"))
+    (ann, admin) = (invited_agent("ann"), signed_in("admin"))
     expect lose(anonymous(), "Fax", "10:00-10:30") fails e and e.kind is :signed_out
     for person in [copy admin, invited("rae", :reviewer).0] {
       expect lose(person, "Fax", "10:00-10:30") fails e
@@ -123,7 +123,7 @@ test "only agents claim, and only for a system that's in use" with scenarios {
 
 test "neither a colleague nor an old screen can change a claim" with scenarios {
   play(() => {
-    (ann, bo) = (joined("ann"), joined("bo"))
+    (ann, bo) = (invited_agent("ann"), invited_agent("bo"))
     lose(ann, "Phones", "10:00-10:30")
     seen = copy claims_of(ann)[0]
     correct =
@@ -141,7 +141,7 @@ test "neither a colleague nor an old screen can change a claim" with scenarios {
 
 test "withdrawing removes just that claim, and a new one takes no other's place" with scenarios {
   play(() => {
-    ann = joined("ann")
+    ann = invited_agent("ann")
     for times in ["10:00-10:30", "11:00-11:30", "12:00-12:30"] { lose(ann, "Phones", times) }
     ann.send(Server.claims.withdraw(Seen.of(claims_of(ann)[1])))
     lose(ann, "Phones", "13:00-13:30")
@@ -151,9 +151,10 @@ test "withdrawing removes just that claim, and a new one takes no other's place"
 
 test "an agent has up to 50 claims in a day" with scenarios {
   play(() => {
-    (ann, same) = (joined("ann"), Server.claims.hand_in(yesterday, details("CRM", "10:00-10:30")))
+    (ann, same) =
+      (invited_agent("ann"), Server.claims.hand_in(yesterday, details("CRM", "10:00-10:30")))
     for _ in 0..50 { ann.send(same) }
     expect ann.send(same) fails e and e.message.contains("up to 50 claims")
-    joined("bo").send(same)
+    invited_agent("bo").send(same)
   })
 }

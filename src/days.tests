@@ -9,7 +9,7 @@ import ./remainders
 import ./report
 import ./roles { Role }
 import ./sheet
-import ./helpers/accounts { invited, joined, promote, signed_in }
+import ./helpers/accounts { invited, invited_agent, promote, signed_in }
 import ./helpers/actions {
   accept_day, as_seen, close_day, details, lose, remainder, set_settings, today, yesterday,
 }
@@ -182,8 +182,8 @@ test "staff can't accept supported minutes that include their own, and another r
 test "one supported minute stops a reviewer from accepting, but not from deciding afterwards"
     with scenarios {
   play(() => {
-    (ana, rae) = (joined("ana"), invited("rae", :reviewer).0)
-    for name in ["ben", "cy"] { lose(joined(name), "Phones", "09:00-09:30") }
+    (ana, rae) = (invited_agent("ana"), invited("rae", :reviewer).0)
+    for name in ["ben", "cy"] { lose(invited_agent(name), "Phones", "09:00-09:30") }
     lose(ana, "Phones", "09:29-10:00")
     promote("ana")
     close_day(rae)
@@ -200,7 +200,7 @@ test "one supported minute stops a reviewer from accepting, but not from decidin
 test "a reviewer may accept if her own time is remainders, or is supported on other days"
     with scenarios {
   play(() => {
-    (ana, others) = (joined("ana"), ["ben", "cy", "dee"].map(name => joined(name)))
+    (ana, others) = (invited_agent("ana"), ["ben", "cy", "dee"].map(name => invited_agent(name)))
     for agent in others { lose(agent, "Phones", "09:00-09:30") }
     lose(ana, "Phones", "09:30-10:00")
     lose(ana, "CRM", "09:00-09:30")

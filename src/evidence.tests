@@ -8,7 +8,7 @@ import ./remainders
 import ./rulings { Ruling }
 import ./sheet
 import ./state { Claim }
-import ./helpers/accounts { invited, joined, signed_in }
+import ./helpers/accounts { invited, invited_agent, signed_in }
 import ./helpers/actions {
   close_day, details, lose, remainder, set_settings, system_id, yesterday, yesterdays_claims,
   yesterdays_review,
@@ -56,7 +56,7 @@ test "each remainder is listed with its notes and its clues" with scenarios, tes
 
 test "a corrected claim is listed as handed in when it was corrected" with scenarios, test_tabs {
   play(() => {
-    ana = joined("ana")
+    ana = invited_agent("ana")
     lose(ana, "Phones", "10:00-10:30")
     wait(20m)
     change = Edit.of(details("Phones", "10:00-10:30"), details("Phones", "10:00-10:45"))
@@ -120,7 +120,7 @@ test "a decision whose reply is lost is recorded once" with scenarios, test_tabs
 fn day_of_101_remainders() -> TestClient {
   (crm, rae) = (system_id("CRM"), invited("rae", :reviewer).0)
   for (name, count) in [("ann", 50), ("bo", 50), ("cy", 1)] {
-    agent = joined(name)
+    agent = invited_agent(name)
     for number in 0..count {
       (start, end) = (time_at(number * 2), time_at(number * 2 + 1))
       agent.send(Server.claims.hand_in(yesterday, Details { system_id: crm, start, end }))
@@ -170,7 +170,7 @@ test "hiding what's decided starts at the first page, and never leaves an empty 
 test "only an agent's own minutes count as already excused" with scenarios {
   play(() => {
     Center { rae, .. } = bad_day()
-    lose(joined("di"), "CRM", "09:30-09:44")
+    lose(invited_agent("di"), "CRM", "09:30-09:44")
     close_day(rae)
     found = rae.send(Server.evidence.for_remainders(yesterday)).filter(it => it.system == "CRM")
     expect found.map(it => "{it.agent} {it.excused_elsewhere}") == ["ann 5", "di 0"]
@@ -260,7 +260,7 @@ test "a namesake's reply has her address for staff, and she is sent none"
 test "a reviewer who has a namesake is shown by name alone" with scenarios, test_tabs {
   play(() => {
     (rae, _) = (invited("rae", :reviewer, called: "Rae").0, invited("other", called: "Rae"))
-    lose(joined("dee"), "Phones", "10:00-10:30")
+    lose(invited_agent("dee"), "Phones", "10:00-10:30")
     close_day(rae)
     tab = rae.open_tab(yesterdays_review)
     tab.click("Accept dee, Phones, 10:00–10:30")

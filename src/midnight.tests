@@ -5,7 +5,7 @@ import time { Date }
 import server/scenarios { TestClient, wait }
 import ./main { play }
 import ./systems
-import ./helpers/accounts { joined, sign_in_by_form, signed_in }
+import ./helpers/accounts { invited_agent, sign_in_by_form, signed_in }
 import ./helpers/actions { close_day, fill_in, lose, system_id, today }
 import ./helpers/answers { claims_of, summary_of }
 
@@ -19,7 +19,7 @@ fn come_back_after(tab: BrowserTab, time: Duration) {
 
 test "a tab that's left open moves on to the new day" with scenarios, test_tabs {
   play(() => {
-    ann = joined("ann")
+    ann = invited_agent("ann")
     lose(ann, "Phones", "08:00-08:30", on: today)
     tab = ann.open_tab("/claims")
     come_back_after(tab, 15h)
@@ -36,7 +36,7 @@ test "a claim that was filled in before midnight waits to be told its day"
     with scenarios, test_tabs {
   play(() => {
     _ = system_id("Phones")
-    tab = joined("ann").open_tab("/claims")
+    tab = invited_agent("ann").open_tab("/claims")
     fill_in(tab, "Phones", "08:00", "08:30")
     come_back_after(tab, 24h)
     ann = signed_in("ann")
@@ -52,7 +52,7 @@ test "a claim that was filled in before midnight waits to be told its day"
 
 // Ann signs in at 23:50 on March 1, and types a claim that she doesn't hand in.
 fn typed_at_ten_to_midnight() -> (TestClient, BrowserTab) {
-  _ = (system_id("Phones"), joined("ann"))
+  _ = (system_id("Phones"), invited_agent("ann"))
   wait(14h + 50m, jumps: 1)
   ann = signed_in("ann")
   tab = ann.open_tab("/claims")
@@ -227,7 +227,7 @@ test "a claim is handed in for the day that its agent meant" with scenarios, tes
     each([], [:press_now], [:pass_midnight], [:day_before, :go_to_today], [:hand_in])
   play(() => {
     _ = system_id("Phones")
-    tab = joined("ann").open_tab("/claims")
+    tab = invited_agent("ann").open_tab("/claims")
 
     // Days are counted from the scene's first. With none chosen, the tab follows the clock.
     var now = 0, chosen: Int? = none, meant: Int? = none, typed_on: Int? = none

@@ -11,7 +11,7 @@ import ./main { play }
 import ./my_day
 import ./remainders
 import ./report
-import ./helpers/accounts { joined, promote, signed_in }
+import ./helpers/accounts { invited_agent, promote, signed_in }
 import ./helpers/actions { as_seen, claim_of, close_day, lose, remainder, set_settings, yesterday }
 import ./helpers/answers { rows_of, summary_of }
 
@@ -235,7 +235,7 @@ test "agents, the report and the spreadsheet agree with a plain model" (
 ) with scenarios {
   set_time_limit(5m)
   play(() => {
-    (agents, admin) = (Agent.all.map(agent => joined(agent.name)), signed_in("admin"))
+    (agents, admin) = (Agent.all.map(agent => invited_agent(agent.name)), signed_in("admin"))
     set_settings(required: 2)
     for lost in claims {
       times = "{clock_text(lost.start)}-{clock_text(lost.start + lost.extra + 1)}"

@@ -4,7 +4,7 @@ import server/scenarios { wait }
 import ./main { play }
 import ./remainders
 import ./roles { Role }
-import ./helpers/accounts { invited, joined, promote, signed_in }
+import ./helpers/accounts { invited, invited_agent, promote, signed_in }
 import ./helpers/actions {
   close_day, fill_in, lose, remainder, set_settings, system_id, today, yesterday, yesterdays_claims,
 }
@@ -14,7 +14,7 @@ import ./helpers/sample_days { Center, bad_day, day_in_review }
 test "an agent hands in claims, corrects one and withdraws another" with scenarios, test_tabs {
   play(() => {
     _ = (system_id("Phones"), system_id("CRM"))
-    tab = joined("ann").open_tab("/")
+    tab = invited_agent("ann").open_tab("/")
     expect tab.is_visible("You haven't claimed any time for this day.")
     fill_in(tab, "Phones", "07:45", "08:00")
     tab.click("Until now")
@@ -36,7 +36,7 @@ test "an agent hands in claims, corrects one and withdraws another" with scenari
 
 test "a refused claim stays in the form, and a lost reply saves it once" with scenarios, test_tabs {
   play(() => {
-    (_, ann) = (system_id("Phones"), joined("ann"))
+    (_, ann) = (system_id("Phones"), invited_agent("ann"))
     tab = ann.open_tab("/claims")
     fill_in(tab, "Phones", "08:30", "09:30")
     tab.click("Hand in claim")
@@ -52,7 +52,7 @@ test "a refused claim stays in the form, and a lost reply saves it once" with sc
 test "a note has up to 300 characters, and a whole day's two claims make one row"
     with scenarios, test_tabs {
   play(() => {
-    (_, ana, rae) = (system_id("Phones"), joined("ana"), invited("rae", :reviewer).0)
+    (_, ana, rae) = (system_id("Phones"), invited_agent("ana"), invited("rae", :reviewer).0)
     tab = ana.open_tab(yesterdays_claims)
     fill_in(tab, "Phones", "00:00", "12:00")
     tab.type("What happened (optional)", "é".repeat(301))
@@ -73,7 +73,7 @@ test "a note has up to 300 characters, and a whole day's two claims make one row
 
 test "an agent is told when there's no system to claim for" with scenarios, test_tabs {
   play(() => {
-    tab = joined("ann").open_tab("/claims")
+    tab = invited_agent("ann").open_tab("/claims")
     expect tab.is_visible("There are no systems to claim for yet. Ask an admin to list them.")
   })
 }
@@ -180,7 +180,7 @@ test "an agent's calendar marks their own days, and adds up the month" with scen
 test "an agent in another time zone is pointed to the center's clock" with scenarios, test_tabs {
   play(() => {
     _ = system_id("Phones")
-    tab = joined("ann").open_tab("/claims")
+    tab = invited_agent("ann").open_tab("/claims")
     expect not tab.has_text(css(".new-claim"), "the center's clock")
     set_settings(time_zone: "America/New_York")
     tab.reload()

@@ -2,7 +2,7 @@ import test_tabs { css }
 import server/scenarios
 import ./main { play }
 import ./remainders
-import ./helpers/accounts { joined, signed_in }
+import ./helpers/accounts { invited_agent, signed_in }
 import ./helpers/actions { close_day, lose, remainder, today, yesterday }
 import ./helpers/sample_days { Center, bad_day }
 
@@ -38,7 +38,7 @@ test "the queue has each unfinished day, oldest first, with its next step"
 
 test "a finished day leaves the queue, until an agent replies" with scenarios {
   play(() => {
-    (bo, admin) = (joined("bo"), signed_in("admin"))
+    (bo, admin) = (invited_agent("bo"), signed_in("admin"))
     lose(bo, "CRM", "10:00-10:30")
     close_day(admin)
     admin.send(Server.remainders.send_back(remainder("bo", "CRM", "10:00"), "Nobody else saw it"))

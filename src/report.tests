@@ -7,7 +7,7 @@ import ./people
 import ./queue
 import ./remainders
 import ./sheet
-import ./helpers/accounts { id_of, invited, joined, signed_in }
+import ./helpers/accounts { id_of, invited, invited_agent, signed_in }
 import ./helpers/actions {
   accept_day, claim_of, close_day, doubt, lose, remainder, set_settings, today, yesterday,
   yesterdays_claims,
@@ -77,9 +77,9 @@ test "the report counts each agent's claims that stand set aside in the month"
 
 test "an agent who claims a fault in two pieces is one of its agents" with scenarios {
   play(() => {
-    (ann, bo, admin) = (joined("ann"), joined("bo"), signed_in("admin"))
+    (ann, bo, admin) = (invited_agent("ann"), invited_agent("bo"), signed_in("admin"))
     set_settings(required: 2)
-    for agent in [copy bo, joined("cy")] { lose(agent, "CRM", "10:00-11:00") }
+    for agent in [copy bo, invited_agent("cy")] { lose(agent, "CRM", "10:00-11:00") }
     for times in ["10:00-10:10", "10:50-11:00"] { lose(ann, "CRM", times) }
     close_day(admin)
     faults = admin.send(Server.report.get(yesterday.year_month())).faults
@@ -89,7 +89,7 @@ test "an agent who claims a fault in two pieces is one of its agents" with scena
 
 test "a month includes its 31st day, wherever it's shown" with scenarios {
   play(() => {
-    (ann, bo, admin) = (joined("ann"), joined("bo"), signed_in("admin"))
+    (ann, bo, admin) = (invited_agent("ann"), invited_agent("bo"), signed_in("admin"))
     last = Date { year: 2027, month: 1, day: 31 }
     set_settings(required: 2)
     for agent in [copy ann, bo] { lose(agent, "CRM", "10:00-10:20", on: last) }
@@ -105,7 +105,8 @@ test "a month includes its 31st day, wherever it's shown" with scenarios {
 
 test "two systems' faults on one day are kept apart" with scenarios {
   play(() => {
-    (ann, bo, cy, admin) = (joined("ann"), joined("bo"), joined("cy"), signed_in("admin"))
+    (ann, bo, cy, admin) =
+      (invited_agent("ann"), invited_agent("bo"), invited_agent("cy"), signed_in("admin"))
     set_settings(required: 2)
     for agent in [copy ann, bo] { lose(agent, "Phones", "10:00-10:20") }
     for agent in [ann, cy] { lose(agent, "CRM", "10:10-10:40") }

@@ -3,7 +3,7 @@ import server/scenarios { TestClient, becomes_true }
 import ./main { play }
 import ./remainders
 import ./roles { Role }
-import ./helpers/accounts { invited, joined, promote, signed_in }
+import ./helpers/accounts { invited, invited_agent, promote, signed_in }
 import ./helpers/actions {
   close_day, lose, remainder, yesterday, yesterdays_claims, yesterdays_review,
 }
@@ -55,7 +55,7 @@ test "staff with supported minutes are told to leave them to another reviewer"
 
 test "a reviewer whose own time is all remainders has the button" with scenarios, test_tabs {
   play(() => {
-    (_, di) = (bad_day(), joined("di"))
+    (_, di) = (bad_day(), invited_agent("di"))
     lose(di, "CRM", "09:30-09:50")
     promote("di")
     close_day(di)
@@ -118,7 +118,10 @@ test "an agent who opens a review's address is refused" with scenarios, test_tab
 
 test "a long list of agents is folded, but they're all counted" with scenarios, test_tabs {
   play(() => {
-    for number in 1..=13 { lose(joined("agent{number}"), "Phones", "10:00-10:30") }
+    for number in 1..=13 {
+      lose(invited_agent("agent{number}"), "Phones", "10:00-10:30")
+    }
+
     rae = invited("rae", :reviewer).0
     close_day(rae)
     tab = rae.open_tab(yesterdays_review)
@@ -131,7 +134,7 @@ test "a long list of agents is folded, but they're all counted" with scenarios, 
 
 test "every system's timeline is on one of the pages" with scenarios, test_tabs {
   play(() => {
-    (ann, rae) = (joined("ann"), invited("rae", :reviewer).0)
+    (ann, rae) = (invited_agent("ann"), invited("rae", :reviewer).0)
     names = List.filled_by(21, number => "System {number.zero_pad(2)}")
     for number, name in names { lose(ann, name, "10:{number.zero_pad(2)}-10:30") }
     close_day(rae)
@@ -147,7 +150,7 @@ test "every agent's lane is on one of the pages, and so is its text" with scenar
   set_time_limit(2m)
   play(() => {
     names = List.filled_by(51, number => "agent{number.zero_pad(2)}")
-    for name in names { lose(joined(name), "Phones", "10:00-10:30") }
+    for name in names { lose(invited_agent(name), "Phones", "10:00-10:30") }
     rae = invited("rae", :reviewer).0
     close_day(rae)
     tab = rae.open_tab(yesterdays_review)

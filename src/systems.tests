@@ -1,11 +1,11 @@
 import test_tabs { css }
 import server/scenarios { anonymous }
 import ./main { play }
-import ./helpers/accounts { invited, joined, signed_in }
+import ./helpers/accounts { invited, invited_agent, signed_in }
 
 test "a new center has no systems, and a stranger can't ask" with scenarios {
   play(() => {
-    expect joined("ann").send(Server.systems.list()).is_empty()
+    expect invited_agent("ann").send(Server.systems.list()).is_empty()
     expect anonymous().send(Server.systems.list()) fails e and e.kind is :signed_out
   })
 }
@@ -32,7 +32,7 @@ test "an admin adds, renames and retires systems, and no two share a name"
 
 test "neither an agent nor a reviewer can add a system" with scenarios {
   play(() => {
-    for person in [joined("ann"), invited("rae", :reviewer).0] {
+    for person in [invited_agent("ann"), invited("rae", :reviewer).0] {
       expect person.send(Server.systems.add("Phones")) fails e and e.kind is :forbidden
     }
   })

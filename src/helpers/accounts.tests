@@ -32,7 +32,7 @@ pub fn invited(name: Str, role: Role = :agent, called: Str? = none) -> (TestClie
   (signed_in(name), id_of(admin, name))
 }
 
-pub fn joined(name: Str) -> TestClient { invited(name).0 }
+pub fn invited_agent(name: Str) -> TestClient { invited(name).0 }
 
 // Returns the code in the newest mail to them, which starts with a link that ends in it.
 pub fn mailed_code(name: Str, since: Checkpoint) -> Text {

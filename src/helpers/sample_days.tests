@@ -3,7 +3,7 @@ import time { Date }
 import server/scenarios { TestClient }
 import ../remainders
 import ../roles { Role }
-import ./accounts { invited, joined, promote }
+import ./accounts { invited, invited_agent, promote }
 import ./actions { accept_day, close_day, lose, remainder, yesterday }
 
 pub data Center { ann: TestClient, bo: TestClient, cy: TestClient, rae: TestClient }
@@ -13,9 +13,9 @@ pub data Center { ann: TestClient, bo: TestClient, cy: TestClient, rae: TestClie
 // claim for the CRM. Rae is a reviewer.
 pub fn bad_day() -> Center {
   center = Center {
-    ann: joined("ann"),
-    bo: joined("bo"),
-    cy: joined("cy"),
+    ann: invited_agent("ann"),
+    bo: invited_agent("bo"),
+    cy: invited_agent("cy"),
     rae: invited("rae", :reviewer).0,
   }
 
@@ -58,8 +58,8 @@ pub fn day_with(lines: [Str]) -> (TestClient, TestClient) {
     (names, claimed) = line.cut(':')
     [system, times] = (claimed else "").words().list() else panic("that isn't a claim")
     for name in names.words() {
-      if not agents.has(name) { agents[name] = joined(name) }
-      lose(agents.get(name) else panic("they've joined"), system, times)
+      if not agents.has(name) { agents[name] = invited_agent(name) }
+      lose(agents.get(name) else panic("they're in the map"), system, times)
     }
   }
 
@@ -78,8 +78,11 @@ pub fn day_of_two_claims_by_ana() -> (TestClient, TestClient) {
 // Ana, Ben and Cy all lost the whole of yesterday's shift. Ana has since been promoted, and has
 // closed the day. This returns her and Rae.
 pub fn closed_by_ana(role: Role = :reviewer) -> (TestClient, TestClient) {
-  ana = joined("ana")
-  for agent in [copy ana, joined("ben"), joined("cy")] { lose(agent, "Phones", "09:00-17:00") }
+  ana = invited_agent("ana")
+  for agent in [copy ana, invited_agent("ben"), invited_agent("cy")] {
+    lose(agent, "Phones", "09:00-17:00")
+  }
+
   promote("ana", role)
   close_day(ana)
   (ana, invited("rae", :reviewer).0)
