@@ -5,8 +5,7 @@ import server/backend { Staff }
 import ../share/minutes { Span, minutes_per_day }
 import ./access
 import ./state { State, StretchKey }
-import ./tally
-import ./tally { Loss }
+import ./turns { Loss, one_system_at_a_time }
 
 pub data Row { date: Date, agent_id: Text, system_id: Text, span: Span }
 
@@ -128,8 +127,7 @@ fn rows_on(db: State, staff: Staff, date: Date) -> List<Row> {
 
     invariant are_apart(found) and every row in found { not _rest.has(row.agent_id) }
 
-    turns = tally.one_system_at_a_time(losses)
-    found.append(turns.map(turn => Row {
+    found.append(one_system_at_a_time(losses).map(turn => Row {
       date,
       agent_id,
       system_id: turn.system_id,
