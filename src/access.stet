@@ -7,7 +7,7 @@ import server/private_rows { Private }
 import ./roles { Role }
 import ./rulings
 import ./rulings { Ruling }
-import ./support { LostTime }
+import ./support { ClaimedTime }
 import ./state { Claim, ClaimKey, ClosedDay, State, Stretch, StretchKey }
 
 const days_to_claim = 30
@@ -204,7 +204,7 @@ pub fn rulings_to_review(db: State, staff: Staff, key: ClaimKey) -> List<Ruling>
 
 pub data AgentClaim { agent_id: Text, number: Int, value: Claim, rulings: List<Ruling> }
 
-pub fn AgentClaim.lost(self) -> LostTime { @value.lost_by(@agent_id, rulings.stands(@rulings)) }
+pub fn AgentClaim.claimed_time(self) -> ClaimedTime { @value.claimed_time(@agent_id, rulings.stands(@rulings)) }
 
 pub fn claims_to_review(db: State, staff: Staff, date: Date) -> List<AgentClaim> {
   db.claims.all().under(date).to_list().map(((key, stored)) => AgentClaim {

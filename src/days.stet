@@ -95,8 +95,8 @@ fn rule_on(staff: Staff, edit db: State, tx: Tx, seen: Seen<ClaimRef>, verdict: 
 }
 
 fn cut_up(db: State, staff: Staff, date: Date, required: Int) -> List<Cut> {
-  claims = access.claims_to_review(db, staff, date).map(row => row.lost())
-  prove identical(claims, db.lost_on(date))  // which is what the rules cut up
+  claims = access.claims_to_review(db, staff, date).map(row => row.claimed_time())
+  prove identical(claims, db.claimed_on(date))  // which is what the rules cut up
   support.split(claims, required)
 }
 

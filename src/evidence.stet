@@ -46,9 +46,9 @@ export query for_remainders(staff: Staff, db: State, date: Date) -> List<Remaind
   day = db.closed_days.get(date) else return []
   claims = access.claims_to_review(db, staff, date)
   stretches = access.stretches_to_review(db, staff, date)
-  lost = claims.map(row => row.lost())
-  system_ids = Set.of(lost.map(it => it.system_id)).keys()
-  headcounts = Map.of(system_ids, id => (copy id, support.headcounts(lost, id)))
+  claimed = claims.map(row => row.claimed_time())
+  system_ids = Set.of(claimed.map(it => it.system_id)).keys()
+  headcounts = Map.of(system_ids, id => (copy id, support.headcounts(claimed, id)))
 
   // Each remainder looks through its own agent's rows, and not the whole day's.
   claims_by_agent = grouped(claims, row => row.agent_id)
@@ -104,6 +104,8 @@ fn reasons_set_aside(claims: [AgentClaim], span: Span) -> List<Text> {
   })).keys()
 }
 
+// Supported minutes count even while they wait, since no remainder can be decided until they've
+// been accepted.
 fn excused_elsewhere(own: [(StretchKey, Stretch)], system_id: Str, span: Span) -> Int {
   others = own.filter(((key, stretch)) => key.2 != system_id and stretch.span.overlaps(span))
   tally.excused_within(others.map(((_, stretch)) => stretch.piece(is_support_accepted: true)), span)

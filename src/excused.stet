@@ -5,7 +5,7 @@ import server/backend { Staff }
 import ../share/minutes { Span, minutes_per_day }
 import ./access
 import ./state { State, StretchKey }
-import ./turns { Loss, one_system_at_a_time }
+import ./turns { ExcusedTime, one_system_at_a_time }
 
 pub data Row { date: Date, agent_id: Text, system_id: Text, span: Span }
 
@@ -33,20 +33,21 @@ spec fn is_accepted(db: State, row: Row) -> Bool {
   }
 }
 
-spec fn is_backed(db: State, key: StretchKey, minute: Int) -> Bool {
+// Whether the minute is supported, and has been accepted too.
+spec fn excuses_as_supported(db: State, key: StretchKey, minute: Int) -> Bool {
   excuses(db, key, minute) and db.stretch_at(key)?.is_supported == true
 }
 
 // Whether colleagues backed this minute of the row's agent's, but not for the row's system.
 spec fn belongs_elsewhere(db: State, row: Row, minute: Int) -> Bool {
   (any key: StretchKey {
-    key.0 == row.date and key.1 == row.agent_id and is_backed(db, key, minute)
+    key.0 == row.date and key.1 == row.agent_id and excuses_as_supported(db, key, minute)
   })
     and every key: StretchKey {
       key.0 != row.date
         or key.1 != row.agent_id
         or key.2 != row.system_id
-        or not is_backed(db, key, minute)
+        or not excuses_as_supported(db, key, minute)
     }
 }
 
@@ -118,16 +119,16 @@ fn rows_on(db: State, staff: Staff, date: Date) -> List<Row> {
   claim succeeds and every row in result { blames_rightly(db, row) }
   claim succeeds and every row in result { runs_to_its_end(db, row) }
 
-  by_agent = losses_by_agent(db, staff, date)
+  by_agent = excused_by_agent(db, staff, date)
   var found = List<Row>()
-  for agent_id, losses in by_agent {
+  for agent_id, periods in by_agent {
     invariant every key: StretchKey {
       key.0 != date or _rest.has(key.1) or is_listed(found, db, key)
     }
 
     invariant are_apart(found) and every row in found { not _rest.has(row.agent_id) }
 
-    found.append(one_system_at_a_time(losses).map(turn => Row {
+    found.append(one_system_at_a_time(periods).map(turn => Row {
       date,
       agent_id,
       system_id: turn.system_id,
@@ -138,24 +139,24 @@ fn rows_on(db: State, staff: Staff, date: Date) -> List<Row> {
   found
 }
 
-spec fn is_saved_at(db: State, key: StretchKey, loss: Loss) -> Bool {
+spec fn is_saved_at(db: State, key: StretchKey, period: ExcusedTime) -> Bool {
   db.stretch_at(key) is some(stretch)
-    and loss.system_id == key.2
-    and loss.span == stretch.span
-    and loss.is_supported == stretch.is_supported
+    and period.system_id == key.2
+    and period.span == stretch.span
+    and period.is_supported == stretch.is_supported
 }
 
 // Each agent's accepted stretches, in the order of the agents' ids. It's empty while the day is
 // open.
-fn losses_by_agent(db: State, staff: Staff, date: Date) -> Map<Text, List<Loss>> {
-  claim succeeds and every agent_id, losses in result {
-    every loss in losses {
-      every minute in loss.span.start..loss.span.end {
+fn excused_by_agent(db: State, staff: Staff, date: Date) -> Map<Text, List<ExcusedTime>> {
+  claim succeeds and every agent_id, periods in result {
+    every period in periods {
+      every minute in period.span.start..period.span.end {
         any key: StretchKey {
           key.0 == date
             and key.1 == agent_id
             and excuses(db, key, minute)
-            and is_saved_at(db, key, loss)
+            and is_saved_at(db, key, period)
         }
       }
     }
@@ -164,18 +165,18 @@ fn losses_by_agent(db: State, staff: Staff, date: Date) -> Map<Text, List<Loss>>
   claim succeeds and every key: StretchKey {
     every minute in 0..minutes_per_day {
       if key.0 == date and excuses(db, key, minute) {
-        result.get(key.1) is some(losses) and any loss in losses { is_saved_at(db, key, loss) }
+        result.get(key.1) is some(periods) and any period in periods { is_saved_at(db, key, period) }
       }
     }
   }
 
   day = db.closed_days.get(date) else return Map()
   stretches = access.stretches_to_review(db, staff, date)
-  var by_agent = Map<Text, List<Loss>>()
+  var by_agent = Map<Text, List<ExcusedTime>>()
   for done, (key, stretch) in stretches {
     invariant every (seen, saved) in stretches[..done] {
       if saved.piece(day.is_support_accepted()).outcome.is_excused {
-        by_agent.get(seen.1) is some(losses) and losses.has(Loss {
+        by_agent.get(seen.1) is some(periods) and periods.has(ExcusedTime {
           system_id: seen.2,
           span: saved.span,
           is_supported: saved.is_supported,
@@ -185,7 +186,7 @@ fn losses_by_agent(db: State, staff: Staff, date: Date) -> Map<Text, List<Loss>>
 
     if stretch.piece(day.is_support_accepted()).outcome.is_excused {
       by_agent.get_or_insert(key.1, [])
-        .push(Loss { system_id: key.2, span: stretch.span, is_supported: stretch.is_supported })
+        .push(ExcusedTime { system_id: key.2, span: stretch.span, is_supported: stretch.is_supported })
     }
   }
 

@@ -101,7 +101,8 @@ fn lanes_of(db: State, user: User, date: Date) -> List<SystemLane> {
   lanes.sorted_by(lane => lane.pieces[0].span.start)
 }
 
-// Whatever was claimed and hasn't been decided is waiting.
+// Whatever was claimed and hasn't been decided is waiting. A supported stretch is only among those
+// that are decided once it has been accepted.
 fn pieces_by_system(
   claimed: [(ClaimKey, Claim)],
   decided: [(StretchKey, Stretch)],

@@ -203,16 +203,16 @@ fn accepting_is_impartial(before: State, after: State, tx: Tx) -> Bool {
 
 // A revised day goes on waiting even if nothing is supported, so that a claim can be restored.
 fn State.is_split_rightly(self, date: Date, day: ClosedDay, is_closing: Bool) -> Bool {
-  cuts = support.split(@lost_on(date), day.required)
+  cuts = support.split(@claimed_on(date), day.required)
   @stretches.count_under(date) == cuts.size
     and (not is_closing or (day.support is :waiting) == cuts.any(cut => cut.is_supported))
     and cuts.all(cut => @has_saved(date, cut))
 }
 
 // This is public for a proof in days.stet. The claim in main.stet stops code from calling it.
-pub fn State.lost_on(self, date: Date) -> List<support.LostTime> {
+pub fn State.claimed_on(self, date: Date) -> List<support.ClaimedTime> {
   @claims.all().under(date).to_list().map(((key, stored)) => {
-    contents(stored).lost_by(key.1, rulings.stands(rulings_in(@rulings.get(key))))
+    contents(stored).claimed_time(key.1, rulings.stands(rulings_in(@rulings.get(key))))
   })
 }
 

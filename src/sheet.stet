@@ -11,7 +11,7 @@ import ./history { Signature }
 import ./runs
 import ./state { State, Stretch, StretchKey }
 import ./support
-import ./support { LostTime }
+import ./support { ClaimedTime }
 import ./systems
 import ./tally
 import ./tally { Piece }
@@ -49,10 +49,10 @@ pub data Sheet {
 // Gives none while the day is open.
 export query get(staff: Staff, db: State, date: Date) -> Sheet? {
   day = try db.closed_days.get(date)
-  claims = access.claims_to_review(db, staff, date).map(row => row.lost())
+  claims = access.claims_to_review(db, staff, date).map(row => row.claimed_time())
   stretches = access.stretches_to_review(db, staff, date)
-  set_aside = claims.filter(lost => not lost.stands).sorted_by(lost => lost.span.start)
-  system_sheets = Set.of(claims.map(lost => lost.system_id)).map(id => {
+  set_aside = claims.filter(claimed => not claimed.stands).sorted_by(claimed => claimed.span.start)
+  system_sheets = Set.of(claims.map(claimed => claimed.system_id)).map(id => {
     lay_together(db, id, support.headcounts(claims, id), day.required, stretches, set_aside)
   })
 
@@ -63,7 +63,7 @@ export query get(staff: Staff, db: State, date: Date) -> Sheet? {
     }
   }
 
-  totals = pieces_by_agent(stretches).map((_, pieces) => tally.totals(pieces))
+  totals = as_if_accepted(stretches).map((_, pieces) => tally.totals(pieces))
   Sheet {
     revision: day.revision,
     closed_by: signed_text(db, day.closed),
@@ -82,15 +82,17 @@ fn lay_together(
   counts: [Int],
   required: Int,
   stretches: [(StretchKey, Stretch)],
-  set_aside: [LostTime],
+  set_aside: [ClaimedTime],
 ) -> SystemSheet {
-  set_aside_here = set_aside.filter(lost => lost.system_id == system_id)
-  lanes = pieces_by_agent(stretches.filter(((key, _)) => key.2 == system_id))
+  set_aside_here = set_aside.filter(claimed => claimed.system_id == system_id)
+  lanes = as_if_accepted(stretches.filter(((key, _)) => key.2 == system_id))
     .map((agent_id, pieces) => Lane {
       agent_id,
       agent: account.name_of(db, agent_id),
       pieces,
-      set_aside: set_aside_here.filter(lost => lost.agent_id == agent_id).map(lost => lost.span),
+      set_aside: set_aside_here
+        .filter(claimed => claimed.agent_id == agent_id)
+        .map(claimed => claimed.span),
     })
 
   SystemSheet {
@@ -103,9 +105,15 @@ fn lay_together(
   }
 }
 
+// A review shows supported minutes as backed even while they wait, so that the reviewer sees what
+// accepting them would excuse.
+fn as_if_accepted(stretches: [(StretchKey, Stretch)]) -> Map<Text, List<Piece>> {
+  pieces_by_agent(stretches, is_support_accepted: true)
+}
+
 pub fn pieces_by_agent(
   stretches: [(StretchKey, Stretch)],
-  is_support_accepted: Bool = true,
+  is_support_accepted: Bool,
 ) -> Map<Text, List<Piece>> {
   claim every (key, stretch) in stretches {
     result.get(key.1) is some(own) and own.has(stretch.piece(is_support_accepted))

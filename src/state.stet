@@ -46,15 +46,17 @@ pub type Note = Text where it.char_count() <= 300, "Keep the note to 300 charact
 
 pub data Claim { system_id: Text, span: Span, note: Note, saved_at: Moment }
 
-pub fn Claim.lost_by(self, agent_id: Str, stands: Bool) -> support.LostTime {
-  support.LostTime { agent_id, system_id: @system_id, span: @span, stands }
+pub fn Claim.claimed_time(self, agent_id: Str, stands: Bool) -> support.ClaimedTime {
+  support.ClaimedTime { agent_id, system_id: @system_id, span: @span, stands }
 }
 
-// The rules ask `lost_by` too, so only this would notice a mistake in it.
-pub proof fn lost_time_is_as_claimed(saved: Claim, agent_id: Str, stands: Bool) {
-  spec lost = saved.lost_by(agent_id, stands)
-  claim lost.agent_id == agent_id and lost.system_id == saved.system_id and lost.span == saved.span
-  claim lost.stands == stands
+// The rules ask `claimed_time` too, so only this would notice a mistake in it.
+pub proof fn claimed_time_is_as_saved(saved: Claim, agent_id: Str, stands: Bool) {
+  spec claimed = saved.claimed_time(agent_id, stands)
+  claim claimed.agent_id == agent_id
+    and claimed.system_id == saved.system_id
+    and claimed.span == saved.span
+  claim claimed.stands == stands
 }
 
 // The day, the agent's id, and a number that counts that agent's claims for that day. An id from

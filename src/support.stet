@@ -3,32 +3,32 @@ import ../share/minutes { Span, minutes_per_day }
 import ./runs
 
 // All that matters about a claim here. It stands unless a reviewer has set it aside.
-pub data LostTime { agent_id: Text, system_id: Text, span: Span, stands: Bool }
+pub data ClaimedTime { agent_id: Text, system_id: Text, span: Span, stands: Bool }
 
 // An unbroken part of what one agent claimed for one system. If it isn't supported, it's a
 // remainder.
 pub data Cut { agent_id: Text, system_id: Text, span: Span, is_supported: Bool }
 
-spec fn has_claimed(claims: [LostTime], agent_id: Str, system_id: Str, minute: Int) -> Bool {
-  any lost in claims {
-    lost.agent_id == agent_id
-      and lost.system_id == system_id
-      and lost.span.start <= minute < lost.span.end
+spec fn has_claimed(claims: [ClaimedTime], agent_id: Str, system_id: Str, minute: Int) -> Bool {
+  any claimed in claims {
+    claimed.agent_id == agent_id
+      and claimed.system_id == system_id
+      and claimed.span.start <= minute < claimed.span.end
   }
 }
 
 // Only a claim that stands is evidence.
-spec fn is_down(claims: [LostTime], agent_id: Str, system_id: Str, minute: Int) -> Bool {
-  any lost in claims {
-    lost.stands
-      and lost.agent_id == agent_id
-      and lost.system_id == system_id
-      and lost.span.start <= minute < lost.span.end
+spec fn is_down(claims: [ClaimedTime], agent_id: Str, system_id: Str, minute: Int) -> Bool {
+  any claimed in claims {
+    claimed.stands
+      and claimed.agent_id == agent_id
+      and claimed.system_id == system_id
+      and claimed.span.start <= minute < claimed.span.end
   }
 }
 
 // A set has each agent once, however many of their claims overlap.
-spec fn agents_down(claims: [LostTime], system_id: Str, minute: Int) -> SpecSet<Text> {
+spec fn agents_down(claims: [ClaimedTime], system_id: Str, minute: Int) -> SpecSet<Text> {
   opaque
 
   // The claims below count this set, so only this one would notice a mistake in it.
@@ -38,10 +38,12 @@ spec fn agents_down(claims: [LostTime], system_id: Str, minute: Int) -> SpecSet<
 
   SpecSet.of(
     claims
-      .filter(lost => {
-        lost.stands and lost.system_id == system_id and lost.span.start <= minute < lost.span.end
+      .filter(claimed => {
+        claimed.stands
+          and claimed.system_id == system_id
+          and claimed.span.start <= minute < claimed.span.end
       })
-      .map(lost => lost.agent_id)
+      .map(claimed => claimed.agent_id)
   )
 }
 
@@ -54,17 +56,17 @@ proof fn same_size(these: [Text], those: [Text]) {
   pigeonhole(those, id => id, these)
 }
 
-fn headcount(claims: [LostTime], system_id: Str, minute: Int) -> Int {
+fn headcount(claims: [ClaimedTime], system_id: Str, minute: Int) -> Int {
   claim result == agents_down(claims, system_id, minute).size()
 
   var agents = Set<Text>()
-  for done, lost in claims {
+  for done, claimed in claims {
     invariant every agent_id: Text {
       agents.has(agent_id) == is_down(claims[..done], agent_id, system_id, minute)
     }
 
-    if lost.span.has(minute) and lost.stands and lost.system_id == system_id {
-      agents.add(lost.agent_id)
+    if claimed.span.has(minute) and claimed.stands and claimed.system_id == system_id {
+      agents.add(claimed.agent_id)
     }
   }
 
@@ -74,7 +76,7 @@ fn headcount(claims: [LostTime], system_id: Str, minute: Int) -> Int {
 
 // The work for each minute and each agent starts from these, so that it doesn't scan the whole
 // day's claims again for every system.
-fn claims_for(claims: [LostTime], system_id: Str) -> List<LostTime> {
+fn claims_for(claims: [ClaimedTime], system_id: Str) -> List<ClaimedTime> {
   claim every agent_id: Text {
     every minute: Int {
       has_claimed(result, agent_id, system_id, minute)
@@ -93,11 +95,11 @@ fn claims_for(claims: [LostTime], system_id: Str) -> List<LostTime> {
     )
   }
 
-  claims.filter(lost => lost.system_id == system_id)
+  claims.filter(claimed => claimed.system_id == system_id)
 }
 
 // How many different agents claim each minute of the day for this system, in claims that stand.
-pub fn headcounts(claims: [LostTime], system_id: Str) -> List<Int> {
+pub fn headcounts(claims: [ClaimedTime], system_id: Str) -> List<Int> {
   claim result.size == minutes_per_day
   claim every minute in 0..minutes_per_day {
     result[minute] == agents_down(claims, system_id, minute).size()
@@ -107,8 +109,9 @@ pub fn headcounts(claims: [LostTime], system_id: Str) -> List<Int> {
   List.filled_by(minutes_per_day, minute => headcount(here, system_id, minute))
 }
 
-spec fn is_backed(
-  claims: [LostTime],
+// This goes by the claims alone, whether or not a reviewer has accepted anything.
+spec fn is_supported_at(
+  claims: [ClaimedTime],
   required: Int,
   agent_id: Str,
   system_id: Str,
@@ -118,15 +121,15 @@ spec fn is_backed(
     and agents_down(claims, system_id, minute).size() >= required
 }
 
-spec fn is_right(cut: Cut, claims: [LostTime], required: Int) -> Bool {
+spec fn is_right(cut: Cut, claims: [ClaimedTime], required: Int) -> Bool {
   every minute in cut.span.start..cut.span.end {
     has_claimed(claims, cut.agent_id, cut.system_id, minute)
-      and cut.is_supported == is_backed(claims, required, cut.agent_id, cut.system_id, minute)
+      and cut.is_supported == is_supported_at(claims, required, cut.agent_id, cut.system_id, minute)
   }
 }
 
 // Either all of its minutes are in claims that stand, or none is.
-spec fn is_unmixed(cut: Cut, claims: [LostTime]) -> Bool {
+spec fn is_unmixed(cut: Cut, claims: [ClaimedTime]) -> Bool {
   every minute in cut.span.start..cut.span.end {
     is_down(claims, cut.agent_id, cut.system_id, minute)
       == is_down(claims, cut.agent_id, cut.system_id, cut.span.start)
@@ -135,22 +138,24 @@ spec fn is_unmixed(cut: Cut, claims: [LostTime]) -> Bool {
 
 // Whether the agent claimed this minute too, and it's like the stretch in whether it's supported
 // and whether it stands.
-spec fn could_join(cut: Cut, claims: [LostTime], required: Int, minute: Int) -> Bool {
+spec fn could_join(cut: Cut, claims: [ClaimedTime], required: Int, minute: Int) -> Bool {
   has_claimed(claims, cut.agent_id, cut.system_id, minute)
-    and cut.is_supported == is_backed(claims, required, cut.agent_id, cut.system_id, minute)
+    and cut.is_supported == is_supported_at(claims, required, cut.agent_id, cut.system_id, minute)
     and is_down(claims, cut.agent_id, cut.system_id, minute)
       == is_down(claims, cut.agent_id, cut.system_id, cut.span.start)
 }
 
-spec fn is_longest(cut: Cut, claims: [LostTime], required: Int) -> Bool {
+spec fn is_longest(cut: Cut, claims: [ClaimedTime], required: Int) -> Bool {
   not could_join(cut, claims, required, cut.span.start - 1)
     and not could_join(cut, claims, required, cut.span.end)
 }
 
-spec fn is_covered(cuts: [Cut], lost: LostTime) -> Bool {
-  every minute in lost.span.start..lost.span.end {
+spec fn is_covered(cuts: [Cut], claimed: ClaimedTime) -> Bool {
+  every minute in claimed.span.start..claimed.span.end {
     any cut in cuts {
-      cut.agent_id == lost.agent_id and cut.system_id == lost.system_id and cut.span.has(minute)
+      cut.agent_id == claimed.agent_id
+        and cut.system_id == claimed.system_id
+        and cut.span.has(minute)
     }
   }
 }
@@ -166,13 +171,13 @@ spec fn are_apart(cuts: [Cut]) -> Bool {
 }
 
 // Cuts a day's claims into supported stretches and remainders.
-pub fn split(claims: [LostTime], required: Int) -> List<Cut> {
+pub fn split(claims: [ClaimedTime], required: Int) -> List<Cut> {
   // A stretch has only minutes that its agent claimed, and is supported just when enough agents,
   // its own among them, have a claim that stands for each of them.
   claim every cut in result { is_right(cut, claims, required) }
 
   // No claimed minute is lost, or comes twice.
-  claim every lost in claims { is_covered(result, lost) }
+  claim every claimed in claims { is_covered(result, claimed) }
   claim are_apart(result)
 
   // A reviewer never has to decide minutes that stand along with minutes that don't.
@@ -182,10 +187,10 @@ pub fn split(claims: [LostTime], required: Int) -> List<Cut> {
   // remainder.
   claim every cut in result { is_longest(cut, claims, required) }
 
-  system_ids = Set.of(claims.map(lost => lost.system_id))
+  system_ids = Set.of(claims.map(claimed => claimed.system_id))
   var cuts = List<Cut>()
   for system_id in system_ids {
-    invariant every lost in claims { _rest.has(lost.system_id) or is_covered(cuts, lost) }
+    invariant every claimed in claims { _rest.has(claimed.system_id) or is_covered(cuts, claimed) }
     invariant are_apart(cuts) and every cut in cuts { not _rest.has(cut.system_id) }
 
     cuts.append(split_system(claims_for(claims, system_id), system_id, required))
@@ -194,23 +199,28 @@ pub fn split(claims: [LostTime], required: Int) -> List<Cut> {
   cuts
 }
 
-fn split_system(claims: [LostTime], system_id: Str, required: Int) -> List<Cut> {
+fn split_system(claims: [ClaimedTime], system_id: Str, required: Int) -> List<Cut> {
   claim every cut in result {
     cut.system_id == system_id and is_right(cut, claims, required)
   }
 
-  claim every lost in claims { lost.system_id != system_id or is_covered(result, lost) }
+  claim every claimed in claims {
+    claimed.system_id != system_id or is_covered(result, claimed)
+  }
+
   claim are_apart(result)
   claim every cut in result {
     is_unmixed(cut, claims) and is_longest(cut, claims, required)
   }
 
   counts = headcounts(claims, system_id)
-  agent_ids = Set.of(claims.filter(lost => lost.system_id == system_id).map(lost => lost.agent_id))
+  agent_ids = Set.of(
+    claims.filter(claimed => claimed.system_id == system_id).map(claimed => claimed.agent_id)
+  )
   var cuts = List<Cut>()
   for agent_id in agent_ids {
-    invariant every lost in claims {
-      lost.system_id != system_id or _rest.has(lost.agent_id) or is_covered(cuts, lost)
+    invariant every claimed in claims {
+      claimed.system_id != system_id or _rest.has(claimed.agent_id) or is_covered(cuts, claimed)
     }
 
     invariant are_apart(cuts) and every cut in cuts { not _rest.has(cut.agent_id) }
@@ -225,7 +235,7 @@ fn split_system(claims: [LostTime], system_id: Str, required: Int) -> List<Cut> 
 type Kind = supported | unsupported | set_aside
 
 fn split_agent(
-  claims: [LostTime],
+  claims: [ClaimedTime],
   agent_id: Str,
   system_id: Str,
   counts: [Int],
@@ -240,8 +250,8 @@ fn split_agent(
     cut.agent_id == agent_id and cut.system_id == system_id and is_right(cut, claims, required)
   }
 
-  claim every lost in claims {
-    lost.agent_id != agent_id or lost.system_id != system_id or is_covered(result, lost)
+  claim every claimed in claims {
+    claimed.agent_id != agent_id or claimed.system_id != system_id or is_covered(result, claimed)
   }
 
   claim are_apart(result)
@@ -249,10 +259,13 @@ fn split_agent(
     is_unmixed(cut, claims) and is_longest(cut, claims, required)
   }
 
-  own = claims.filter(lost => lost.agent_id == agent_id and lost.system_id == system_id)
+  own = claims.filter(claimed => claimed.agent_id == agent_id and claimed.system_id == system_id)
   kinds = List.filled_by(minutes_per_day, minute => {
-    if not own.any(lost => lost.span.has(minute)) { return none }
-    if not own.any(lost => lost.stands and lost.span.has(minute)) { return some(Kind.set_aside) }
+    if not own.any(claimed => claimed.span.has(minute)) { return none }
+    if not own.any(claimed => claimed.stands and claimed.span.has(minute)) {
+      return some(Kind.set_aside)
+    }
+
     some(if counts[minute] >= required { Kind.supported } else { Kind.unsupported })
   })
 
@@ -261,13 +274,13 @@ fn split_agent(
 }
 
 // However an agent repeats or slices their claims, a supported minute has a colleague behind it.
-pub proof fn nobody_backs_themselves(claims: [LostTime], required: Int, cut: Cut, minute: Int) {
+pub proof fn nobody_backs_themselves(claims: [ClaimedTime], required: Int, cut: Cut, minute: Int) {
   require required >= 2, is_right(cut, claims, required), cut.is_supported, cut.span.has(minute)
-  claim any lost in claims {
-    lost.stands
-      and lost.agent_id != cut.agent_id
-      and lost.system_id == cut.system_id
-      and lost.span.has(minute)
+  claim any claimed in claims {
+    claimed.stands
+      and claimed.agent_id != cut.agent_id
+      and claimed.system_id == cut.system_id
+      and claimed.span.has(minute)
   }
 
   // At least two different agents were counted, and they can't both be this one.
@@ -287,14 +300,17 @@ spec fn supports(cuts: [Cut], agent_id: Str, system_id: Str, minute: Int) -> Boo
 // The supported minutes are those that there would be if only the claims that stand had been handed
 // in.
 pub proof fn as_if_never_handed_in(
-  claims: [LostTime],
-  handed_in: [LostTime],
+  claims: [ClaimedTime],
+  handed_in: [ClaimedTime],
   required: Int,
   agent_id: Str,
   system_id: Str,
   minute: Int,
 ) {
-  require every lost: LostTime { handed_in.has(lost) == (claims.has(lost) and lost.stands) }
+  require every claimed: ClaimedTime {
+    handed_in.has(claimed) == (claims.has(claimed) and claimed.stands)
+  }
+
   claim supports(split(claims, required), agent_id, system_id, minute)
     == supports(split(handed_in, required), agent_id, system_id, minute)
 
@@ -307,8 +323,8 @@ pub proof fn as_if_never_handed_in(
 // Setting claims aside never gains anyone a minute. Nor can it cost one on another system, so staff
 // who keep off their own systems can't move their own minutes either way.
 pub proof fn setting_aside_only_takes_away(
-  was: [LostTime],
-  now: [LostTime],
+  was: [ClaimedTime],
+  now: [ClaimedTime],
   doubted_system: Str,
   required: Int,
   agent_id: Str,
@@ -318,7 +334,7 @@ pub proof fn setting_aside_only_takes_away(
   require now.size == was.size
   require every i in 0..was.size {
     now[i] == was[i]
-      or (was[i].system_id == doubted_system and now[i] == LostTime { ..was[i], stands: false })
+      or (was[i].system_id == doubted_system and now[i] == ClaimedTime { ..was[i], stands: false })
   }
 
   spec was_supported = supports(split(was, required), agent_id, system_id, minute)

@@ -4,7 +4,7 @@ import ../share/minutes { span }
 fn split_texts(required: Int, lines: [Str]) -> List<Text> {
   claims = lines.map(line => {
     [agent_id, system_id, times, ..] = line.words().list() else panic("that isn't a claim")
-    LostTime { agent_id, system_id, span: span(times), stands: not line.ends_with("aside") }
+    ClaimedTime { agent_id, system_id, span: span(times), stands: not line.ends_with("aside") }
   })
 
   split(claims, required).map(cut => {
@@ -80,7 +80,7 @@ type Early = Int where 0 <= it <= 11
 data Drawn { agent: Few, is_crm: Bool, start: Early, extra: Early, is_set_aside: Bool }
 
 test "matches a plain count of heads at each minute" (drawn: List<Drawn>, beyond_two: Few) {
-  claims = drawn.map(it => LostTime {
+  claims = drawn.map(it => ClaimedTime {
     agent_id: "{it.agent}",
     system_id: "{it.is_crm}",
     span: Span { start: it.start, end: it.start + it.extra + 1 },

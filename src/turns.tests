@@ -1,20 +1,20 @@
 import ../share/minutes { span }
 import ./tally { Piece, totals }
 
-// Each loss is written as "a 09:00-09:30", where "a" is the system's id, and then "supported" if it
-// is.
+// Each period is written as "a 09:00-09:30", where "a" is the system's id, and then "supported" if
+// it is.
 fn turns_of(lines: [Str]) -> List<Text> {
-  losses = lines.map(line => {
-    [system_id, times, ..] = line.words().list() else panic("that isn't a loss")
-    Loss { system_id, span: span(times), is_supported: line.ends_with("supported") }
+  periods = lines.map(line => {
+    [system_id, times, ..] = line.words().list() else panic("that isn't a period")
+    ExcusedTime { system_id, span: span(times), is_supported: line.ends_with("supported") }
   })
 
-  turns = one_system_at_a_time(losses)
-  expect one_system_at_a_time(losses.reversed()) == turns
+  turns = one_system_at_a_time(periods)
+  expect one_system_at_a_time(periods.reversed()) == turns
   turns.map(turn => "{turn.system_id} {turn.span.text()}")
 }
 
-test "losses that touch are joined if they're on the same system, and a gap keeps them apart" {
+test "periods that touch are joined if they're on the same system, and a gap keeps them apart" {
   expect turns_of([]).is_empty()
   expect turns_of(["a 09:30-10:00", "b 10:00-00:00", "a 00:00-09:30"])
     == ["a 00:00–10:00", "b 10:00–24:00"]
@@ -44,7 +44,7 @@ test "a remainder gives way to supported time, and runs on with its own system's
     == ["a 09:00–09:10", "b 09:10–09:40", "a 09:40–10:00"]
 }
 
-test "the systems' turns add up to the excused total" (losses: List<Loss>) {
-  pieces = losses.map(loss => Piece { span: loss.span, outcome: :granted })
-  expect one_system_at_a_time(losses).sum(turn => turn.span.length()) == totals(pieces).excused()
+test "the systems' turns add up to the excused total" (periods: List<ExcusedTime>) {
+  pieces = periods.map(period => Piece { span: period.span, outcome: :granted })
+  expect one_system_at_a_time(periods).sum(turn => turn.span.length()) == totals(pieces).excused()
 }
