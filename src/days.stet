@@ -4,13 +4,13 @@ import calls { Seen }
 import time { Date }
 import server/backend { Staff, Tx }
 import server/private_rows { Private }
-import server/store
 import ./access
 import ./clock
 import ./history { Message }
 import ./rulings
 import ./rulings { Ruling, Verdict }
-import ./state { ClosedDay, State, Stretch, StretchIndexes, StretchKey, signature }
+import ./state { ClosedDay, State, StretchKey, signature }
+import ./stretch_rows
 import ./support
 import ./support { Cut }
 
@@ -33,7 +33,7 @@ export mutation close(staff: Staff, edit db: State, edit tx: Tx, seen: Seen<Clos
   day = ClosedDay { required, closed: signature(tx), support: :none_found }
   db.closed_days.insert(date, day)
   cuts = cut_up(db, staff, date, required)
-  save_stretches(edit db.stretches, date, cuts)
+  stretch_rows.add_day(edit db.stretches, date, cuts)
   if cuts.any(cut => cut.is_supported) {
     db.closed_days.put(date, ClosedDay { ..day, support: :waiting })
   }
@@ -54,163 +54,6 @@ export mutation set_aside(
 
 export mutation restore(staff: Staff, edit db: State, edit tx: Tx, seen: Seen<ClaimRef>) {
   rule_on(staff, edit db, tx, seen, :restored)
-}
-
-fn rule_on(staff: Staff, edit db: State, tx: Tx, seen: Seen<ClaimRef>, verdict: Verdict) {
-  date = seen.value.date
-  key = (date, copy seen.value.agent_id, seen.value.number)
-  day = access.closed_day(db, date)
-  system_id = access.claim_to_review(db, staff, key).system_id
-  if access.ruling_refusal(db, staff, tx.user_id, date, system_id) is some(reason) {
-    fail calls.forbidden(reason)
-  }
-
-  var made = access.rulings_to_review(db, staff, key)
-  if rulings.refusal(made, verdict) is some(reason) { fail calls.invalid(reason) }
-  seen.check_unchanged(
-    ClaimRef { ..seen.value, rulings: made.size },
-    message: "Someone else has just acted on this claim. Look at it again.",
-  )
-
-  if access.stretches_to_review(db, staff, date)
-      .any(((_, stretch)) => not stretch.history.is_empty()) {
-    panic("no remainder is decided while the supported minutes wait")
-  }
-
-  prove every other: StretchKey {
-    if other.0 == date and db.stretch_at(other) is some(stretch) { stretch.history.is_empty() }
-  }
-
-  revision = day.revision + 1
-  made.push(Ruling { verdict, signed: signature(tx), revision })
-  db.rulings.put(key, Private(key.1, made))
-  db.closed_days.put(date, ClosedDay { ..day, revision })
-  cuts = cut_up(db, staff, date, day.required)
-  replace_stretches(edit db.stretches, date, cuts)
-
-  // For the proof of the rules: the day had no decisions to lose, and it has none now.
-  prove every other: StretchKey {
-    if other.0 == date and db.stretch_at(other) is some(stretch) { stretch.history.is_empty() }
-  }
-}
-
-fn cut_up(db: State, staff: Staff, date: Date, required: Int) -> List<Cut> {
-  claims = access.claims_to_review(db, staff, date).map(row => row.claimed_time())
-  prove identical(claims, db.claimed_on(date))  // which is what the rules cut up
-  support.split(claims, required)
-}
-
-type Stretches = store.Table<StretchKey, Private<Stretch>, store.InMemory, StretchIndexes>
-
-fn save_stretches(edit stretches: Stretches, date: Date, cuts: [Cut]) {
-  // For the proof of the rules: this adds a row for each cut, and changes no other.
-  claim stretches.count_in(:under(date)) == (old stretches).count_in(:under(date)) + cuts.size
-  claim every cut in cuts { stretches.row(key_for(date, cut)) == row_for(cut) }
-  claim every key: StretchKey {
-    identical(stretches.row(key), (old stretches).row(key))
-      or ((old stretches).row(key) is none and any cut in cuts {
-        key == key_for(date, cut) and identical(stretches.row(key), some(row_for(cut)))
-      })
-  }
-
-  for done, cut in cuts {
-    invariant stretches.count_in(:under(date)) == (old stretches).count_in(:under(date)) + done
-
-    stretches.insert(key_for(date, cut), row_for(cut))
-  }
-}
-
-// Writes only the rows that differ. On a large day that's a small part of them, and to write them
-// all again would take more memory than closing did.
-fn replace_stretches(edit stretches: Stretches, date: Date, cuts: [Cut]) {
-  // For the proof of the rules: this leaves a row for each cut, and changes no other day's.
-  proved require cuts.all_distinct(cut => key_for(date, cut))
-  claim stretches.count_in(:under(date)) == cuts.size
-  claim every cut in cuts { stretches.row(key_for(date, cut)) == row_for(cut) }
-  claim every key: StretchKey {
-    if key.0 != date {
-      identical(stretches.row(key), (old stretches).row(key))
-    } else {
-      stretches.row(key) is none or any cut in cuts {
-        key == key_for(date, cut) and stretches.row(key) == row_for(cut)
-      }
-    }
-  }
-
-  // This comes first, so that its lists of keys are freed before any rows are added.
-  remove_others(edit stretches, date, cuts)
-  spec kept = stretches
-  for done, cut in cuts {
-    invariant stretches.count_in(:under(date))
-      == kept.count_in(:under(date)) + done - cuts[..done].count(it => has_row(kept, date, it))
-    invariant every earlier in cuts[..done] {
-      stretches.row(key_for(date, earlier)) == row_for(earlier)
-    }
-
-    invariant every other: StretchKey {
-      identical(stretches.row(other), kept.row(other))
-        or any earlier in cuts[..done] { other == key_for(date, earlier) }
-    }
-
-    (key, row) = (key_for(date, cut), row_for(cut))
-    if stretches.get(key) != row { stretches.put(key, row) }
-  }
-}
-
-spec fn has_row(stretches: Stretches, date: Date, cut: Cut) -> Bool {
-  stretches.row(key_for(date, cut)) is not none
-}
-
-// Removes those of the day's rows that no cut has the key of.
-fn remove_others(edit stretches: Stretches, date: Date, cuts: [Cut]) {
-  proved require cuts.all_distinct(cut => key_for(date, cut))
-  claim stretches.count_in(:under(date)) == cuts.count(cut => has_row(stretches, date, cut))
-  claim every key: StretchKey {
-    if key.0 == date and every cut in cuts { key != key_for(date, cut) } {
-      stretches.row(key) is none
-    } else {
-      identical(stretches.row(key), (old stretches).row(key))
-    }
-  }
-
-  wanted = Set.of(cuts.map(cut => key_for(date, cut)))
-  saved = stretches.all().under(date).keys()
-  prove every key: StretchKey {
-    saved.has(key) == (key.0 == date and stretches.row(key) is not none)
-  }
-
-  for done, key in saved {
-    invariant stretches.count_in(:under(date))
-      == saved.size - done + saved[..done].count(it => wanted.has(it))
-    invariant every other: StretchKey {
-      if saved[..done].has(other) and not wanted.has(other) {
-        stretches.row(other) is none
-      } else {
-        identical(stretches.row(other), (old stretches).row(other))
-      }
-    }
-
-    if not wanted.has(key) { stretches.remove(key) }
-  }
-
-  // Each key that's left is one cut's, so there are as many of either.
-  spec left = saved.filter(key => wanted.has(key))
-  spec matched = cuts.filter(cut => has_row(stretches, date, cut))
-  prove every cut in matched { left.has(key_for(date, cut)) }
-  prove every key in left {
-    any cut in matched { key == key_for(date, cut) }
-  }
-
-  proof pigeonhole(matched, cut => key_for(date, cut), left)
-  proof pigeonhole(left, key => key, matched.map(cut => key_for(date, cut)))
-}
-
-fn key_for(date: Date, cut: Cut) -> StretchKey {
-  (date, cut.agent_id, cut.system_id, cut.span.start)
-}
-
-fn row_for(cut: Cut) -> Private<Stretch> {
-  Private(cut.agent_id, Stretch { span: cut.span, is_supported: cut.is_supported })
 }
 
 // The supported minutes that a reviewer saw. They only change along with the day's revision.
@@ -247,4 +90,49 @@ export mutation accept_supported(staff: Staff, edit db: State, edit tx: Tx, seen
   if day.support is :waiting {
     db.closed_days.put(date, ClosedDay { ..day, support: :accepted(signature(tx)) })
   }
+}
+
+// Records the ruling, and cuts up the day afresh with the claims that now stand.
+fn rule_on(staff: Staff, edit db: State, tx: Tx, seen: Seen<ClaimRef>, verdict: Verdict) {
+  date = seen.value.date
+  key = (date, copy seen.value.agent_id, seen.value.number)
+  day = access.closed_day(db, date)
+  system_id = access.claim_to_review(db, staff, key).system_id
+  if access.ruling_refusal(db, staff, tx.user_id, date, system_id) is some(reason) {
+    fail calls.forbidden(reason)
+  }
+
+  var made = access.rulings_to_review(db, staff, key)
+  if rulings.refusal(made, verdict) is some(reason) { fail calls.invalid(reason) }
+  seen.check_unchanged(
+    ClaimRef { ..seen.value, rulings: made.size },
+    message: "Someone else has just acted on this claim. Look at it again.",
+  )
+
+  if access.stretches_to_review(db, staff, date)
+      .any(((_, stretch)) => not stretch.history.is_empty()) {
+    panic("no remainder is decided while the supported minutes wait")
+  }
+
+  prove every other: StretchKey {
+    if other.0 == date and db.stretch_at(other) is some(stretch) { stretch.history.is_empty() }
+  }
+
+  revision = day.revision + 1
+  made.push(Ruling { verdict, signed: signature(tx), revision })
+  db.rulings.put(key, Private(key.1, made))
+  db.closed_days.put(date, ClosedDay { ..day, revision })
+  cuts = cut_up(db, staff, date, day.required)
+  stretch_rows.replace_day(edit db.stretches, date, cuts)
+
+  // For the proof of the rules: the day had no decisions to lose, and it has none now.
+  prove every other: StretchKey {
+    if other.0 == date and db.stretch_at(other) is some(stretch) { stretch.history.is_empty() }
+  }
+}
+
+fn cut_up(db: State, staff: Staff, date: Date, required: Int) -> List<Cut> {
+  claims = access.claims_to_review(db, staff, date).map(row => row.claimed_time())
+  prove identical(claims, db.claimed_on(date))  // which is what the rules cut up
+  support.split(claims, required)
 }
