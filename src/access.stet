@@ -204,7 +204,9 @@ pub fn rulings_to_review(db: State, staff: Staff, key: ClaimKey) -> List<Ruling>
 
 pub data AgentClaim { agent_id: Text, number: Int, value: Claim, rulings: List<Ruling> }
 
-pub fn AgentClaim.claimed_time(self) -> ClaimedTime { @value.claimed_time(@agent_id, rulings.stands(@rulings)) }
+pub fn AgentClaim.claimed_time(self) -> ClaimedTime {
+  @value.claimed_time(@agent_id, rulings.stands(@rulings))
+}
 
 pub fn claims_to_review(db: State, staff: Staff, date: Date) -> List<AgentClaim> {
   db.claims.all().under(date).to_list().map(((key, stored)) => AgentClaim {

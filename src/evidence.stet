@@ -14,6 +14,7 @@ import ./remainders
 import ./remainders { RemainderRef, ShownStep }
 import ./rulings
 import ./rulings { Verdict }
+import ./signatures
 import ./state { State, Stretch, StretchKey }
 import ./support
 import ./systems
@@ -153,10 +154,9 @@ export query all_claims(staff: Staff, db: State, date: Date) -> List<ClaimRow> {
       note: row.value.note,
       handed_in: clock.text(db.settings.time_zone, row.value.saved_at),
       standing: if rulings.stands(row.rulings) { :stands } else { :set_aside },
-      rulings: row.rulings.map(ruling => ShownRuling {
-        verdict: ruling.verdict,
-        by: account.name_of(db, ruling.signed.user_id),
-        at: clock.text(db.settings.time_zone, ruling.signed.at),
+      rulings: row.rulings.map(ruling => {
+        signed = signatures.shown(db, ruling.signed)
+        ShownRuling { verdict: ruling.verdict, by: signed.by, at: signed.at }
       }),
     })
   }

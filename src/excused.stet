@@ -128,12 +128,8 @@ fn rows_on(db: State, staff: Staff, date: Date) -> List<Row> {
 
     invariant are_apart(found) and every row in found { not _rest.has(row.agent_id) }
 
-    found.append(one_system_at_a_time(periods).map(turn => Row {
-      date,
-      agent_id,
-      system_id: turn.system_id,
-      span: turn.span,
-    }))
+    found.append(one_system_at_a_time(periods)
+      .map(turn => Row { date, agent_id, system_id: turn.system_id, span: turn.span }))
   }
 
   found
@@ -165,7 +161,8 @@ fn excused_by_agent(db: State, staff: Staff, date: Date) -> Map<Text, List<Excus
   claim succeeds and every key: StretchKey {
     every minute in 0..minutes_per_day {
       if key.0 == date and excuses(db, key, minute) {
-        result.get(key.1) is some(periods) and any period in periods { is_saved_at(db, key, period) }
+        result.get(key.1) is some(periods)
+          and any period in periods { is_saved_at(db, key, period) }
       }
     }
   }
@@ -185,8 +182,11 @@ fn excused_by_agent(db: State, staff: Staff, date: Date) -> Map<Text, List<Excus
     }
 
     if stretch.piece(day.is_support_accepted()).outcome.is_excused {
-      by_agent.get_or_insert(key.1, [])
-        .push(ExcusedTime { system_id: key.2, span: stretch.span, is_supported: stretch.is_supported })
+      by_agent.get_or_insert(key.1, []).push(ExcusedTime {
+        system_id: key.2,
+        span: stretch.span,
+        is_supported: stretch.is_supported,
+      })
     }
   }
 

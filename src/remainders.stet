@@ -4,10 +4,9 @@ import time { Date }
 import server/backend { Staff, Tx, User }
 import server/private_rows { Private }
 import ./access
-import ./account
-import ./clock
 import ./history
 import ./history { Act, Message, Step }
+import ./signatures
 import ./state { State, Stretch, StretchKey, signature }
 
 // A remainder as someone saw it. Its history only grows, so the number of steps shows any change.
@@ -26,10 +25,9 @@ pub fn shown(key: StretchKey, stretch: Stretch) -> RemainderRef {
 pub data ShownStep { act: Act, by: Text, at: Text }
 
 pub fn shown_steps(db: State, stretch: Stretch) -> List<ShownStep> {
-  stretch.history.map(step => ShownStep {
-    act: step.act,
-    by: account.name_of(db, step.signed.user_id),
-    at: clock.text(db.settings.time_zone, step.signed.at),
+  stretch.history.map(step => {
+    signed = signatures.shown(db, step.signed)
+    ShownStep { act: step.act, by: signed.by, at: signed.at }
   })
 }
 

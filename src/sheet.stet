@@ -6,9 +6,8 @@ import ../share/minutes { Span }
 import ../share/outcomes { Totals }
 import ./access
 import ./account
-import ./clock
-import ./history { Signature }
 import ./runs
+import ./signatures
 import ./state { State, Stretch, StretchKey }
 import ./support
 import ./support { ClaimedTime }
@@ -66,8 +65,12 @@ export query get(staff: Staff, db: State, date: Date) -> Sheet? {
   totals = as_if_accepted(stretches).map((_, pieces) => tally.totals(pieces))
   Sheet {
     revision: day.revision,
-    closed_by: signed_text(db, day.closed),
-    accepted_by: if day.support is :accepted(signed) { signed_text(db, signed) } else { none },
+    closed_by: signatures.shown(db, day.closed).text(),
+    accepted_by: if day.support is :accepted(signed) {
+      signatures.shown(db, signed).text()
+    } else {
+      none
+    },
     accepting_refusal: access.accepting_refusal(db, staff, staff.id, date),
     ruling_refusals,
     systems: system_sheets.sorted_by(it => (it.faults.is_empty(), unicode.name_key(it.name))),
@@ -133,8 +136,4 @@ pub fn pieces_by_agent(
   }
 
   pieces
-}
-
-fn signed_text(db: State, signed: Signature) -> Text {
-  "{account.name_of(db, signed.user_id)}, {clock.text(db.settings.time_zone, signed.at)}"
 }

@@ -5,34 +5,40 @@ import ../../src/remainders { ShownStep }
 
 // Only its agent replies. Staff pass `agent`, which has the address too if the name is shared.
 pub view HistoryList(steps: List<ShownStep>, agent: Str? = none) {
-  if not steps.is_empty() {
-    <ol class="history">
-      for i, step in steps key i {
-        <li>
-          match step.act {
-            :accepted => "{step.by} accepted it"
-            :returned(reason) => "{step.by} returned it: “{reason}”"
-            :undone => "{step.by} undid the decision"
-            :replied(text) => "{agent else step.by} replied: “{text}”"
-          }
-          <span class="muted">" · {step.at}"</span>
-        </li>
-      }
-    </ol>
-  }
+  <EntryList entries={steps.map(step => step_entry(step, agent))}/>
 }
 
 pub view RulingList(rulings: List<ShownRuling>) {
-  if not rulings.is_empty() {
+  <EntryList entries={rulings.map(ruling => ruling_entry(ruling))}/>
+}
+
+data Entry { text: Text, at: Text }
+
+fn step_entry(step: ShownStep, agent: Str?) -> Entry {
+  text = match step.act {
+    :accepted => "{step.by} accepted it"
+    :returned(reason) => "{step.by} returned it: “{reason}”"
+    :undone => "{step.by} undid the decision"
+    :replied(reply) => "{agent else step.by} replied: “{reply}”"
+  }
+
+  Entry { text, at: step.at }
+}
+
+fn ruling_entry(ruling: ShownRuling) -> Entry {
+  text = match ruling.verdict {
+    :set_aside(reason) => "{ruling.by} set it aside: “{reason}”"
+    :restored => "{ruling.by} restored it"
+  }
+
+  Entry { text, at: ruling.at }
+}
+
+view EntryList(entries: List<Entry>) {
+  if not entries.is_empty() {
     <ol class="history">
-      for i, ruling in rulings key i {
-        <li>
-          match ruling.verdict {
-            :set_aside(reason) => "{ruling.by} set it aside: “{reason}”"
-            :restored => "{ruling.by} restored it"
-          }
-          <span class="muted">" · {ruling.at}"</span>
-        </li>
+      for i, entry in entries key i {
+        <li>{entry.text} <span class="muted">" · {entry.at}"</span></li>
       }
     </ol>
   }
