@@ -4,7 +4,7 @@ import server/scenarios { becomes_true, wait }
 import ./days
 import ./main { play }
 import ./helpers/accounts { invited, promote, signed_in }
-import ./helpers/actions { claim_of, close_day, doubt, lose, yesterdays_review }
+import ./helpers/actions { accept_day, claim_of, close_day, doubt, lose, yesterdays_review }
 import ./helpers/answers { look_again, own_system, spreadsheet_rows, summary_of }
 import ./helpers/sample_days { day_of_three_friends, day_with, long_mailbox }
 
@@ -89,6 +89,24 @@ test "a reviewer whose screen is overtaken by a ruling is asked to look again"
     expect becomes_true(10s, () => tab.is_visible("7 h 30 min of lost time is supported"))
     tab.click("Accept all supported minutes")
     expect tab.is_visible("7 h 30 min excused, of 7 h 30 min claimed")
+  })
+}
+
+test "a reviewer is asked to look again even if a colleague's accepting has taken the button away"
+    with scenarios, test_tabs {
+  play(() => {
+    (rae, sam) = day_of_three_friends()
+    close_day(rae)
+    tab = sam.open_tab(yesterdays_review)
+    tab.set_network(:late_request(5s))
+    tab.click("Accept all supported minutes")
+    tab.set_network(:ok)
+    doubt(rae, "dee")
+    accept_day(rae)
+    wait(3s)
+    expect tab.is_visible("1 h 30 min excused, of 7 h 30 min claimed")
+    wait(5s)  // for the late request to arrive
+    expect tab.is_visible(look_again)
   })
 }
 

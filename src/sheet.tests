@@ -8,7 +8,7 @@ import ./helpers/actions {
   close_day, lose, remainder, yesterday, yesterdays_claims, yesterdays_review,
 }
 import ./helpers/answers { bars, own_minutes }
-import ./helpers/sample_days { Center, bad_day, closed_by_ana, day_in_review }
+import ./helpers/sample_days { Center, bad_day, closed_by_ana, day_in_review, day_with }
 
 test "a reviewer closes a day, sees the claims together, and accepts what's supported"
     with scenarios, test_tabs {
@@ -30,6 +30,25 @@ test "a reviewer closes a day, sees the claims together, and accepts what's supp
     expect tab.texts(css(".progress small"))
       == ["rae, Mar 1, 09:00", "rae, Mar 1, 09:00", "5 waiting"]
     expect not tab.is_visible("Accept all supported minutes")
+  })
+}
+
+test "the table of claims comes first while the supported minutes wait, and last afterwards"
+    with scenarios, test_tabs {
+  play(() => {
+    (rae, _) = day_with(["ana ben cy: Phones 09:00-09:30", "dee: Phones 10:00-10:10"])
+    close_day(rae)
+    tab = rae.open_tab(yesterdays_review)
+    (headings, claims) = (css("main h2, #claims-heading"), "The claims as they were handed in")
+    expect tab.texts(headings)
+      == ["1 h 30 min of lost time is supported", claims, "Phones", "Remainders"]
+    tab.click("Accept all supported minutes")
+    expect tab.texts(headings)
+      == ["1 h 30 min excused, of 1 h 40 min claimed", "Phones", "Remainders", claims]
+
+    expect not tab.is_visible("Back to the queue")
+    tab.click("Accept dee, Phones, 10:00–10:10")
+    expect tab.attribute("Back to the queue", "href") == "/review"
   })
 }
 

@@ -16,8 +16,8 @@ pub view ClaimTable(
   rows: List<ClaimRow>,
   namesakes: Namesakes,
   refusals: Map<Text, Text>,
+  is_waiting: Bool,
   edit is_open: Bool,
-  is_waiting: Bool = false,
 ) {
   live named =
     rows.map(row => ClaimRow { ..row, agent: full_name(namesakes, row.agent_id, row.agent) })

@@ -5,6 +5,7 @@ import locale
 import time { Date }
 import widgets/dialog
 import ../../share/minutes { length_text }
+import ../../share/outcomes { Totals }
 import ../../src/center
 import ../../src/days { Accepting, Closing }
 import ../../src/evidence
@@ -49,49 +50,46 @@ view ReviewScreen(date: Date) at "/review/{date}" in Shell {
   if @closed_sheet is some(laid) {
     if laid.systems.is_empty() {
       <p class="empty">"Nobody claimed any time on this day."</p>
+    } else if @is_waiting {
+      <SupportedCard date={date} laid={laid} on.show_claims={await show_claims()}/>
     } else {
-      <DayTotals
-        laid={laid}
-        date={date}
-        stage={@summary.stage}
-        on.show_claims={await show_claims()}
-      />
+      <TotalsCard totals={laid.totals} is_finished={@summary.stage is :finished}/>
     }
-
-    // While claims can be set aside, they're next to the minutes that they support, and not below
-    // what may be thousands of remainders.
-    if @is_waiting {
-      <ClaimTable
-        date={date}
-        rows={@claims}
-        namesakes={@namesakes}
-        refusals={laid.ruling_refusals}
-        is_waiting
-        is_open={edit @is_showing_claims}
-      />
-    }
-    <Paged items={laid.systems} size={20} noun="systems">
-      view part(systems) {
-        for system in systems {
-          <SystemCard system={system} required={@summary.required} namesakes={@namesakes}/>
+    <WithClaims are_first={@is_waiting}>
+      view claim_table() {
+        if not @claims.is_empty() {
+          <ClaimTable
+            date={date}
+            rows={@claims}
+            namesakes={@namesakes}
+            refusals={laid.ruling_refusals}
+            is_waiting={@is_waiting}
+            is_open={edit @is_showing_claims}
+          />
         }
       }
-    </Paged>
-    if not @remainders.is_empty() {
-      <RemainderList all={@remainders} required={@summary.required} namesakes={@namesakes}/>
-    }
-    if not @is_waiting and not @claims.is_empty() {
-      <ClaimTable
-        date={date}
-        rows={@claims}
-        namesakes={@namesakes}
-        refusals={laid.ruling_refusals}
-        is_open={edit @is_showing_claims}
-      />
-    }
+      <Paged items={laid.systems} size={20} noun="systems">
+        view part(systems) {
+          for system in systems {
+            <SystemCard system={system} required={@summary.required} namesakes={@namesakes}/>
+          }
+        }
+      </Paged>
+      if not @remainders.is_empty() {
+        <RemainderList all={@remainders} required={@summary.required} namesakes={@namesakes}/>
+      }
+    </WithClaims>
   } else {
     <Sealed summary={@summary} today={@today}/>
   }
+}
+
+// While claims can be set aside, they're next to the minutes that they support, and not below what
+// may be thousands of remainders.
+view WithClaims(are_first: Bool, claim_table: view(), children: view()) {
+  if are_first { claim_table() }
+  children()
+  if not are_first { claim_table() }
 }
 
 view Progress(summary: Summary, closed_sheet: Sheet?) {
@@ -173,45 +171,47 @@ view Sealed(summary: Summary, today: Date) {
   </div>
 }
 
-view DayTotals(date: Date, stage: Stage, laid: Sheet, on.show_claims) {
+// The day's totals while its supported minutes wait, with the button that accepts them.
+view SupportedCard(date: Date, laid: Sheet, on.show_claims) {
   live decision = calls.deciding_on(Accepting { date, revision: laid.revision })
+  live is_any_left = laid.totals.backed > 0
 
-  <div class="card stack day-totals" class.supported={stage is :supported_waiting}>
+  <div class="card stack day-totals supported">
     <div class="row">
-      if stage is :supported_waiting {
-        <div>
-          if laid.totals.backed == 0 {
-            <h2>"No lost time is supported now"</h2>
-            <p class="muted">"Once you go on, the claims that are set aside can't be restored."</p>
-          } else {
-            <h2>"{length_text(laid.totals.backed)} of lost time is supported"</h2>
-            <p class="muted">
-              "That's the green time below, added up for {laid.backed_agents} agents, with no minute counted twice."
-            </p>
-          }
-        </div>
-        if laid.accepting_refusal is some(reason) {
-          <p class="end refusal">{reason}</p>
+      <div>
+        if @is_any_left {
+          <h2>"{length_text(laid.totals.backed)} of lost time is supported"</h2>
+          <p class="muted">
+            "That's the green time below, added up for {laid.backed_agents} agents, with no minute counted twice."
+          </p>
         } else {
-          <button class="primary end" on.click={await Server.days.accept_supported(@decision.seen)}>
-            if laid.totals.backed == 0 {
-              "Go on to the remainders"
-            } else {
-              "Accept all supported minutes"
-            }
-          </button>
+          <h2>"No lost time is supported now"</h2>
+          <p class="muted">"Once you go on, the claims that are set aside can't be restored."</p>
         }
+      </div>
+      if laid.accepting_refusal is some(reason) {
+        <p class="end refusal">{reason}</p>
       } else {
-        <h2>{headline(laid.totals)}</h2>
-        if stage is :finished { <a class="button end" href="/review">"Back to the queue"</a> }
+        <button class="primary end" on.click={await Server.days.accept_supported(@decision.seen)}>
+          if @is_any_left { "Accept all supported minutes" } else { "Go on to the remainders" }
+        </button>
       }
     </div>
     <TotalsList totals={laid.totals}/>
-    if stage is :supported_waiting {
-      <div class="row">
-        <button on.click={await on.show_claims()}>"Set aside or restore a claim"</button>
-        <small class="muted">"You can until the supported minutes are accepted."</small>
-      </div>
-    }
+    <div class="row">
+      <button on.click={await on.show_claims()}>"Set aside or restore a claim"</button>
+      <small class="muted">"You can until the supported minutes are accepted."</small>
+    </div>
+  </div>
+}
+
+// The day's totals once no supported minutes wait.
+view TotalsCard(totals: Totals, is_finished: Bool) {
+  <div class="card stack day-totals">
+    <div class="row">
+      <h2>{headline(totals)}</h2>
+      if is_finished { <a class="button end" href="/review">"Back to the queue"</a> }
+    </div>
+    <TotalsList totals={totals}/>
   </div>
 }
