@@ -12,7 +12,7 @@ import sys
 import time
 
 sys.path.insert(0, str(pathlib.Path(__file__).parent.parent / "test"))
-import big_outage
+import harness
 
 AGENTS = 400
 GROWTH = 4  # The large day has this many times the small day's agents.
@@ -21,19 +21,19 @@ TOO_QUICK_TO_COMPARE = 0.1  # seconds
 
 
 def review_times(agents_count, systems_count, required):
-    with big_outage.running_server() as (admin, log_path):
-        big_outage.set_required(admin, required)
-        system_ids = big_outage.add_systems(admin, systems_count)
-        agents = big_outage.add_agents(admin, log_path, agents_count)
-        rng, day, month = random.Random(1), big_outage.DAY, big_outage.DAY[:7]
+    with harness.running_server() as (admin, log_path):
+        harness.set_required(admin, required)
+        system_ids = harness.add_systems(admin, systems_count)
+        agents = harness.add_agents(admin, log_path, agents_count)
+        rng, day, month = random.Random(1), harness.YESTERDAY, harness.YESTERDAY[:7]
 
         # Short claims seldom run together, so they make the most stretches.
         def draw():
             start = rng.randrange(1430)
             return rng.choice(system_ids), start, start + rng.randint(1, 5)
 
-        claims = {email: [draw() for _ in range(big_outage.CLAIMS_EACH)] for email in agents}
-        big_outage.hand_in(agents, day, claims)
+        claims = {email: [draw() for _ in range(harness.MAX_CLAIMS)] for email in agents}
+        harness.hand_in(agents, day, claims)
 
         # A day with nothing supported never waits, so none of its claims can be set aside.
         agent_id = next(it["id"] for it in admin.call("people/list") if it["email"] in agents)

@@ -10,8 +10,8 @@ import subprocess
 import sys
 import time
 
-import big_outage
 import chromium
+import harness
 
 # In seconds. These leave room for a machine that's running the other scripts too.
 TO_OPEN = 8
@@ -28,8 +28,8 @@ def close_day(admin, agents, day, system_ids, claims_each, longest, required):
         start = rng.randint(7 * 60, 21 * 60 + 40)
         return rng.choice(system_ids), start, start + rng.randint(1, longest)
 
-    big_outage.set_required(admin, required)
-    big_outage.hand_in(agents, day, {email: [draw() for _ in range(claims_each)] for email in agents})
+    harness.set_required(admin, required)
+    harness.hand_in(agents, day, {email: [draw() for _ in range(claims_each)] for email in agents})
     admin.call("days/close", seen={"date": day, "required": required})
 
 
@@ -47,7 +47,7 @@ def review(tab, admin, day):
         assert elements < MAX_ELEMENTS, f"{title} left {elements} elements"
         assert took < limit, title
 
-    address = f"http://127.0.0.1:{big_outage.PORT}/review/{day}"
+    address = f"http://127.0.0.1:{harness.PORT}/review/{day}"
     step("opening", TO_OPEN, lambda: tab.send("Page.navigate", url=address),
          ".card .muted", f"0 of {count} decided")
     step("showing a system's agents", TO_ACT, lambda: tab.click(".system > .ghost"),
@@ -83,16 +83,16 @@ if chromium.PATH is None:
     sys.exit()
 
 wait_for_play_sh()
-with big_outage.running_server() as (admin, log_path):
-    system_ids = big_outage.add_systems(admin, 60)
-    agents = big_outage.add_agents(admin, log_path, 500)
-    days = [str(big_outage.TODAY - datetime.timedelta(days=ago)) for ago in (1, 2, 3)]
+with harness.running_server() as (admin, log_path):
+    system_ids = harness.add_systems(admin, 60)
+    agents = harness.add_agents(admin, log_path, 500)
+    days = [str(harness.TODAY - datetime.timedelta(days=ago)) for ago in (1, 2, 3)]
     close_day(admin, agents, days[0], system_ids[:40], claims_each=20, longest=20, required=8)
     close_day(admin, agents, days[1], system_ids, claims_each=50, longest=90, required=25)
     close_day(admin, agents, days[2], system_ids[:1], claims_each=20, longest=20, required=110)
 
     with chromium.open_tab() as tab:
         name, value = admin.headers["Cookie"].split("=", 1)
-        tab.send("Network.setCookie", name=name, value=value, url=f"http://127.0.0.1:{big_outage.PORT}")
+        tab.send("Network.setCookie", name=name, value=value, url=f"http://127.0.0.1:{harness.PORT}")
         for day in days:
             review(tab, admin, day)

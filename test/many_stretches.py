@@ -6,37 +6,38 @@ Its spreadsheet has to fit too.
 """
 import random
 
-import big_outage
-from big_outage import CLAIMS_EACH, DAY, timed
+import harness
+from harness import MAX_CLAIMS, YESTERDAY, timed
 
 ALL_DAY = 485  # These agents are one too few to back each other.
 FLICKERING = 15  # Each of these makes up the number for some single minutes.
 MINUTES_EACH = 20
+SYSTEMS = 60
 
-with big_outage.running_server() as (admin, log_path):
-    big_outage.set_required(admin, ALL_DAY + 1)
-    phones, *others = big_outage.add_systems(admin, big_outage.SYSTEMS)
-    agents = big_outage.add_agents(admin, log_path, ALL_DAY + FLICKERING)
+with harness.running_server() as (admin, log_path):
+    harness.set_required(admin, ALL_DAY + 1)
+    phones, *others = harness.add_systems(admin, SYSTEMS)
+    agents = harness.add_agents(admin, log_path, ALL_DAY + FLICKERING)
     emails, rng = list(agents), random.Random(1)
-    claims = {email: [(phones, 0, 1439), *big_outage.draw_claims(rng, others)][:CLAIMS_EACH]
+    claims = {email: [(phones, 0, 1439), *harness.draw_claims(rng, others)][:MAX_CLAIMS]
               for email in emails[:ALL_DAY]}
     for number, email in enumerate(emails[ALL_DAY:]):
         starts = range(number * 100, number * 100 + 2 * MINUTES_EACH, 2)
         claims[email] = [(phones, start, start + 1) for start in starts if start < 1439]
-    big_outage.hand_in(agents, DAY, claims)
-    timed(admin, "days/close", seen={"date": DAY, "required": ALL_DAY + 1})
+    harness.hand_in(agents, YESTERDAY, claims)
+    timed(admin, "days/close", seen={"date": YESTERDAY, "required": ALL_DAY + 1})
 
     def supported():
-        return admin.call("sheet/get", date=DAY)["totals"]["backed"]
+        return admin.call("sheet/get", date=YESTERDAY)["totals"]["backed"]
 
     agent_id = next(it["id"] for it in admin.call("people/list") if it["email"] == emails[0])
-    claim = {"date": DAY, "agent_id": agent_id, "number": 1}
+    claim = {"date": YESTERDAY, "agent_id": agent_id, "number": 1}
     timed(admin, "days/set_aside", seen={**claim, "rulings": 0}, reason="Took calls then")
     assert supported() == 0
     timed(admin, "days/restore", seen={**claim, "rulings": 1})
     assert supported() == FLICKERING * MINUTES_EACH * (ALL_DAY + 1)
 
-    admin.call("days/accept_supported", seen={"date": DAY, "revision": 2})
-    rows = admin.request("GET", f"/excused.csv?month={DAY[:7]}").splitlines()[1:]
+    admin.call("days/accept_supported", seen={"date": YESTERDAY, "revision": 2})
+    rows = admin.request("GET", f"/excused.csv?month={YESTERDAY[:7]}").splitlines()[1:]
     assert len(rows) == FLICKERING * MINUTES_EACH * (ALL_DAY + 1)
     assert all(row.endswith('"1","System 0"') for row in rows)
