@@ -6,12 +6,12 @@ Whatever a day's shape, and whatever is unfolded, the page may only draw so much
 import datetime
 import os
 import random
-import subprocess
 import sys
 import time
 
 import chromium
 import harness
+import take_turns
 
 # In seconds. These leave room for a machine that's running the other scripts too.
 TO_OPEN = 8
@@ -69,21 +69,12 @@ def review(tab, admin, day):
     assert tab.texts(".remainders > li:last-child .outcome") == ["Accepted by a reviewer"]
 
 
-def wait_for_play_sh():
-    """Its tool fails to remove Chromium's profile if this loads the machine while it's finishing."""
-    for _ in range(60):
-        time.sleep(1)
-        if "--skip-without-chromium" not in subprocess.getoutput("ps -A -ww -o args"):
-            return
-
-
 if chromium.PATH is None:
     with open(os.environ["SKIP_FILE"], "w") as reason:
         reason.write("Chromium wasn't found.")
     sys.exit()
 
-wait_for_play_sh()
-with harness.running_server() as (admin, log_path):
+with take_turns.turn(), harness.running_server() as (admin, log_path):
     system_ids = harness.add_systems(admin, 60)
     agents = harness.add_agents(admin, log_path, 500)
     days = [str(harness.TODAY - datetime.timedelta(days=ago)) for ago in (1, 2, 3)]
