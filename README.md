@@ -81,7 +81,7 @@ Stet's prover shows that these hold for every input. It takes the store's and th
 
 Every save also checks that a claim is for a listed system, and that only staff set someone else's name.
 
-Everything else is only tested. That includes all that the page shows, the limits above, who may invite people and give roles, that only staff can use the staff's routes, and that reviewers can't read an open day's claims. The tests cover old screens, lost replies, restarts and people acting at once. src/model.tests compares generated days with a plain model, src/readme.tests follows the example above, and the scripts in test/ play days of 25,000 claims through the built server and Chromium.
+Everything else is only tested. That includes all that the page shows, the question about times typed before midnight, the limits of 30 days and 50 claims, how long a sign-in lasts, who may invite people and give roles, that only staff can use the staff's routes, and that reviewers can't read an open day's claims. The tests cover old screens, lost replies, restarts and people acting at once. src/model.tests compares generated days with a plain model, src/readme.tests follows the example above, and the scripts in test/ play days of 25,000 claims through the built server and Chromium.
 
 ## Working on it
 
